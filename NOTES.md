@@ -1,0 +1,20 @@
+# Notes
+
+## Open questions
+- **Whose minutes is a link's lag counted in?** The spec doesn't say. They're those of the task that
+  waits, unless the link names another calendar.
+- **Which gives way when a link and a fixed date disagree?** The link holds, and the date is
+  reported as missed.
+- **May links form a loop?** No. A loop is refused and named, even if leads or overlaps would let all
+  of its links hold.
+- **Do clock changes count?** No. Times are on the site's clock and every day has 1,440 minutes, so
+  work that runs through the night when the clocks change is an hour shorter or longer in real time.
+
+## Rules that must always hold
+1. Each task gets exactly its duration, in its own working minutes.
+2. Every link holds in the schedule, or I'm told that it doesn't.
+3. Every fixed date is met, or I'm told that it isn't, and why.
+4. If I delay one task by no more than its slack, the finish doesn't move. A minute more moves it.
+5. No task could be any earlier than its earliest dates.
+6. What has already happened isn't moved, and no work that's left is planned in the past.
+7. The chain that I'm shown really controls the finish: each step is held by the one before it.
