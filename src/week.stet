@@ -1,0 +1,93 @@
+// Working hours that repeat every week. Minutes are numbered as in clock.stet, from a Monday.
+pub module
+
+import json { Json }
+import ./clock { TimeOfDay, minutes_per_day }
+
+const minutes_per_week = 7 * minutes_per_day
+
+pub type Weekday = mon | tue | wed | thu | fri | sat | sun
+
+// Part of a day, written as 08:00-12:30.
+pub data Hours { from: TimeOfDay, to: TimeOfDay } where from < to
+
+pub Hours is Shown {
+  fn text(self) -> Text {
+    "{clock.time_of_day_text(@from)}-{clock.time_of_day_text(@to)}"
+  }
+}
+
+pub Hours is FromText {
+  misfit = "must be hours within one day, such as 08:00-12:30 or 22:00-24:00"
+
+  fn read(text: Str) -> Hours? {
+    (left, right) = text.cut('-')
+    from = try clock.read_time_of_day(left)
+    to = try clock.read_time_of_day(try right)
+    if from < to { Hours { from, to } } else { none }
+  }
+}
+
+// Hours that are worked on each of some days.
+pub data Shift {
+  days: List<Weekday> = [:mon, :tue, :wed, :thu, :fri, :sat, :sun],
+  hours: List<Hours>,
+}
+
+pub Shift is Json
+
+// Unbroken work, in minutes since the week began.
+data Run { from: Int, to: Int } where 0 <= from < to <= minutes_per_week
+
+pub type Week { runs: List<Run>, total: Int }
+
+// Shifts may be in any order. A minute that several of them cover counts once.
+pub fn Week.of(shifts: [Shift]) -> Week {
+  var runs = List<Run>()
+  for run in runs_of(shifts).sorted_by(run => run.from) {
+    if runs.last() is some(last) and run.from <= last.to {
+      runs[runs.size - 1] = Run { from: last.from, to: max(last.to, run.to) }
+    } else {
+      runs.push(run)
+    }
+  }
+
+  total = worked_in(runs, minutes_per_week)
+  Week { runs, total }
+}
+
+fn runs_of(shifts: [Shift]) -> List<Run> {
+  var runs = List<Run>()
+  for shift in shifts {
+    for day in shift.days {
+      midnight = Int(day) * minutes_per_day
+      for hours in shift.hours {
+        runs.push(Run { from: midnight + hours.from, to: midnight + hours.to })
+      }
+    }
+  }
+
+  runs
+}
+
+// Counts the working minutes before a minute of the week.
+fn worked_in(runs: [Run], minute: Int) -> Int {
+  runs.sum(run => minute.clamp(run.from, run.to) - run.from)
+}
+
+// Counts the working minutes from the start of time up to, but not including, `minute`.
+pub fn Week.worked_before(self, minute: clock.Minute) -> Int {
+  minute / minutes_per_week * @total + worked_in(@runs, minute % minutes_per_week)
+}
+
+// Returns the working minute that has `count` others before it. The week must have some work.
+pub fn Week.working_minute(self, count: clock.Minutes) -> Int {
+  monday = count / @total * minutes_per_week
+  var left = count % @total
+  for run in @runs {
+    if left < run.to - run.from { return monday + run.from + left }
+    left -= run.to - run.from
+  }
+
+  panic("the runs add up to the total")
+}
