@@ -38,7 +38,7 @@ data Period {
 }
 
 // The periods are in order, and cover all of time.
-pub type Calendar { periods: List<Period>, total: Int }
+pub type Calendar { periods: List<Period>, pub readonly total: Int }
 
 // Where exceptions overlap, the one that's listed later applies.
 pub fn Calendar.new(regular: [Shift], exceptions: [Exception] = []) -> Calendar {
