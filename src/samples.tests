@@ -2,6 +2,7 @@
 import time
 import ./calendar { Calendar }
 import ./clock { Time }
+import ./project { Link, Project, Task, WorkingTime }
 import ./week { Hours, Shift, Weekday }
 
 pub fn at(text: Str) -> Time { Time.read(text) else panic("that's a time") }
@@ -17,3 +18,21 @@ pub fn five_days() -> Shift {
 
 pub fn every_minute() -> Shift { shift(Weekday.all, "00:00-24:00") }
 pub fn painters() -> Calendar { Calendar.new([five_days()]) }
+
+pub fn task(name: Str, calendar: Str, hours: Int) -> Task {
+  Task { name, calendar, minutes: hours * 60 }
+}
+
+pub fn link(from: Str, to: Str) -> Link { Link { from, to } }
+
+// A project that starts on a Monday. Painters work 8 hours a day, and plumbers 10 until Thursday.
+pub fn site(tasks: [Task], links: [Link] = []) -> Project {
+  calendars: List<WorkingTime> = [
+    WorkingTime { name: "painters", shifts: [five_days()] },
+    WorkingTime { name: "plumbers", shifts: [shift([:mon, :tue, :wed, :thu], "07:00-17:00")] },
+    WorkingTime { name: "always", shifts: [every_minute()] },
+    WorkingTime { name: "never", shifts: [] },
+  ]
+
+  Project { start: at("2027-03-01 08:00"), calendars, tasks, links }
+}

@@ -1,0 +1,91 @@
+// A project that's been checked, with indexes in place of names.
+pub module
+
+import graph
+import ./calendar { Calendar }
+import ./clock { Minutes, Time }
+import ./placing { End, Lag }
+import ./project { Link, Problem, Project }
+
+// One end of a task, which is given by its index in the project.
+pub data Point { task: Size, end: End }
+
+pub data Node { name: Text, calendar: Size, minutes: Minutes }
+
+// `link` is its index among the project's links.
+pub data Edge { link: Size, from: Point, to: Point, lag: Lag, calendar: Size }
+
+pub type Network {
+  pub readonly start: Time,
+  pub readonly calendars: List<Calendar>,
+  pub readonly nodes: List<Node>,
+
+  // All the edges into a task come before any edge out of it, so one pass settles every date.
+  pub readonly edges: List<Edge>,
+}
+
+pub fn Network.of(project: Project) -> Network fails Problem {
+  names = Names.of(project)
+  calendars = project.calendars.map(each => Calendar.new(each.shifts, each.exceptions))
+  nodes = project.tasks.map(task => Node {
+    name: task.name,
+    calendar: names.calendar(task.calendar),
+    minutes: task.minutes,
+  })
+
+  var edges = List<Edge>()
+  for index, link in project.links { edges.push(edge_of(index, link, names, nodes)) }
+  ranks = rank(nodes, edges)
+  edges.sort_by(edge => ranks[edge.to.task])
+  Network { start: project.start, calendars, nodes, edges }
+}
+
+pub fn Network.calendar_of(self, task: Size) -> read Calendar { @calendars[@nodes[task].calendar] }
+
+fn edge_of(index: Size, link: Link, names: Names, nodes: [Node]) -> Edge {
+  from = Point { task: names.task(link.from), end: link.kind.from_end }
+  to = Point { task: names.task(link.to), end: link.kind.to_end }
+  calendar = if link.calendar is some(name) {
+    names.calendar(name)
+  } else {
+    nodes[to.task].calendar
+  }
+
+  Edge { link: index, from, to, lag: link.lag, calendar }
+}
+
+// Numbers the tasks so that every edge leads to a higher number.
+fn rank(nodes: [Node], edges: [Edge]) -> List<Int> {
+  waits_for = graph.Graph.from_edges(nodes.size, edges.map(edge => (edge.to.task, edge.from.task)))
+    else panic("a project has fewer than 2^30 tasks and links")
+  order = waits_for.reverse_toposort() catch cycle {
+    fail Problem.link_loop(cycle.nodes.reversed().map(task => nodes[task].name))
+  }
+
+  var ranks = List.filled(nodes.size, 0)
+  for position, task in order { ranks[task] = position }
+  ranks
+}
+
+type Names { calendars: Map<Str, Size>, tasks: Map<Str, Size> }
+
+fn Names.of(project: Project) -> Names {
+  var calendars = Map<Str, Size>(), tasks = Map<Str, Size>()
+  for index, each in project.calendars {
+    if calendars.has(each.name) { fail Problem.duplicate_calendar(each.name) }
+    calendars[each.name] = index
+  }
+
+  for index, task in project.tasks {
+    if tasks.has(task.name) { fail Problem.duplicate_task(task.name) }
+    tasks[task.name] = index
+  }
+
+  Names { calendars, tasks }
+}
+
+fn Names.calendar(self, name: Str) -> Size {
+  @calendars.get(name) else fail Problem.unknown_calendar(name)
+}
+
+fn Names.task(self, name: Str) -> Size { @tasks.get(name) else fail Problem.unknown_task(name) }

@@ -1,0 +1,36 @@
+import ./project { Task }
+import ./samples { link, site, task }
+
+fn three_tasks() -> List<Task> {
+  [task("a", "painters", 1), task("b", "plumbers", 1), task("c", "always", 1)]
+}
+
+test "edges are put in order, however the links were listed" {
+  network = Network.of(site(three_tasks(), [link("b", "a"), link("c", "b")]))
+  expect network.edges.map(edge => edge.link) == [1, 0]
+}
+
+test "a lag is counted by the task that waits, unless the link names a calendar" {
+  links = [link("a", "b"), Link { from: "a", to: "b", calendar: "always" }]
+  expect Network.of(site(three_tasks(), links)).edges.map(edge => edge.calendar) == [1, 2]
+}
+
+test "a name has to mean exactly one thing" {
+  tasks = three_tasks()
+  expect Network.of(site(tasks + [task("b", "always", 1)])) fails :duplicate_task("b")
+  expect Network.of(site([task("a", "elves", 1)])) fails :unknown_calendar("elves")
+  expect Network.of(site(tasks, [each(link("a", "x"), link("x", "a"))])) fails :unknown_task("x")
+  expect Network.of(site(tasks, [
+    Link { from: "a", to: "b", calendar: "elves" },
+  ])) fails :unknown_calendar("elves")
+
+  var project = site(tasks)
+  project.calendars.push(project.calendars[0])
+  expect Network.of(project) fails :duplicate_calendar("painters")
+}
+
+test "a loop is named in the direction of its links" {
+  links = [link("a", "b"), link("b", "c"), link("c", "a")]
+  expect Network.of(site(three_tasks(), links)) fails :link_loop(["b", "c", "a"])
+  expect Network.of(site(three_tasks(), [link("c", "c")])) fails :link_loop(["c"])
+}

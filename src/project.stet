@@ -1,0 +1,58 @@
+// A project as its manager describes it. Tasks and calendars refer to each other by name.
+pub module
+
+import json { Json }
+import ./calendar { Exception }
+import ./clock { Minutes, Time }
+import ./placing { End, Lag }
+import ./week { Shift }
+
+pub data Project {
+  start: Time,
+  calendars: List<WorkingTime>,
+  tasks: List<Task>,
+  links: List<Link> = [],
+}
+
+pub Project is Json
+
+pub data WorkingTime { name: Text, shifts: List<Shift>, exceptions: List<Exception> = [] }
+
+// A task of no minutes is a milestone.
+pub data Task { name: Text, calendar: Text, minutes: Minutes }
+
+// One end of `to` comes at least `lag` working minutes after one end of `from`.
+pub data Link {
+  from: Text,
+  to: Text,
+  kind: LinkKind = :finish_to_start,
+  lag: Lag = 0,
+  calendar: Text? = none,  // The calendar that counts the lag, if it isn't that of `to`.
+}
+
+pub table LinkKind | from_end: End | to_end: End {
+  finish_to_start  | :finish       | :start
+  start_to_start   | :start        | :start
+  finish_to_finish | :finish       | :finish
+  start_to_finish  | :start        | :finish
+}
+
+// Why a project has no schedule at all.
+pub type Problem =
+  | duplicate_calendar(Text)
+  | duplicate_task(Text)
+  | unknown_calendar(Text)
+  | unknown_task(Text)
+  | link_loop(List<Text>)  // Each task is linked to the next, and the last to the first.
+
+pub Problem is Shown {
+  fn text(self) -> Text {
+    match self {
+      :duplicate_calendar(name) => "two calendars are named \"{name}\""
+      :duplicate_task(name) => "two tasks are named \"{name}\""
+      :unknown_calendar(name) => "no calendar is named \"{name}\""
+      :unknown_task(name) => "no task is named \"{name}\""
+      :link_loop(names) => "the links form a loop: {names.join(" -> ")} -> {names[0]}"
+    }
+  }
+}
