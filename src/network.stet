@@ -4,7 +4,7 @@ pub module
 import graph
 import ./calendar { Calendar }
 import ./clock { Minutes, Time }
-import ./placing { End, Lag }
+import ./placing { End, Lag, Span }
 import ./project { Link, Problem, Project }
 
 // One end of a task, which is given by its index in the project.
@@ -41,6 +41,16 @@ pub fn Network.of(project: Project) -> Network fails Problem {
 }
 
 pub fn Network.calendar_of(self, task: Size) -> read Calendar { @calendars[@nodes[task].calendar] }
+
+// Returns the time of a point, given a span for each task.
+pub fn Network.time_of(self, spans: [Span], point: Point) -> Time {
+  spans[point.task].at(point.end)
+}
+
+// Returns when the last task finishes. A project with no tasks finishes as it starts.
+pub fn Network.finish_of(self, spans: [Span]) -> Time {
+  spans.max_by(span => span.finish.minute)?.finish else @start
+}
 
 fn edge_of(index: Size, link: Link, names: Names, nodes: [Node]) -> Edge {
   from = Point { task: names.task(link.from), end: link.kind.from_end }

@@ -1,6 +1,4 @@
-import ./samples { at, every_minute, painters }
-
-fn span(start: Str, finish: Str) -> Span { Span { start: at(start), finish: at(finish) } }
+import ./samples { at, every_minute, painters, span }
 
 // 2027-03-05 is a Friday.
 test "work skips the weekend, and doesn't start or finish in it" {

@@ -44,6 +44,7 @@ pub type Problem =
   | unknown_calendar(Text)
   | unknown_task(Text)
   | link_loop(List<Text>)  // Each task is linked to the next, and the last to the first.
+  | out_of_time(Text)  // This task, or a lag before it, needs working time that its calendar lacks.
 
 pub Problem is Shown {
   fn text(self) -> Text {
@@ -53,6 +54,7 @@ pub Problem is Shown {
       :unknown_calendar(name) => "no calendar is named \"{name}\""
       :unknown_task(name) => "no task is named \"{name}\""
       :link_loop(names) => "the links form a loop: {names.join(" -> ")} -> {names[0]}"
+      :out_of_time(name) => "a calendar runs out of working time before \"{name}\" can finish"
     }
   }
 }

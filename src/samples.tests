@@ -2,10 +2,12 @@
 import time
 import ./calendar { Calendar }
 import ./clock { Time }
+import ./placing { Span }
 import ./project { Link, Project, Task, WorkingTime }
 import ./week { Hours, Shift, Weekday }
 
 pub fn at(text: Str) -> Time { Time.read(text) else panic("that's a time") }
+pub fn span(start: Str, finish: Str) -> Span { Span { start: at(start), finish: at(finish) } }
 pub fn date(text: Str) -> time.Date { time.Date.parse(text) else panic("that's a date") }
 
 pub fn shift(days: [Weekday], hours: Str) -> Shift {

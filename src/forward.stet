@@ -1,0 +1,39 @@
+// Finds the earliest dates. Each task begins as early as the project does, and then each link
+// pushes it just as far as it has to.
+import ./clock { Time }
+import ./network { Network, Point }
+import ./placing { Span, first_after, first_span }
+import ./project { Problem }
+
+pub data Earliest { spans: List<Span> }
+
+pub fn earliest(network: Network) -> Earliest {
+  var dates = Earliest { spans: [] }
+  for task in 0..network.nodes.size {
+    dates.spans.push(first_fit(network, Point { task, end: :start }, network.start))
+  }
+
+  dates.follow_links(network)
+  dates
+}
+
+fn Earliest.follow_links(edit self, network: Network) {
+  for edge in network.edges {
+    from = network.time_of(@spans, edge.from)
+    limit = first_after(network.calendars[edge.calendar], from, edge.lag)
+      else fail Problem.out_of_time(network.nodes[edge.to.task].name)
+    @push(network, edge.to, limit)
+  }
+}
+
+// Moves a task, if that's needed for `point` to be at `limit` or later.
+fn Earliest.push(edit self, network: Network, point: Point, limit: Time) {
+  if @spans[point.task].at(point.end) >= limit { return }
+  @spans[point.task] = first_fit(network, point, limit)
+}
+
+fn first_fit(network: Network, point: Point, limit: Time) -> Span {
+  node = network.nodes[point.task]
+  first_span(network.calendar_of(point.task), node.minutes, point.end, limit)
+    else fail Problem.out_of_time(node.name)
+}

@@ -1,0 +1,55 @@
+// Projects start on Monday, 2027-03-01, so the 5th is a Friday and the 8th is the next Monday.
+import ./project { Link, LinkKind }
+import ./samples { at, link, site, span, task }
+
+// The plumbers finish on Thursday, and the concrete cures until Sunday.
+fn bathroom() -> Project {
+  site(
+    [task("pipes", "plumbers", 39), task("cure", "always", 72), task("paint", "painters", 12)],
+    [link("pipes", "cure"), link("cure", "paint")],
+  )
+}
+
+test "each task follows its own calendar" {
+  schedule = Schedule.of(bathroom())
+  expect schedule.tasks.map(dates => dates.earliest) == [
+    span("2027-03-01 08:00", "2027-03-04 17:00"),
+    span("2027-03-04 17:00", "2027-03-07 17:00"),
+    span("2027-03-08 08:00", "2027-03-09 12:00"),
+  ]
+
+  expect schedule.finish == at("2027-03-09 12:00")
+}
+
+fn second_task(kind: LinkKind, lag_hours: Int) -> Span {
+  tasks = [task("a", "painters", 16), task("b", "painters", 4)]
+  Schedule.of(site(tasks, [
+    Link { from: "a", to: "b", kind, lag: lag_hours * 60 },
+  ])).tasks[1].earliest
+}
+
+test "each kind of link, with a lag or a lead" {
+  expect second_task(:finish_to_start, 8) == span("2027-03-04 08:00", "2027-03-04 12:00")
+  expect second_task(:finish_to_start, -2) == span("2027-03-02 15:00", "2027-03-03 10:00")
+  expect second_task(:start_to_start, 4) == span("2027-03-01 13:00", "2027-03-01 17:00")
+  expect second_task(:finish_to_finish, 0) == span("2027-03-02 13:00", "2027-03-02 17:00")
+  expect second_task(:start_to_finish, 8) == span("2027-03-01 13:00", "2027-03-01 17:00")
+}
+
+test "a lead can't put a task before the project's start" {
+  expect second_task(:start_to_start, -100).start == at("2027-03-01 08:00")
+}
+
+test "a project with no tasks finishes as it starts" {
+  expect Schedule.of(site([])).finish == at("2027-03-01 08:00")
+}
+
+test "work or a lag that its calendar has no time for is refused" {
+  expect Schedule.of(site([task("a", "never", 1)])) fails :out_of_time("a")
+  expect Schedule.of(site([task("a", "always", 80_000_000)])) fails :out_of_time("a")
+
+  wait = Link { from: "a", to: "b", lag: 1, calendar: "never" }
+  expect Schedule.of(
+    site([task("a", "always", 1), task("b", "always", 1)], [wait])
+  ) fails :out_of_time("b")
+}
