@@ -1,0 +1,52 @@
+// These tests run the real main on a simulated machine.
+import server/scenarios { CommandResult, run_command }
+
+const wall: [u8] = embed "../test/data/wall.json"
+
+fn with_tool(scene: fn()) {
+  scenarios.run(main, autostart: false, files: [("wall.json", wall)], scene)
+}
+
+// Runs the command on the sample with one thing changed.
+fn run_with(before: Str, after: Str) -> CommandResult {
+  run_command("", input: wall.replace(before, after))
+}
+
+fn refusal(message: Str) -> CommandResult {
+  CommandResult { exit_code: 2, stderr: "dates: {message}\n" }
+}
+
+test "a project is read from a file or from standard input" with scenarios {
+  stdout = """
+    Finish: 2027-03-03 10:00
+
+    Task   Earliest start    Earliest finish
+    prime  2027-03-01 08:00  2027-03-01 16:00
+    paint  2027-03-03 08:30  2027-03-03 10:00
+
+    """
+
+  with_tool(() => {
+    expect run_command("wall.json") == CommandResult { stdout }
+    expect run_command(each("", "-"), input: wall) == CommandResult { stdout }
+  })
+}
+
+test "bad input is refused, with the place and the reason" with scenarios {
+  with_tool(() => {
+    expect run_command("x") == refusal(`"x": no such file or folder`)
+    expect run_with(`"lag"`, `"lags"`)
+      == refusal(`"links[0]": line 12: lags isn't allowed here. Did you mean lag?`)
+    expect run_with("480", "-1") == refusal(`"tasks[0].minutes": must be 0 to 5258964959`)
+    expect run_with("08:00-16:00", "22:00-06:00") == refusal(
+      `"calendars[0].shifts[0].hours[0]": must be hours within one day, such as 08:00-12:30 or 22:00-24:00`
+    )
+    expect run_with("2027-03-01 08:00", "2027-03-01")
+      == refusal(`"start": must be a date and a time, such as 2027-03-01 08:00`)
+    expect run_with(`"2027-03-02"`, `"2027-03-02", "through": "2027-03-01"`)
+      == refusal(`"calendars[0].exceptions[0]": "through" can't be before "from"`)
+    expect run_with(`"to": "paint"`, `"to": "pain"`) == refusal(`no task is named "pain"`)
+    expect run_with(`"to": "paint"`, `"to": "prime"`)
+      == refusal("the links form a loop: prime -> prime")
+  })
+}
