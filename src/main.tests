@@ -20,9 +20,9 @@ test "a project is read from a file or from standard input" with scenarios {
   stdout = """
     Finish: 2027-03-03 10:00
 
-    Task   Earliest start    Earliest finish
-    prime  2027-03-01 08:00  2027-03-01 16:00
-    paint  2027-03-03 08:30  2027-03-03 10:00
+    Task   Earliest start    Earliest finish   Latest start      Latest finish     Slack
+    prime  2027-03-01 08:00  2027-03-01 16:00  2027-03-01 08:00  2027-03-01 16:00     0h
+    paint  2027-03-03 08:30  2027-03-03 10:00  2027-03-03 08:30  2027-03-03 10:00     0h
 
     """
 

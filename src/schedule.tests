@@ -53,3 +53,23 @@ test "work or a lag that its calendar has no time for is refused" {
     site([task("a", "always", 1), task("b", "always", 1)], [wait])
   ) fails :out_of_time("b")
 }
+
+// The concrete can slip until Monday at 08:00. The plumbers can't use any of that, since their next
+// working minute is on Monday itself.
+test "slack is in a task's own minutes, and a weekend gives it only to those who work then" {
+  schedule = Schedule.of(bathroom())
+  expect schedule.tasks.map(dates => dates.slack) == [0, 15 * 60, 0]
+  expect schedule.tasks[1].latest == span("2027-03-05 08:00", "2027-03-08 08:00")
+}
+
+test "a task that only has a link from its start can't run past the finish" {
+  tasks = [task("long", "painters", 16), task("short", "painters", 1)]
+  schedule = Schedule.of(site(tasks, [Link { from: "long", to: "short", kind: :start_to_start }]))
+  expect schedule.tasks.map(dates => dates.slack) == [0, 15 * 60]
+}
+
+test "a milestone's slack is the working time until its latest date" {
+  schedule = Schedule.of(site([task("cure", "always", 24), task("sign", "painters", 0)]))
+  expect schedule.tasks[1].latest == span("2027-03-02 08:00", "2027-03-02 08:00")
+  expect schedule.tasks[1].slack == 8 * 60
+}
