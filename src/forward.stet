@@ -1,14 +1,15 @@
 // Finds the earliest dates. Each task begins as early as the project does, and then each link
 // pushes it just as far as it has to.
 import ./clock { Time }
-import ./network { Network, Point }
+import ./network { Cause, Network, Point }
 import ./placing { Span, first_after, first_span }
 import ./project { Problem }
 
-pub data Earliest { spans: List<Span> }
+// A task's cause is whatever pushed it last.
+pub data Earliest { spans: List<Span>, causes: List<Cause> }
 
 pub fn earliest(network: Network) -> Earliest {
-  var dates = Earliest { spans: [] }
+  var dates = Earliest { spans: [], causes: List.filled(network.nodes.size, :project_start) }
   for task in 0..network.nodes.size {
     dates.spans.push(first_fit(network, Point { task, end: :start }, network.start))
   }
@@ -22,14 +23,15 @@ fn Earliest.follow_links(edit self, network: Network) {
     from = network.time_of(@spans, edge.from)
     limit = first_after(network.calendars[edge.calendar], from, edge.lag)
       else fail Problem.out_of_time(network.nodes[edge.to.task].name)
-    @push(network, edge.to, limit)
+    @push(network, edge.to, limit, :link(edge))
   }
 }
 
 // Moves a task, if that's needed for `point` to be at `limit` or later.
-fn Earliest.push(edit self, network: Network, point: Point, limit: Time) {
+fn Earliest.push(edit self, network: Network, point: Point, limit: Time, cause: Cause) {
   if @spans[point.task].at(point.end) >= limit { return }
   @spans[point.task] = first_fit(network, point, limit)
+  @causes[point.task] = cause
 }
 
 fn first_fit(network: Network, point: Point, limit: Time) -> Span {

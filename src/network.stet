@@ -15,6 +15,9 @@ pub data Node { name: Text, calendar: Size, minutes: Minutes }
 // `link` is its index among the project's links.
 pub data Edge { link: Size, from: Point, to: Point, lag: Lag, calendar: Size }
 
+// Why a task can't be any earlier.
+pub type Cause = project_start | link(Edge)
+
 pub type Network {
   pub readonly start: Time,
   pub readonly calendars: List<Calendar>,

@@ -4,12 +4,13 @@ pub module
 import ./backward
 import ./clock { Time }
 import ./forward
-import ./network { Network }
+import ./network { Cause, Network, Point }
 import ./placing { Span }
 import ./project { Problem, Project }
 
 pub data TaskDates {
   earliest: Span,
+  cause: Cause,  // Why it can't be any earlier.
   latest: Span,
   slack: Int,  // How many of its own working minutes it can slip before the finish moves.
 }
@@ -25,9 +26,36 @@ pub fn Schedule.of(project: Project) -> Schedule fails Problem {
   late = backward.latest(network, early.spans)
   tasks = List.filled_by(network.nodes.size, task => TaskDates {
     earliest: early.spans[task],
+    cause: early.causes[task],
     latest: late[task],
     slack: network.calendar_of(task).minutes_between(early.spans[task].start, late[task].start),
   })
 
   Schedule { finish: network.finish_of(early.spans), tasks }
+}
+
+// One end of a task, and why it can't be any earlier.
+pub data Step { point: Point, cause: Cause }
+
+pub fn Schedule.step_at(self, point: Point) -> Step {
+  Step { point, cause: @tasks[point.task].cause }
+}
+
+// Returns the step that holds this one up, or none if this is where its chain begins.
+pub fn Schedule.step_before(self, step: Step) -> Step? {
+  if step.cause is :link(edge) { @step_at(edge.from) } else { none }
+}
+
+// Explains the earliest date of a point, from the first cause to the point itself.
+pub fn Schedule.chain_to(self, point: Point) -> List<Step> {
+  var chain: List<Step> = [@step_at(point)]
+  while @step_before(chain[chain.size - 1]) is some(step) { chain.push(step) }
+  chain.reversed()
+}
+
+// Returns the chain that controls the finish. It follows causes and not slack, since a task on it
+// has slack if it can work while the next one's crew is away.
+pub fn Schedule.controlling_chain(self) -> List<Step> {
+  task = @tasks.find_last_where(dates => dates.earliest.finish == @finish) else return []
+  @chain_to(Point { task, end: :finish })
 }

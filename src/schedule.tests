@@ -73,3 +73,21 @@ test "a milestone's slack is the working time until its latest date" {
   expect schedule.tasks[1].latest == span("2027-03-02 08:00", "2027-03-02 08:00")
   expect schedule.tasks[1].slack == 8 * 60
 }
+
+fn names_in(project: Project, chain: [Step]) -> List<Text> {
+  chain.map(step => project.tasks[step.point.task].name)
+}
+
+test "the chain runs through a task that has slack, and past one that doesn't matter" {
+  var project = bathroom()
+  project.tasks.push(task("sand", "painters", 8))
+  project.links.insert(0, link("sand", "paint"))
+  expect names_in(project, Schedule.of(project).controlling_chain()) == ["pipes", "cure", "paint"]
+}
+
+test "a link that the project's start overrides isn't in the chain" {
+  lead = Link { from: "a", to: "b", lag: -600 }
+  project = site([task("a", "painters", 1), task("b", "painters", 8)], [lead])
+  expect Schedule.of(project).controlling_chain()
+    == [Step { point: Point { task: 1, end: :finish }, cause: :project_start }]
+}
