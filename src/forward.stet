@@ -1,5 +1,5 @@
-// Finds the earliest dates. Each task begins as early as the project does, and then each link
-// pushes it just as far as it has to.
+// Finds the earliest dates. Each task begins as early as the project does, and then each fixed date
+// and link pushes it just as far as it has to.
 import ./clock { Time }
 import ./network { Cause, Network, Point }
 import ./placing { Span, first_after, first_span }
@@ -12,6 +12,10 @@ pub fn earliest(network: Network) -> Earliest {
   var dates = Earliest { spans: [], causes: List.filled(network.nodes.size, :project_start) }
   for task in 0..network.nodes.size {
     dates.spans.push(first_fit(network, Point { task, end: :start }, network.start))
+  }
+
+  for pin in network.pins {
+    if pin.rule.forbids_earlier { dates.push(network, pin.point(), pin.at, :fixed_date(pin)) }
   }
 
   dates.follow_links(network)

@@ -9,6 +9,7 @@ import ./project { Project }
 import ./report
 import ./schedule { Schedule }
 
+const exit_conflict: u8 = 1
 const exit_bad_input: u8 = 2
 const exit_lost_output: u8 = 3
 
@@ -35,5 +36,5 @@ fn main() -> u8 {
     return complain(exit_lost_output, "the output is incomplete: {e}")
   }
 
-  0
+  if schedule.conflicts.is_empty() { 0 } else { exit_conflict }
 }

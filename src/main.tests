@@ -54,3 +54,12 @@ test "bad input is refused, with the place and the reason" with scenarios {
       == refusal("the links form a loop: prime -> prime")
   })
 }
+
+test "a conflict is printed with the schedule, and the exit code is 1" with scenarios {
+  deadline = `"fixed_dates": [{"task": "paint", "rule": "finish_by", "at": "2027-03-02 12:00"}],`
+  with_tool(() => {
+    run = run_with(`"links"`, deadline + `"links"`)
+    expect run.exit_code == 1 and run.stdout.starts_with("Finish: 2027-03-03 10:00")
+    expect run.stdout.contains("Conflict: paint must finish by 2027-03-02 12:00")
+  })
+}

@@ -5,7 +5,7 @@ import graph
 import ./calendar { Calendar }
 import ./clock { Minutes, Time }
 import ./placing { End, Lag, Span }
-import ./project { Link, Problem, Project }
+import ./project { Link, Problem, Project, Rule }
 
 // One end of a task, which is given by its index in the project.
 pub data Point { task: Size, end: End }
@@ -15,13 +15,19 @@ pub data Node { name: Text, calendar: Size, minutes: Minutes }
 // `link` is its index among the project's links.
 pub data Edge { link: Size, from: Point, to: Point, lag: Lag, calendar: Size }
 
+// A fixed date.
+pub data Pin { task: Size, rule: Rule, at: Time }
+
+pub fn Pin.point(self) -> Point { Point { task: @task, end: @rule.end } }
+
 // Why a task can't be any earlier.
-pub type Cause = project_start | link(Edge)
+pub type Cause = project_start | fixed_date(Pin) | link(Edge)
 
 pub type Network {
   pub readonly start: Time,
   pub readonly calendars: List<Calendar>,
   pub readonly nodes: List<Node>,
+  pub readonly pins: List<Pin>,
 
   // All the edges into a task come before any edge out of it, so one pass settles every date.
   pub readonly edges: List<Edge>,
@@ -36,11 +42,17 @@ pub fn Network.of(project: Project) -> Network fails Problem {
     minutes: task.minutes,
   })
 
+  pins = project.fixed_dates.map(date => Pin {
+    task: names.task(date.task),
+    rule: date.rule,
+    at: date.at,
+  })
+
   var edges = List<Edge>()
   for index, link in project.links { edges.push(edge_of(index, link, names, nodes)) }
   ranks = rank(nodes, edges)
   edges.sort_by(edge => ranks[edge.to.task])
-  Network { start: project.start, calendars, nodes, edges }
+  Network { start: project.start, calendars, nodes, pins, edges }
 }
 
 pub fn Network.calendar_of(self, task: Size) -> read Calendar { @calendars[@nodes[task].calendar] }

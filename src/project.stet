@@ -12,6 +12,7 @@ pub data Project {
   calendars: List<WorkingTime>,
   tasks: List<Task>,
   links: List<Link> = [],
+  fixed_dates: List<FixedDate> = [],
 }
 
 pub Project is Json
@@ -35,6 +36,18 @@ pub table LinkKind | from_end: End | to_end: End {
   start_to_start   | :start        | :start
   finish_to_finish | :finish       | :finish
   start_to_finish  | :start        | :finish
+}
+
+pub data FixedDate { task: Text, rule: Rule, at: Time }
+
+// A rule that forbids an earlier time moves its task. One that forbids a later time can be missed.
+pub table Rule      | end: End | forbids_earlier: Bool | forbids_later: Bool {
+  start_not_before  | :start   | true                  | false
+  start_on          | :start   | true                  | true
+  start_by          | :start   | false                 | true
+  finish_not_before | :finish  | true                  | false
+  finish_on         | :finish  | true                  | true
+  finish_by         | :finish  | false                 | true
 }
 
 // Why a project has no schedule at all.

@@ -1,8 +1,10 @@
 // Writes a schedule for a person to read.
 pub module
 
+import printf
 import unicode
-import ./network { Cause, Edge }
+import ./conflicts { Conflict }
+import ./network { Edge, Point }
 import ./project { Project }
 import ./schedule { Schedule, Step }
 
@@ -14,7 +16,49 @@ pub fn text(project: Project, schedule: Schedule) -> Text {
     report.add("\nThe chain that controls the finish:\n{chain_table(project, schedule, chain)}")
   }
 
+  var explained = Set.of(chain.map(step => step.point))
+  for conflict in schedule.conflicts {
+    report.add(
+      "\nConflict: {printf.replace_control_chars(headline(project, schedule, conflict))}\n"
+    )
+    report.add(explanation(project, schedule, conflict.point(), edit explained))
+  }
+
   report
+}
+
+fn headline(project: Project, schedule: Schedule, conflict: Conflict) -> Text {
+  point = conflict.point()
+  name = project.tasks[point.task].name
+  actual = schedule.tasks[point.task].earliest.at(point.end)
+  match conflict {
+    :missed_date(pin) => {
+      "{name} must {pin.rule.name.replace("_", " ")} {pin.at}, but its {point.end} is {actual}."
+    }
+  }
+}
+
+// Shows the chain to a point, back to the first step that's been explained already. Otherwise a
+// long chain with a missed date on each task would be printed once for each of them.
+fn explanation(
+  project: Project,
+  schedule: Schedule,
+  point: Point,
+  edit explained: Set<Point>,
+) -> Text {
+  var chain: List<Step> = [schedule.step_at(point)], note = ""
+  explained.add(point)
+  while schedule.step_before(chain[chain.size - 1]) is some(step) {
+    chain.push(step)
+    if explained.has(step.point) {
+      if schedule.step_before(step) is not none { note = "  (the chain begins as above)\n" }
+      break
+    }
+
+    explained.add(step.point)
+  }
+
+  note + chain_table(project, schedule, chain.reversed())
 }
 
 fn task_table(project: Project, schedule: Schedule) -> Text {
@@ -44,12 +88,17 @@ fn chain_table(project: Project, schedule: Schedule, chain: [Step]) -> Text {
 fn step_row(project: Project, schedule: Schedule, step: Step) -> List<Text> {
   span = schedule.tasks[step.point.task].earliest
   name = project.tasks[step.point.task].name
-  ["  {name}", "{span.start} to {span.finish}", reason(project, step.cause)]
+  ["  {name}", "{span.start} to {span.finish}", reason(project, schedule, step)]
 }
 
-fn reason(project: Project, cause: Cause) -> Text {
-  match cause {
+fn reason(project: Project, schedule: Schedule, step: Step) -> Text {
+  match step.cause {
     :project_start => "can't start before the project does"
+    :fixed_date(pin) => {
+      limit = "can't {pin.rule.end} before {pin.at}"
+      if schedule.tasks[pin.task].earliest.at(pin.rule.end) == pin.at { return limit }
+      "{limit}, which its calendar ({project.tasks[pin.task].calendar}) doesn't allow"
+    }
     :link(edge) => "can't {edge.to.end} until {link_event(project, edge)}"
   }
 }

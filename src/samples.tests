@@ -3,7 +3,7 @@ import time
 import ./calendar { Calendar }
 import ./clock { Time }
 import ./placing { Span }
-import ./project { Link, Project, Task, WorkingTime }
+import ./project { FixedDate, Link, Project, Rule, Task, WorkingTime }
 import ./week { Hours, Shift, Weekday }
 
 pub fn at(text: Str) -> Time { Time.read(text) else panic("that's a time") }
@@ -26,6 +26,10 @@ pub fn task(name: Str, calendar: Str, hours: Int) -> Task {
 }
 
 pub fn link(from: Str, to: Str) -> Link { Link { from, to } }
+
+pub fn fixed(name: Str, rule: Rule, when: Str) -> FixedDate {
+  FixedDate { task: name, rule, at: at(when) }
+}
 
 // A project that starts on a Monday. Painters work 8 hours a day, and plumbers 10 until Thursday.
 pub fn site(tasks: [Task], links: [Link] = []) -> Project {

@@ -3,6 +3,7 @@ pub module
 
 import ./backward
 import ./clock { Time }
+import ./conflicts { Conflict }
 import ./forward
 import ./network { Cause, Network, Point }
 import ./placing { Span }
@@ -18,6 +19,7 @@ pub data TaskDates {
 pub type Schedule {
   pub readonly finish: Time,
   pub readonly tasks: List<TaskDates>,  // In the order of the project's tasks.
+  pub readonly conflicts: List<Conflict>,
 }
 
 pub fn Schedule.of(project: Project) -> Schedule fails Problem {
@@ -31,7 +33,11 @@ pub fn Schedule.of(project: Project) -> Schedule fails Problem {
     slack: network.calendar_of(task).minutes_between(early.spans[task].start, late[task].start),
   })
 
-  Schedule { finish: network.finish_of(early.spans), tasks }
+  Schedule {
+    finish: network.finish_of(early.spans),
+    tasks,
+    conflicts: conflicts.find(network, early.spans),
+  }
 }
 
 // One end of a task, and why it can't be any earlier.

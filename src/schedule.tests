@@ -1,6 +1,6 @@
 // Projects start on Monday, 2027-03-01, so the 5th is a Friday and the 8th is the next Monday.
 import ./project { Link, LinkKind }
-import ./samples { at, link, site, span, task }
+import ./samples { at, fixed, link, site, span, task }
 
 // The plumbers finish on Thursday, and the concrete cures until Sunday.
 fn bathroom() -> Project {
@@ -90,4 +90,26 @@ test "a link that the project's start overrides isn't in the chain" {
   project = site([task("a", "painters", 1), task("b", "painters", 8)], [lead])
   expect Schedule.of(project).controlling_chain()
     == [Step { point: Point { task: 1, end: :finish }, cause: :project_start }]
+}
+
+test "a fixed date holds a task back, and begins the chain" {
+  project = Project { ..bathroom(), fixed_dates: [fixed("cure", :finish_on, "2027-03-08 10:00")] }
+  schedule = Schedule.of(project)
+  expect schedule.tasks[1].earliest == span("2027-03-05 10:00", "2027-03-08 10:00")
+  expect schedule.conflicts.is_empty()
+  expect names_in(project, schedule.controlling_chain()) == ["cure", "paint"]
+}
+
+test "a date can be met to the minute, and one that's missed moves nothing" {
+  dates = [
+    fixed("paint", :finish_by, "2027-03-09 12:00"),
+    fixed("paint", :finish_by, "2027-03-09 11:59"),
+  ]
+
+  project = Project { ..bathroom(), fixed_dates: dates }
+  schedule = Schedule.of(project)
+  expect schedule.finish == at("2027-03-09 12:00")
+  expect schedule.conflicts is [:missed_date(pin)] and pin.at == dates[1].at
+  expect names_in(project, schedule.chain_to(schedule.conflicts[0].point()))
+    == ["pipes", "cure", "paint"]
 }

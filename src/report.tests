@@ -1,0 +1,61 @@
+import ./project { FixedDate, Link }
+import ./samples { fixed, link, site, task }
+
+// Returns the report from its first conflict on.
+fn conflicts_in(project: Project) -> Text {
+  report = text(project, Schedule.of(project))
+  report[report.find_bytes("Conflict: ") else report.size..]
+}
+
+// A long task sets the finish, so a, b and c aren't on the controlling chain.
+fn side_job(fixed_dates: [FixedDate]) -> Project {
+  tasks = ["a", "b", "c"].map(name => task(name, "painters", 4)) + [task("long", "always", 999)]
+  lead = Link { from: "b", to: "c", lag: -60 }
+  Project { ..site(tasks, [link("a", "b"), lead]), fixed_dates }
+}
+
+test "a missed date is traced to its cause, and no chain is repeated in full" {
+  dates = [fixed("c", :finish_by, "2027-03-01 17:00"), fixed("c", :finish_on, "2027-03-02 09:00")]
+  expect conflicts_in(side_job(dates)) == """
+    Conflict: c must finish by 2027-03-01 17:00, but its finish is 2027-03-02 11:00.
+      a  2027-03-01 08:00 to 2027-03-01 12:00  can't start before the project does
+      b  2027-03-01 13:00 to 2027-03-01 17:00  can't start until a finishes
+      c  2027-03-01 16:00 to 2027-03-02 11:00  can't start until 1h (painters) before b finishes
+
+    Conflict: c must finish on 2027-03-02 09:00, but its finish is 2027-03-02 11:00.
+      (the chain begins as above)
+      b  2027-03-01 13:00 to 2027-03-01 17:00  can't start until a finishes
+      c  2027-03-01 16:00 to 2027-03-02 11:00  can't start until 1h (painters) before b finishes
+
+    """
+}
+
+test "a date on a day off is blamed on the calendar" {
+  expect conflicts_in(side_job([fixed("c", :start_on, "2027-03-06 09:00")])) == """
+    Conflict: c must start on 2027-03-06 09:00, but its start is 2027-03-08 08:00.
+      c  2027-03-08 08:00 to 2027-03-08 12:00  can't start before 2027-03-06 09:00, which its calendar (painters) doesn't allow
+
+    """
+}
+
+test "a date that another date rules out is blamed on that one" {
+  dates = [
+    fixed("a", :start_by, "2027-03-02 08:00"),
+    fixed("a", :start_not_before, "2027-03-03 08:00"),
+  ]
+  expect conflicts_in(side_job(dates)) == """
+    Conflict: a must start by 2027-03-02 08:00, but its start is 2027-03-03 08:00.
+      a  2027-03-03 08:00 to 2027-03-03 12:00  can't start before 2027-03-03 08:00
+
+    """
+}
+
+test "a name can't control the terminal" {
+  name = "a\u{1b}[2J"
+  project = Project {
+    ..site([task(name, "always", 1)]),
+    fixed_dates: [fixed(name, :finish_by, "2027-03-01 08:00")],
+  }
+
+  expect not text(project, Schedule.of(project)).has(0x1b)
+}
