@@ -18,3 +18,11 @@
 5. No task could be any earlier than its earliest dates.
 6. What has already happened isn't moved, and no work that's left is planned in the past.
 7. The chain that I'm shown really controls the finish: each step is held by the one before it.
+
+## Other rules
+- A finished task keeps its recorded dates, even if they don't match its duration or its calendar.
+  Minutes done aren't compared with the calendar either, since people work overtime.
+- A link or a fixed date on the start of a task that has started also holds back the rest of its work.
+- A started task has to have some minutes left.
+- If several things hold a task equally, the chain shows one of them. If several tasks finish last,
+  it leads to the one that's listed last.

@@ -10,8 +10,14 @@ import ./placing { Span, last_before, last_span }
 pub fn latest(network: Network, early: [Span]) -> List<Span> {
   finish = network.finish_of(early)
   var spans = List<Span>()
-  for task in 0..network.nodes.size {
-    spans.push(last_fit(network, Point { task, end: :finish }, finish))
+  for task, span in early {
+    spans.push(
+      if network.is_finished(task) {
+        span
+      } else {
+        last_fit(network, Point { task, end: :finish }, finish)
+      }
+    )
   }
 
   follow_links_back(network, edit spans)
@@ -20,7 +26,8 @@ pub fn latest(network: Network, early: [Span]) -> List<Span> {
 
 fn follow_links_back(network: Network, edit spans: List<Span>) {
   for edge in reverse network.edges {
-    to = network.time_of(spans, edge.to)
+    if network.is_finished(edge.to.task) or network.recorded(edge.from) is not none { continue }
+    to = spans[edge.to.task].at(edge.to.end)
     limit = last_before(network.calendars[edge.calendar], to, edge.lag)
       else panic("the earliest dates keep this link")
     pull(network, edit spans, edge.from, limit)

@@ -1,5 +1,8 @@
 // Finds the earliest dates. Each task begins as early as the project does, and then each fixed date
 // and link pushes it just as far as it has to.
+//
+// A task that has started is placed by the work that it has left, so a link to its start holds back
+// the rest of its work. A task that has finished never moves.
 import ./clock { Time }
 import ./network { Cause, Network, Point }
 import ./placing { Span, first_after, first_span }
@@ -9,13 +12,22 @@ import ./project { Problem }
 pub data Earliest { spans: List<Span>, causes: List<Cause> }
 
 pub fn earliest(network: Network) -> Earliest {
-  var dates = Earliest { spans: [], causes: List.filled(network.nodes.size, :project_start) }
-  for task in 0..network.nodes.size {
-    dates.spans.push(first_fit(network, Point { task, end: :start }, network.start))
+  var dates = Earliest { spans: [], causes: [] }
+  opening: Cause = if network.now > network.start { :status_date } else { :project_start }
+  for task, node in network.nodes {
+    if node.progress is :finished(span) {
+      dates.spans.push(span)
+      dates.causes.push(:recorded)
+    } else {
+      dates.spans.push(first_fit(network, Point { task, end: :start }, network.now))
+      dates.causes.push(opening)
+    }
   }
 
   for pin in network.pins {
-    if pin.rule.forbids_earlier { dates.push(network, pin.point(), pin.at, :fixed_date(pin)) }
+    if pin.rule.forbids_earlier and not network.is_finished(pin.task) {
+      dates.push(network, pin.point(), pin.at, :fixed_date(pin))
+    }
   }
 
   dates.follow_links(network)
@@ -24,6 +36,7 @@ pub fn earliest(network: Network) -> Earliest {
 
 fn Earliest.follow_links(edit self, network: Network) {
   for edge in network.edges {
+    if network.is_finished(edge.to.task) { continue }
     from = network.time_of(@spans, edge.from)
     limit = first_after(network.calendars[edge.calendar], from, edge.lag)
       else fail Problem.out_of_time(network.nodes[edge.to.task].name)

@@ -25,7 +25,7 @@ test "a project is read from a file or from standard input" with scenarios {
     paint  2027-03-03 08:30  2027-03-03 10:00  2027-03-03 08:30  2027-03-03 10:00     0h
 
     The chain that controls the finish:
-      prime  2027-03-01 08:00 to 2027-03-01 16:00  can't start before the project does
+      prime  2027-03-01 08:00 to 2027-03-01 16:00  can't start before the project starts
       paint  2027-03-03 08:30 to 2027-03-03 10:00  can't start until 30m (painters) after prime finishes
 
     """

@@ -5,12 +5,13 @@ import graph
 import ./calendar { Calendar }
 import ./clock { Minutes, Time }
 import ./placing { End, Lag, Span }
-import ./project { Link, Problem, Project, Rule }
+import ./project { Link, Problem, Progress, ProgressFault, Project, Rule, Task }
 
 // One end of a task, which is given by its index in the project.
 pub data Point { task: Size, end: End }
 
-pub data Node { name: Text, calendar: Size, minutes: Minutes }
+// `minutes` is the work that's left.
+pub data Node { name: Text, calendar: Size, minutes: Minutes, progress: Progress }
 
 // `link` is its index among the project's links.
 pub data Edge { link: Size, from: Point, to: Point, lag: Lag, calendar: Size }
@@ -21,10 +22,18 @@ pub data Pin { task: Size, rule: Rule, at: Time }
 pub fn Pin.point(self) -> Point { Point { task: @task, end: @rule.end } }
 
 // Why a task can't be any earlier.
-pub type Cause = project_start | fixed_date(Pin) | link(Edge)
+pub type Cause =
+  | project_start
+  | status_date
+  | recorded  // It has already happened.
+  | fixed_date(Pin)
+  | link(Edge)
 
 pub type Network {
   pub readonly start: Time,
+
+  // No work is planned before this. It's the later of the start and the status date.
+  pub readonly now: Time,
   pub readonly calendars: List<Calendar>,
   pub readonly nodes: List<Node>,
   pub readonly pins: List<Pin>,
@@ -39,7 +48,8 @@ pub fn Network.of(project: Project) -> Network fails Problem {
   nodes = project.tasks.map(task => Node {
     name: task.name,
     calendar: names.calendar(task.calendar),
-    minutes: task.minutes,
+    minutes: minutes_left(task, project.status_date),
+    progress: task.progress,
   })
 
   pins = project.fixed_dates.map(date => Pin {
@@ -52,19 +62,58 @@ pub fn Network.of(project: Project) -> Network fails Problem {
   for index, link in project.links { edges.push(edge_of(index, link, names, nodes)) }
   ranks = rank(nodes, edges)
   edges.sort_by(edge => ranks[edge.to.task])
-  Network { start: project.start, calendars, nodes, pins, edges }
+  now = if project.status_date is some(date) and date > project.start {
+    date
+  } else {
+    project.start
+  }
+
+  Network { start: project.start, now, calendars, nodes, pins, edges }
 }
 
 pub fn Network.calendar_of(self, task: Size) -> read Calendar { @calendars[@nodes[task].calendar] }
 
-// Returns the time of a point, given a span for each task.
+pub fn Network.is_finished(self, task: Size) -> Bool { @nodes[task].progress is :finished(_) }
+
+// Returns when a point happened, or none if it hasn't yet.
+pub fn Network.recorded(self, point: Point) -> Time? {
+  @nodes[point.task].progress.recorded(point.end)
+}
+
+// Returns the time of a point, given a span for the work that's left of each task.
 pub fn Network.time_of(self, spans: [Span], point: Point) -> Time {
-  spans[point.task].at(point.end)
+  @recorded(point) else spans[point.task].at(point.end)
 }
 
 // Returns when the last task finishes. A project with no tasks finishes as it starts.
 pub fn Network.finish_of(self, spans: [Span]) -> Time {
   spans.max_by(span => span.finish.minute)?.finish else @start
+}
+
+fn minutes_left(task: Task, status_date: Time?) -> Minutes {
+  if progress_fault(task, status_date) is some(fault) {
+    fail Problem.bad_progress(task.name, fault)
+  }
+
+  match task.progress {
+    :not_started => task.minutes
+    :started(started) => task.minutes - started.minutes_done
+    :finished(_) => 0
+  }
+}
+
+// Progress isn't compared with the calendar, since people do work overtime.
+fn progress_fault(task: Task, status_date: Time?) -> ProgressFault? {
+  start = try task.progress.recorded(:start)
+  latest = task.progress.recorded(:finish) else start
+  limit = status_date else return :no_status_date
+  if latest < start { return :backward }
+  if latest > limit { return :in_the_future }
+  if task.progress is :started(started) and started.minutes_done >= task.minutes {
+    return :no_work_left
+  }
+
+  none
 }
 
 fn edge_of(index: Size, link: Link, names: Names, nodes: [Node]) -> Edge {

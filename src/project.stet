@@ -4,11 +4,12 @@ pub module
 import json { Json }
 import ./calendar { Exception }
 import ./clock { Minutes, Time }
-import ./placing { End, Lag }
+import ./placing { End, Lag, Span }
 import ./week { Shift }
 
 pub data Project {
   start: Time,
+  status_date: Time? = none,  // When progress was taken. No work is planned before it.
   calendars: List<WorkingTime>,
   tasks: List<Task>,
   links: List<Link> = [],
@@ -20,7 +21,22 @@ pub Project is Json
 pub data WorkingTime { name: Text, shifts: List<Shift>, exceptions: List<Exception> = [] }
 
 // A task of no minutes is a milestone.
-pub data Task { name: Text, calendar: Text, minutes: Minutes }
+pub data Task { name: Text, calendar: Text, minutes: Minutes, progress: Progress = :not_started }
+
+pub type Progress = not_started | started(Started) | finished(Span)
+
+pub data Started { start: Time, minutes_done: Minutes }
+
+pub Progress is Json { tag = :member("state") }
+
+// Returns when this end of a task happened, or none if it hasn't yet.
+pub fn Progress.recorded(self, end: End) -> Time? {
+  match self {
+    :not_started => none
+    :started(started) => if end is :start { started.start } else { none }
+    :finished(span) => span.at(end)
+  }
+}
 
 // One end of `to` comes at least `lag` working minutes after one end of `from`.
 pub data Link {
@@ -56,8 +72,16 @@ pub type Problem =
   | duplicate_task(Text)
   | unknown_calendar(Text)
   | unknown_task(Text)
+  | bad_progress(Text, ProgressFault)
   | link_loop(List<Text>)  // Each task is linked to the next, and the last to the first.
   | out_of_time(Text)  // This task, or a lag before it, needs working time that its calendar lacks.
+
+pub table ProgressFault | message: Str {
+  no_status_date        | "has progress, so the project needs a status_date"
+  in_the_future         | "has progress that's after the status date"
+  backward              | "finished before it started"
+  no_work_left          | "has no minutes left, so it needs a finish or more minutes"
+}
 
 pub Problem is Shown {
   fn text(self) -> Text {
@@ -66,6 +90,7 @@ pub Problem is Shown {
       :duplicate_task(name) => "two tasks are named \"{name}\""
       :unknown_calendar(name) => "no calendar is named \"{name}\""
       :unknown_task(name) => "no task is named \"{name}\""
+      :bad_progress(name, fault) => "\"{name}\" {fault.message}"
       :link_loop(names) => "the links form a loop: {names.join(" -> ")} -> {names[0]}"
       :out_of_time(name) => "a calendar runs out of working time before \"{name}\" can finish"
     }

@@ -5,7 +5,8 @@ import printf
 import unicode
 import ./conflicts { Conflict }
 import ./network { Edge, Point }
-import ./project { Project }
+import ./placing { End }
+import ./project { Project, Task }
 import ./schedule { Schedule, Step }
 
 // `schedule` has to be the one that was made from `project`.
@@ -28,14 +29,12 @@ pub fn text(project: Project, schedule: Schedule) -> Text {
 }
 
 fn headline(project: Project, schedule: Schedule, conflict: Conflict) -> Text {
-  point = conflict.point()
-  name = project.tasks[point.task].name
-  actual = schedule.tasks[point.task].earliest.at(point.end)
-  match conflict {
-    :missed_date(pin) => {
-      "{name} must {pin.rule.name.replace("_", " ")} {pin.at}, but its {point.end} is {actual}."
-    }
+  (point, rule) = match conflict {
+    :missed_date(pin) => (pin.point(), "must {pin.rule.name.replace("_", " ")} {pin.at}")
+    :broken_link(edge) => (edge.to, "can't {edge.to.end} until {link_event(project, edge)}")
   }
+
+  "{project.tasks[point.task].name} {rule}, but its {point.end} is {schedule.time_of(point)}."
 }
 
 // Shows the chain to a point, back to the first step that's been explained already. Otherwise a
@@ -74,10 +73,21 @@ fn task_table(project: Project, schedule: Schedule) -> Text {
       "{dates.latest.start}",
       "{dates.latest.finish}",
       amount(dates.slack),
+      remark(project.tasks[index]),
     ])
   }
 
   unicode.format_table(rows, [:left, :left, :left, :left, :left, :right])
+}
+
+fn remark(task: Task) -> Text {
+  match task.progress {
+    :not_started => ""
+    :started(started) => {
+      "the last {amount(task.minutes - started.minutes_done)} of a task that started {started.start}"
+    }
+    :finished(_) => "finished"
+  }
 }
 
 fn chain_table(project: Project, schedule: Schedule, chain: [Step]) -> Text {
@@ -92,15 +102,22 @@ fn step_row(project: Project, schedule: Schedule, step: Step) -> List<Text> {
 }
 
 fn reason(project: Project, schedule: Schedule, step: Step) -> Text {
+  task = project.tasks[step.point.task]
   match step.cause {
-    :project_start => "can't start before the project does"
+    :project_start => "{cannot(task, :start)} before the project starts"
+    :status_date => "{cannot(task, :start)} before the status date"
+    :recorded => "its {step.point.end} was recorded as {schedule.time_of(step.point)}"
     :fixed_date(pin) => {
-      limit = "can't {pin.rule.end} before {pin.at}"
+      limit = "{cannot(task, pin.rule.end)} before {pin.at}"
       if schedule.tasks[pin.task].earliest.at(pin.rule.end) == pin.at { return limit }
-      "{limit}, which its calendar ({project.tasks[pin.task].calendar}) doesn't allow"
+      "{limit}, which its calendar ({task.calendar}) doesn't allow"
     }
-    :link(edge) => "can't {edge.to.end} until {link_event(project, edge)}"
+    :link(edge) => "{cannot(task, edge.to.end)} until {link_event(project, edge)}"
   }
+}
+
+fn cannot(task: Task, end: End) -> Text {
+  if end is :start and task.progress is :started(_) { "can't resume" } else { "can't {end}" }
 }
 
 // Returns what a link waits for, such as "2h (painters) after prime finishes".

@@ -1,5 +1,5 @@
 import ./project { FixedDate, Link }
-import ./samples { fixed, link, site, task }
+import ./samples { at, fixed, link, site, started, task }
 
 // Returns the report from its first conflict on.
 fn conflicts_in(project: Project) -> Text {
@@ -18,7 +18,7 @@ test "a missed date is traced to its cause, and no chain is repeated in full" {
   dates = [fixed("c", :finish_by, "2027-03-01 17:00"), fixed("c", :finish_on, "2027-03-02 09:00")]
   expect conflicts_in(side_job(dates)) == """
     Conflict: c must finish by 2027-03-01 17:00, but its finish is 2027-03-02 11:00.
-      a  2027-03-01 08:00 to 2027-03-01 12:00  can't start before the project does
+      a  2027-03-01 08:00 to 2027-03-01 12:00  can't start before the project starts
       b  2027-03-01 13:00 to 2027-03-01 17:00  can't start until a finishes
       c  2027-03-01 16:00 to 2027-03-02 11:00  can't start until 1h (painters) before b finishes
 
@@ -58,4 +58,16 @@ test "a name can't control the terminal" {
   }
 
   expect not text(project, Schedule.of(project)).has(0x1b)
+}
+
+test "a link that progress has broken is explained" {
+  var project = Project { ..side_job([]), status_date: at("2027-03-02 08:00") }
+  project.tasks[1].progress = started("2027-03-01 09:00", 1)
+  expect text(project, Schedule.of(project))
+    .contains("the last 3h of a task that started 2027-03-01 09:00\n")
+  expect conflicts_in(project) == """
+    Conflict: b can't start until a finishes, but its start is 2027-03-01 09:00.
+      a  2027-03-02 08:00 to 2027-03-02 12:00  can't start before the status date
+
+    """
 }

@@ -3,7 +3,7 @@ import time
 import ./calendar { Calendar }
 import ./clock { Time }
 import ./placing { Span }
-import ./project { FixedDate, Link, Project, Rule, Task, WorkingTime }
+import ./project { FixedDate, Link, Progress, Project, Rule, Started, Task, WorkingTime }
 import ./week { Hours, Shift, Weekday }
 
 pub fn at(text: Str) -> Time { Time.read(text) else panic("that's a time") }
@@ -29,6 +29,10 @@ pub fn link(from: Str, to: Str) -> Link { Link { from, to } }
 
 pub fn fixed(name: Str, rule: Rule, when: Str) -> FixedDate {
   FixedDate { task: name, rule, at: at(when) }
+}
+
+pub fn started(start: Str, hours_done: Int) -> Progress {
+  :started(Started { start: at(start), minutes_done: hours_done * 60 })
 }
 
 // A project that starts on a Monday. Painters work 8 hours a day, and plumbers 10 until Thursday.

@@ -9,6 +9,7 @@ import ./network { Cause, Network, Point }
 import ./placing { Span }
 import ./project { Problem, Project }
 
+// The spans are those of the work that's left. A finished task has its recorded ones, and no slack.
 pub data TaskDates {
   earliest: Span,
   cause: Cause,  // Why it can't be any earlier.
@@ -20,6 +21,7 @@ pub type Schedule {
   pub readonly finish: Time,
   pub readonly tasks: List<TaskDates>,  // In the order of the project's tasks.
   pub readonly conflicts: List<Conflict>,
+  network: Network,
 }
 
 pub fn Schedule.of(project: Project) -> Schedule fails Problem {
@@ -37,6 +39,7 @@ pub fn Schedule.of(project: Project) -> Schedule fails Problem {
     finish: network.finish_of(early.spans),
     tasks,
     conflicts: conflicts.find(network, early.spans),
+    network,
   }
 }
 
@@ -44,7 +47,13 @@ pub fn Schedule.of(project: Project) -> Schedule fails Problem {
 pub data Step { point: Point, cause: Cause }
 
 pub fn Schedule.step_at(self, point: Point) -> Step {
-  Step { point, cause: @tasks[point.task].cause }
+  has_happened = @network.recorded(point) is not none
+  Step { point, cause: if has_happened { :recorded } else { @tasks[point.task].cause } }
+}
+
+// Returns when a point happened, or else its earliest date.
+pub fn Schedule.time_of(self, point: Point) -> Time {
+  @network.recorded(point) else @tasks[point.task].earliest.at(point.end)
 }
 
 // Returns the step that holds this one up, or none if this is where its chain begins.

@@ -1,6 +1,6 @@
 // Projects start on Monday, 2027-03-01, so the 5th is a Friday and the 8th is the next Monday.
-import ./project { Link, LinkKind }
-import ./samples { at, fixed, link, site, span, task }
+import ./project { Link, LinkKind, Progress }
+import ./samples { at, fixed, link, site, span, started, task }
 
 // The plumbers finish on Thursday, and the concrete cures until Sunday.
 fn bathroom() -> Project {
@@ -112,4 +112,59 @@ test "a date can be met to the minute, and one that's missed moves nothing" {
   expect schedule.conflicts is [:missed_date(pin)] and pin.at == dates[1].at
   expect names_in(project, schedule.chain_to(schedule.conflicts[0].point()))
     == ["pipes", "cure", "paint"]
+}
+
+// The bathroom on Wednesday morning.
+fn midweek(pipes: Progress, paint: Progress = :not_started) -> Project {
+  var project = Project { ..bathroom(), status_date: at("2027-03-03 09:00") }
+  project.tasks[0].progress = pipes
+  project.tasks[2].progress = paint
+  project
+}
+
+test "only the work that's left is planned, from the status date" {
+  schedule = Schedule.of(midweek(started("2027-03-01 08:00", 19)))
+  expect schedule.tasks[0].earliest == span("2027-03-03 09:00", "2027-03-08 09:00")
+  expect schedule.time_of(Point { task: 0, end: :start }) == at("2027-03-01 08:00")
+  expect schedule.controlling_chain()[0].cause is :status_date
+}
+
+test "a finished task keeps its dates, even outside its calendar" {
+  overnight = span("2027-03-01 20:00", "2027-03-02 03:00")
+  schedule = Schedule.of(midweek(:finished(overnight)))
+  expect schedule.tasks[0] is TaskDates { slack: 0, .. }
+  expect schedule.tasks[0].earliest == overnight and schedule.tasks[0].latest == overnight
+  expect schedule.tasks[1].earliest.start == at("2027-03-03 09:00")
+}
+
+test "a link from a start that has happened counts from then, and takes no slack" {
+  var project = midweek(started("2027-03-01 08:00", 38))
+  project.links[0] = Link { from: "pipes", to: "cure", kind: :start_to_start, lag: 72 * 60 }
+  schedule = Schedule.of(project)
+  expect schedule.tasks[1].earliest.start == at("2027-03-04 08:00")
+  expect schedule.controlling_chain()[0]
+    == Step { point: Point { task: 0, end: :start }, cause: :recorded }
+  expect schedule.tasks[0].slack == 32 * 60
+}
+
+test "a task that jumped its link is reported, and the rest of it waits" {
+  schedule = Schedule.of(midweek(started("2027-03-01 08:00", 38), started("2027-03-02 08:00", 4)))
+  expect schedule.conflicts is [:broken_link(edge)] and edge.link == 1
+  expect schedule.tasks[2].earliest == span("2027-03-08 08:00", "2027-03-08 17:00")
+}
+
+test "progress that can't be true is refused" {
+  expect Schedule.of(Project {
+    ..midweek(started("2027-03-01 08:00", 1)),
+    status_date: none,
+  }) fails :bad_progress("pipes", :no_status_date)
+
+  expect Schedule.of(midweek(started("2027-03-03 09:01", 1))) fails :bad_progress(_, :in_the_future)
+  expect Schedule.of(
+    midweek(:finished(span("2027-03-01 08:00", "2027-03-03 09:01")))
+  ) fails :bad_progress(_, :in_the_future)
+  expect Schedule.of(
+    midweek(:finished(span("2027-03-02 08:00", "2027-03-01 08:00")))
+  ) fails :bad_progress(_, :backward)
+  expect Schedule.of(midweek(started("2027-03-01 08:00", 39))) fails :bad_progress(_, :no_work_left)
 }
