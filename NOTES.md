@@ -5,6 +5,8 @@
   waits, unless the link names another calendar.
 - **Which gives way when a link and a fixed date disagree?** The link holds, and the date is
   reported as missed.
+- **Does a fixed date limit slack?** No: slack is measured to the finish. The latest dates do keep
+  fixed dates, and the slack up to them is given beside it where it's less.
 - **May links form a loop?** No. A loop is refused and named, even if leads or overlaps would let all
   of its links hold.
 - **Do clock changes count?** No. Times are on the site's clock and every day has 1,440 minutes, so

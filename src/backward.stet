@@ -3,7 +3,7 @@
 //
 // Nothing here can run out of time, since the earliest dates already meet every limit.
 import ./clock { Time }
-import ./network { Network, Point }
+import ./network { Edge, Network, Point }
 import ./placing { Span, last_before, last_span }
 
 // Returns the latest spans that keep every link, and don't move the finish of `early`.
@@ -24,14 +24,44 @@ pub fn latest(network: Network, early: [Span]) -> List<Span> {
   spans
 }
 
+// Pulls the latest spans back further, so that they have no conflict that `early` doesn't, and miss
+// no date by more than it does.
+pub fn without_new_conflicts(
+  network: Network,
+  early: [Span],
+  take spans: List<Span>,
+) -> List<Span> {
+  for pin in network.pins {
+    point = pin.point()
+    if pin.rule.forbids_later and network.recorded(point) is none {
+      pull(network, edit spans, point, max(pin.at, network.time_of(early, point)))
+    }
+  }
+
+  // With a lead, a task can have started before the one that it's linked to is done.
+  for edge in network.edges {
+    to = network.recorded(edge.to) else continue
+    if network.recorded(edge.from) is none and network.holds(early, edge) {
+      pull(network, edit spans, edge.from, limit_from(network, edge, to))
+    }
+  }
+
+  follow_links_back(network, edit spans)
+  spans
+}
+
 fn follow_links_back(network: Network, edit spans: List<Span>) {
   for edge in reverse network.edges {
     if network.is_finished(edge.to.task) or network.recorded(edge.from) is not none { continue }
     to = spans[edge.to.task].at(edge.to.end)
-    limit = last_before(network.calendars[edge.calendar], to, edge.lag)
-      else panic("the earliest dates keep this link")
-    pull(network, edit spans, edge.from, limit)
+    pull(network, edit spans, edge.from, limit_from(network, edge, to))
   }
+}
+
+// Returns how late the edge's `from` can be, if its `to` is at this time.
+fn limit_from(network: Network, edge: Edge, to: Time) -> Time {
+  last_before(network.calendars[edge.calendar], to, edge.lag)
+    else panic("the earliest dates keep this link")
 }
 
 // Moves a task, if that's needed for `point` to be at `limit` or earlier.

@@ -4,7 +4,7 @@ pub module
 
 import ./clock { Time }
 import ./network { Edge, Network, Pin, Point }
-import ./placing { Span, has_waited }
+import ./placing { Span }
 
 // A link is only ever broken by something that has already happened.
 pub type Conflict = missed_date(Pin) | broken_link(Edge)
@@ -19,13 +19,8 @@ pub fn Conflict.point(self) -> Point {
 
 pub fn find(network: Network, spans: [Span]) -> List<Conflict> {
   missed = network.pins.filter(pin => not is_met(pin, network.time_of(spans, pin.point())))
-  broken = network.edges.filter(edge => not holds(network, spans, edge))
+  broken = network.edges.filter(edge => not network.holds(spans, edge))
   missed.map(pin => Conflict.missed_date(pin)) + broken.map(edge => Conflict.broken_link(edge))
-}
-
-fn holds(network: Network, spans: [Span], edge: Edge) -> Bool {
-  from = network.time_of(spans, edge.from)
-  has_waited(network.calendars[edge.calendar], from, edge.lag, network.time_of(spans, edge.to))
 }
 
 fn is_met(pin: Pin, actual: Time) -> Bool {

@@ -4,7 +4,7 @@ pub module
 import graph
 import ./calendar { Calendar }
 import ./clock { Minutes, Time }
-import ./placing { End, Lag, Span }
+import ./placing { End, Lag, Span, has_waited }
 import ./project { Link, Problem, Progress, ProgressFault, Project, Rule, Task }
 
 // One end of a task, which is given by its index in the project.
@@ -83,6 +83,11 @@ pub fn Network.recorded(self, point: Point) -> Time? {
 // Returns the time of a point, given a span for the work that's left of each task.
 pub fn Network.time_of(self, spans: [Span], point: Point) -> Time {
   @recorded(point) else spans[point.task].at(point.end)
+}
+
+pub fn Network.holds(self, spans: [Span], edge: Edge) -> Bool {
+  from = @time_of(spans, edge.from)
+  has_waited(@calendars[edge.calendar], from, edge.lag, @time_of(spans, edge.to))
 }
 
 // Returns when the last task finishes. A project with no tasks finishes as it starts.

@@ -7,7 +7,7 @@ import ./conflicts { Conflict }
 import ./network { Edge, Point }
 import ./placing { End }
 import ./project { Project, Task }
-import ./schedule { Schedule, Step }
+import ./schedule { Schedule, Step, TaskDates }
 
 // `schedule` has to be the one that was made from `project`.
 pub fn text(project: Project, schedule: Schedule) -> Text {
@@ -73,21 +73,26 @@ fn task_table(project: Project, schedule: Schedule) -> Text {
       "{dates.latest.start}",
       "{dates.latest.finish}",
       amount(dates.slack),
-      remark(project.tasks[index]),
+      remarks(project.tasks[index], dates),
     ])
   }
 
   unicode.format_table(rows, [:left, :left, :left, :left, :left, :right])
 }
 
-fn remark(task: Task) -> Text {
+fn remarks(task: Task, dates: TaskDates) -> Text {
+  var parts = List<Text>()
+  if dates.safe_slack < dates.slack { parts.push("({amount(dates.safe_slack)} before a conflict)") }
   match task.progress {
-    :not_started => ""
+    :not_started => {}
     :started(started) => {
-      "the last {amount(task.minutes - started.minutes_done)} of a task that started {started.start}"
+      left = amount(task.minutes - started.minutes_done)
+      parts.push("the last {left} of a task that started {started.start}")
     }
-    :finished(_) => "finished"
+    :finished(_) => parts.push("finished")
   }
+
+  parts.join(" ")
 }
 
 fn chain_table(project: Project, schedule: Schedule, chain: [Step]) -> Text {

@@ -71,3 +71,8 @@ test "a link that progress has broken is explained" {
 
     """
 }
+
+test "slack that a fixed date cuts short says so" {
+  project = side_job([fixed("c", :finish_by, "2027-03-02 11:45")])
+  expect text(project, Schedule.of(project)).count("(45m before a conflict)") == 3
+}

@@ -13,8 +13,15 @@ import ./project { Problem, Project }
 pub data TaskDates {
   earliest: Span,
   cause: Cause,  // Why it can't be any earlier.
+
+  // As late as it can be without moving the finish, or adding to the conflicts.
   latest: Span,
-  slack: Int,  // How many of its own working minutes it can slip before the finish moves.
+
+  // How many of its own working minutes it can slip before the finish moves.
+  slack: Int,
+
+  // How many there are until its latest dates. It's less than `slack` if a fixed date comes first.
+  safe_slack: Int,
 }
 
 pub type Schedule {
@@ -28,11 +35,14 @@ pub fn Schedule.of(project: Project) -> Schedule fails Problem {
   network = Network.of(project)
   early = forward.earliest(network)
   late = backward.latest(network, early.spans)
+  safe = backward.without_new_conflicts(network, early.spans, late)
   tasks = List.filled_by(network.nodes.size, task => TaskDates {
     earliest: early.spans[task],
     cause: early.causes[task],
-    latest: late[task],
+    latest: safe[task],
     slack: network.calendar_of(task).minutes_between(early.spans[task].start, late[task].start),
+    safe_slack: network.calendar_of(task)
+      .minutes_between(early.spans[task].start, safe[task].start),
   })
 
   Schedule {

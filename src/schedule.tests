@@ -168,3 +168,27 @@ test "progress that can't be true is refused" {
   ) fails :bad_progress(_, :backward)
   expect Schedule.of(midweek(started("2027-03-01 08:00", 39))) fails :bad_progress(_, :no_work_left)
 }
+
+test "the latest dates keep a fixed date, and slack still measures to the finish" {
+  project = Project { ..bathroom(), fixed_dates: [fixed("cure", :finish_by, "2027-03-07 20:00")] }
+  cure = Schedule.of(project).tasks[1]
+  expect cure.latest == span("2027-03-04 20:00", "2027-03-07 20:00")
+  expect cure.slack == 15 * 60 and cure.safe_slack == 3 * 60
+}
+
+test "the latest dates miss a date by no more than they have to" {
+  project = Project { ..bathroom(), fixed_dates: [fixed("cure", :finish_by, "2027-03-02 08:00")] }
+  cure = Schedule.of(project).tasks[1]
+  expect cure.latest == cure.earliest and cure.safe_slack == 0
+}
+
+test "the latest dates keep a lead to a task that has already happened" {
+  var project = midweek(
+    started("2027-03-01 08:00", 38),
+    :finished(span("2027-03-03 08:00", "2027-03-03 09:00")),
+  )
+  project.links = [Link { from: "pipes", to: "paint", lag: -3 * 60 }]
+  schedule = Schedule.of(project)
+  expect schedule.conflicts.is_empty()
+  expect schedule.tasks[0].latest == span("2027-03-03 10:00", "2027-03-03 11:00")
+}
