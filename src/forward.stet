@@ -3,7 +3,7 @@
 //
 // A task that has started is placed by the work that it has left, so a link to its start holds back
 // the rest of its work. A task that has finished never moves.
-import ./clock { Time }
+import ./clock { Minutes, Time }
 import ./network { Cause, Network, Point }
 import ./placing { Span, first_after, first_span }
 import ./project { Problem }
@@ -32,6 +32,16 @@ pub fn earliest(network: Network) -> Earliest {
 
   dates.follow_links(network)
   dates
+}
+
+// Returns the spans once a task has slipped by some of its own working minutes, and has pushed
+// whatever waits for it.
+pub fn delayed(network: Network, take dates: Earliest, task: Size, minutes: Minutes) -> List<Span> {
+  limit = first_after(network.calendar_of(task), dates.spans[task].start, minutes)
+    else fail Problem.out_of_time(network.nodes[task].name)
+  dates.spans[task] = first_fit(network, Point { task, end: :start }, limit)
+  dates.follow_links(network)
+  dates.spans
 }
 
 fn Earliest.follow_links(edit self, network: Network) {

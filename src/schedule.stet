@@ -2,7 +2,7 @@
 pub module
 
 import ./backward
-import ./clock { Time }
+import ./clock { Minutes, Time }
 import ./conflicts { Conflict }
 import ./forward
 import ./network { Cause, Network, Point }
@@ -51,6 +51,15 @@ pub fn Schedule.of(project: Project) -> Schedule fails Problem {
     conflicts: conflicts.find(network, early.spans),
     network,
   }
+}
+
+// Returns the finish if one task slips by this many of its own working minutes. A task that has
+// finished can't slip.
+pub fn Schedule.finish_if_delayed(self, task: Size, minutes: Minutes) -> Time fails Problem {
+  require task < @tasks.size
+
+  if @network.is_finished(task) { return @finish }
+  @network.finish_of(forward.delayed(@network, forward.earliest(@network), task, minutes))
 }
 
 // One end of a task, and why it can't be any earlier.

@@ -192,3 +192,12 @@ test "the latest dates keep a lead to a task that has already happened" {
   expect schedule.conflicts.is_empty()
   expect schedule.tasks[0].latest == span("2027-03-03 10:00", "2027-03-03 11:00")
 }
+
+test "a delay moves the finish only once the slack is used up" {
+  schedule = Schedule.of(bathroom())
+  expect schedule.finish_if_delayed(1, 15 * 60) == at("2027-03-09 12:00")
+  expect schedule.finish_if_delayed(1, 15 * 60 + 1) == at("2027-03-09 13:01")
+
+  // One minute takes the plumbers past their weekend, and the concrete into the painters' week.
+  expect schedule.finish_if_delayed(0, 1) == at("2027-03-12 12:00")
+}
