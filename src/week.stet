@@ -40,11 +40,35 @@ pub Shift is Json
 data Run { from: Int, to: Int } where 0 <= from < to <= minutes_per_week
 
 pub type Week { runs: List<Run>, total: Int }
+  claim are_in_order(@runs)
+  claim @total == covered(@runs, minutes_per_week)
+
+pub spec fn Week.works(self, minute: Int) -> Bool {
+  any run in @runs { run.from <= minute % minutes_per_week < run.to }
+}
+
+// The lemmas at the end show that this counts the working minutes before `minute`.
+pub spec fn Week.count(self, minute: Int) -> Int {
+  opaque
+  minute / minutes_per_week * @total + covered(@runs, minute % minutes_per_week)
+}
+
+spec fn are_in_order(runs: [Run]) -> Bool {
+  every j in 0..runs.size {
+    every i in 0..j { runs[i].to <= runs[j].from }
+  }
+}
+
+spec fn covered(runs: [Run], minute: Int) -> Int {
+  runs.sum(run => min(max(minute, run.from), run.to) - run.from)
+}
 
 // Shifts may be in any order. A minute that several of them cover counts once.
 pub fn Week.of(shifts: [Shift]) -> Week {
   var runs = List<Run>()
   for run in runs_of(shifts).sorted_by(run => run.from) {
+    invariant are_in_order(runs)
+
     if runs.last() is some(last) and run.from <= last.to {
       runs[runs.size - 1] = Run { from: last.from, to: max(last.to, run.to) }
     } else {
@@ -72,22 +96,69 @@ fn runs_of(shifts: [Shift]) -> List<Run> {
 
 // Counts the working minutes before a minute of the week.
 fn worked_in(runs: [Run], minute: Int) -> Int {
+  claim result == covered(runs, minute)
+
   runs.sum(run => minute.clamp(run.from, run.to) - run.from)
 }
 
 // Counts the working minutes from the start of time up to, but not including, `minute`.
 pub fn Week.worked_before(self, minute: clock.Minute) -> Int {
+  claim result == @count(minute)
+
   minute / minutes_per_week * @total + worked_in(@runs, minute % minutes_per_week)
 }
 
 // Returns the working minute that has `count` others before it. The week must have some work.
 pub fn Week.working_minute(self, count: clock.Minutes) -> Int {
+  claim result >= 0 and @count(result) == count and @works(result)
+
   monday = count / @total * minutes_per_week
   var left = count % @total
-  for run in @runs {
-    if left < run.to - run.from { return monday + run.from + left }
+  for at, run in @runs {
+    invariant left >= 0 and left + covered(@runs[..at], minutes_per_week) == count % @total
+
+    if left < run.to - run.from {
+      proof covered_inside(@runs, at, run.from + left)
+      return monday + run.from + left
+    }
+
     left -= run.to - run.from
   }
 
   panic("the runs add up to the total")
+}
+
+proof fn covered_inside(runs: [Run], at: Int, minute: Int) {
+  require are_in_order(runs), 0 <= at < runs.size, runs[at].from <= minute < runs[at].to
+  claim covered(runs, minute) == covered(runs[..at], minutes_per_week) + minute - runs[at].from
+  prove covered(runs[..at], minute) == covered(runs[..at], minutes_per_week)
+  prove covered(runs[at + 1..], minute) == 0
+}
+
+proof fn covered_steps(runs: [Run], minute: Int) {
+  require are_in_order(runs)
+  claim covered(runs, minute + 1)
+    == covered(runs, minute) + Int(runs.any(run => run.from <= minute < run.to))
+
+  if runs.size > 0 { covered_steps(runs[..runs.size - 1], minute) }
+}
+
+pub proof fn count_steps(week: Week, minute: Int) {
+  require minute >= 0
+  claim week.count(minute + 1) == week.count(minute) + Int(week.works(minute))
+
+  covered_steps(week.runs, minute % minutes_per_week)
+  prove covered(week.runs, 0) == 0
+  cases minute % minutes_per_week == minutes_per_week - 1
+}
+
+pub proof fn count_rises(week: Week, from: Int, to: Int) {
+  require 0 <= from <= to
+  decreases to
+  claim 0 <= week.count(to) - week.count(from) <= to - from
+
+  if from < to {
+    count_rises(week, from, to - 1)
+    count_steps(week, to - 1)
+  }
 }
