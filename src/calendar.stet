@@ -37,8 +37,39 @@ data Period {
   offset: Int,         // What to add to the week's count to get the calendar's.
 }
 
-// The periods are in order, and cover all of time.
 pub type Calendar { periods: List<Period>, pub readonly total: Int }
+  claim @periods.size > 0 and @periods[@periods.size - 1].to == last_minute
+  claim are_chained(@periods, @total)
+
+pub spec fn Calendar.works(self, minute: Int) -> Bool {
+  opaque
+  any period in @periods {
+    period.from <= minute < period.to and period.week.works(minute)
+  }
+}
+
+// The working minutes before `minute`, counted one by one.
+pub spec fn Calendar.count(self, minute: Int) -> Int {
+  opaque
+  if minute <= 0 { 0 } else { @count(minute - 1) + Int(@works(minute - 1)) }
+}
+
+// Each period takes up the time and the count where the one before it left them, beginning at 0.
+spec fn are_chained(periods: [Period], total: Int) -> Bool {
+  (every j in 0..periods.size {
+    every i in 0..j { periods[i].to <= periods[j].from }
+  })
+    and (every i, period in periods {
+      period.from <= period.to
+        and period.from == (if i == 0 { 0 } else { periods[i - 1].to })
+        and period.worked_before
+          == (if i == 0 { 0 } else { periods[i - 1].count(periods[i - 1].to) })
+        and period.worked_before == period.count(period.from)
+    })
+    and total == if periods.last() is some(last) { last.count(last.to) } else { 0 }
+}
+
+spec fn Period.count(self, minute: Int) -> Int { @offset + @week.count(minute) }
 
 // Where exceptions overlap, the one that's listed later applies.
 pub fn Calendar.new(regular: [Shift], exceptions: [Exception] = []) -> Calendar {
@@ -61,8 +92,14 @@ pub fn Calendar.new(regular: [Shift], exceptions: [Exception] = []) -> Calendar 
 
 // Each week applies from the edge with the same index to the next edge.
 fn Calendar.of_periods(edges: [Minute], weeks: [Frozen<Week>]) -> Calendar {
+  proved require weeks.size > 0 and edges.size == weeks.size + 1 and edges.is_sorted()
+  proved require edges[0] == 0 and edges[weeks.size] == last_minute
+
   var periods = List<Period>(), total = 0
   for at, week in weeks {
+    invariant periods.size == at and are_chained(periods, total)
+    invariant every i, period in periods { period.to == edges[i + 1] }
+
     offset = total - week.worked_before(edges[at])
     periods.push(Period { from: edges[at], to: edges[at + 1], week, worked_before: total, offset })
     total = offset + week.worked_before(edges[at + 1])
@@ -73,18 +110,90 @@ fn Calendar.of_periods(edges: [Minute], weeks: [Frozen<Week>]) -> Calendar {
 
 // Counts the working minutes from the start of time up to `instant`.
 pub fn Calendar.worked_before(self, instant: Time) -> Int {
-  period = @periods[@periods.partition_point(each => each.from <= instant.minute) - 1]
+  claim result == @count(instant.minute)
+
+  at = @periods.partition_point(each => each.from <= instant.minute) - 1
+  period = @periods[at]
+  proof period_counts(self, at, instant.minute)
   period.offset + period.week.worked_before(instant.minute)
 }
 
 // Returns the start of the working minute that has `count` others before it, if there is one.
 pub fn Calendar.working_minute(self, count: Int) -> Time? {
+  claim (result is not none) == (0 <= count < @total)
+  claim if result is some(found) { @count(found.minute) == count and @works(found.minute) }
+
   if not 0 <= count < @total { return none }
-  period = @periods[@periods.partition_point(each => each.worked_before <= count) - 1]
-  Time { minute: period.week.working_minute(count - period.offset) }
+  at = @periods.partition_point(each => each.worked_before <= count) - 1
+  period = @periods[at]
+  minute = period.week.working_minute(count - period.offset)
+  proof {
+    week.count_steps(period.week, minute)
+    if minute < period.from { week.count_rises(period.week, minute + 1, period.from) }
+    if minute >= period.to { week.count_rises(period.week, period.to, minute) }
+    period_counts(self, at, minute)
+    period_works(self, at, minute)
+  }
+
+  Time { minute }
 }
 
 // Counts the working minutes between two times. It's negative if `to` comes first.
 pub fn Calendar.minutes_between(self, from: Time, to: Time) -> Int {
+  claim result == @count(to.minute) - @count(from.minute)
+
   @worked_before(to) - @worked_before(from)
+}
+
+proof fn period_works(calendar: Calendar, at: Int, minute: Int) {
+  require 0 <= at < calendar.periods.size
+  require calendar.periods[at].from <= minute < calendar.periods[at].to
+  claim calendar.works(minute) == calendar.periods[at].week.works(minute)
+
+  unfold calendar.works(minute)
+}
+
+proof fn period_counts(calendar: Calendar, at: Int, minute: Int) {
+  require 0 <= at < calendar.periods.size
+  require calendar.periods[at].from <= minute <= calendar.periods[at].to
+  decreases minute + at
+  claim calendar.count(minute) == calendar.periods[at].count(minute)
+
+  unfold calendar.count(minute)
+  if minute > calendar.periods[at].from {
+    period_counts(calendar, at, minute - 1)
+    period_works(calendar, at, minute - 1)
+    week.count_steps(calendar.periods[at].week, minute - 1)
+  } else {
+    if at > 0 { period_counts(calendar, at - 1, minute) }
+  }
+}
+
+pub proof fn count_steps(calendar: Calendar, minute: Int) {
+  require minute >= 0
+
+  about calendar.works(minute)
+  claim calendar.count(minute + 1) == calendar.count(minute) + Int(calendar.works(minute))
+  unfold calendar.count(minute + 1)
+}
+
+pub proof fn count_rises(calendar: Calendar, from: Int, to: Int) {
+  require 0 <= from <= to
+  decreases to
+
+  about calendar.count(from), calendar.count(to)
+  claim 0 <= calendar.count(to) - calendar.count(from) <= to - from
+  if from < to {
+    count_rises(calendar, from, to - 1)
+    count_steps(calendar, to - 1)
+  }
+}
+
+pub proof fn count_ends(calendar: Calendar) {
+  claim calendar.count(0) == 0 and calendar.count(last_minute) == calendar.total
+  claim every minute: Int {
+    if calendar.works(minute) { 0 <= minute < last_minute }
+  }
+
+  period_counts(calendar, calendar.periods.size - 1, last_minute)
 }
