@@ -5,7 +5,7 @@
 // do.
 pub module
 
-import ./calendar { Calendar }
+import ./calendar { Calendar, count_ends }
 import ./clock { Minutes, Time, last_minute }
 
 pub type End = start | finish
@@ -21,8 +21,37 @@ pub fn Span.at(self, end: End) -> Time {
   }
 }
 
+// Whether a span is exactly this much work, with no idle time at either end.
+pub spec fn fits(calendar: Calendar, minutes: Int, span: Span) -> Bool {
+  if minutes == 0 { return span.start == span.finish }
+  calendar.count(span.finish.minute) - calendar.count(span.start.minute) == minutes
+    and calendar.works(span.start.minute)
+    and calendar.works(span.finish.minute - 1)
+}
+
+pub spec fn Span.is_no_later_than(self, other: Span) -> Bool {
+  @start <= other.start and @finish <= other.finish
+}
+
+// Two spans of the same work can't overtake each other.
+pub proof fn ends_agree(calendar: Calendar, minutes: Minutes, a: Span, b: Span) {
+  require fits(calendar, minutes, a), fits(calendar, minutes, b)
+  claim (a.start <= b.start) == (a.finish <= b.finish)
+    and (a.start < b.start) == (a.finish < b.finish)
+
+  count_ends(calendar)
+}
+
 // Returns the first span of this much work whose `end` is at `limit` or later.
 pub fn first_span(calendar: Calendar, minutes: Minutes, end: End, limit: Time) -> Span? {
+  claim if result is some(span) { fits(calendar, minutes, span) and span.at(end) >= limit }
+  claim every other: Span {
+    if fits(calendar, minutes, other) and other.at(end) >= limit {
+      result is some(span) and span.is_no_later_than(other)
+    }
+  }
+
+  proof count_ends(calendar)
   if minutes == 0 { return Span { start: limit, finish: limit } }
   skipped = match end {
     :start => calendar.worked_before(limit)
@@ -38,6 +67,14 @@ pub fn first_span(calendar: Calendar, minutes: Minutes, end: End, limit: Time) -
 
 // Returns the last span of this much work whose `end` is at `limit` or earlier.
 pub fn last_span(calendar: Calendar, minutes: Minutes, end: End, limit: Time) -> Span? {
+  claim if result is some(span) { fits(calendar, minutes, span) and span.at(end) <= limit }
+  claim every other: Span {
+    if fits(calendar, minutes, other) and other.at(end) <= limit {
+      result is some(span) and other.is_no_later_than(span)
+    }
+  }
+
+  proof count_ends(calendar)
   if minutes == 0 { return Span { start: limit, finish: limit } }
   skipped = match end {
     :start => {
@@ -53,6 +90,12 @@ pub fn last_span(calendar: Calendar, minutes: Minutes, end: End, limit: Time) ->
 
 // Returns the span that leaves `skipped` of the calendar's working minutes before it.
 fn span_after(calendar: Calendar, skipped: Int, minutes: Minutes) -> Span? {
+  proved require minutes > 0
+  claim (result is not none) == (0 <= skipped <= calendar.total - minutes)
+  claim if result is some(span) {
+    fits(calendar, minutes, span) and calendar.count(span.start.minute) == skipped
+  }
+
   start = try calendar.working_minute(skipped)
   last = try calendar.working_minute(skipped + minutes - 1)
   Span { start, finish: Time { minute: last.minute + 1 } }
@@ -63,12 +106,28 @@ pub type Lag = Int where -last_minute <= it <= last_minute
 
 // Whether `to` is at least `lag` after `from`. With no lag the calendar plays no part, or Saturday
 // would count as being after Sunday.
+pub spec fn waits(calendar: Calendar, from: Time, lag: Int, to: Time) -> Bool {
+  if lag == 0 {
+    from <= to
+  } else {
+    calendar.count(to.minute) - calendar.count(from.minute) >= lag
+  }
+}
+
 pub fn has_waited(calendar: Calendar, from: Time, lag: Lag, to: Time) -> Bool {
+  claim result == waits(calendar, from, lag, to)
+
   if lag == 0 { from <= to } else { calendar.minutes_between(from, to) >= lag }
 }
 
 // Returns the first time that's at least `lag` after `from`.
 pub fn first_after(calendar: Calendar, from: Time, lag: Lag) -> Time? {
+  claim if result is some(first) { waits(calendar, from, lag, first) }
+  claim every to: Time {
+    waits(calendar, from, lag, to) == (result is some(first) and first <= to)
+  }
+
+  proof count_ends(calendar)
   if lag == 0 { return from }
   count = calendar.worked_before(from) + lag
   if count <= 0 { return Time { minute: 0 } }
@@ -78,6 +137,12 @@ pub fn first_after(calendar: Calendar, from: Time, lag: Lag) -> Time? {
 
 // Returns the last time that's at least `lag` before `to`.
 pub fn last_before(calendar: Calendar, to: Time, lag: Lag) -> Time? {
+  claim if result is some(last) { waits(calendar, last, lag, to) }
+  claim every from: Time {
+    waits(calendar, from, lag, to) == (result is some(last) and from <= last)
+  }
+
+  proof count_ends(calendar)
   if lag == 0 { return to }
   count = calendar.worked_before(to) - lag
   if count >= calendar.total {
