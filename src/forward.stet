@@ -5,16 +5,35 @@
 // the rest of its work. A task that has finished never moves.
 import ./clock { Minutes, Time }
 import ./network { Cause, Network, Point }
-import ./placing { Span, first_after, first_span }
+import ./placing { Span, ends_agree, first_after, first_span }
 import ./project { Problem }
+import ./rules {
+  are_no_later, is_open, is_placed, is_valid, keeps_link, keeps_links, keeps_pin, suits,
+}
 
 // A task's cause is whatever pushed it last.
 pub data Earliest { spans: List<Span>, causes: List<Cause> }
 
 pub fn earliest(network: Network) -> Earliest {
+  claim if succeeds { is_valid(network, result.spans) }
+  claim every other: List<Span> {
+    if is_valid(network, other) { succeeds and are_no_later(result.spans, other) }
+  }
+
   var dates = Earliest { spans: [], causes: [] }
   opening: Cause = if network.now > network.start { :status_date } else { :project_start }
   for task, node in network.nodes {
+    invariant dates.spans.size == task
+    invariant every i, span in dates.spans {
+      suits(network, i, span) and (not is_open(network, i) or span.start >= network.now)
+    }
+
+    invariant every other: List<Span> {
+      if is_valid(network, other) {
+        every i, span in dates.spans { span.is_no_later_than(other[i]) }
+      }
+    }
+
     if node.progress is :finished(span) {
       dates.spans.push(span)
       dates.causes.push(:recorded)
@@ -24,7 +43,14 @@ pub fn earliest(network: Network) -> Earliest {
     }
   }
 
-  for pin in network.pins {
+  for at, pin in network.pins {
+    invariant is_placed(network, dates.spans)
+    invariant every i, span in dates.spans { not is_open(network, i) or span.start >= network.now }
+    invariant every i in 0..at { keeps_pin(network, dates.spans, network.pins[i]) }
+    invariant every other: List<Span> {
+      if is_valid(network, other) { are_no_later(dates.spans, other) }
+    }
+
     if pin.rule.forbids_earlier and not network.is_finished(pin.task) {
       dates.push(network, pin.point(), pin.at, :fixed_date(pin))
     }
@@ -37,6 +63,8 @@ pub fn earliest(network: Network) -> Earliest {
 // Returns the spans once a task has slipped by some of its own working minutes, and has pushed
 // whatever waits for it.
 pub fn delayed(network: Network, take dates: Earliest, task: Size, minutes: Minutes) -> List<Span> {
+  proved require is_placed(network, dates.spans) and is_open(network, task)
+
   limit = first_after(network.calendar_of(task), dates.spans[task].start, minutes)
     else fail Problem.out_of_time(network.nodes[task].name)
   dates.spans[task] = first_fit(network, Point { task, end: :start }, limit)
@@ -45,7 +73,30 @@ pub fn delayed(network: Network, take dates: Earliest, task: Size, minutes: Minu
 }
 
 fn Earliest.follow_links(edit self, network: Network) {
-  for edge in network.edges {
+  proved require is_placed(network, @spans)
+  claim if succeeds {
+    is_placed(network, @spans) and keeps_links(network, @spans) and are_no_later(old @spans, @spans)
+  }
+
+  claim every other: List<Span> {
+    if is_placed(network, other)
+        and keeps_links(network, other)
+        and are_no_later(old @spans, other) {
+      succeeds and are_no_later(@spans, other)
+    }
+  }
+
+  for at, edge in network.edges {
+    invariant is_placed(network, @spans) and are_no_later(old @spans, @spans)
+    invariant every i in 0..at { keeps_link(network, @spans, network.edges[i]) }
+    invariant every other: List<Span> {
+      if is_placed(network, other)
+          and keeps_links(network, other)
+          and are_no_later(old @spans, other) {
+        are_no_later(@spans, other)
+      }
+    }
+
     if network.is_finished(edge.to.task) { continue }
     from = network.time_of(@spans, edge.from)
     limit = first_after(network.calendars[edge.calendar], from, edge.lag)
@@ -56,12 +107,35 @@ fn Earliest.follow_links(edit self, network: Network) {
 
 // Moves a task, if that's needed for `point` to be at `limit` or later.
 fn Earliest.push(edit self, network: Network, point: Point, limit: Time, cause: Cause) {
+  proved require is_placed(network, @spans) and is_open(network, point.task)
+  claim is_placed(network, @spans) and are_no_later(old @spans, @spans)
+  claim every task, span in @spans { task == point.task or span == (old @spans)[task] }
+  claim if succeeds { @spans[point.task].at(point.end) >= limit }
+  claim every other: List<Span> {
+    if is_placed(network, other)
+        and are_no_later(old @spans, other)
+        and other[point.task].at(point.end) >= limit {
+      succeeds and are_no_later(@spans, other)
+    }
+  }
+
   if @spans[point.task].at(point.end) >= limit { return }
   @spans[point.task] = first_fit(network, point, limit)
   @causes[point.task] = cause
 }
 
 fn first_fit(network: Network, point: Point, limit: Time) -> Span {
+  proved require is_open(network, point.task)
+  claim if succeeds {
+    suits(network, point.task, result) and result.at(point.end) >= limit
+  }
+
+  claim every other: Span {
+    if suits(network, point.task, other) and other.at(point.end) >= limit {
+      succeeds and result.is_no_later_than(other)
+    }
+  }
+
   node = network.nodes[point.task]
   first_span(network.calendar_of(point.task), node.minutes, point.end, limit)
     else fail Problem.out_of_time(node.name)

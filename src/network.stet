@@ -41,6 +41,14 @@ pub type Network {
   // All the edges into a task come before any edge out of it, so one pass settles every date.
   pub readonly edges: List<Edge>,
 }
+  claim every node in @nodes { node.calendar < @calendars.size }
+  claim every pin in @pins { pin.task < @nodes.size }
+  claim every edge in @edges {
+    edge.from.task < @nodes.size and edge.to.task < @nodes.size and edge.calendar < @calendars.size
+  }
+  claim every j in 0..@edges.size {
+    every i in 0..=j { @edges[i].from.task != @edges[j].to.task }
+  }
 
 pub fn Network.of(project: Project) -> Network fails Problem {
   names = Names.of(project)
@@ -135,20 +143,54 @@ fn edge_of(index: Size, link: Link, names: Names, nodes: [Node]) -> Edge {
 
 // Numbers the tasks so that every edge leads to a higher number.
 fn rank(nodes: [Node], edges: [Edge]) -> List<Int> {
-  waits_for = graph.Graph.from_edges(nodes.size, edges.map(edge => (edge.to.task, edge.from.task)))
+  claim if succeeds {
+    result.size == nodes.size and every edge in edges {
+      edge.from.task < nodes.size
+        and edge.to.task < nodes.size
+        and result[edge.from.task] < result[edge.to.task]
+    }
+  }
+
+  pairs: List<(Int, Int)> = edges.map(edge => (edge.to.task, edge.from.task))
+  waits_for = graph.Graph.from_edges(nodes.size, pairs)
     else panic("a project has fewer than 2^30 tasks and links")
   order = waits_for.reverse_toposort() catch cycle {
     fail Problem.link_loop(cycle.nodes.reversed().map(task => nodes[task].name))
   }
 
   var ranks = List.filled(nodes.size, 0)
-  for position, task in order { ranks[task] = position }
+  for position, task in reverse order {
+    invariant ranks.size == nodes.size
+    invariant every i in position..order.size {
+      0 <= ranks[order[i]] <= i and order[ranks[order[i]]] == order[i]
+    }
+
+    ranks[task] = position
+  }
+
+  prove every task in 0..nodes.size { 0 <= ranks[task] < order.size and order[ranks[task]] == task }
+  prove every i, edge in edges { ranks[edge.from.task] < ranks[edge.to.task] } by {
+    prove pairs[i].0 == edge.to.task and pairs[i].1 == edge.from.task
+    prove edge.to.task < nodes.size and edge.from.task < nodes.size
+    prove waits_for.has_edge(edge.to.task, u32.wrap(edge.from.task))
+    prove waits_for.all_successors_in(edge.to.task, order, ranks[edge.to.task])
+    prove any k in 0..ranks[edge.to.task] { order[k] == edge.from.task }
+  }
+
   ranks
 }
 
 type Names { calendars: Map<Str, Size>, tasks: Map<Str, Size> }
 
 fn Names.of(project: Project) -> Names {
+  claim if succeeds {
+    every _, index in result.calendars { index < project.calendars.size }
+  }
+
+  claim if succeeds {
+    every _, index in result.tasks { index < project.tasks.size }
+  }
+
   var calendars = Map<Str, Size>(), tasks = Map<Str, Size>()
   for index, each in project.calendars {
     if calendars.has(each.name) { fail Problem.duplicate_calendar(each.name) }

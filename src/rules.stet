@@ -1,0 +1,70 @@
+// What it means for dates to be right. The claims use these words, and none of them is ever run.
+//
+// A list of spans has one for each task: the work that it has left, or its record if it's finished.
+pub module
+
+import ./clock { Time }
+import ./network { Cause, Edge, Network, Pin, Point }
+import ./placing { Span, fits, waits }
+
+// Whether these dates are a schedule for the project. They may still miss a deadline.
+pub spec fn is_valid(network: Network, spans: [Span]) -> Bool {
+  is_placed(network, spans) and keeps_floors(network, spans) and keeps_links(network, spans)
+}
+
+pub spec fn is_placed(network: Network, spans: [Span]) -> Bool {
+  spans.size == network.nodes.size and every task, span in spans { suits(network, task, span) }
+}
+
+// A finished task has its recorded dates, and any other has exactly the minutes that it has left.
+pub spec fn suits(network: Network, task: Int, span: Span) -> Bool {
+  node = network.nodes.get(task) else return false
+  if node.progress is :finished(recorded) { return span == recorded }
+  fits(network.calendars[node.calendar], node.minutes, span)
+}
+
+pub spec fn is_open(network: Network, task: Int) -> Bool {
+  network.nodes.get(task) is some(node) and node.progress is not :finished(_)
+}
+
+// No work is planned in the past, or before a fixed date allows.
+pub spec fn keeps_floors(network: Network, spans: [Span]) -> Bool {
+  (every task, span in spans {
+    if is_open(network, task) { span.start >= network.now }
+  }) and every pin in network.pins { keeps_pin(network, spans, pin) }
+}
+
+pub spec fn keeps_pin(network: Network, spans: [Span], pin: Pin) -> Bool {
+  span = spans.get(pin.task) else return false
+  if pin.rule.forbids_earlier and is_open(network, pin.task) {
+    span.at(pin.rule.end) >= pin.at
+  } else {
+    true
+  }
+}
+
+pub spec fn keeps_links(network: Network, spans: [Span]) -> Bool {
+  every edge in network.edges { keeps_link(network, spans, edge) }
+}
+
+pub spec fn keeps_link(network: Network, spans: [Span], edge: Edge) -> Bool {
+  span = spans.get(edge.to.task) else return false
+  not is_open(network, edge.to.task) or allows(network, spans, edge, span.at(edge.to.end))
+}
+
+// Whether a link would hold if its `to` were at this time.
+pub spec fn allows(network: Network, spans: [Span], edge: Edge, to: Time) -> Bool {
+  calendar = network.calendars.get(edge.calendar) else return false
+  when(network, spans, edge.from) is some(from) and waits(calendar, from, edge.lag, to)
+}
+
+// When a point happened, or else when it's planned for.
+pub spec fn when(network: Network, spans: [Span], point: Point) -> Time? {
+  node = network.nodes.get(point.task) else return none
+  span = spans.get(point.task) else return none
+  node.progress.recorded(point.end) else span.at(point.end)
+}
+
+pub spec fn are_no_later(spans: [Span], others: [Span]) -> Bool {
+  spans.size == others.size and every task, span in spans { span.is_no_later_than(others[task]) }
+}
