@@ -5,12 +5,26 @@
 import ./clock { Time }
 import ./network { Edge, Network, Point }
 import ./placing { Span, last_before, last_span }
+import ./rules {
+  adds_no_conflict, all_finish_by, allows, are_no_later, date_is_met, is_latest, is_open, is_placed,
+  is_valid, keeps_link, link_holds, suits,
+}
 
-// Returns the latest spans that keep every link, and don't move the finish of `early`.
-pub fn latest(network: Network, early: [Span]) -> List<Span> {
-  finish = network.finish_of(early)
+// Returns the latest spans that keep every link, and are done by `finish`.
+pub fn latest(network: Network, early: List<Span>, finish: Time) -> List<Span> {
+  proved require is_valid(network, early) and all_finish_by(early, finish)
+  claim is_latest(network, result, finish) and are_no_later(early, result)
+
   var spans = List<Span>()
   for task, span in early {
+    invariant spans.size == task and all_finish_by(spans, finish)
+    invariant every i, each in spans { suits(network, i, each) }
+    invariant every other: List<Span> {
+      if is_valid(network, other) and all_finish_by(other, finish) {
+        every i, each in spans { other[i].is_no_later_than(each) }
+      }
+    }
+
     spans.push(
       if network.is_finished(task) {
         span
@@ -28,10 +42,25 @@ pub fn latest(network: Network, early: [Span]) -> List<Span> {
 // no date by more than it does.
 pub fn without_new_conflicts(
   network: Network,
-  early: [Span],
+  early: List<Span>,
   take spans: List<Span>,
 ) -> List<Span> {
-  for pin in network.pins {
+  proved require is_valid(network, early)
+    and is_placed(network, spans)
+    and are_no_later(early, spans)
+  claim is_valid(network, result) and adds_no_conflict(network, early, result)
+  claim are_no_later(early, result) and are_no_later(result, old spans)
+
+  for at, pin in network.pins {
+    invariant is_placed(network, spans)
+      and are_no_later(early, spans)
+      and are_no_later(spans, old spans)
+    invariant every i in 0..at {
+      if date_is_met(network, early, network.pins[i]) {
+        date_is_met(network, spans, network.pins[i])
+      }
+    }
+
     point = pin.point()
     if pin.rule.forbids_later and network.recorded(point) is none {
       pull(network, edit spans, point, max(pin.at, network.time_of(early, point)))
@@ -39,7 +68,21 @@ pub fn without_new_conflicts(
   }
 
   // With a lead, a task can have started before the one that it's linked to is done.
-  for edge in network.edges {
+  for at, edge in network.edges {
+    invariant is_placed(network, spans)
+      and are_no_later(early, spans)
+      and are_no_later(spans, old spans)
+    invariant every pin in network.pins {
+      if date_is_met(network, early, pin) { date_is_met(network, spans, pin) }
+    }
+
+    invariant every i in 0..at {
+      if network.recorded(network.edges[i].to) is not none
+          and link_holds(network, early, network.edges[i]) {
+        link_holds(network, spans, network.edges[i])
+      }
+    }
+
     to = network.recorded(edge.to) else continue
     if network.recorded(edge.from) is none and network.holds(early, edge) {
       pull(network, edit spans, edge.from, limit_from(network, edge, to))
@@ -51,7 +94,25 @@ pub fn without_new_conflicts(
 }
 
 fn follow_links_back(network: Network, edit spans: List<Span>) {
-  for edge in reverse network.edges {
+  proved require is_placed(network, spans)
+  claim is_placed(network, spans) and are_no_later(spans, old spans)
+  claim every other: List<Span> {
+    if is_valid(network, other) and are_no_later(other, old spans) {
+      are_no_later(other, spans) and is_valid(network, spans)
+    }
+  }
+
+  for at, edge in reverse network.edges {
+    invariant is_placed(network, spans) and are_no_later(spans, old spans)
+    invariant every i in at..network.edges.size {
+      network.recorded(network.edges[i].from) is not none
+        or keeps_link(network, spans, network.edges[i])
+    }
+
+    invariant every other: List<Span> {
+      if is_valid(network, other) and are_no_later(other, old spans) { are_no_later(other, spans) }
+    }
+
     if network.is_finished(edge.to.task) or network.recorded(edge.from) is not none { continue }
     to = spans[edge.to.task].at(edge.to.end)
     pull(network, edit spans, edge.from, limit_from(network, edge, to))
@@ -66,11 +127,31 @@ fn limit_from(network: Network, edge: Edge, to: Time) -> Time {
 
 // Moves a task, if that's needed for `point` to be at `limit` or earlier.
 fn pull(network: Network, edit spans: List<Span>, point: Point, limit: Time) {
+  proved require is_placed(network, spans) and is_open(network, point.task)
+  claim is_placed(network, spans) and are_no_later(spans, old spans)
+  claim every task, span in spans { task == point.task or span == (old spans)[task] }
+  claim spans[point.task].at(point.end) <= limit
+  claim every other: List<Span> {
+    if is_placed(network, other)
+        and are_no_later(other, old spans)
+        and other[point.task].at(point.end) <= limit {
+      are_no_later(other, spans)
+    }
+  }
+
   if spans[point.task].at(point.end) <= limit { return }
   spans[point.task] = last_fit(network, point, limit)
 }
 
 fn last_fit(network: Network, point: Point, limit: Time) -> Span {
+  proved require is_open(network, point.task)
+  claim suits(network, point.task, result) and result.at(point.end) <= limit
+  claim every other: Span {
+    if suits(network, point.task, other) and other.at(point.end) <= limit {
+      other.is_no_later_than(result)
+    }
+  }
+
   last_span(network.calendar_of(point.task), network.nodes[point.task].minutes, point.end, limit)
     else panic("the earliest dates meet this limit")
 }

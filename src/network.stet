@@ -6,6 +6,7 @@ import ./calendar { Calendar }
 import ./clock { Minutes, Time }
 import ./placing { End, Lag, Span, has_waited }
 import ./project { Link, Problem, Progress, ProgressFault, Project, Rule, Task }
+import ./rules { is_finish, link_holds }
 
 // One end of a task, which is given by its index in the project.
 pub data Point { task: Size, end: End }
@@ -94,12 +95,17 @@ pub fn Network.time_of(self, spans: [Span], point: Point) -> Time {
 }
 
 pub fn Network.holds(self, spans: [Span], edge: Edge) -> Bool {
+  require spans.size == @nodes.size
+  claim result == link_holds(self, spans, edge)
+
   from = @time_of(spans, edge.from)
   has_waited(@calendars[edge.calendar], from, edge.lag, @time_of(spans, edge.to))
 }
 
 // Returns when the last task finishes. A project with no tasks finishes as it starts.
 pub fn Network.finish_of(self, spans: [Span]) -> Time {
+  claim is_finish(self, spans, result)
+
   spans.max_by(span => span.finish.minute)?.finish else @start
 }
 

@@ -68,3 +68,47 @@ pub spec fn when(network: Network, spans: [Span], point: Point) -> Time? {
 pub spec fn are_no_later(spans: [Span], others: [Span]) -> Bool {
   spans.size == others.size and every task, span in spans { span.is_no_later_than(others[task]) }
 }
+
+pub spec fn all_finish_by(spans: [Span], limit: Time) -> Bool {
+  every span in spans { span.finish <= limit }
+}
+
+pub spec fn is_finish(network: Network, spans: [Span], finish: Time) -> Bool {
+  all_finish_by(spans, finish)
+    and if spans.size == 0 {
+      finish == network.start
+    } else {
+      any span in spans { span.finish == finish }
+    }
+}
+
+// Whether `late` is a schedule that finishes on time, and no other such schedule has any task
+// later.
+pub spec fn is_latest(network: Network, late: [Span], finish: Time) -> Bool {
+  is_valid(network, late) and all_finish_by(late, finish) and every other: List<Span> {
+    if is_valid(network, other) and all_finish_by(other, finish) { are_no_later(other, late) }
+  }
+}
+
+pub spec fn link_holds(network: Network, spans: [Span], edge: Edge) -> Bool {
+  when(network, spans, edge.to) is some(to) and allows(network, spans, edge, to)
+}
+
+pub spec fn date_is_met(network: Network, spans: [Span], pin: Pin) -> Bool {
+  actual = when(network, spans, Point { task: pin.task, end: pin.rule.end }) else return false
+  match pin.rule {
+    :start_not_before | :finish_not_before => actual >= pin.at
+    :start_on | :finish_on => actual == pin.at
+    :start_by | :finish_by => actual <= pin.at
+  }
+}
+
+// Whether `late` has no conflict that `early` doesn't.
+pub spec fn adds_no_conflict(network: Network, early: [Span], late: [Span]) -> Bool {
+  (every edge in network.edges {
+    if link_holds(network, early, edge) { link_holds(network, late, edge) }
+  })
+    and every pin in network.pins {
+      if date_is_met(network, early, pin) { date_is_met(network, late, pin) }
+    }
+}

@@ -34,7 +34,8 @@ pub type Schedule {
 pub fn Schedule.of(project: Project) -> Schedule fails Problem {
   network = Network.of(project)
   early = forward.earliest(network)
-  late = backward.latest(network, early.spans)
+  finish = network.finish_of(early.spans)
+  late = backward.latest(network, early.spans, finish)
   safe = backward.without_new_conflicts(network, early.spans, late)
   tasks = List.filled_by(network.nodes.size, task => TaskDates {
     earliest: early.spans[task],
@@ -45,12 +46,7 @@ pub fn Schedule.of(project: Project) -> Schedule fails Problem {
       .minutes_between(early.spans[task].start, safe[task].start),
   })
 
-  Schedule {
-    finish: network.finish_of(early.spans),
-    tasks,
-    conflicts: conflicts.find(network, early.spans),
-    network,
-  }
+  Schedule { finish, tasks, conflicts: conflicts.find(network, early.spans), network }
 }
 
 // Returns the finish if one task slips by this many of its own working minutes. A task that has
