@@ -5,6 +5,7 @@ pub module
 import ./clock { Time }
 import ./network { Edge, Network, Pin, Point }
 import ./placing { Span }
+import ./rules { date_is_met, link_holds }
 
 // A link is only ever broken by something that has already happened.
 pub type Conflict = missed_date(Pin) | broken_link(Edge)
@@ -17,7 +18,26 @@ pub fn Conflict.point(self) -> Point {
   }
 }
 
+// Whether the list has every date that's missed and every link that's broken, and nothing else.
+pub spec fn are_exact(network: Network, spans: [Span], conflicts: [Conflict]) -> Bool {
+  (every pin in network.pins {
+    date_is_met(network, spans, pin) or conflicts.has(:missed_date(pin))
+  })
+    and (every edge in network.edges {
+      link_holds(network, spans, edge) or conflicts.has(:broken_link(edge))
+    })
+    and every conflict in conflicts {
+      match conflict {
+        :missed_date(pin) => network.pins.has(pin) and not date_is_met(network, spans, pin)
+        :broken_link(edge) => network.edges.has(edge) and not link_holds(network, spans, edge)
+      }
+    }
+}
+
 pub fn find(network: Network, spans: [Span]) -> List<Conflict> {
+  require spans.size == network.nodes.size
+  claim are_exact(network, spans, result)
+
   missed = network.pins.filter(pin => not is_met(pin, network.time_of(spans, pin.point())))
   broken = network.edges.filter(edge => not network.holds(spans, edge))
   missed.map(pin => Conflict.missed_date(pin)) + broken.map(edge => Conflict.broken_link(edge))

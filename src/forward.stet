@@ -5,7 +5,7 @@
 // the rest of its work. A task that has finished never moves.
 import ./clock { Minutes, Time }
 import ./network { Cause, Network, Point }
-import ./placing { Span, ends_agree, first_after, first_span }
+import ./placing { Span, first_after, first_span, waits }
 import ./project { Problem }
 import ./rules {
   are_no_later, is_open, is_placed, is_valid, keeps_link, keeps_links, keeps_pin, suits,
@@ -63,7 +63,22 @@ pub fn earliest(network: Network) -> Earliest {
 // Returns the spans once a task has slipped by some of its own working minutes, and has pushed
 // whatever waits for it.
 pub fn delayed(network: Network, take dates: Earliest, task: Size, minutes: Minutes) -> List<Span> {
-  proved require is_placed(network, dates.spans) and is_open(network, task)
+  spec early = (old dates).spans
+  spec calendar = network.calendar_of(task)
+
+  proved require is_valid(network, early) and is_open(network, task)
+  claim if succeeds { is_valid(network, result) and are_no_later(early, result) }
+  claim if succeeds {
+    waits(calendar, early[task].start, minutes, result[task].start)
+  }
+
+  claim every other: List<Span> {
+    if is_valid(network, other)
+        and are_no_later(early, other)
+        and waits(calendar, early[task].start, minutes, other[task].start) {
+      succeeds and are_no_later(result, other)
+    }
+  }
 
   limit = first_after(network.calendar_of(task), dates.spans[task].start, minutes)
     else fail Problem.out_of_time(network.nodes[task].name)

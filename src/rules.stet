@@ -69,6 +69,13 @@ pub spec fn are_no_later(spans: [Span], others: [Span]) -> Bool {
   spans.size == others.size and every task, span in spans { span.is_no_later_than(others[task]) }
 }
 
+// Whether `early` is a schedule, and no other schedule has any task earlier.
+pub spec fn is_earliest(network: Network, early: [Span]) -> Bool {
+  is_valid(network, early) and every other: List<Span> {
+    if is_valid(network, other) { are_no_later(early, other) }
+  }
+}
+
 pub spec fn all_finish_by(spans: [Span], limit: Time) -> Bool {
   every span in spans { span.finish <= limit }
 }

@@ -8,6 +8,9 @@ import ./forward
 import ./network { Cause, Network, Point }
 import ./placing { Span }
 import ./project { Problem, Project }
+import ./rules {
+  adds_no_conflict, are_no_later, is_earliest, is_finish, is_latest, is_open, is_valid,
+}
 
 // The spans are those of the work that's left. A finished task has its recorded ones, and no slack.
 pub data TaskDates {
@@ -29,6 +32,31 @@ pub type Schedule {
   pub readonly tasks: List<TaskDates>,  // In the order of the project's tasks.
   pub readonly conflicts: List<Conflict>,
   network: Network,
+
+  // The latest dates if only the finish mattered, which slack is measured to.
+  last_chance: ProofOnly<List<Span>>,
+}
+  claim is_earliest(@network, earliest_of(@tasks))
+  claim is_finish(@network, earliest_of(@tasks), @finish)
+  claim conflicts.are_exact(@network, earliest_of(@tasks), @conflicts)
+  claim is_valid(@network, latest_of(@tasks)) and rules.all_finish_by(latest_of(@tasks), @finish)
+  claim adds_no_conflict(@network, earliest_of(@tasks), latest_of(@tasks))
+  claim is_latest(@network, @last_chance, @finish)
+  claim every task, dates in @tasks {
+    dates.slack == slip(@network, task, dates.earliest, @last_chance[task])
+  }
+  claim every task, dates in @tasks {
+    dates.safe_slack == slip(@network, task, dates.earliest, dates.latest)
+      and 0 <= dates.safe_slack <= dates.slack
+  }
+
+spec fn earliest_of(tasks: [TaskDates]) -> [Span] { tasks.map(dates => dates.earliest) }
+spec fn latest_of(tasks: [TaskDates]) -> [Span] { tasks.map(dates => dates.latest) }
+
+spec fn slip(network: Network, task: Int, from: Span, to: Span) -> Int {
+  node = network.nodes.get(task) else return 0
+  calendar = network.calendars[node.calendar]
+  calendar.count(to.start.minute) - calendar.count(from.start.minute)
 }
 
 pub fn Schedule.of(project: Project) -> Schedule fails Problem {
@@ -46,16 +74,32 @@ pub fn Schedule.of(project: Project) -> Schedule fails Problem {
       .minutes_between(early.spans[task].start, safe[task].start),
   })
 
-  Schedule { finish, tasks, conflicts: conflicts.find(network, early.spans), network }
+  prove earliest_of(tasks) == early.spans and latest_of(tasks) == safe
+  Schedule {
+    finish,
+    tasks,
+    conflicts: conflicts.find(network, early.spans),
+    network,
+    last_chance: proof_only(late),
+  }
 }
 
 // Returns the finish if one task slips by this many of its own working minutes. A task that has
 // finished can't slip.
 pub fn Schedule.finish_if_delayed(self, task: Size, minutes: Minutes) -> Time fails Problem {
   require task < @tasks.size
+  claim if minutes <= @tasks[task].slack { succeeds and result == @finish }
+  claim if minutes > @tasks[task].slack and is_open(@network, task) and succeeds {
+    result > @finish
+  }
 
   if @network.is_finished(task) { return @finish }
-  @network.finish_of(forward.delayed(@network, forward.earliest(@network), task, minutes))
+  early = forward.Earliest {
+    spans: @tasks.map(dates => dates.earliest),
+    causes: @tasks.map(dates => dates.cause),
+  }
+
+  @network.finish_of(forward.delayed(@network, early, task, minutes))
 }
 
 // One end of a task, and why it can't be any earlier.
