@@ -8,14 +8,23 @@ import ./network { Cause, Network, Point }
 import ./placing { Span, first_after, first_span, waits }
 import ./project { Problem }
 import ./rules {
-  are_no_later, is_open, is_placed, is_valid, keeps_link, keeps_links, keeps_pin, suits,
+  are_held, are_no_later, is_held, is_open, is_placed, is_valid, keeps_link, keeps_links, keeps_pin,
+  suits,
 }
 
 // A task's cause is whatever pushed it last.
 pub data Earliest { spans: List<Span>, causes: List<Cause> }
 
+// Whether every task is held by its cause, and no link has pushed one yet.
+spec fn Earliest.causes_are_dates(self, network: Network) -> Bool {
+  are_held(network, @spans, @causes) and every cause in @causes { cause is not :link(_) }
+}
+
 pub fn earliest(network: Network) -> Earliest {
-  claim if succeeds { is_valid(network, result.spans) }
+  claim if succeeds {
+    is_valid(network, result.spans) and are_held(network, result.spans, result.causes)
+  }
+
   claim every other: List<Span> {
     if is_valid(network, other) { succeeds and are_no_later(result.spans, other) }
   }
@@ -23,7 +32,7 @@ pub fn earliest(network: Network) -> Earliest {
   var dates = Earliest { spans: [], causes: [] }
   opening: Cause = if network.now > network.start { :status_date } else { :project_start }
   for task, node in network.nodes {
-    invariant dates.spans.size == task
+    invariant dates.spans.size == task and dates.causes_are_dates(network)
     invariant every i, span in dates.spans {
       suits(network, i, span) and (not is_open(network, i) or span.start >= network.now)
     }
@@ -44,7 +53,7 @@ pub fn earliest(network: Network) -> Earliest {
   }
 
   for at, pin in network.pins {
-    invariant is_placed(network, dates.spans)
+    invariant is_placed(network, dates.spans) and dates.causes_are_dates(network)
     invariant every i, span in dates.spans { not is_open(network, i) or span.start >= network.now }
     invariant every i in 0..at { keeps_pin(network, dates.spans, network.pins[i]) }
     invariant every other: List<Span> {
@@ -89,6 +98,7 @@ pub fn delayed(network: Network, take dates: Earliest, task: Size, minutes: Minu
 
 fn Earliest.follow_links(edit self, network: Network) {
   proved require is_placed(network, @spans)
+  claim if succeeds and (old self).causes_are_dates(network) { are_held(network, @spans, @causes) }
   claim if succeeds {
     is_placed(network, @spans) and keeps_links(network, @spans) and are_no_later(old @spans, @spans)
   }
@@ -103,6 +113,14 @@ fn Earliest.follow_links(edit self, network: Network) {
 
   for at, edge in network.edges {
     invariant is_placed(network, @spans) and are_no_later(old @spans, @spans)
+    invariant if (old self).causes_are_dates(network) {
+      are_held(network, @spans, @causes) and every cause in @causes {
+        if cause is :link(done) {
+          every later in network.edges[at..] { later.to.task != done.from.task }
+        }
+      }
+    }
+
     invariant every i in 0..at { keeps_link(network, @spans, network.edges[i]) }
     invariant every other: List<Span> {
       if is_placed(network, other)
@@ -125,6 +143,15 @@ fn Earliest.push(edit self, network: Network, point: Point, limit: Time, cause: 
   proved require is_placed(network, @spans) and is_open(network, point.task)
   claim is_placed(network, @spans) and are_no_later(old @spans, @spans)
   claim every task, span in @spans { task == point.task or span == (old @spans)[task] }
+  claim if succeeds {
+    identical(self, old self)
+      or (@causes == (old @causes).with_item_at(point.task, cause) and every other: Span {
+        if suits(network, point.task, other) and other.at(point.end) >= limit {
+          @spans[point.task].is_no_later_than(other)
+        }
+      })
+  }
+
   claim if succeeds { @spans[point.task].at(point.end) >= limit }
   claim every other: List<Span> {
     if is_placed(network, other)

@@ -42,6 +42,7 @@ pub type Network {
   // All the edges into a task come before any edge out of it, so one pass settles every date.
   pub readonly edges: List<Edge>,
 }
+  claim @now >= @start
   claim every node in @nodes { node.calendar < @calendars.size }
   claim every pin in @pins { pin.task < @nodes.size }
   claim every edge in @edges {

@@ -119,3 +119,38 @@ pub spec fn adds_no_conflict(network: Network, early: [Span], late: [Span]) -> B
       if date_is_met(network, early, pin) { date_is_met(network, late, pin) }
     }
 }
+
+// Whether the cause is one of the project's own, and would by itself keep the task from being
+// earlier.
+pub spec fn is_held(network: Network, spans: [Span], task: Int, cause: Cause) -> Bool {
+  span = spans.get(task) else return false
+  applies(network, task, cause) and every other: Span {
+    if suits(network, task, other) and permits(network, spans, cause, other) {
+      span.is_no_later_than(other)
+    }
+  }
+}
+
+pub spec fn are_held(network: Network, spans: [Span], causes: [Cause]) -> Bool {
+  causes.size == spans.size and every task, cause in causes { is_held(network, spans, task, cause) }
+}
+
+spec fn applies(network: Network, task: Int, cause: Cause) -> Bool {
+  if not is_open(network, task) { return cause is :recorded }
+  match cause {
+    :project_start => network.now == network.start
+    :status_date => network.now > network.start
+    :recorded => false
+    :fixed_date(pin) => network.pins.has(pin) and pin.task == task and pin.rule.forbids_earlier
+    :link(edge) => network.edges.has(edge) and edge.to.task == task
+  }
+}
+
+pub spec fn permits(network: Network, spans: [Span], cause: Cause, span: Span) -> Bool {
+  match cause {
+    :project_start | :status_date => span.start >= network.now
+    :recorded => true
+    :fixed_date(pin) => span.at(pin.rule.end) >= pin.at
+    :link(edge) => allows(network, spans, edge, span.at(edge.to.end))
+  }
+}

@@ -37,6 +37,7 @@ pub type Schedule {
   last_chance: ProofOnly<List<Span>>,
 }
   claim is_earliest(@network, earliest_of(@tasks))
+  claim rules.are_held(@network, earliest_of(@tasks), causes_of(@tasks))
   claim is_finish(@network, earliest_of(@tasks), @finish)
   claim conflicts.are_exact(@network, earliest_of(@tasks), @conflicts)
   claim is_valid(@network, latest_of(@tasks)) and rules.all_finish_by(latest_of(@tasks), @finish)
@@ -51,6 +52,7 @@ pub type Schedule {
   }
 
 spec fn earliest_of(tasks: [TaskDates]) -> [Span] { tasks.map(dates => dates.earliest) }
+spec fn causes_of(tasks: [TaskDates]) -> [Cause] { tasks.map(dates => dates.cause) }
 spec fn latest_of(tasks: [TaskDates]) -> [Span] { tasks.map(dates => dates.latest) }
 
 spec fn slip(network: Network, task: Int, from: Span, to: Span) -> Int {
@@ -74,6 +76,7 @@ pub fn Schedule.of(project: Project) -> Schedule fails Problem {
       .minutes_between(early.spans[task].start, safe[task].start),
   })
 
+  prove causes_of(tasks) == early.causes
   prove earliest_of(tasks) == early.spans and latest_of(tasks) == safe
   Schedule {
     finish,
@@ -106,6 +109,8 @@ pub fn Schedule.finish_if_delayed(self, task: Size, minutes: Minutes) -> Time fa
 pub data Step { point: Point, cause: Cause }
 
 pub fn Schedule.step_at(self, point: Point) -> Step {
+  claim result.point == point and @is_true(result)
+
   has_happened = @network.recorded(point) is not none
   Step { point, cause: if has_happened { :recorded } else { @tasks[point.task].cause } }
 }
@@ -120,16 +125,50 @@ pub fn Schedule.step_before(self, step: Step) -> Step? {
   if step.cause is :link(edge) { @step_at(edge.from) } else { none }
 }
 
+// Whether each step has its true cause, which is a link from the step before it, except for the
+// first.
+spec fn Schedule.is_chain(self, chain: [Step]) -> Bool {
+  chain.size > 0
+    and chain[0].cause is not :link(_)
+    and (every step in chain { @is_true(step) })
+    and every i in 1..chain.size {
+      chain[i].cause is :link(edge) and edge.from == chain[i - 1].point
+    }
+}
+
+spec fn Schedule.is_true(self, step: Step) -> Bool {
+  node = @network.nodes.get(step.point.task) else return false
+  if node.progress.recorded(step.point.end) is not none { return step.cause is :recorded }
+  rules.is_held(@network, earliest_of(@tasks), step.point.task, step.cause)
+}
+
 // Explains the earliest date of a point, from the first cause to the point itself.
 pub fn Schedule.chain_to(self, point: Point) -> List<Step> {
+  claim @is_chain(result) and result[result.size - 1].point == point
+
   var chain: List<Step> = [@step_at(point)]
-  while @step_before(chain[chain.size - 1]) is some(step) { chain.push(step) }
+  while @step_before(chain[chain.size - 1]) is some(step) {
+    invariant chain.size > 0 and chain[0].point == point and every each in chain { @is_true(each) }
+    invariant every i in 1..chain.size {
+      chain[i - 1].cause is :link(edge) and edge.from == chain[i].point
+    }
+
+    chain.push(step)
+  }
+
   chain.reversed()
 }
 
 // Returns the chain that controls the finish. It follows causes and not slack, since a task on it
 // has slack if it can work while the next one's crew is away.
 pub fn Schedule.controlling_chain(self) -> List<Step> {
+  claim result.is_empty() == @tasks.is_empty()
+  claim if result.last() is some(last) {
+    @is_chain(result)
+      and last.point.end is :finish
+      and @tasks[last.point.task].earliest.finish == @finish
+  }
+
   task = @tasks.find_last_where(dates => dates.earliest.finish == @finish) else return []
   @chain_to(Point { task, end: :finish })
 }
