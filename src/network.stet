@@ -53,6 +53,8 @@ pub type Network {
   }
 
 pub fn Network.of(project: Project) -> Network fails Problem {
+  claim if succeeds { rules.stands_for(result, project) }
+
   names = Names.of(project)
   calendars = project.calendars.map(each => Calendar.new(each.shifts, each.exceptions))
   nodes = project.tasks.map(task => Node {
@@ -69,7 +71,15 @@ pub fn Network.of(project: Project) -> Network fails Problem {
   })
 
   var edges = List<Edge>()
-  for index, link in project.links { edges.push(edge_of(index, link, names, nodes)) }
+  for index, link in project.links {
+    invariant edges.size == index
+    invariant every i, edge in edges {
+      edge.link == i and rules.edge_stands_for(project, edge, project.links[i])
+    }
+
+    edges.push(edge_of(index, link, names, nodes))
+  }
+
   ranks = rank(nodes, edges)
   edges.sort_by(edge => ranks[edge.to.task])
   now = if project.status_date is some(date) and date > project.start {
@@ -191,11 +201,15 @@ type Names { calendars: Map<Str, Size>, tasks: Map<Str, Size> }
 
 fn Names.of(project: Project) -> Names {
   claim if succeeds {
-    every _, index in result.calendars { index < project.calendars.size }
+    every name, index in result.calendars {
+      index < project.calendars.size and project.calendars[index].name == name
+    }
   }
 
   claim if succeeds {
-    every _, index in result.tasks { index < project.tasks.size }
+    every name, index in result.tasks {
+      index < project.tasks.size and project.tasks[index].name == name
+    }
   }
 
   var calendars = Map<Str, Size>(), tasks = Map<Str, Size>()

@@ -4,8 +4,51 @@
 pub module
 
 import ./clock { Time }
-import ./network { Cause, Edge, Network, Pin, Point }
+import ./network { Cause, Edge, Network, Node, Pin, Point }
 import ./placing { Span, fits, waits }
+import ./project { Link, Project, Task }
+
+// Whether the network has all of the project's tasks, fixed dates and links, as they were given.
+pub spec fn stands_for(network: Network, project: Project) -> Bool {
+  network.start == project.start
+    and network.now.minute
+      == max(project.start.minute, (project.status_date else project.start).minute)
+    and network.nodes.size == project.tasks.size
+    and (every index, node in network.nodes {
+      node_stands_for(project, node, project.tasks[index])
+    })
+    and network.pins.size == project.fixed_dates.size
+    and (every index, date in project.fixed_dates {
+      pin = network.pins[index]
+      project.tasks[pin.task].name == date.task and pin.rule == date.rule and pin.at == date.at
+    })
+    and network.edges.size == project.links.size
+    and every index, link in project.links {
+      any edge in network.edges { edge.link == index and edge_stands_for(project, edge, link) }
+    }
+}
+
+pub spec fn node_stands_for(project: Project, node: Node, task: Task) -> Bool {
+  project.calendars.get(node.calendar)?.name == task.calendar
+    and node.progress == task.progress
+    and match task.progress {
+      :not_started => node.minutes == task.minutes
+      :started(started) => node.minutes + started.minutes_done == task.minutes
+      :finished(_) => node.minutes == 0
+    }
+}
+
+pub spec fn edge_stands_for(project: Project, edge: Edge, link: Link) -> Bool {
+  from = project.tasks.get(edge.from.task) else return false
+  to = project.tasks.get(edge.to.task) else return false
+  calendar = project.calendars.get(edge.calendar) else return false
+  from.name == link.from
+    and to.name == link.to
+    and (edge.from.end is :start) == (link.kind is :start_to_start | :start_to_finish)
+    and (edge.to.end is :start) == (link.kind is :start_to_start | :finish_to_start)
+    and edge.lag == link.lag
+    and calendar.name == (link.calendar else to.calendar)
+}
 
 // Whether these dates are a schedule for the project. They may still miss a deadline.
 pub spec fn is_valid(network: Network, spans: [Span]) -> Bool {

@@ -62,6 +62,8 @@ spec fn slip(network: Network, task: Int, from: Span, to: Span) -> Int {
 }
 
 pub fn Schedule.of(project: Project) -> Schedule fails Problem {
+  claim if succeeds { rules.stands_for(result.network, project) }
+
   network = Network.of(project)
   early = forward.earliest(network)
   finish = network.finish_of(early.spans)
