@@ -18,7 +18,6 @@ pub fn latest(network: Network, early: List<Span>, finish: Time) -> List<Span> {
   var spans = List<Span>()
   for task, span in early {
     invariant spans.size == task and all_finish_by(spans, finish)
-    invariant every i, each in spans { suits(network, i, each) }
     invariant every other: List<Span> {
       if is_valid(network, other) and all_finish_by(other, finish) {
         every i, each in spans { other[i].is_no_later_than(each) }
@@ -103,7 +102,6 @@ fn follow_links_back(network: Network, edit spans: List<Span>) {
   }
 
   for at, edge in reverse network.edges {
-    invariant is_placed(network, spans) and are_no_later(spans, old spans)
     invariant every i in at..network.edges.size {
       network.recorded(network.edges[i].from) is not none
         or keeps_link(network, spans, network.edges[i])

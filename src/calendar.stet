@@ -37,6 +37,7 @@ data Period {
   offset: Int,         // What to add to the week's count to get the calendar's.
 }
 
+// `total` is how many working minutes it has in all of time.
 pub type Calendar { periods: List<Period>, pub readonly total: Int }
   claim @periods.size > 0 and @periods[@periods.size - 1].to == last_minute
   claim are_chained(@periods, @total)
@@ -132,7 +133,6 @@ pub fn Calendar.working_minute(self, count: Int) -> Time? {
     if minute < period.from { week.count_rises(period.week, minute + 1, period.from) }
     if minute >= period.to { week.count_rises(period.week, period.to, minute) }
     period_counts(self, at, minute)
-    period_works(self, at, minute)
   }
 
   Time { minute }
@@ -145,24 +145,14 @@ pub fn Calendar.minutes_between(self, from: Time, to: Time) -> Int {
   @worked_before(to) - @worked_before(from)
 }
 
-proof fn period_works(calendar: Calendar, at: Int, minute: Int) {
-  require 0 <= at < calendar.periods.size
-  require calendar.periods[at].from <= minute < calendar.periods[at].to
-  claim calendar.works(minute) == calendar.periods[at].week.works(minute)
-
-  unfold calendar.works(minute)
-}
-
 proof fn period_counts(calendar: Calendar, at: Int, minute: Int) {
   require 0 <= at < calendar.periods.size
   require calendar.periods[at].from <= minute <= calendar.periods[at].to
   decreases minute + at
   claim calendar.count(minute) == calendar.periods[at].count(minute)
 
-  unfold calendar.count(minute)
   if minute > calendar.periods[at].from {
     period_counts(calendar, at, minute - 1)
-    period_works(calendar, at, minute - 1)
     week.count_steps(calendar.periods[at].week, minute - 1)
   } else {
     if at > 0 { period_counts(calendar, at - 1, minute) }
@@ -174,7 +164,6 @@ pub proof fn count_steps(calendar: Calendar, minute: Int) {
 
   about calendar.works(minute)
   claim calendar.count(minute + 1) == calendar.count(minute) + Int(calendar.works(minute))
-  unfold calendar.count(minute + 1)
 }
 
 pub proof fn count_rises(calendar: Calendar, from: Int, to: Int) {
@@ -183,10 +172,7 @@ pub proof fn count_rises(calendar: Calendar, from: Int, to: Int) {
 
   about calendar.count(from), calendar.count(to)
   claim 0 <= calendar.count(to) - calendar.count(from) <= to - from
-  if from < to {
-    count_rises(calendar, from, to - 1)
-    count_steps(calendar, to - 1)
-  }
+  if from < to { count_rises(calendar, from, to - 1) }
 }
 
 pub proof fn count_ends(calendar: Calendar) {

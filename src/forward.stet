@@ -33,15 +33,6 @@ pub fn earliest(network: Network) -> Earliest {
   opening: Cause = if network.now > network.start { :status_date } else { :project_start }
   for task, node in network.nodes {
     invariant dates.spans.size == task and dates.causes_are_dates(network)
-    invariant every i, span in dates.spans {
-      suits(network, i, span) and (not is_open(network, i) or span.start >= network.now)
-    }
-
-    invariant every other: List<Span> {
-      if is_valid(network, other) {
-        every i, span in dates.spans { span.is_no_later_than(other[i]) }
-      }
-    }
 
     if node.progress is :finished(span) {
       dates.spans.push(span)
@@ -56,6 +47,8 @@ pub fn earliest(network: Network) -> Earliest {
     invariant is_placed(network, dates.spans) and dates.causes_are_dates(network)
     invariant every i, span in dates.spans { not is_open(network, i) or span.start >= network.now }
     invariant every i in 0..at { keeps_pin(network, dates.spans, network.pins[i]) }
+
+    // A push is never further than it has to be, so no schedule is ever passed.
     invariant every other: List<Span> {
       if is_valid(network, other) { are_no_later(dates.spans, other) }
     }

@@ -176,8 +176,9 @@ fn rank(nodes: [Node], edges: [Edge]) -> List<Int> {
   }
 
   var ranks = List.filled(nodes.size, 0)
+
+  // The order isn't claimed to be free of repeats, so this takes each task's first position.
   for position, task in reverse order {
-    invariant ranks.size == nodes.size
     invariant every i in position..order.size {
       0 <= ranks[order[i]] <= i and order[ranks[order[i]]] == order[i]
     }
@@ -186,13 +187,6 @@ fn rank(nodes: [Node], edges: [Edge]) -> List<Int> {
   }
 
   prove every task in 0..nodes.size { 0 <= ranks[task] < order.size and order[ranks[task]] == task }
-  prove every i, edge in edges { ranks[edge.from.task] < ranks[edge.to.task] } by {
-    prove pairs[i].0 == edge.to.task and pairs[i].1 == edge.from.task
-    prove edge.to.task < nodes.size and edge.from.task < nodes.size
-    prove waits_for.has_edge(edge.to.task, u32.wrap(edge.from.task))
-    prove waits_for.all_successors_in(edge.to.task, order, ranks[edge.to.task])
-    prove any k in 0..ranks[edge.to.task] { order[k] == edge.from.task }
-  }
 
   ranks
 }

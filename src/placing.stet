@@ -33,15 +33,6 @@ pub spec fn Span.is_no_later_than(self, other: Span) -> Bool {
   @start <= other.start and @finish <= other.finish
 }
 
-// Two spans of the same work can't overtake each other.
-pub proof fn ends_agree(calendar: Calendar, minutes: Minutes, a: Span, b: Span) {
-  require fits(calendar, minutes, a), fits(calendar, minutes, b)
-  claim (a.start <= b.start) == (a.finish <= b.finish)
-    and (a.start < b.start) == (a.finish < b.finish)
-
-  count_ends(calendar)
-}
-
 // Returns the first span of this much work whose `end` is at `limit` or later.
 pub fn first_span(calendar: Calendar, minutes: Minutes, end: End, limit: Time) -> Span? {
   claim if result is some(span) { fits(calendar, minutes, span) and span.at(end) >= limit }

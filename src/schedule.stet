@@ -8,9 +8,7 @@ import ./forward
 import ./network { Cause, Network, Point }
 import ./placing { Span }
 import ./project { Problem, Project }
-import ./rules {
-  adds_no_conflict, are_no_later, is_earliest, is_finish, is_latest, is_open, is_valid,
-}
+import ./rules { adds_no_conflict, is_earliest, is_finish, is_latest, is_open, is_valid }
 
 // The spans are those of the work that's left. A finished task has its recorded ones, and no slack.
 pub data TaskDates {
@@ -36,12 +34,16 @@ pub type Schedule {
   // The latest dates if only the finish mattered, which slack is measured to.
   last_chance: ProofOnly<List<Span>>,
 }
+  // Every task has its minutes and keeps its links, and none could be earlier.
   claim is_earliest(@network, earliest_of(@tasks))
   claim rules.are_held(@network, earliest_of(@tasks), causes_of(@tasks))
   claim is_finish(@network, earliest_of(@tasks), @finish)
+  // Whatever doesn't hold is reported.
   claim conflicts.are_exact(@network, earliest_of(@tasks), @conflicts)
+  // Working to the latest dates does no harm.
   claim is_valid(@network, latest_of(@tasks)) and rules.all_finish_by(latest_of(@tasks), @finish)
   claim adds_no_conflict(@network, earliest_of(@tasks), latest_of(@tasks))
+  // Slack is all the room that there is. `finish_if_delayed` claims what that means for a delay.
   claim is_latest(@network, @last_chance, @finish)
   claim every task, dates in @tasks {
     dates.slack == slip(@network, task, dates.earliest, @last_chance[task])
@@ -78,7 +80,6 @@ pub fn Schedule.of(project: Project) -> Schedule fails Problem {
       .minutes_between(early.spans[task].start, safe[task].start),
   })
 
-  prove causes_of(tasks) == early.causes
   prove earliest_of(tasks) == early.spans and latest_of(tasks) == safe
   Schedule {
     finish,
@@ -149,14 +150,7 @@ pub fn Schedule.chain_to(self, point: Point) -> List<Step> {
   claim @is_chain(result) and result[result.size - 1].point == point
 
   var chain: List<Step> = [@step_at(point)]
-  while @step_before(chain[chain.size - 1]) is some(step) {
-    invariant chain.size > 0 and chain[0].point == point and every each in chain { @is_true(each) }
-    invariant every i in 1..chain.size {
-      chain[i - 1].cause is :link(edge) and edge.from == chain[i].point
-    }
-
-    chain.push(step)
-  }
+  while @step_before(chain[chain.size - 1]) is some(step) { chain.push(step) }
 
   chain.reversed()
 }

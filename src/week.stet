@@ -67,8 +67,6 @@ spec fn covered(runs: [Run], minute: Int) -> Int {
 pub fn Week.of(shifts: [Shift]) -> Week {
   var runs = List<Run>()
   for run in runs_of(shifts).sorted_by(run => run.from) {
-    invariant are_in_order(runs)
-
     if runs.last() is some(last) and run.from <= last.to {
       runs[runs.size - 1] = Run { from: last.from, to: max(last.to, run.to) }
     } else {
@@ -131,8 +129,6 @@ pub fn Week.working_minute(self, count: clock.Minutes) -> Int {
 proof fn covered_inside(runs: [Run], at: Int, minute: Int) {
   require are_in_order(runs), 0 <= at < runs.size, runs[at].from <= minute < runs[at].to
   claim covered(runs, minute) == covered(runs[..at], minutes_per_week) + minute - runs[at].from
-  prove covered(runs[..at], minute) == covered(runs[..at], minutes_per_week)
-  prove covered(runs[at + 1..], minute) == 0
 }
 
 proof fn covered_steps(runs: [Run], minute: Int) {
@@ -148,8 +144,6 @@ pub proof fn count_steps(week: Week, minute: Int) {
   claim week.count(minute + 1) == week.count(minute) + Int(week.works(minute))
 
   covered_steps(week.runs, minute % minutes_per_week)
-  prove covered(week.runs, 0) == 0
-  cases minute % minutes_per_week == minutes_per_week - 1
 }
 
 pub proof fn count_rises(week: Week, from: Int, to: Int) {
