@@ -8,8 +8,7 @@ import ./network { Cause, Network, Point }
 import ./placing { Span, first_after, first_span, waits }
 import ./project { Problem }
 import ./rules {
-  are_held, are_no_later, is_held, is_open, is_placed, is_valid, keeps_link, keeps_links, keeps_pin,
-  suits,
+  are_held, are_no_later, is_open, is_placed, is_valid, keeps_link, keeps_links, keeps_pin, suits,
 }
 
 // A task's cause is whatever pushed it last.

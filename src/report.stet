@@ -115,7 +115,7 @@ fn reason(project: Project, schedule: Schedule, step: Step) -> Text {
     :fixed_date(pin) => {
       limit = "{cannot(task, pin.rule.end)} before {pin.at}"
       if schedule.tasks[pin.task].earliest.at(pin.rule.end) == pin.at { return limit }
-      "{limit}, which its calendar ({task.calendar}) doesn't allow"
+      "{limit}, and then has to wait for its calendar ({task.calendar})"
     }
     :link(edge) => "{cannot(task, edge.to.end)} until {link_event(project, edge)}"
   }

@@ -33,7 +33,7 @@ test "a missed date is traced to its cause, and no chain is repeated in full" {
 test "a date on a day off is blamed on the calendar" {
   expect conflicts_in(side_job([fixed("c", :start_on, "2027-03-06 09:00")])) == """
     Conflict: c must start on 2027-03-06 09:00, but its start is 2027-03-08 08:00.
-      c  2027-03-08 08:00 to 2027-03-08 12:00  can't start before 2027-03-06 09:00, which its calendar (painters) doesn't allow
+      c  2027-03-08 08:00 to 2027-03-08 12:00  can't start before 2027-03-06 09:00, and then has to wait for its calendar (painters)
 
     """
 }
