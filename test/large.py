@@ -1,0 +1,46 @@
+#!/usr/bin/env python3
+"""Runs the built command, $PROGRAM, on a project far larger than any real one."""
+import datetime
+import json
+import os
+import subprocess
+
+COUNT = 200_000
+START = datetime.datetime(2027, 3, 1, 8, 0)  # A Monday.
+
+
+def run(project):
+    done = subprocess.run(
+        [os.environ["PROGRAM"]], input=json.dumps(project), text=True, capture_output=True, timeout=50
+    )
+    return done.returncode, done.stdout, done.stderr
+
+
+# One chain of eight-hour tasks, listed backward, each of which misses a date. The crew takes every
+# Friday off by an exception, so it does four tasks a week.
+fridays = [START.date() + datetime.timedelta(weeks=week, days=4) for week in range(COUNT // 4)]
+project = {
+    "start": f"{START:%F %R}",
+    "calendars": [{
+        "name": "crew",
+        "shifts": [{"days": ["mon", "tue", "wed", "thu", "fri"], "hours": ["08:00-16:00"]}],
+        "exceptions": [{"from": str(friday)} for friday in fridays],
+    }],
+    "tasks": [{"name": f"t{n}", "calendar": "crew", "minutes": 480} for n in reversed(range(COUNT))],
+    "links": [{"from": f"t{n - 1}", "to": f"t{n}"} for n in reversed(range(1, COUNT))],
+    "fixed_dates": [{"task": f"t{n}", "rule": "finish_by", "at": f"{START:%F %R}"} for n in range(COUNT)],
+}
+
+code, out, err = run(project)
+finish = START + datetime.timedelta(weeks=COUNT // 4 - 1, days=3, hours=8)
+assert (code, err) == (1, ""), (code, err)
+assert out.startswith(f"Finish: {finish:%F %R}\n"), out[:100]
+assert out.count(" 0h\n") == COUNT
+assert out.count("\nConflict: ") == COUNT
+assert out.count("\n") < 8 * COUNT, "an explanation repeats the whole chain"
+
+# Closing the chain makes a loop of every task.
+project["links"].append({"from": f"t{COUNT - 1}", "to": "t0"})
+code, out, err = run(project)
+assert (code, out) == (2, ""), code
+assert err.startswith("dates: the links form a loop: "), err[:100]
