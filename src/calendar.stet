@@ -3,7 +3,6 @@
 // All of its arithmetic comes down to counting the working minutes before a time, and finding the
 // minute that has a given count. Neither walks through the days, so a task of ten years costs no
 // more than one of ten minutes.
-pub module
 
 import json { Json }
 import time

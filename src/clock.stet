@@ -1,5 +1,4 @@
 // Times on the site's clock, to the minute. There are no time zones: every day has 1,440 minutes.
-pub module
 
 import time
 

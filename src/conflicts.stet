@@ -1,6 +1,5 @@
 // Finds what a set of dates fails to honor. It only looks at the dates, and not at how they were
 // found.
-pub module
 
 import ./clock { Time }
 import ./network { Edge, Network, Pin, Point }

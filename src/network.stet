@@ -1,5 +1,4 @@
 // A project that's been checked, with indexes in place of names.
-pub module
 
 import graph
 import ./calendar { Calendar }

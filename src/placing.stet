@@ -3,7 +3,6 @@
 // Going back isn't the inverse of going forward, since a whole weekend counts the same as Friday at
 // five. So each direction has its own function, which finds the first or the last time that will
 // do.
-pub module
 
 import ./calendar { Calendar, count_ends }
 import ./clock { Minutes, Time, last_minute }

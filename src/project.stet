@@ -1,5 +1,4 @@
 // A project as its manager describes it. Tasks and calendars refer to each other by name.
-pub module
 
 import json { Json }
 import ./calendar { Exception }

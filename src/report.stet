@@ -1,5 +1,4 @@
 // Writes a schedule for a person to read.
-pub module
 
 import printf
 import unicode

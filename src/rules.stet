@@ -1,7 +1,6 @@
 // What it means for dates to be right. The claims use these words, and none of them is ever run.
 //
 // A list of spans has one for each task: the work that it has left, or its record if it's finished.
-pub module
 
 import ./clock { Time }
 import ./network { Cause, Edge, Network, Node, Pin, Point }

@@ -1,5 +1,4 @@
-// The library's entry point: `Schedule.of(project)` works out a project's dates.
-pub module
+// A project's dates, its slack, its conflicts and the reasons for them.
 
 import ./backward
 import ./clock { Minutes, Time }

@@ -1,5 +1,4 @@
 // Working hours that repeat every week. Minutes are numbered as in clock.stet, from a Monday.
-pub module
 
 import json { Json }
 import ./clock { TimeOfDay, minutes_per_day }

@@ -1,0 +1,55 @@
+// Schedules dependent tasks that each follow their own working calendar.
+//
+// Describe a `Project`, or decode one from JSON, and pass it to `Schedule.of`.
+pub module
+
+import ./src/calendar
+import ./src/clock
+import ./src/conflicts
+import ./src/network
+import ./src/placing
+import ./src/project
+import ./src/report
+import ./src/schedule
+import ./src/week
+
+pub type Minute = clock.Minute
+
+pub type TimeOfDay = clock.TimeOfDay
+
+// What the manager supplies.
+pub type Project = project.Project
+pub type Task = project.Task
+pub type Progress = project.Progress
+pub type Started = project.Started
+pub type Link = project.Link
+pub type LinkKind = project.LinkKind
+pub type FixedDate = project.FixedDate
+pub type Rule = project.Rule
+
+// Calendars and times.
+pub type WorkingTime = project.WorkingTime
+pub type Shift = week.Shift
+pub type Hours = week.Hours
+pub type Weekday = week.Weekday
+pub type Exception = calendar.Exception
+pub type Time = clock.Time
+pub type Minutes = clock.Minutes
+pub type Lag = placing.Lag
+pub type Span = placing.Span
+pub type End = placing.End
+
+// What comes back.
+pub type Schedule = schedule.Schedule
+pub type TaskDates = schedule.TaskDates
+pub type Step = schedule.Step
+pub type Cause = network.Cause
+pub type Point = network.Point
+pub type Edge = network.Edge
+pub type Pin = network.Pin
+pub type Conflict = conflicts.Conflict
+pub type Problem = project.Problem
+pub type ProgressFault = project.ProgressFault
+
+// Returns what the command prints. `dates` has to be the schedule that was made from `plan`.
+pub fn report_text(plan: Project, dates: Schedule) -> Text { report.text(plan, dates) }

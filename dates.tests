@@ -1,0 +1,13 @@
+import json
+
+const bathroom: [u8] = embed "examples/bathroom.json"
+
+test "a project goes from JSON to a report through the public names" {
+  plan = json.decode_strict<Project>(bathroom)
+  dates = Schedule.of(plan)
+  expect dates.finish == Time.read("2027-03-11 17:00")
+  expect dates.tasks.map(task => task.slack) == [0, 0, 16 * 60, 15 * 60, 0, 0, 0]
+  expect dates.controlling_chain().map(step => plan.tasks[step.point.task].name)
+    == ["pipes", "concrete", "walls", "fittings", "handover"]
+  expect report_text(plan, dates).count("Conflict: walls must finish by") == 1
+}
