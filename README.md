@@ -1,4 +1,116 @@
 # Project dates across calendars
 
 A library, with a small command, that schedules dependent tasks which each follow their own working
-calendar. SPEC.md has the brief, and NOTES.md the rules.
+calendar. It gives each task's earliest and latest dates and its slack, shows the chain that controls
+the finish, and explains any fixed date or link that can't be kept.
+
+## The command
+
+    stet build
+    tmp/main examples/bathroom.json
+
+```text
+Finish: 2027-03-11 17:00
+
+Task      Earliest start    Earliest finish   Latest start      Latest finish     Slack
+strip     2027-03-01 08:00  2027-03-01 17:00  2027-03-01 08:00  2027-03-01 17:00     0h  finished
+pipes     2027-03-03 07:00  2027-03-04 17:00  2027-03-03 07:00  2027-03-04 17:00     0h  the last 20h of a task that started 2027-03-02 07:00
+ceiling   2027-03-03 08:00  2027-03-03 17:00  2027-03-05 08:00  2027-03-05 17:00    16h
+concrete  2027-03-04 17:00  2027-03-07 17:00  2027-03-05 08:00  2027-03-08 08:00    15h
+walls     2027-03-08 08:00  2027-03-10 17:00  2027-03-08 08:00  2027-03-10 17:00     0h
+fittings  2027-03-11 07:00  2027-03-11 17:00  2027-03-11 07:00  2027-03-11 17:00     0h
+handover  2027-03-11 17:00  2027-03-11 17:00  2027-03-11 17:00  2027-03-11 17:00     0h
+
+The chain that controls the finish:
+  pipes     2027-03-03 07:00 to 2027-03-04 17:00  can't resume before the status date
+  concrete  2027-03-04 17:00 to 2027-03-07 17:00  can't start until pipes finishes
+  walls     2027-03-08 08:00 to 2027-03-10 17:00  can't start until concrete finishes
+  fittings  2027-03-11 07:00 to 2027-03-11 17:00  can't start until 12h (always) after walls finishes
+  handover  2027-03-11 17:00 to 2027-03-11 17:00  can't start until fittings finishes
+
+Conflict: walls must finish by 2027-03-09 17:00, but its finish is 2027-03-10 17:00.
+  (the chain begins as above)
+  concrete  2027-03-04 17:00 to 2027-03-07 17:00  can't start until pipes finishes
+  walls     2027-03-08 08:00 to 2027-03-10 17:00  can't start until concrete finishes
+```
+
+The concrete controls the finish and still has slack, because it cures while the painters are away
+for the weekend. Slack is in hours of the task's own calendar. Where slipping would cause or worsen a
+conflict first, the row also says how soon, and the latest dates stop there.
+
+With no file, the command reads standard input. It exits with 0 if all is well, 1 if the schedule has
+conflicts, 2 if the project can't be read or scheduled, and 3 if the output can't be written. A
+million tasks with two million links take about 4 seconds and 1.1 GB.
+
+## A project
+
+[examples/bathroom.json](examples/bathroom.json) shows the format. Times are on the site's clock, as
+in `2027-03-01 08:00`, in the years 1 to 9999. Amounts are whole working minutes. A `?` marks a field
+that can be left out.
+
+| In | Fields |
+|-|-|
+| the project | `start`, `status_date?`, `calendars`, `tasks`, `links?`, `fixed_dates?` |
+| a calendar | `name`, `shifts`, `exceptions?` |
+| a shift | `days?` (`mon` to `sun`, all seven if left out), `hours` (such as `["08:00-12:00"]`) |
+| an exception | `from` (a date), `through?` (its last date), `shifts?` (none makes them days off) |
+| a task | `name`, `calendar`, `minutes`, `progress?` |
+| progress | `state`: `not_started`; `started`, with `start` and `minutes_done`; or `finished`, with `start` and `finish` |
+| a link | `from`, `to`, `kind?`, `lag?`, `calendar?` |
+| a fixed date | `task`, `rule`, `at` |
+
+- An exception's shifts replace the regular ones on its dates. Where exceptions overlap, the one
+  that's listed later applies. Write a night shift in two parts, `22:00-24:00` and `00:00-06:00`.
+- A task works without a break, apart from its calendar's. One of 0 minutes is a milestone, which may
+  fall outside working hours.
+- Progress needs a `status_date`, and no work is planned before that. The dates of a task that has
+  started are those of the work that it has left.
+- A link's `kind` is `finish_to_start` (the default), `start_to_start`, `finish_to_finish` or
+  `start_to_finish`. Its `lag` is counted in its `calendar`, or else in that of `to`. A negative lag
+  allows an overlap.
+- A `rule` is `start_not_before`, `start_on`, `start_by`, `finish_not_before`, `finish_on` or
+  `finish_by`.
+
+NOTES.md has the choices that were made where SPEC.md is silent.
+
+## The library
+
+Add this folder to a program with `stet add DIR me/dates`, and write `import me/dates`.
+[dates.stet](dates.stet) lists the public names, and [examples/what_if.stet](examples/what_if.stet) is
+a whole program. The library reaches no files, clock or network.
+
+| Call | Gives |
+|-|-|
+| `Schedule.of(project)` | `finish`, `conflicts`, and `tasks` with `earliest`, `latest`, `slack` and `safe_slack`. Or it fails with a `Problem` |
+| `schedule.controlling_chain()` | the steps that lead to the finish, each with its cause |
+| `schedule.chain_to(conflict.point())` | the steps that lead to a conflict |
+| `schedule.finish_if_delayed(task, minutes)` | the finish if one task, given by its index, slips |
+| `report_text(project, schedule)` | what the command prints |
+
+## What's proved
+
+These hold for every schedule that the library returns. The claims are in src/schedule.stet, and their
+words are defined in src/rules.stet.
+
+- In both the earliest and the latest dates, each unfinished task gets exactly the minutes that it has
+  left, counted one by one on its calendar, and none before the project's start or the status date. A
+  finished task keeps its recorded dates.
+- In the earliest dates, the conflicts are exactly the links that don't hold and the fixed dates that
+  aren't met. A link can only fail at a start or a finish that has already happened.
+- No schedule that keeps the links and the fixed dates' lower limits has any task earlier.
+- Delaying one task by no more than its slack never moves the finish. Delaying an unfinished one by
+  more moves it, or runs out of calendar.
+- The latest dates keep the finish, and every link and fixed date that the earliest dates keep.
+- Each step of a chain has already happened, or its cause alone would keep it from being earlier. Each
+  but the first is linked to the one before, and the controlling chain ends at the finish.
+
+## What's only tested
+
+- Turning shifts and exceptions into a calendar's working minutes, which is compared with a walk
+  through the days.
+- That the latest dates are as late as they can be, and miss no date by more than the earliest do.
+  This is compared with a minute-by-minute model on generated projects, as is each rule above. That
+  also checks the few lookups that the claims share with the code, such as which end a rule fixes.
+- That a sound project is accepted and a bad one refused, and that no input makes it panic or hang.
+  Indexes and arithmetic are checked at run time.
+- Reading times and JSON, and the printed report.
