@@ -13,10 +13,6 @@ import ./src/report
 import ./src/schedule
 import ./src/week
 
-pub type Minute = clock.Minute
-
-pub type TimeOfDay = clock.TimeOfDay
-
 // What the manager supplies.
 pub type Project = project.Project
 pub type Task = project.Task
@@ -34,6 +30,8 @@ pub type Hours = week.Hours
 pub type Weekday = week.Weekday
 pub type Exception = calendar.Exception
 pub type Time = clock.Time
+pub type Minute = clock.Minute
+pub type TimeOfDay = clock.TimeOfDay
 pub type Minutes = clock.Minutes
 pub type Lag = placing.Lag
 pub type Span = placing.Span
