@@ -35,6 +35,14 @@ pub data Shift {
 
 pub Shift is Json
 
+// Whether the shifts, as the manager wrote them, include a minute.
+pub spec fn are_on(shifts: [Shift], minute: Int) -> Bool {
+  any shift in shifts {
+    (any day in shift.days { Int(day) == minute / minutes_per_day % 7 })
+      and any hours in shift.hours { hours.from <= minute % minutes_per_day < hours.to }
+  }
+}
+
 // Unbroken work, in minutes since the week began.
 data Run { from: Int, to: Int } where 0 <= from < to <= minutes_per_week
 
@@ -42,14 +50,16 @@ pub type Week { runs: List<Run>, total: Int }
   claim are_in_order(@runs)
   claim @total == covered(@runs, minutes_per_week)
 
-pub spec fn Week.works(self, minute: Int) -> Bool {
-  any run in @runs { run.from <= minute % minutes_per_week < run.to }
-}
+pub spec fn Week.works(self, minute: Int) -> Bool { include(@runs, minute % minutes_per_week) }
 
 // The lemmas at the end show that this counts the working minutes before `minute`.
 pub spec fn Week.count(self, minute: Int) -> Int {
   opaque
   minute / minutes_per_week * @total + covered(@runs, minute % minutes_per_week)
+}
+
+spec fn include(runs: [Run], minute: Int) -> Bool {
+  any run in runs { run.from <= minute < run.to }
 }
 
 spec fn are_in_order(runs: [Run]) -> Bool {
@@ -64,8 +74,18 @@ spec fn covered(runs: [Run], minute: Int) -> Int {
 
 // Shifts may be in any order. A minute that several of them cover counts once.
 pub fn Week.of(shifts: [Shift]) -> Week {
+  claim every minute: clock.Minute { result.works(minute) == are_on(shifts, minute) }
+
   var runs = List<Run>()
-  for run in runs_of(shifts).sorted_by(run => run.from) {
+  sorted = runs_of(shifts).sorted_by(run => run.from)
+  for at, run in sorted {
+    invariant are_in_order(runs)
+    invariant every later in sorted[at..] {
+      every done in runs { done.from <= later.from }
+    }
+
+    invariant every minute: Int { include(runs, minute) == include(sorted[..at], minute) }
+
     if runs.last() is some(last) and run.from <= last.to {
       runs[runs.size - 1] = Run { from: last.from, to: max(last.to, run.to) }
     } else {
@@ -78,6 +98,10 @@ pub fn Week.of(shifts: [Shift]) -> Week {
 }
 
 fn runs_of(shifts: [Shift]) -> List<Run> {
+  claim every minute: clock.Minute {
+    include(result, minute % minutes_per_week) == are_on(shifts, minute)
+  }
+
   var runs = List<Run>()
   for shift in shifts {
     for day in shift.days {
