@@ -16,11 +16,39 @@ pub data Exception { from: time.Date, through: time.Date? = none, shifts: List<S
 
 pub Exception is Json
 
+spec fn Exception.covers(self, minute: Int) -> Bool {
+  time.epoch_day(@from) <= clock.day_number(minute) <= time.epoch_day(@through else @from)
+}
+
+// Whether a minute is worked, going only by what the manager wrote.
+pub spec fn is_worked(regular: [Shift], exceptions: [Exception], minute: Int) -> Bool {
+  last = exceptions.last() else return week.are_on(regular, minute)
+  if last.covers(minute) { return week.are_on(last.shifts, minute) }
+  is_worked(regular, exceptions[..exceptions.size - 1], minute)
+}
+
+// Whether the calendar has exactly those minutes. Work can't begin at the last minute of time,
+// since it would have no finish.
+pub spec fn Calendar.follows(self, regular: [Shift], exceptions: [Exception]) -> Bool {
+  opaque
+  every minute: Minute {
+    @works(minute) == (minute < last_minute and is_worked(regular, exceptions, minute))
+  }
+}
+
 fn Exception.start(self) -> Minute {
+  claim every minute: Minute {
+    (result <= minute) == (time.epoch_day(@from) <= clock.day_number(minute))
+  }
+
   (Time.start_of(@from) else panic("the year is at least 1")).minute
 }
 
 fn Exception.end(self) -> Minute {
+  claim every minute in 0..last_minute {
+    (minute < result) == (clock.day_number(minute) <= time.epoch_day(@through else @from))
+  }
+
   last_day = Time.start_of(@through else @from) else panic("the year is at least 1")
 
   // The midnight that ends the year 9999 is a minute past the last that has a name.
@@ -73,13 +101,18 @@ spec fn Period.count(self, minute: Int) -> Int { @offset + @week.count(minute) }
 
 // Where exceptions overlap, the one that's listed later applies.
 pub fn Calendar.new(regular: [Shift], exceptions: [Exception] = []) -> Calendar {
-  var edges: List<Minute> = [0, last_minute]
-  for exception in exceptions { edges.extend([exception.start(), exception.end()]) }
-  edges.sort()
-  edges.dedup()
+  claim result.follows(regular, exceptions)
 
+  edges = edges_of(exceptions)
   var weeks = List.filled(edges.size - 1, Frozen.of(Week.of(regular)))
-  for exception in exceptions {
+  for index, exception in exceptions {
+    invariant weeks.size == edges.size - 1
+    invariant every at, each in weeks {
+      every minute in edges[at]..edges[at + 1] {
+        each.works(minute) == is_worked(regular, exceptions[..index], minute)
+      }
+    }
+
     week = Frozen.of(Week.of(exception.shifts))
     start = exception.start()
     end = exception.end()
@@ -90,15 +123,39 @@ pub fn Calendar.new(regular: [Shift], exceptions: [Exception] = []) -> Calendar 
   Calendar.of_periods(edges, weeks)
 }
 
+// Returns the times at which the hours may change, in order, from the start of time to its end.
+fn edges_of(exceptions: [Exception]) -> List<Minute> {
+  claim result.size >= 2 and result[0] == 0 and result[result.size - 1] == last_minute
+  claim every j in 0..result.size {
+    every i in 0..j { result[i] < result[j] }
+  }
+
+  claim every exception in exceptions {
+    result.has(exception.start()) and result.has(exception.end())
+  }
+
+  var edges: List<Minute> = [0, last_minute]
+  for exception in exceptions { edges.extend([exception.start(), exception.end()]) }
+  edges.sort()
+  edges.dedup()
+  edges
+}
+
 // Each week applies from the edge with the same index to the next edge.
 fn Calendar.of_periods(edges: [Minute], weeks: [Frozen<Week>]) -> Calendar {
   proved require weeks.size > 0 and edges.size == weeks.size + 1 and edges.is_sorted()
   proved require edges[0] == 0 and edges[weeks.size] == last_minute
+  claim every minute: Minute {
+    result.works(minute)
+      == any at, week in weeks { edges[at] <= minute < edges[at + 1] and week.works(minute) }
+  }
 
   var periods = List<Period>(), total = 0
   for at, week in weeks {
     invariant periods.size == at and are_chained(periods, total)
-    invariant every i, period in periods { period.to == edges[i + 1] }
+    invariant every i, period in periods {
+      period.from == edges[i] and period.to == edges[i + 1] and identical(period.week, weeks[i])
+    }
 
     offset = total - week.worked_before(edges[at])
     periods.push(Period { from: edges[at], to: edges[at + 1], week, worked_before: total, offset })

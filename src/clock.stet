@@ -18,6 +18,15 @@ pub data Time { minute: Minute }
 
 pub Time is Ordered
 
+// The date that a minute falls on, as a count of days since 1970.
+pub spec fn day_number(minute: Int) -> Int { minute / minutes_per_day + first_day_number }
+
+// Shifts find their weekday by counting days from the first, and that agrees with the real one.
+pub proof fn weeks_begin_on_monday(minute: Minute, date: time.Date) {
+  require time.epoch_day(date) == day_number(minute)
+  claim time.weekday_of(date) == minute / minutes_per_day % 7 + 1
+}
+
 // Returns the time at which a date begins, or none for a date in the year 0.
 pub fn Time.start_of(date: time.Date) -> Time? {
   Time { minute: try Minute.of((date.day_number() - first_day_number) * minutes_per_day) }
