@@ -14,6 +14,8 @@ pub type End = start | finish
 pub data Span { start: Time, finish: Time }
 
 pub fn Span.at(self, end: End) -> Time {
+  claim result == if end is :start { @start } else { @finish }
+
   match end {
     :start => @start
     :finish => @finish

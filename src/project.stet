@@ -30,6 +30,10 @@ pub Progress is Json { tag = :member("state") }
 
 // Returns when this end of a task happened, or none if it hasn't yet.
 pub fn Progress.recorded(self, end: End) -> Time? {
+  claim (result is not none) == (self is :finished(_) or (self is :started(_) and end is :start))
+  claim if self is :started(started) and end is :start { result == started.start }
+  claim if self is :finished(span) { result == span.at(end) }
+
   match self {
     :not_started => none
     :started(started) => if end is :start { started.start } else { none }
@@ -63,6 +67,13 @@ pub table Rule      | end: End | forbids_earlier: Bool | forbids_later: Bool {
   finish_not_before | :finish  | true                  | false
   finish_on         | :finish  | true                  | true
   finish_by         | :finish  | false                 | true
+}
+
+// The claims about a schedule read these columns too, so they wouldn't notice a wrong one.
+claim every rule: Rule {
+  (rule.end is :start) == (rule is :start_not_before | :start_on | :start_by)
+    and rule.forbids_earlier == (rule is not (:start_by | :finish_by))
+    and rule.forbids_later == (rule is not (:start_not_before | :finish_not_before))
 }
 
 // Why a project has no schedule at all.

@@ -7,11 +7,16 @@ import ./network { Cause, Edge, Network, Node, Pin, Point }
 import ./placing { Span, fits, waits }
 import ./project { Link, Project, Task }
 
-// Whether the network has all of the project's tasks, fixed dates and links, as they were given.
+// Whether the network has all of the project's calendars, tasks, fixed dates and links, as they
+// were given.
 pub spec fn stands_for(network: Network, project: Project) -> Bool {
   network.start == project.start
     and network.now.minute
       == max(project.start.minute, (project.status_date else project.start).minute)
+    and network.calendars.size == project.calendars.size
+    and (every index, given in project.calendars {
+      network.calendars[index].follows(given.shifts, given.exceptions)
+    })
     and network.nodes.size == project.tasks.size
     and (every index, node in network.nodes {
       node_stands_for(project, node, project.tasks[index])
