@@ -6,8 +6,8 @@ import ./clock { Time }
 import ./network { Edge, Network, Point }
 import ./placing { Span, last_before, last_span }
 import ./rules {
-  adds_no_conflict, all_finish_by, allows, are_no_later, date_is_met, is_latest, is_open, is_placed,
-  is_valid, keeps_link, link_holds, suits,
+  all_finish_by, allows, are_no_later, does_no_harm, is_latest, is_no_more_overdue, is_open,
+  is_placed, is_valid, keeps_link, link_holds, suits,
 }
 
 // Returns the latest spans that keep every link, and are done by `finish`.
@@ -47,16 +47,22 @@ pub fn without_new_conflicts(
   proved require is_valid(network, early)
     and is_placed(network, spans)
     and are_no_later(early, spans)
-  claim is_valid(network, result) and adds_no_conflict(network, early, result)
+  claim does_no_harm(network, early, result)
   claim are_no_later(early, result) and are_no_later(result, old spans)
+  claim every other: List<Span> {
+    if does_no_harm(network, early, other) and are_no_later(other, old spans) {
+      are_no_later(other, result)
+    }
+  }
 
   for at, pin in network.pins {
     invariant is_placed(network, spans)
       and are_no_later(early, spans)
       and are_no_later(spans, old spans)
-    invariant every i in 0..at {
-      if date_is_met(network, early, network.pins[i]) {
-        date_is_met(network, spans, network.pins[i])
+    invariant every i in 0..at { is_no_more_overdue(network, early, spans, network.pins[i]) }
+    invariant every other: List<Span> {
+      if does_no_harm(network, early, other) and are_no_later(other, old spans) {
+        are_no_later(other, spans)
       }
     }
 
@@ -71,8 +77,11 @@ pub fn without_new_conflicts(
     invariant is_placed(network, spans)
       and are_no_later(early, spans)
       and are_no_later(spans, old spans)
-    invariant every pin in network.pins {
-      if date_is_met(network, early, pin) { date_is_met(network, spans, pin) }
+    invariant every pin in network.pins { is_no_more_overdue(network, early, spans, pin) }
+    invariant every other: List<Span> {
+      if does_no_harm(network, early, other) and are_no_later(other, old spans) {
+        are_no_later(other, spans)
+      }
     }
 
     invariant every i in 0..at {

@@ -167,6 +167,35 @@ pub spec fn adds_no_conflict(network: Network, early: [Span], late: [Span]) -> B
     }
 }
 
+// Whether `late` keeps this date's upper limit, or else passes it by no more than `early` does.
+pub spec fn is_no_more_overdue(network: Network, early: [Span], late: [Span], pin: Pin) -> Bool {
+  point = Point { task: pin.task, end: pin.rule.end }
+  before = when(network, early, point) else return false
+  after = when(network, late, point) else return false
+  not pin.rule.forbids_later or after <= pin.at or after <= before
+}
+
+// Whether working to `late` would neither add a conflict nor make a missed date worse.
+pub spec fn does_no_harm(network: Network, early: [Span], late: [Span]) -> Bool {
+  is_valid(network, late)
+    and adds_no_conflict(network, early, late)
+    and every pin in network.pins { is_no_more_overdue(network, early, late, pin) }
+}
+
+// Whether `late` does no harm and finishes on time, and no other such schedule has any task later.
+pub spec fn is_latest_harmless(
+  network: Network,
+  early: [Span],
+  late: [Span],
+  finish: Time,
+) -> Bool {
+  does_no_harm(network, early, late) and all_finish_by(late, finish) and every other: List<Span> {
+    if does_no_harm(network, early, other) and all_finish_by(other, finish) {
+      are_no_later(other, late)
+    }
+  }
+}
+
 // Whether the cause is one of the project's own, and would by itself keep the task from being
 // earlier.
 pub spec fn is_held(network: Network, spans: [Span], task: Int, cause: Cause) -> Bool {

@@ -7,7 +7,7 @@ import ./forward
 import ./network { Cause, Network, Point }
 import ./placing { Span }
 import ./project { Problem, Project }
-import ./rules { adds_no_conflict, is_earliest, is_finish, is_latest, is_open, is_valid }
+import ./rules { is_earliest, is_finish, is_latest, is_latest_harmless, is_open }
 
 // The spans are those of the work that's left. A finished task has its recorded ones, and no slack.
 pub data TaskDates {
@@ -39,9 +39,8 @@ pub type Schedule {
   claim is_finish(@network, earliest_of(@tasks), @finish)
   // Whatever doesn't hold is reported.
   claim conflicts.are_exact(@network, earliest_of(@tasks), @conflicts)
-  // Working to the latest dates does no harm.
-  claim is_valid(@network, latest_of(@tasks)) and rules.all_finish_by(latest_of(@tasks), @finish)
-  claim adds_no_conflict(@network, earliest_of(@tasks), latest_of(@tasks))
+  // Working to the latest dates does no harm, and no task could be later without doing some.
+  claim is_latest_harmless(@network, earliest_of(@tasks), latest_of(@tasks), @finish)
   // Slack is all the room that there is. `finish_if_delayed` claims what that means for a delay.
   claim is_latest(@network, @last_chance, @finish)
   claim every task, dates in @tasks {
