@@ -5,10 +5,11 @@
 // the rest of its work. A task that has finished never moves.
 import ./clock { Minutes, Time }
 import ./network { Cause, Network, Point }
-import ./placing { Span, first_after, first_span, waits }
+import ./placing { Span, first_after, first_span }
 import ./project { Problem }
 import ./rules {
-  are_held, are_no_later, is_open, is_placed, is_valid, keeps_link, keeps_links, keeps_pin, suits,
+  are_held, are_no_later, is_delayed, is_open, is_placed, is_valid, keeps_link, keeps_links,
+  keeps_pin, suits,
 }
 
 // A task's cause is whatever pushed it last.
@@ -20,6 +21,7 @@ spec fn Earliest.causes_are_dates(self, network: Network) -> Bool {
 }
 
 pub fn earliest(network: Network) -> Earliest {
+  claim succeeds or fails :out_of_time(_)
   claim if succeeds {
     is_valid(network, result.spans) and are_held(network, result.spans, result.causes)
   }
@@ -65,20 +67,12 @@ pub fn earliest(network: Network) -> Earliest {
 // whatever waits for it.
 pub fn delayed(network: Network, take dates: Earliest, task: Size, minutes: Minutes) -> List<Span> {
   spec early = (old dates).spans
-  spec calendar = network.calendar_of(task)
 
   proved require is_valid(network, early) and is_open(network, task)
-  claim if succeeds { is_valid(network, result) and are_no_later(early, result) }
-  claim if succeeds {
-    waits(calendar, early[task].start, minutes, result[task].start)
-  }
-
+  claim succeeds or fails :out_of_time(_)
+  claim if succeeds { is_delayed(network, early, task, minutes, result) }
   claim every other: List<Span> {
-    if is_valid(network, other)
-        and are_no_later(early, other)
-        and waits(calendar, early[task].start, minutes, other[task].start) {
-      succeeds and are_no_later(result, other)
-    }
+    if is_delayed(network, early, task, minutes, other) { succeeds and are_no_later(result, other) }
   }
 
   limit = first_after(network.calendar_of(task), dates.spans[task].start, minutes)
@@ -90,6 +84,7 @@ pub fn delayed(network: Network, take dates: Earliest, task: Size, minutes: Minu
 
 fn Earliest.follow_links(edit self, network: Network) {
   proved require is_placed(network, @spans)
+  claim succeeds or fails :out_of_time(_)
   claim if succeeds and (old self).causes_are_dates(network) { are_held(network, @spans, @causes) }
   claim if succeeds {
     is_placed(network, @spans) and keeps_links(network, @spans) and are_no_later(old @spans, @spans)

@@ -144,6 +144,21 @@ pub spec fn is_latest(network: Network, late: [Span], finish: Time) -> Bool {
   }
 }
 
+// Whether `moved` is a schedule in which one task starts at least `minutes` of its own later than
+// in `early`, and none is any earlier.
+pub spec fn is_delayed(
+  network: Network,
+  early: [Span],
+  task: Int,
+  minutes: Int,
+  moved: [Span],
+) -> Bool {
+  node = network.nodes.get(task) else return false
+  is_valid(network, moved)
+    and are_no_later(early, moved)
+    and waits(network.calendars[node.calendar], early[task].start, minutes, moved[task].start)
+}
+
 pub spec fn link_holds(network: Network, spans: [Span], edge: Edge) -> Bool {
   when(network, spans, edge.to) is some(to) and allows(network, spans, edge, to)
 }

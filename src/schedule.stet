@@ -7,7 +7,7 @@ import ./forward
 import ./network { Cause, Network, Point }
 import ./placing { Span }
 import ./project { Problem, Project }
-import ./rules { is_earliest, is_finish, is_latest, is_latest_harmless, is_open }
+import ./rules { is_delayed, is_earliest, is_finish, is_latest, is_latest_harmless, is_open }
 
 // The spans are those of the work that's left. A finished task has its recorded ones, and no slack.
 pub data TaskDates {
@@ -96,6 +96,25 @@ pub fn Schedule.finish_if_delayed(self, task: Size, minutes: Minutes) -> Time fa
   claim if minutes > @tasks[task].slack and is_open(@network, task) and succeeds {
     result > @finish
   }
+
+  claim if not is_open(@network, task) { succeeds and result == @finish }
+
+  // Some schedule with that delay finishes just then.
+  claim if is_open(@network, task) and succeeds {
+    any moved: List<Span> {
+      is_delayed(@network, earliest_of(@tasks), task, minutes, moved)
+        and is_finish(@network, moved, result)
+    }
+  }
+
+  // None finishes sooner, and the call only fails if there's no such schedule at all.
+  claim every moved: List<Span> {
+    if is_delayed(@network, earliest_of(@tasks), task, minutes, moved) {
+      succeeds and any span in moved { span.finish >= result }
+    }
+  }
+
+  claim succeeds or fails :out_of_time(_)
 
   if @network.is_finished(task) { return @finish }
   early = forward.Earliest {
