@@ -151,15 +151,23 @@ fn Calendar.of_periods(edges: [Minute], weeks: [Frozen<Week>]) -> Calendar {
   }
 
   var periods = List<Period>(), total = 0
-  for at, week in weeks {
-    invariant periods.size == at and are_chained(periods, total)
+  for at, each in weeks {
+    invariant periods.size == at and are_chained(periods, total) and 0 <= total <= edges[at]
     invariant every i, period in periods {
       period.from == edges[i] and period.to == edges[i + 1] and identical(period.week, weeks[i])
     }
 
-    offset = total - week.worked_before(edges[at])
-    periods.push(Period { from: edges[at], to: edges[at + 1], week, worked_before: total, offset })
-    total = offset + week.worked_before(edges[at + 1])
+    proof week.count_rises(each, edges[at], edges[at + 1])
+    offset = total - each.worked_before(edges[at])
+    periods.push(Period {
+      from: edges[at],
+      to: edges[at + 1],
+      week: each,
+      worked_before: total,
+      offset,
+    })
+
+    total = offset + each.worked_before(edges[at + 1])
   }
 
   Calendar { periods, total }
@@ -183,6 +191,8 @@ pub fn Calendar.working_minute(self, count: Int) -> Time? {
   if not 0 <= count < @total { return none }
   at = @periods.partition_point(each => each.worked_before <= count) - 1
   period = @periods[at]
+  proof week.count_is_bounded(period.week, period.from)
+  proof week.count_is_bounded(period.week, period.to)
   minute = period.week.working_minute(count - period.offset)
   proof {
     week.count_steps(period.week, minute)

@@ -46,9 +46,9 @@ pub spec fn are_on(shifts: [Shift], minute: Int) -> Bool {
 // Unbroken work, in minutes since the week began.
 data Run { from: Int, to: Int } where 0 <= from < to <= minutes_per_week
 
-pub type Week { runs: List<Run>, total: Int }
+pub type Week { runs: List<Run>, pub readonly total: Int }
   claim are_in_order(@runs)
-  claim @total == covered(@runs, minutes_per_week)
+  claim @total == covered(@runs, minutes_per_week) and 0 <= @total <= minutes_per_week
 
 pub spec fn Week.works(self, minute: Int) -> Bool { include(@runs, minute % minutes_per_week) }
 
@@ -117,20 +117,23 @@ fn runs_of(shifts: [Shift]) -> List<Run> {
 
 // Counts the working minutes before a minute of the week.
 fn worked_in(runs: [Run], minute: Int) -> Int {
-  claim result == covered(runs, minute)
+  proved require are_in_order(runs) and 0 <= minute <= minutes_per_week
+  claim result == covered(runs, minute) and 0 <= result <= minute
 
+  proof covered_is_bounded(runs, minute)
   runs.sum(run => minute.clamp(run.from, run.to) - run.from)
 }
 
 // Counts the working minutes from the start of time up to, but not including, `minute`.
 pub fn Week.worked_before(self, minute: clock.Minute) -> Int {
-  claim result == @count(minute)
+  claim result == @count(minute) and 0 <= result <= minute
 
   minute / minutes_per_week * @total + worked_in(@runs, minute % minutes_per_week)
 }
 
 // Returns the working minute that has `count` others before it. The week must have some work.
 pub fn Week.working_minute(self, count: clock.Minutes) -> Int {
+  proved require @total > 0
   claim result >= 0 and @count(result) == count and @works(result)
 
   monday = count / @total * minutes_per_week
@@ -147,6 +150,13 @@ pub fn Week.working_minute(self, count: clock.Minutes) -> Int {
   }
 
   panic("the runs add up to the total")
+}
+
+proof fn covered_is_bounded(runs: [Run], minute: Int) {
+  require are_in_order(runs), minute >= 0
+  claim 0 <= covered(runs, minute) <= min(minute, runs.last()?.to else 0)
+
+  if runs.size > 0 { covered_is_bounded(runs[..runs.size - 1], minute) }
 }
 
 proof fn covered_inside(runs: [Run], at: Int, minute: Int) {
@@ -167,6 +177,14 @@ pub proof fn count_steps(week: Week, minute: Int) {
   claim week.count(minute + 1) == week.count(minute) + Int(week.works(minute))
 
   covered_steps(week.runs, minute % minutes_per_week)
+}
+
+pub proof fn count_is_bounded(week: Week, minute: Int) {
+  require minute >= 0
+  claim 0 <= week.count(minute) <= minute
+  claim if week.total == 0 { week.count(minute) == 0 }
+
+  covered_is_bounded(week.runs, minute % minutes_per_week)
 }
 
 pub proof fn count_rises(week: Week, from: Int, to: Int) {
