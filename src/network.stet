@@ -1,8 +1,8 @@
 // A project that's been checked, with indexes in place of names.
 
-import graph
 import ./calendar { Calendar }
 import ./clock { Minutes, Time }
+import ./order
 import ./placing { End, Lag, Span, has_waited }
 import ./project { Link, Problem, Progress, ProgressFault, Project, Rule, Task }
 import ./rules { is_finish, link_holds }
@@ -79,7 +79,10 @@ pub fn Network.of(project: Project) -> Network fails Problem {
     edges.push(edge_of(index, link, names, nodes))
   }
 
-  ranks = rank(nodes, edges)
+  ranks = order.rank(nodes.size, edges) catch found {
+    fail Problem.link_loop(found.tasks.map(task => nodes[task].name))
+  }
+
   edges.sort_by(edge => ranks[edge.to.task])
   now = if project.status_date is some(date) and date > project.start {
     date
@@ -155,39 +158,6 @@ fn edge_of(index: Size, link: Link, names: Names, nodes: [Node]) -> Edge {
   }
 
   Edge { link: index, from, to, lag: link.lag, calendar }
-}
-
-// Numbers the tasks so that every edge leads to a higher number.
-fn rank(nodes: [Node], edges: [Edge]) -> List<Int> {
-  claim if succeeds {
-    result.size == nodes.size and every edge in edges {
-      edge.from.task < nodes.size
-        and edge.to.task < nodes.size
-        and result[edge.from.task] < result[edge.to.task]
-    }
-  }
-
-  pairs: List<(Int, Int)> = edges.map(edge => (edge.to.task, edge.from.task))
-  waits_for = graph.Graph.from_edges(nodes.size, pairs)
-    else panic("a project has fewer than 2^30 tasks and links")
-  order = waits_for.reverse_toposort() catch cycle {
-    fail Problem.link_loop(cycle.nodes.reversed().map(task => nodes[task].name))
-  }
-
-  var ranks = List.filled(nodes.size, 0)
-
-  // The order isn't claimed to be free of repeats, so this takes each task's first position.
-  for position, task in reverse order {
-    invariant every i in position..order.size {
-      0 <= ranks[order[i]] <= i and order[ranks[order[i]]] == order[i]
-    }
-
-    ranks[task] = position
-  }
-
-  prove every task in 0..nodes.size { 0 <= ranks[task] < order.size and order[ranks[task]] == task }
-
-  ranks
 }
 
 type Names { calendars: Map<Str, Size>, tasks: Map<Str, Size> }
