@@ -5,6 +5,7 @@ import ./clock { Minutes, Time }
 import ./order
 import ./placing { End, Lag, Span, has_waited }
 import ./project { Link, Problem, Progress, ProgressFault, Project, Rule, Task }
+import ./refusals { has_calendar, has_fault, has_mistake, has_task }
 import ./rules { is_finish, link_holds }
 
 // One end of a task, which is given by its index in the project.
@@ -53,6 +54,10 @@ pub type Network {
 
 pub fn Network.of(project: Project) -> Network fails Problem {
   claim if succeeds { rules.stands_for(result, project) }
+  claim if fails problem { has_mistake(project, problem) }
+  claim if succeeds {
+    every problem: Problem { not has_mistake(project, problem) }
+  }
 
   names = Names.of(project)
   calendars = project.calendars.map(each => Calendar.new(each.shifts, each.exceptions))
@@ -81,6 +86,19 @@ pub fn Network.of(project: Project) -> Network fails Problem {
 
   ranks = order.rank(nodes.size, edges) catch found {
     fail Problem.link_loop(found.tasks.map(task => nodes[task].name))
+  }
+
+  prove every index, task in project.tasks {
+    refusals.rank_of(project, ranks, task.name) == ranks[index]
+  }
+
+  proof refusals.ranks_rule_out_loops(project, ranks)
+  prove every name: Text { not has_mistake(project, :duplicate_calendar(name)) }
+  prove every name: Text { not has_mistake(project, :duplicate_task(name)) }
+  prove every name: Text { not has_mistake(project, :unknown_calendar(name)) }
+  prove every name: Text { not has_mistake(project, :unknown_task(name)) }
+  prove every task in project.tasks {
+    every fault: ProgressFault { not has_fault(task, project.status_date, fault) }
   }
 
   edges.sort_by(edge => ranks[edge.to.task])
@@ -136,6 +154,11 @@ fn minutes_left(task: Task, status_date: Time?) -> Minutes {
 
 // Progress isn't compared with the calendar, since people do work overtime.
 fn progress_fault(task: Task, status_date: Time?) -> ProgressFault? {
+  claim if result is some(fault) { has_fault(task, status_date, fault) }
+  claim if result is none {
+    every fault: ProgressFault { not has_fault(task, status_date, fault) }
+  }
+
   start = try task.progress.recorded(:start)
   latest = task.progress.recorded(:finish) else start
   limit = status_date else return :no_status_date
@@ -163,6 +186,15 @@ fn edge_of(index: Size, link: Link, names: Names, nodes: [Node]) -> Edge {
 type Names { calendars: Map<Str, Size>, tasks: Map<Str, Size> }
 
 fn Names.of(project: Project) -> Names {
+  claim if fails problem { has_mistake(project, problem) }
+  claim if succeeds {
+    every index, each in project.calendars { result.calendars.get(each.name) == index }
+  }
+
+  claim if succeeds {
+    every index, task in project.tasks { result.tasks.get(task.name) == index }
+  }
+
   claim if succeeds {
     every name, index in result.calendars {
       index < project.calendars.size and project.calendars[index].name == name
@@ -177,11 +209,15 @@ fn Names.of(project: Project) -> Names {
 
   var calendars = Map<Str, Size>(), tasks = Map<Str, Size>()
   for index, each in project.calendars {
+    invariant every name, at in calendars { at < index and project.calendars[at].name == name }
+
     if calendars.has(each.name) { fail Problem.duplicate_calendar(each.name) }
     calendars[each.name] = index
   }
 
   for index, task in project.tasks {
+    invariant every name, at in tasks { at < index and project.tasks[at].name == name }
+
     if tasks.has(task.name) { fail Problem.duplicate_task(task.name) }
     tasks[task.name] = index
   }

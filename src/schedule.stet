@@ -7,6 +7,7 @@ import ./forward
 import ./network { Cause, Network, Point }
 import ./placing { Span }
 import ./project { Problem, Project }
+import ./refusals { has_mistake }
 import ./rules { is_delayed, is_earliest, is_finish, is_latest, is_latest_harmless, is_open }
 
 // The spans are those of the work that's left. A finished task has its recorded ones, and no slack.
@@ -63,6 +64,18 @@ spec fn slip(network: Network, task: Int, from: Span, to: Span) -> Int {
 
 pub fn Schedule.of(project: Project) -> Schedule fails Problem {
   claim if succeeds { rules.stands_for(result.network, project) }
+
+  // A project with a mistake in it is refused.
+  claim if succeeds {
+    every problem: Problem { not has_mistake(project, problem) }
+  }
+
+  // A refusal names a real mistake, unless no schedule at all fits in the calendars.
+  claim if fails problem { has_mistake(project, problem) or problem is :out_of_time(_) }
+  claim if fails :out_of_time(_) {
+    Network.of(project) returns checked
+      and every spans: List<Span> { not rules.is_valid(checked, spans) }
+  }
 
   network = Network.of(project)
   early = forward.earliest(network)
