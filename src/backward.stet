@@ -4,7 +4,7 @@
 // Nothing here can run out of time, since the earliest dates already meet every limit.
 import ./clock { Time }
 import ./network { Edge, Network, Point }
-import ./placing { Span, last_before, last_span }
+import ./placing { Span, last_before, last_span, waits }
 import ./rules {
   all_finish_by, allows, are_no_later, does_no_harm, is_latest, is_no_more_overdue, is_open,
   is_placed, is_valid, keeps_link, link_holds, suits,
@@ -33,7 +33,7 @@ pub fn latest(network: Network, early: List<Span>, finish: Time) -> List<Span> {
     )
   }
 
-  follow_links_back(network, edit spans)
+  follow_links_back(network, edit spans, proof_only(early))
   spans
 }
 
@@ -97,12 +97,14 @@ pub fn without_new_conflicts(
     }
   }
 
-  follow_links_back(network, edit spans)
+  follow_links_back(network, edit spans, proof_only(early))
   spans
 }
 
-fn follow_links_back(network: Network, edit spans: List<Span>) {
-  proved require is_placed(network, spans)
+fn follow_links_back(network: Network, edit spans: List<Span>, early: ProofOnly<List<Span>>) {
+  proved require is_valid(network, early)
+    and is_placed(network, spans)
+    and are_no_later(early, spans)
   claim is_placed(network, spans) and are_no_later(spans, old spans)
   claim every other: List<Span> {
     if is_valid(network, other) and are_no_later(other, old spans) {
@@ -128,13 +130,16 @@ fn follow_links_back(network: Network, edit spans: List<Span>) {
 
 // Returns how late the edge's `from` can be, if its `to` is at this time.
 fn limit_from(network: Network, edge: Edge, to: Time) -> Time {
-  last_before(network.calendars[edge.calendar], to, edge.lag)
-    else panic("the earliest dates keep this link")
+  proved require edge.calendar < network.calendars.size
+    and any from: Time { waits(network.calendars[edge.calendar], from, edge.lag, to) }
+
+  last_before(network.calendars[edge.calendar], to, edge.lag) else never
 }
 
 // Moves a task, if that's needed for `point` to be at `limit` or earlier.
 fn pull(network: Network, edit spans: List<Span>, point: Point, limit: Time) {
   proved require is_placed(network, spans) and is_open(network, point.task)
+  proved require can_meet(network, point, limit)
   claim is_placed(network, spans) and are_no_later(spans, old spans)
   claim every task, span in spans { task == point.task or span == (old spans)[task] }
   claim spans[point.task].at(point.end) <= limit
@@ -151,7 +156,7 @@ fn pull(network: Network, edit spans: List<Span>, point: Point, limit: Time) {
 }
 
 fn last_fit(network: Network, point: Point, limit: Time) -> Span {
-  proved require is_open(network, point.task)
+  proved require is_open(network, point.task) and can_meet(network, point, limit)
   claim suits(network, point.task, result) and result.at(point.end) <= limit
   claim every other: Span {
     if suits(network, point.task, other) and other.at(point.end) <= limit {
@@ -160,5 +165,11 @@ fn last_fit(network: Network, point: Point, limit: Time) -> Span {
   }
 
   last_span(network.calendar_of(point.task), network.nodes[point.task].minutes, point.end, limit)
-    else panic("the earliest dates meet this limit")
+    else never
+}
+
+spec fn can_meet(network: Network, point: Point, limit: Time) -> Bool {
+  any span: Span {
+    suits(network, point.task, span) and span.at(point.end) <= limit
+  }
 }

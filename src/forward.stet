@@ -69,6 +69,7 @@ pub fn delayed(network: Network, take dates: Earliest, task: Size, minutes: Minu
   spec early = (old dates).spans
 
   proved require is_valid(network, early) and is_open(network, task)
+  proved require dates.causes.size == early.size
   claim succeeds or fails :out_of_time(_)
   claim if succeeds { is_delayed(network, early, task, minutes, result) }
   claim every other: List<Span> {
@@ -83,7 +84,7 @@ pub fn delayed(network: Network, take dates: Earliest, task: Size, minutes: Minu
 }
 
 fn Earliest.follow_links(edit self, network: Network) {
-  proved require is_placed(network, @spans)
+  proved require is_placed(network, @spans) and @causes.size == @spans.size
   claim succeeds or fails :out_of_time(_)
   claim if succeeds and (old self).causes_are_dates(network) { are_held(network, @spans, @causes) }
   claim if succeeds {
@@ -128,6 +129,8 @@ fn Earliest.follow_links(edit self, network: Network) {
 // Moves a task, if that's needed for `point` to be at `limit` or later.
 fn Earliest.push(edit self, network: Network, point: Point, limit: Time, cause: Cause) {
   proved require is_placed(network, @spans) and is_open(network, point.task)
+  proved require @causes.size == @spans.size
+  claim @causes.size == @spans.size
   claim is_placed(network, @spans) and are_no_later(old @spans, @spans)
   claim every task, span in @spans { task == point.task or span == (old @spans)[task] }
   claim if succeeds {

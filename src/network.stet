@@ -111,22 +111,35 @@ pub fn Network.of(project: Project) -> Network fails Problem {
   Network { start: project.start, now, calendars, nodes, pins, edges }
 }
 
-pub fn Network.calendar_of(self, task: Size) -> read Calendar { @calendars[@nodes[task].calendar] }
+pub fn Network.calendar_of(self, task: Size) -> read Calendar {
+  require task < @nodes.size
 
-pub fn Network.is_finished(self, task: Size) -> Bool { @nodes[task].progress is :finished(_) }
+  @calendars[@nodes[task].calendar]
+}
+
+pub fn Network.is_finished(self, task: Size) -> Bool {
+  require task < @nodes.size
+
+  @nodes[task].progress is :finished(_)
+}
 
 // Returns when a point happened, or none if it hasn't yet.
 pub fn Network.recorded(self, point: Point) -> Time? {
+  require point.task < @nodes.size
+
   @nodes[point.task].progress.recorded(point.end)
 }
 
 // Returns the time of a point, given a span for the work that's left of each task.
 pub fn Network.time_of(self, spans: [Span], point: Point) -> Time {
+  require spans.size == @nodes.size and point.task < @nodes.size
+
   @recorded(point) else spans[point.task].at(point.end)
 }
 
 pub fn Network.holds(self, spans: [Span], edge: Edge) -> Bool {
   require spans.size == @nodes.size
+  proved require @edges.has(edge)
   claim result == link_holds(self, spans, edge)
 
   from = @time_of(spans, edge.from)
@@ -172,6 +185,8 @@ fn progress_fault(task: Task, status_date: Time?) -> ProgressFault? {
 }
 
 fn edge_of(index: Size, link: Link, names: Names, nodes: [Node]) -> Edge {
+  proved require every _, task in names.tasks { task < nodes.size }
+
   from = Point { task: names.task(link.from), end: link.kind.from_end }
   to = Point { task: names.task(link.to), end: link.kind.to_end }
   calendar = if link.calendar is some(name) {

@@ -101,7 +101,7 @@ pub Problem is Shown {
       :unknown_calendar(name) => "no calendar is named \"{name}\""
       :unknown_task(name) => "no task is named \"{name}\""
       :bad_progress(name, fault) => "\"{name}\" {fault.message}"
-      :link_loop(names) => "the links form a loop: {names.join(" -> ")} -> {names[0]}"
+      :link_loop(names) => "the links form a loop: {(names + names.first_items(1)).join(" -> ")}"
       :out_of_time(name) => "a calendar runs out of working time before \"{name}\" can finish"
     }
   }

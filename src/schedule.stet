@@ -1,5 +1,7 @@
 // A project's dates, its slack, its conflicts and the reasons for them.
 
+must not panic
+
 import ./backward
 import ./clock { Minutes, Time }
 import ./conflicts { Conflict }
@@ -63,6 +65,7 @@ spec fn slip(network: Network, task: Int, from: Span, to: Span) -> Int {
 }
 
 pub fn Schedule.of(project: Project) -> Schedule fails Problem {
+  claim terminates
   claim if succeeds { rules.stands_for(result.network, project) }
 
   // A project with a mistake in it is refused.
@@ -142,6 +145,7 @@ pub fn Schedule.finish_if_delayed(self, task: Size, minutes: Minutes) -> Time fa
 pub data Step { point: Point, cause: Cause }
 
 pub fn Schedule.step_at(self, point: Point) -> Step {
+  require point.task < @tasks.size
   claim result.point == point and @is_true(result)
 
   has_happened = @network.recorded(point) is not none
@@ -150,12 +154,27 @@ pub fn Schedule.step_at(self, point: Point) -> Step {
 
 // Returns when a point happened, or else its earliest date.
 pub fn Schedule.time_of(self, point: Point) -> Time {
+  require point.task < @tasks.size
+
   @network.recorded(point) else @tasks[point.task].earliest.at(point.end)
 }
 
 // Returns the step that holds this one up, or none if this is where its chain begins.
 pub fn Schedule.step_before(self, step: Step) -> Step? {
+  require if step.cause is :link(edge) { edge.from.task < @tasks.size }
+  claim if @is_true(step) and result is some(before) {
+    @is_true(before) and @depth(before) < @depth(step)
+  }
+
   if step.cause is :link(edge) { @step_at(edge.from) } else { none }
+}
+
+// How far into the edges the last one into a step's task is. It shrinks along a chain, so that
+// ends.
+pub spec fn Schedule.depth(self, step: Step) -> Int {
+  claim result >= 0
+
+  (@network.edges.find_last_where(edge => edge.to.task == step.point.task) else -1) + 1
 }
 
 // Whether each step has its true cause, which is a link from the step before it, except for the
@@ -177,10 +196,21 @@ spec fn Schedule.is_true(self, step: Step) -> Bool {
 
 // Explains the earliest date of a point, from the first cause to the point itself.
 pub fn Schedule.chain_to(self, point: Point) -> List<Step> {
+  require point.task < @tasks.size
+  claim terminates
   claim @is_chain(result) and result[result.size - 1].point == point
 
   var chain: List<Step> = [@step_at(point)]
-  while @step_before(chain[chain.size - 1]) is some(step) { chain.push(step) }
+  while @step_before(chain[chain.size - 1]) is some(step) {
+    invariant chain.size > 0 and chain[0].point == point and every each in chain { @is_true(each) }
+    invariant every i in 1..chain.size {
+      chain[i - 1].cause is :link(edge) and edge.from == chain[i].point
+    }
+
+    decreases @depth(chain[chain.size - 1])
+
+    chain.push(step)
+  }
 
   chain.reversed()
 }
