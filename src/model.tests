@@ -1,69 +1,191 @@
 // Compares the library with a slow model of the spec, on miniature projects.
 //
-// A calendar here repeats every six minutes, so nights and weekends come often. The model counts
-// minutes one by one, moves a task a step at a time until nothing objects, and shares no code with
-// the library.
+// A calendar here repeats every six minutes, so breaks come often. Each project is tried twice: on
+// one Monday, and with crews who only work around midnight, so that it runs through days, weekends
+// and exceptions. The model lists working minutes one by one, moves a task a step at a time until
+// nothing objects, and shares no code with the library.
+import time as std_time
+import ./calendar { Exception }
 import ./clock { Time }
 import ./network { Point }
 import ./placing { End, Span }
 import ./project { FixedDate, Link, LinkKind, Progress, Project, Rule, Started, Task, WorkingTime }
-import ./samples { at }
+import ./samples
 import ./schedule { Schedule }
-import ./week { Hours, Shift }
+import ./week { Hours, Shift, Weekday }
 
 const task_count = 5
-const project_start = 60  // The model's times are minutes after one midnight.
+const day = 1440
+const horizon = 140  // In days. The slowest crew is done with the longest project by then.
 
 type Pattern = Int where 1 <= it < 64  // A bit for each of the six minutes.
 type Crew = Int where 0 <= it < 3
 type Index = Int where 0 <= it < task_count
 type Small = Int where 0 <= it <= 5
 type Offset = Int where -10 <= it <= 40
+type Days = Int where 0 <= it <= 2
 type State = waiting | also_waiting | still_waiting | started | finished
 
 data Job { crew: Crew, minutes: Small, state: State, age: Small, done: Small }
 data Tie { a: Index, b: Index, kind: LinkKind, lag: Small, is_lead: Bool, crew: Crew? }
-data Date { job: Index, rule: Rule, offset: Offset }
+data Date { job: Index, rule: Rule, days: Days, offset: Offset }
 
-data World {
+// An exception, which begins `after` days after the first evening. With no pattern, it's time off.
+data Change { crew: Crew, after: Days, more_days: Days, pattern: Pattern? }
+
+pub data Sketch {
   patterns: [Pattern; 3],
   jobs: [Job; task_count],
   ties: [Tie?; 9],
   dates: [Date?; 3],
   status: Offset?,
   is_reversed: Bool,  // Whether links lead toward the start of the list of tasks.
+
+  // The rest only applies around midnight.
+  first_evening: Weekday,
+  head_start: Small,
+  days_off: [[Weekday?; 3]; 3],
+  changes: [Change?; 4],
 }
 
-fn time(minute: Int) -> Time { Time { minute: at("2027-03-01 00:00").minute + minute } }
+pub type Setting = one_monday | around_midnight
 
-fn World.project(self) -> Project {
-  calendars = List.filled_by(3, crew => {
-    worked = List.filled_by(720, minute => minute).filter(minute => @works(crew, minute))
-    hours = worked.map(minute => Hours { from: minute, to: minute + 1 })
-    WorkingTime { name: "{crew}", shifts: [Shift { days: [:mon], hours }] }
+// The model's times are minutes after a Monday's midnight, eight days before a leap day.
+fn time(minute: Int) -> Time {
+  Time { minute: samples.at("2028-02-21 00:00").minute + minute }
+}
+
+fn date_of(days: Int) -> std_time.Date {
+  samples.date("2028-02-21").plus_days(days) else panic("that's a date")
+}
+
+fn Sketch.first_day(self) -> Int { 7 + Int(@first_evening) }
+
+// Returns the minutes of a day that a pattern has a crew work.
+fn minutes_of(pattern: Pattern, setting: Setting) -> List<Int> {
+  open = match setting {
+    :one_monday => List.filled_by(720, minute => minute)
+    :around_midnight => List.filled_by(24, i => if i < 12 { i } else { day - 24 + i })
+  }
+
+  open.filter(minute => ((pattern >> (minute % 6)) & 1) == 1)
+}
+
+fn Sketch.pattern_on(self, crew: Int, days: Int) -> Pattern? {
+  var pattern: Pattern? = @patterns[crew]
+  if @days_off[crew].has(Weekday.all[days % 7]) { pattern = none }
+  for change in @changes_of(crew) {
+    if 0 <= days - (@first_day() + change.after) <= change.more_days { pattern = change.pattern }
+  }
+
+  pattern
+}
+
+fn Sketch.changes_of(self, crew: Int) -> List<Change> {
+  @changes.filter_map(change => change).filter(change => change.crew == crew)
+}
+
+fn Sketch.worked(self, crew: Int, setting: Setting) -> List<Int> {
+  if setting is :one_monday { return minutes_of(@patterns[crew], setting) }
+  var worked = List<Int>()
+  for days in 0..horizon {
+    pattern = @pattern_on(crew, days) else continue
+    for minute in minutes_of(pattern, setting) { worked.push(days * day + minute) }
+  }
+
+  worked
+}
+
+fn shift_of(days: [Weekday], pattern: Pattern, setting: Setting) -> Shift {
+  hours = minutes_of(pattern, setting).map(minute => Hours { from: minute, to: minute + 1 })
+  Shift { days, hours }
+}
+
+fn Sketch.calendar(self, crew: Int, setting: Setting) -> WorkingTime {
+  name = "crew{crew}"
+  if setting is :one_monday {
+    return WorkingTime { name, shifts: [shift_of([:mon], @patterns[crew], setting)] }
+  }
+
+  exceptions = @changes_of(crew).map(change => {
+    from = @first_day() + change.after
+    Exception {
+      from: date_of(from),
+      through: if change.more_days > 0 { date_of(from + change.more_days) } else { none },
+      shifts: if change.pattern is some(bits) {
+        [shift_of(Weekday.all, bits, setting)]
+      } else {
+        []
+      },
+    }
   })
 
+  days = Weekday.all.filter(weekday => not @days_off[crew].has(weekday))
+  WorkingTime { name, shifts: [shift_of(days, @patterns[crew], setting)], exceptions }
+}
+
+data Fixed { job: Index, rule: Rule, minute: Int }
+
+pub type World {
+  start: Int,
+  status: Int?,
+  calendars: List<WorkingTime>,
+  worked: List<List<Int>>,  // Each crew's working minutes, in order.
+  jobs: [Job; task_count],
+  links: List<Tie>,
+  fixed: List<Fixed>,
+  is_reversed: Bool,
+}
+
+pub fn Sketch.world(self, setting: Setting) -> World {
+  (start, step) = match setting {
+    :one_monday => (60, 0)
+    :around_midnight => ((@first_day() + 1) * day - 3 * @head_start, day)
+  }
+
+  World {
+    start,
+    status: @status.map(offset => start + offset),
+    calendars: List.filled_by(3, crew => @calendar(crew, setting)),
+    worked: List.filled_by(3, crew => @worked(crew, setting)),
+    jobs: @jobs,
+    links: @ties.filter_map(tie => tie).filter(tie => tie.a != tie.b),
+    fixed: @dates.filter_map(date => date).map(date => Fixed {
+      job: date.job,
+      rule: date.rule,
+      minute: start + date.days * step + date.offset,
+    }),
+    is_reversed: @is_reversed,
+  }
+}
+
+pub fn World.project(self) -> Project {
   tasks = List.filled_by(task_count, index => {
     job = @jobs[index]
-    Task { name: "{index}", calendar: "{job.crew}", minutes: job.minutes, progress: @progress(job) }
+    Task {
+      name: "task{index}",
+      calendar: "crew{job.crew}",
+      minutes: job.minutes,
+      progress: @progress(job),
+    }
   })
 
-  links = @links().map(tie => Link {
-    from: "{@from(tie).task}",
-    to: "{@to(tie).task}",
+  links = @links.map(tie => Link {
+    from: "task{@from(tie).task}",
+    to: "task{@to(tie).task}",
     kind: tie.kind,
     lag: tie.signed_lag(),
-    calendar: tie.crew.map(crew => "{crew}"),
+    calendar: tie.crew.map(crew => "crew{crew}"),
   })
 
   fixed_dates =
-    @fixed().map(date => FixedDate { task: "{date.job}", rule: date.rule, at: date.time() })
-  status_date = @status.map(offset => time(project_start + offset))
-  Project { start: time(project_start), status_date, calendars, tasks, links, fixed_dates }
+    @fixed.map(date => FixedDate { task: "task{date.job}", rule: date.rule, at: time(date.minute) })
+  status_date = @status.map(minute => time(minute))
+  Project { start: time(@start), status_date, calendars: @calendars, tasks, links, fixed_dates }
 }
 
 fn World.progress(self, job: Job) -> Progress {
-  now = project_start + (@status else return :not_started)
+  now = @status else return :not_started
   start = time(now - job.age - job.done)
   if job.state is :finished {
     return :finished(Span { start, finish: time(now - job.age) })
@@ -73,20 +195,15 @@ fn World.progress(self, job: Job) -> Progress {
   if is_under_way { :started(Started { start, minutes_done: job.done }) } else { :not_started }
 }
 
-fn World.links(self) -> List<Tie> { @ties.filter_map(tie => tie).filter(tie => tie.a != tie.b) }
-fn World.fixed(self) -> List<Date> { @dates.filter_map(date => date) }
-
 fn Tie.signed_lag(self) -> Int {
   if @is_lead { -@lag } else { @lag }
 }
-
-fn Date.time(self) -> Time { time(project_start + @offset) }
 
 fn end_named(is_start: Bool) -> End {
   if is_start { :start } else { :finish }
 }
 
-fn Date.point(self) -> Point {
+fn Fixed.point(self) -> Point {
   Point { task: @job, end: end_named(@rule.name.starts_with("start")) }
 }
 
@@ -117,30 +234,20 @@ fn finish_of(slots: [Slot]) -> Int {
   slots.map(slot => slot.finish).max() else panic("there are tasks")
 }
 
-fn World.works(self, crew: Int, minute: Int) -> Bool {
-  ((@patterns[crew] >> (minute % 6)) & 1) == 1
+// Counts a crew's working minutes before a time.
+fn World.count(self, crew: Int, minute: Int) -> Int {
+  @worked[crew].partition_point(each => each < minute)
 }
 
 fn World.is_finished(self, task: Int) -> Bool { @progress(@jobs[task]) is :finished(_) }
 
 fn World.between(self, crew: Int, from: Int, to: Int) -> Int {
-  var count = 0
-  for minute in min(from, to)..max(from, to) {
-    if @works(crew, minute) { count += 1 }
-  }
-
-  if to < from { -count } else { count }
+  @count(crew, to) - @count(crew, from)
 }
 
 // Returns the time at which some working minutes have passed.
 fn World.after(self, crew: Int, from: Int, minutes: Int) -> Int {
-  var now = from, left = minutes
-  while left > 0 {
-    if @works(crew, now) { left -= 1 }
-    now += 1
-  }
-
-  now
+  if minutes == 0 { from } else { @worked[crew][@count(crew, from) + minutes - 1] + 1 }
 }
 
 // Returns the slot for the rest of a task if it begins as soon as it can after `from`.
@@ -169,12 +276,12 @@ fn World.allows(self, slots: [Slot], tie: Tie, to: Int) -> Bool {
 
 fn World.is_too_early(self, slots: [Slot], task: Int) -> Bool {
   slot = slots[task]
-  slot.start < project_start + max(@status else 0, 0)
-    or @links().any(tie => @to(tie).task == task and not @allows(slots, tie, slot.at(@to(tie).end)))
-    or @fixed().any(date => {
+  slot.start < max(@status else @start, @start)
+    or @links.any(tie => @to(tie).task == task and not @allows(slots, tie, slot.at(@to(tie).end)))
+    or @fixed.any(date => {
       date.job == task
         and not date.rule.name.ends_with("by")
-        and slot.at(date.point().end) < project_start + date.offset
+        and slot.at(date.point().end) < date.minute
     })
 }
 
@@ -190,7 +297,7 @@ fn World.settled(self, take slots: List<Slot>) -> List<Slot> {
 }
 
 fn World.earliest(self) -> List<Slot> {
-  @settled(List.filled_by(task_count, task => @slot(task, 50)))
+  @settled(List.filled_by(task_count, task => @slot(task, @start - 10)))
 }
 
 fn World.restarted(self, slots: [Slot], task: Int, from: Int) -> List<Slot> {
@@ -202,15 +309,15 @@ fn World.restarted(self, slots: [Slot], task: Int, from: Int) -> List<Slot> {
 // Returns the indexes of the links that don't hold.
 fn World.broken(self, slots: [Slot]) -> List<Int> {
   var broken = List<Int>()
-  for index, tie in @links() {
+  for index, tie in @links {
     if not @allows(slots, tie, @actual(slots, @to(tie))) { broken.push(index) }
   }
 
   broken
 }
 
-fn World.miss(self, slots: [Slot], date: Date) -> Int {
-  late = @actual(slots, date.point()) - (project_start + date.offset)
+fn World.miss(self, slots: [Slot], date: Fixed) -> Int {
+  late = @actual(slots, date.point()) - date.minute
   if date.rule.name.ends_with("by") { return max(late, 0) }
   if date.rule.name.ends_with("before") { max(-late, 0) } else { late.abs() }
 }
@@ -218,10 +325,11 @@ fn World.miss(self, slots: [Slot], date: Date) -> Int {
 fn World.is_worse(self, slots: [Slot], early: [Slot]) -> Bool {
   finish_of(slots) > finish_of(early)
     or @broken(slots).any(index => not @broken(early).has(index))
-    or @fixed().any(date => @miss(slots, date) > @miss(early, date))
+    or @fixed.any(date => @miss(slots, date) > @miss(early, date))
 }
 
-test "the earliest dates and the conflicts are the model's" (world: World) {
+test "the earliest dates and the conflicts are the model's" (sketch: Sketch) {
+  world = sketch.world(each(Setting.all))
   schedule = Schedule.of(world.project())
   early = world.earliest()
   expect schedule.tasks.map(dates => slot_of(dates.earliest)) == early
@@ -236,16 +344,21 @@ test "the earliest dates and the conflicts are the model's" (world: World) {
   }
 
   expect broken.sorted() == world.broken(early)
-  expect missed == world.fixed()
+  expect missed == world.fixed
     .filter(date => world.miss(early, date) > 0)
-    .map(date => (Int(date.job), date.rule, date.time()))
+    .map(date => (Int(date.job), date.rule, time(date.minute)))
 }
 
-test "a delay moves the finish exactly when it's more than the slack" (world: World, task: Index) {
+test "a delay moves the finish exactly when it's more than the slack" (
+  sketch: Sketch,
+  task: Index,
+  more: Small,
+) {
+  world = sketch.world(each(Setting.all))
   schedule = Schedule.of(world.project())
   early = world.earliest()
   slack = schedule.tasks[task].slack
-  for delay in [0, slack / 2, slack, slack + 1] {
+  for delay in [0, slack / 2, slack, slack + 1, slack + 2 + 3 * more] {
     from = world.after(world.jobs[task].crew, early[task].start, delay)
     finish = finish_of(world.restarted(early, task, from))
     expect minute_of(schedule.finish_if_delayed(task, delay)) == finish
@@ -253,7 +366,8 @@ test "a delay moves the finish exactly when it's more than the slack" (world: Wo
   }
 }
 
-test "the latest dates do no harm, and a minute later would" (world: World) {
+test "the latest dates do no harm, and a minute later would" (sketch: Sketch) {
+  world = sketch.world(each(Setting.all))
   schedule = Schedule.of(world.project())
   early = world.earliest()
   late = schedule.tasks.map(dates => slot_of(dates.latest))
@@ -267,7 +381,8 @@ test "the latest dates do no harm, and a minute later would" (world: World) {
   }
 }
 
-test "each step of the chain is held by its cause" (world: World) {
+test "each step of the chain is held by its cause" (sketch: Sketch) {
+  world = sketch.world(each(Setting.all))
   chain = Schedule.of(world.project()).controlling_chain()
   early = world.earliest()
   expect world.actual(early, chain[chain.size - 1].point) == finish_of(early)
@@ -283,12 +398,12 @@ test "each step of the chain is held by its cause" (world: World) {
     while world.slot(task, from) == early[task] { from -= 1 }
     sooner = world.slot(task, from)
     match step.cause {
-      :project_start => expect sooner.start < project_start
-      :status_date => expect sooner.start < project_start + (world.status else 0)
+      :project_start => expect sooner.start < world.start
+      :status_date => expect sooner.start < (world.status else world.start)
       :recorded => {}
       :fixed_date(pin) => expect pin.task == task and time(sooner.at(pin.rule.end)) < pin.at
       :link(edge) => {
-        tie = world.links()[edge.link]
+        tie = world.links[edge.link]
         expect world.from(tie) == chain[index - 1].point and world.to(tie).task == task
         expect not world.allows(early, tie, sooner.at(world.to(tie).end))
       }
