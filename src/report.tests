@@ -1,3 +1,6 @@
+import json
+import ./clock { Minutes, Time }
+import ./model { Setting, Sketch }
 import ./project { FixedDate, Link }
 import ./samples { at, fixed, link, site, started, task }
 
@@ -75,4 +78,183 @@ test "a link that progress has broken is explained" {
 test "slack that a fixed date cuts short says so" {
   project = side_job([fixed("c", :finish_by, "2027-03-02 11:45")])
   expect text(project, Schedule.of(project)).count("(45m before a conflict)") == 3
+}
+
+// The rest reads the reports of generated projects as a manager would, and compares what they say
+// with the schedule and the project. It calls none of the report's helpers.
+
+fn cells(line: Str) -> List<Text> {
+  line.split_text("  ").map(cell => copy cell.trim()).filter(cell => not cell.is_empty())
+}
+
+// Reads an amount such as 2h, 5m or 2h05m.
+fn minutes_in(text: Str) -> Int? {
+  (hours, rest) = text.cut('h')
+  minutes = rest else return (try text.strip_suffix("m")).to_int()
+  extra = if minutes.is_empty() { 0 } else { try (try minutes.strip_suffix("m")).to_int() }
+  (try hours.to_int()) * 60 + extra
+}
+
+// Whether the text is the pattern, with this many minutes in place of its #.
+fn says(text: Str, pattern: Str, minutes: Int) -> Bool {
+  (before, after) = pattern.cut('#')
+  rest = text.strip_prefix(before) else return false
+  middle = rest.strip_suffix(after else return rest.is_empty()) else return false
+  minutes_in(middle) == minutes
+}
+
+test "an amount reads back as its minutes" (minutes: Minutes) {
+  expect minutes_in(amount(minutes)) == minutes
+}
+
+// The report's paragraphs are the finish, the table, the chain, and then one for each conflict.
+fn paragraphs(project: Project, schedule: Schedule) -> List<List<Text>> {
+  text(project, schedule).split_text("\n\n").map(part => part.lines().map(line => copy line))
+}
+
+test "the table has each task's dates, slack and progress" (sketch: Sketch) {
+  project = sketch.world(each(Setting.all)).project()
+  schedule = Schedule.of(project)
+  parts = paragraphs(project, schedule)
+  expect parts[0] == ["Finish: {schedule.finish}"]
+  expect cells(parts[1][0])
+    == ["Task", "Earliest start", "Earliest finish", "Latest start", "Latest finish", "Slack"]
+  expect parts[1].size == 1 + project.tasks.size
+  for index, given in project.tasks {
+    dates = schedule.tasks[index]
+    row = cells(parts[1][1 + index])
+    expect row[0] == given.name and minutes_in(row[5]) == dates.slack
+    expect row[1..5].map(cell => at(cell))
+      == [dates.earliest.start, dates.earliest.finish, dates.latest.start, dates.latest.finish]
+
+    var remark = row[6..].join("  ")
+    if dates.safe_slack != dates.slack {
+      (warning, rest) = remark.cut(')')
+      expect says(warning, "(# before a conflict", dates.safe_slack)
+      remark = (rest else "unclosed").trim()
+    }
+
+    match given.progress {
+      :not_started => expect remark == ""
+      :started(begun) => expect says(
+        remark,
+        "the last # of a task that started {begun.start}",
+        given.minutes - begun.minutes_done,
+      )
+      :finished(_) => expect remark == "finished"
+    }
+  }
+}
+
+// Words a link as the project gives it, with a # for the size of its lag.
+fn wait_in(project: Project, given: Link) -> Text {
+  event = given.from + if given.kind.name.starts_with("start") { " starts" } else { " finishes" }
+  if given.lag == 0 { return event }
+  waiting = project.tasks.first_where(each => each.name == given.to) else panic("it's a task")
+  "# ({given.calendar else waiting.calendar}) {if given.lag < 0 { "before" } else { "after" }} {event}"
+}
+
+fn expect_row(line: Str, project: Project, schedule: Schedule, step: Step) {
+  given = project.tasks[step.point.task]
+  dates = schedule.tasks[step.point.task].earliest
+  start = if given.progress is :started(_) { "resume" } else { "start" }
+  row = cells(line)
+  expect row[..row.size - 1] == [given.name, "{dates.start} to {dates.finish}"]
+  why = row[2]
+  match step.cause {
+    :project_start => expect why == "can't {start} before the project starts"
+    :status_date => expect why == "can't {start} before the status date"
+    :recorded => {
+      when = given.progress.recorded(step.point.end) else panic("it has happened")
+      expect why == "its {step.point.end} was recorded as {when}"
+    }
+    :fixed_date(pin) => {
+      (verb, actual) = if pin.rule.name.starts_with("start") {
+        (start, dates.start)
+      } else {
+        ("finish", dates.finish)
+      }
+
+      wait = if actual > pin.at {
+        ", and then has to wait for its calendar ({given.calendar})"
+      } else {
+        ""
+      }
+
+      expect why == "can't {verb} before {pin.at}{wait}"
+    }
+    :link(edge) => {
+      tie = project.links[edge.link]
+      verb = if tie.kind.name.ends_with("start") { start } else { "finish" }
+      expect tie.to == given.name
+      expect says(why, "can't {verb} until {wait_in(project, tie)}", tie.lag.abs())
+    }
+  }
+}
+
+test "the chain is printed step by step, with its reasons" (sketch: Sketch) {
+  project = sketch.world(each(Setting.all)).project()
+  schedule = Schedule.of(project)
+  lines = paragraphs(project, schedule)[2]
+  chain = schedule.controlling_chain()
+  expect lines[0] == "The chain that controls the finish:" and lines.size == 1 + chain.size
+  for index, step in chain { expect_row(lines[1 + index], project, schedule, step) }
+}
+
+fn actual_time(project: Project, schedule: Schedule, name: Str, end: Str) -> Time {
+  index = project.tasks.find_where(each => each.name == name) else panic("it's a task")
+  if end == "finish" { return schedule.tasks[index].earliest.finish }
+  if project.tasks[index].progress is :started(begun) { return begun.start }
+  schedule.tasks[index].earliest.start
+}
+
+fn expect_headline(line: Str, project: Project, schedule: Schedule, conflict: Conflict) {
+  match conflict {
+    :missed_date(pin) => {
+      name = project.tasks[pin.task].name
+      words = pin.rule.name.split('_').list()
+      actual = actual_time(project, schedule, name, words[0])
+      expect line
+        == "Conflict: {name} must {words.join(" ")} {pin.at}, but its {words[0]} is {actual}."
+    }
+    :broken_link(edge) => {
+      tie = project.links[edge.link]
+      end = tie.kind.name.split('_').list()[2]
+      actual = actual_time(project, schedule, tie.to, end)
+      rule = "{tie.to} can't {end} until {wait_in(project, tie)}"
+      expect says(line, "Conflict: {rule}, but its {end} is {actual}.", tie.lag.abs())
+    }
+  }
+}
+
+test "each conflict is printed, and can be traced to its first cause" (sketch: Sketch) {
+  project = sketch.world(each(Setting.all)).project()
+  schedule = Schedule.of(project)
+  parts = paragraphs(project, schedule)[3..]
+  expect parts.size == schedule.conflicts.size
+
+  var shown = schedule.controlling_chain()
+  for index, conflict in schedule.conflicts {
+    lines = parts[index]
+    expect_headline(lines[0], project, schedule, conflict)
+
+    // A chain is only cut short at a step that's above, and then the report says so.
+    is_cut = lines[1] == "  (the chain begins as above)"
+    rows = lines[1 + Int(is_cut)..]
+    whole = schedule.chain_to(conflict.point())
+    steps = whole.last_items(rows.size)
+    expect steps.size == rows.size and is_cut == (rows.size < whole.size)
+    expect not is_cut or shown.has(steps[0])
+    for position, step in steps {
+      expect_row(rows[position], project, schedule, step)
+      expect position == 0 or position == steps.size - 1 or not shown.has(step)
+    }
+
+    shown.extend(steps)
+  }
+}
+
+test "a project that's written as JSON reads back the same" (sketch: Sketch) {
+  project = sketch.world(:around_midnight).project()
+  expect json.decode_strict<Project>(json.encode(project)) == project
 }
