@@ -3,6 +3,9 @@
 // Describe a `Project`, or decode one from JSON, and pass it to `Schedule.of`.
 pub module
 
+must not panic
+must terminate
+
 import ./src/calendar
 import ./src/clock
 import ./src/conflicts
@@ -50,4 +53,8 @@ pub type Problem = project.Problem
 pub type ProgressFault = project.ProgressFault
 
 // Returns what the command prints. `dates` has to be the schedule that was made from `plan`.
-pub fn report_text(plan: Project, dates: Schedule) -> Text { report.text(plan, dates) }
+pub fn report_text(plan: Project, dates: Schedule) -> Text {
+  require dates.is_sized_like(plan)
+
+  report.text(plan, dates)
+}

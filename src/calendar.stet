@@ -41,7 +41,7 @@ fn Exception.start(self) -> Minute {
     (result <= minute) == (time.epoch_day(@from) <= clock.day_number(minute))
   }
 
-  (Time.start_of(@from) else panic("the year is at least 1")).minute
+  (Time.start_of(@from) else never).minute
 }
 
 fn Exception.end(self) -> Minute {
@@ -49,7 +49,7 @@ fn Exception.end(self) -> Minute {
     (minute < result) == (clock.day_number(minute) <= time.epoch_day(@through else @from))
   }
 
-  last_day = Time.start_of(@through else @from) else panic("the year is at least 1")
+  last_day = Time.start_of(@through else @from) else never
 
   // The midnight that ends the year 9999 is a minute past the last that has a name.
   min(last_day.minute + minutes_per_day, last_minute)

@@ -1,6 +1,9 @@
 // dates [FILE]
 //
 // Reads a project as JSON, and prints its schedule.
+
+must only panic explicitly
+
 import cli
 import io
 import json

@@ -4,8 +4,6 @@
 // five. So each direction has its own function, which finds the first or the last time that will
 // do.
 
-must not panic
-
 import ./calendar { Calendar, count_ends }
 import ./clock { Minutes, Time, last_minute }
 

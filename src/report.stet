@@ -2,6 +2,7 @@
 
 import printf
 import unicode
+import ./clock { last_minute }
 import ./conflicts { Conflict }
 import ./network { Edge, Point }
 import ./placing { End }
@@ -10,6 +11,8 @@ import ./schedule { Schedule, Step, TaskDates }
 
 // `schedule` has to be the one that was made from `project`.
 pub fn text(project: Project, schedule: Schedule) -> Text {
+  require schedule.is_sized_like(project)
+
   var report = "Finish: {schedule.finish}\n\n{task_table(project, schedule)}"
   chain = schedule.controlling_chain()
   if not chain.is_empty() {
@@ -28,6 +31,8 @@ pub fn text(project: Project, schedule: Schedule) -> Text {
 }
 
 fn headline(project: Project, schedule: Schedule, conflict: Conflict) -> Text {
+  proved require schedule.is_sized_like(project) and schedule.conflicts.has(conflict)
+
   (point, rule) = match conflict {
     :missed_date(pin) => (pin.point(), "must {pin.rule.name.replace("_", " ")} {pin.at}")
     :broken_link(edge) => (edge.to, "can't {edge.to.end} until {link_event(project, edge)}")
@@ -44,9 +49,14 @@ fn explanation(
   point: Point,
   edit explained: Set<Point>,
 ) -> Text {
+  proved require schedule.is_sized_like(project) and point.task < schedule.tasks.size
+
   var chain: List<Step> = [schedule.step_at(point)], note = ""
   explained.add(point)
   while schedule.step_before(chain[chain.size - 1]) is some(step) {
+    invariant chain.size > 0 and every each in chain { schedule.is_true(each) }
+    decreases schedule.depth(chain[chain.size - 1])
+
     chain.push(step)
     if explained.has(step.point) {
       if schedule.step_before(step) is not none { note = "  (the chain begins as above)\n" }
@@ -60,6 +70,8 @@ fn explanation(
 }
 
 fn task_table(project: Project, schedule: Schedule) -> Text {
+  proved require schedule.is_sized_like(project)
+
   var rows: List<List<Text>> = [
     ["Task", "Earliest start", "Earliest finish", "Latest start", "Latest finish", "Slack"],
   ]
@@ -72,21 +84,22 @@ fn task_table(project: Project, schedule: Schedule) -> Text {
       "{dates.latest.start}",
       "{dates.latest.finish}",
       amount(dates.slack),
-      remarks(project.tasks[index], dates),
+      remarks(project.tasks[index], dates, schedule.minutes_left(index)),
     ])
   }
 
   unicode.format_table(rows, [:left, :left, :left, :left, :left, :right])
 }
 
-fn remarks(task: Task, dates: TaskDates) -> Text {
+fn remarks(task: Task, dates: TaskDates, left: Size) -> Text {
+  proved require 0 <= dates.safe_slack <= last_minute
+
   var parts = List<Text>()
   if dates.safe_slack < dates.slack { parts.push("({amount(dates.safe_slack)} before a conflict)") }
   match task.progress {
     :not_started => {}
     :started(started) => {
-      left = amount(task.minutes - started.minutes_done)
-      parts.push("the last {left} of a task that started {started.start}")
+      parts.push("the last {amount(left)} of a task that started {started.start}")
     }
     :finished(_) => parts.push("finished")
   }
@@ -95,17 +108,23 @@ fn remarks(task: Task, dates: TaskDates) -> Text {
 }
 
 fn chain_table(project: Project, schedule: Schedule, chain: [Step]) -> Text {
+  proved require schedule.is_sized_like(project) and every step in chain { schedule.is_true(step) }
+
   rows = chain.map(step => step_row(project, schedule, step))
   unicode.format_table(rows, [])
 }
 
 fn step_row(project: Project, schedule: Schedule, step: Step) -> List<Text> {
+  proved require schedule.is_sized_like(project) and schedule.is_true(step)
+
   span = schedule.tasks[step.point.task].earliest
   name = project.tasks[step.point.task].name
   ["  {name}", "{span.start} to {span.finish}", reason(project, schedule, step)]
 }
 
 fn reason(project: Project, schedule: Schedule, step: Step) -> Text {
+  proved require schedule.is_sized_like(project) and schedule.is_true(step)
+
   task = project.tasks[step.point.task]
   match step.cause {
     :project_start => "{cannot(task, :start)} before the project starts"
@@ -126,6 +145,8 @@ fn cannot(task: Task, end: End) -> Text {
 
 // Returns what a link waits for, such as "2h (painters) after prime finishes".
 fn link_event(project: Project, edge: Edge) -> Text {
+  proved require edge.from.task < project.tasks.size and edge.calendar < project.calendars.size
+
   verb = if edge.from.end is :start { "starts" } else { "finishes" }
   event = "{project.tasks[edge.from.task].name} {verb}"
   if edge.lag == 0 { return event }

@@ -1,7 +1,5 @@
 // A project's dates, its slack, its conflicts and the reasons for them.
 
-must not panic
-
 import ./backward
 import ./clock { Minutes, Time }
 import ./conflicts { Conflict }
@@ -141,6 +139,17 @@ pub fn Schedule.finish_if_delayed(self, task: Size, minutes: Minutes) -> Time fa
   @network.finish_of(forward.delayed(@network, early, task, minutes))
 }
 
+// Whether the project has as many tasks and calendars as the one that this was made from.
+pub fn Schedule.is_sized_like(self, project: Project) -> Bool {
+  project.tasks.size == @tasks.size and project.calendars.size == @network.calendars.size
+}
+
+internal fn Schedule.minutes_left(self, task: Size) -> Minutes {
+  require task < @tasks.size
+
+  @network.nodes[task].minutes
+}
+
 // One end of a task, and why it can't be any earlier.
 pub data Step { point: Point, cause: Cause }
 
@@ -188,7 +197,7 @@ spec fn Schedule.is_chain(self, chain: [Step]) -> Bool {
     }
 }
 
-spec fn Schedule.is_true(self, step: Step) -> Bool {
+pub spec fn Schedule.is_true(self, step: Step) -> Bool {
   node = @network.nodes.get(step.point.task) else return false
   if node.progress.recorded(step.point.end) is not none { return step.cause is :recorded }
   rules.is_held(@network, earliest_of(@tasks), step.point.task, step.cause)

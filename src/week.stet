@@ -149,7 +149,7 @@ pub fn Week.working_minute(self, count: clock.Minutes) -> Int {
     left -= run.to - run.from
   }
 
-  panic("the runs add up to the total")
+  never  // The runs add up to the total.
 }
 
 proof fn covered_is_bounded(runs: [Run], minute: Int) {
