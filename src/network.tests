@@ -34,3 +34,12 @@ test "a loop is named in the direction of its links" {
   expect Network.of(site(three_tasks(), links)) fails :link_loop(["b", "c", "a"])
   expect Network.of(site(three_tasks(), [link("c", "c")])) fails :link_loop(["c"])
 }
+
+test "a loop leaves out the tasks that only wait for it" {
+  links = [link("b", "a"), link("b", "c"), link("c", "b")]
+  expect Network.of(site(three_tasks(), links)) fails :link_loop(["c", "b"])
+}
+
+test "a loop of no tasks can be printed" {
+  expect "{Problem.link_loop([])}" == "the links form a loop: "
+}

@@ -1,6 +1,7 @@
 // Projects start on Monday, 2027-03-01, so the 5th is a Friday and the 8th is the next Monday.
+import ./calendar { Exception }
 import ./project { Link, LinkKind, Progress }
-import ./samples { at, fixed, link, site, span, started, task }
+import ./samples { at, date, fixed, link, site, span, started, task }
 
 // The plumbers finish on Thursday, and the concrete cures until Sunday.
 fn bathroom() -> Project {
@@ -200,4 +201,15 @@ test "a delay moves the finish only once the slack is used up" {
 
   // One minute takes the plumbers past their weekend, and the concrete into the painters' week.
   expect schedule.finish_if_delayed(0, 1) == at("2027-03-12 12:00")
+}
+
+test "a delay that a calendar has no time for is refused, and names the task that can't fit" {
+  var project = bathroom()
+  project.calendars[0].exceptions = [
+    Exception { from: date("2027-03-10"), through: date("9999-12-31") },
+  ]
+  schedule = Schedule.of(project)
+  expect schedule.finish_if_delayed(1, 19 * 60) == at("2027-03-09 17:00")
+  expect schedule.finish_if_delayed(1, 20 * 60 + 1) fails :out_of_time("paint")
+  expect schedule.finish_if_delayed(0, clock.last_minute) fails :out_of_time("pipes")
 }
