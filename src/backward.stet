@@ -17,7 +17,6 @@ pub fn latest(network: Network, early: List<Span>, finish: Time) -> List<Span> {
 
   var spans = List<Span>()
   for task, span in early {
-    invariant spans.size == task and all_finish_by(spans, finish)
     invariant every other: List<Span> {
       if is_valid(network, other) and all_finish_by(other, finish) {
         every i, each in spans { other[i].is_no_later_than(each) }

@@ -106,7 +106,6 @@ pub fn Calendar.new(regular: [Shift], exceptions: [Exception] = []) -> Calendar 
   edges = edges_of(exceptions)
   var weeks = List.filled(edges.size - 1, Frozen.of(Week.of(regular)))
   for index, exception in exceptions {
-    invariant weeks.size == edges.size - 1
     invariant every at, each in weeks {
       every minute in edges[at]..edges[at + 1] {
         each.works(minute) == is_worked(regular, exceptions[..index], minute)
@@ -191,7 +190,6 @@ pub fn Calendar.working_minute(self, count: Int) -> Time? {
   if not 0 <= count < @total { return none }
   at = @periods.partition_point(each => each.worked_before <= count) - 1
   period = @periods[at]
-  proof week.count_is_bounded(period.week, period.from)
   proof week.count_is_bounded(period.week, period.to)
   minute = period.week.working_minute(count - period.offset)
   proof {

@@ -88,19 +88,7 @@ pub fn Network.of(project: Project) -> Network fails Problem {
     fail Problem.link_loop(found.tasks.map(task => nodes[task].name))
   }
 
-  prove every index, task in project.tasks {
-    refusals.rank_of(project, ranks, task.name) == ranks[index]
-  }
-
   proof refusals.ranks_rule_out_loops(project, ranks)
-  prove every name: Text { not has_mistake(project, :duplicate_calendar(name)) }
-  prove every name: Text { not has_mistake(project, :duplicate_task(name)) }
-  prove every name: Text { not has_mistake(project, :unknown_calendar(name)) }
-  prove every name: Text { not has_mistake(project, :unknown_task(name)) }
-  prove every task in project.tasks {
-    every fault: ProgressFault { not has_fault(task, project.status_date, fault) }
-  }
-
   edges.sort_by(edge => ranks[edge.to.task])
   now = if project.status_date is some(date) and date > project.start {
     date

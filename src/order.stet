@@ -40,9 +40,7 @@ fn Incoming.of(task_count: Size, edges: [Edge]) -> Incoming {
 
   var first = List<Size>.filled(task_count, edges.size), next = List<Size>.filled(edges.size, 0)
   for at, edge in reverse edges {
-    invariant first.size == task_count and next.size == edges.size
     invariant every task, each in first { is_first_into(edges, task, at, each) }
-    invariant every i in at..edges.size { is_first_into(edges, edges[i].to.task, i + 1, next[i]) }
 
     next[at] = first[edge.to.task]
     first[edge.to.task] = at
@@ -72,6 +70,7 @@ pub fn rank(task_count: Size, edges: [Edge]) -> List<Size> fails Loop {
   }
 
   for task in 0..task_count {
+    // Each search leaves the marks sound and the path empty, ready for the next.
     invariant search.is_sound(edges) and search.marks.size == task_count and search.path.is_empty()
     invariant every i in 0..task { search.marks[i] is :ranked }
 
@@ -90,6 +89,8 @@ type Search {
   path: List<Size> = [],  // Each of these tasks waits for the next.
 }
 
+// A task's edges before its pending one come from ranked tasks, and a ranked task only waits for
+// lower ranks. The path holds just the tasks that are marked as on it, each once.
 spec fn Search.is_sound(self, edges: [Edge]) -> Bool {
   are_among(edges, @marks.size)
     and @pending.size == @marks.size
@@ -134,9 +135,6 @@ fn Search.rank_from(edit self, root: Size, edges: [Edge], next: [Size]) fails Lo
   @path.push(root)
   while @path.last() is some(task) {
     invariant @is_sound(edges) and @marks.size == old @marks.size and @marks[root] is not :unseen
-    invariant every i, mark in old @marks {
-      if mark is :ranked { @marks[i] is :ranked }
-    }
 
     decreases (
       @marks.count(mark => mark is :unseen),

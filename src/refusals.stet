@@ -90,8 +90,5 @@ proof fn ranks_rise(project: Project, ranks: [Size], names: [Text], at: Int) {
   decreases at
   claim rank_of(project, ranks, names[0]) <= rank_of(project, ranks, names[at])
 
-  if at > 0 {
-    ranks_rise(project, ranks, names, at - 1)
-    prove are_linked(project, names[at - 1], names[at])
-  }
+  if at > 0 { ranks_rise(project, ranks, names, at - 1) }
 }

@@ -54,7 +54,6 @@ fn explanation(
   var chain: List<Step> = [schedule.step_at(point)], note = ""
   explained.add(point)
   while schedule.step_before(chain[chain.size - 1]) is some(step) {
-    invariant chain.size > 0 and every each in chain { schedule.is_true(each) }
     decreases schedule.depth(chain[chain.size - 1])
 
     chain.push(step)

@@ -79,6 +79,7 @@ pub fn Week.of(shifts: [Shift]) -> Week {
   var runs = List<Run>()
   sorted = runs_of(shifts).sorted_by(run => run.from)
   for at, run in sorted {
+    // Merging keeps the runs apart, and neither adds a minute nor loses one.
     invariant are_in_order(runs)
     invariant every later in sorted[at..] {
       every done in runs { done.from <= later.from }
