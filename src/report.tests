@@ -213,6 +213,7 @@ fn expect_headline(line: Str, project: Project, schedule: Schedule, conflict: Co
     :missed_date(pin) => {
       name = project.tasks[pin.task].name
       words = pin.rule.name.split('_').list()
+      expect conflict.point().task == pin.task and conflict.point().end.name == words[0]
       actual = actual_time(project, schedule, name, words[0])
       expect line
         == "Conflict: {name} must {words.join(" ")} {pin.at}, but its {words[0]} is {actual}."
@@ -220,6 +221,8 @@ fn expect_headline(line: Str, project: Project, schedule: Schedule, conflict: Co
     :broken_link(edge) => {
       tie = project.links[edge.link]
       end = tie.kind.name.split('_').list()[2]
+      expect project.tasks[conflict.point().task].name == tie.from
+      expect tie.kind.name.starts_with(conflict.point().end.name)
       actual = actual_time(project, schedule, tie.to, end)
       rule = "{tie.to} can't {end} until {wait_in(project, tie)}"
       expect says(line, "Conflict: {rule}, but its {end} is {actual}.", tie.lag.abs())
