@@ -89,28 +89,54 @@ a whole program. The library reaches no files, clock or network.
 
 ## What's proved
 
-These hold for every schedule that the library returns. The claims are in src/schedule.stet, and their
-words are defined in src/rules.stet.
+These hold for every `Project`, however it was made. The claims are in src/schedule.stet, and their
+words are defined in src/rules.stet and src/refusals.stet.
 
+- A calendar's working minutes are exactly those of the shifts and exceptions that were given for it,
+  on their real dates and weekdays. Only the very last minute of 9999 is never worked.
 - In both the earliest and the latest dates, each unfinished task gets exactly the minutes that it has
   left, counted one by one on its calendar, and none before the project's start or the status date. A
   finished task keeps its recorded dates.
 - In the earliest dates, the conflicts are exactly the links that don't hold and the fixed dates that
   aren't met. A link can only fail at a start or a finish that has already happened.
 - No schedule that keeps the links and the fixed dates' lower limits has any task earlier.
+- The latest dates keep the finish, and every link and fixed date that the earliest dates keep. They
+  pass no deadline by more than the earliest do. No schedule that does all that has any task later,
+  and safe slack is the working time from a task's earliest start to its latest.
 - Delaying one task by no more than its slack never moves the finish. Delaying an unfinished one by
   more moves it, or runs out of calendar.
-- The latest dates keep the finish, and every link and fixed date that the earliest dates keep.
+- `finish_if_delayed` gives the soonest finish of any schedule in which that task starts that much
+  later and none is earlier. It only fails if there's no such schedule.
 - Each step of a chain has already happened, or its cause alone would keep it from being earlier. Each
   but the first is linked to the one before, and the controlling chain ends at the finish.
+- A project is refused if it has a repeated or unknown name, impossible progress or a loop of links,
+  and the mistake that's named is really there. Any other project is accepted, unless no schedule at
+  all fits in its calendars.
+- No call of the library panics or runs forever, including the report.
+
+The proofs stop here:
+
+- They begin with a `Project` and end with a `Schedule`, so they don't say that text is read or printed
+  correctly.
+- They don't limit time or memory. They take the claims of Stet's own libraries as given, including
+  one that Stet doesn't prove: that a sort only asks for the keys of its list's items.
+- `stet add` still counts 1 guard and 3 loops, since it doesn't use the claims. `stet prove` does, and
+  enforces the `must not panic` and `must terminate` in dates.stet.
+
+## What's checked at run time
+
+A caller's own mistake panics: passing a task index that the schedule doesn't have, or giving
+`report_text` a project with another number of tasks or calendars. Nothing checks that a project of the
+same size is the one that was scheduled.
 
 ## What's only tested
 
-- Turning shifts and exceptions into a calendar's working minutes, which is compared with a walk
-  through the days.
-- That the latest dates are as late as they can be, and miss no date by more than the earliest do.
-  This is compared with a minute-by-minute model on generated projects, as is each rule above. That
-  also checks the few lookups that the claims share with the code, such as which end a rule fixes.
-- That a sound project is accepted and a bad one refused, and that no input makes it panic or hang.
-  Indexes and arithmetic are checked at run time.
-- Reading times and JSON, and the printed report.
+- The printed report. On generated projects, each date, amount, reason and conflict in it is read back
+  and compared with the schedule. That includes `schedule.time_of` and `conflict.point`.
+- Which task is named when a calendar runs out, and the wording of each refusal.
+- Reading times and JSON, the command's exit codes, and that the libraries which read its input don't
+  panic.
+- That a project of 200,000 tasks is scheduled in good time.
+
+As a check on the claims themselves, generated projects are also compared with a slow model that shares
+no code with the library. They run through midnights, weekends and overlapping exceptions.
