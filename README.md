@@ -106,7 +106,7 @@ words are defined in src/rules.stet and src/refusals.stet.
 - Delaying one task by no more than its slack never moves the finish. Delaying an unfinished one by
   more moves it, or runs out of calendar.
 - `finish_if_delayed` gives the soonest finish of any schedule in which that task starts that much
-  later and none is earlier. It only fails if there's no such schedule.
+  later and none is earlier. It only fails if there's no such schedule. A finished task can't slip.
 - Each step of a chain has already happened, or its cause alone would keep it from being earlier. Each
   but the first is linked to the one before, and the controlling chain ends at the finish.
 - A project is refused if it has a repeated or unknown name, impossible progress or a loop of links,
