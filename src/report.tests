@@ -41,6 +41,20 @@ test "a date on a day off is blamed on the calendar" {
     """
 }
 
+test "a date on a day off isn't blamed on the status date before it" {
+  project = Project {
+    ..site([task("a", "painters", 4)]),
+    status_date: at("2027-03-05 17:00"),
+    fixed_dates: [fixed("a", :start_on, "2027-03-06 09:00")],
+  }
+
+  expect conflicts_in(project) == """
+    Conflict: a must start on 2027-03-06 09:00, but its start is 2027-03-08 08:00.
+      a  2027-03-08 08:00 to 2027-03-08 12:00  can't start before 2027-03-06 09:00, and then has to wait for its calendar (painters)
+
+    """
+}
+
 test "a date that another date rules out is blamed on that one" {
   dates = [
     fixed("a", :start_by, "2027-03-02 08:00"),

@@ -86,6 +86,35 @@ test "the chain runs through a task that has slack, and past one that doesn't ma
   expect names_in(project, Schedule.of(project).controlling_chain()) == ["pipes", "cure", "paint"]
 }
 
+test "over a weekend, the chain follows the task that ends last, however the links are listed" {
+  links = [link("friday", "paint"), link("monday", "paint")]
+  project = site(
+    [task("friday", "always", 106), task("monday", "always", 168), task("paint", "painters", 8)],
+    each(links, links.reversed()),
+  )
+
+  schedule = Schedule.of(project)
+  expect schedule.tasks.map(dates => dates.slack) == [62 * 60, 0, 0]
+  expect names_in(project, schedule.controlling_chain()) == ["monday", "paint"]
+}
+
+// With either link, a minute's delay to the concrete moves the finish.
+test "a status date on Friday evening doesn't hide the concrete that cures until Monday" {
+  tie = each(link("cure", "paint"), Link {
+    from: "cure",
+    to: "paint",
+    kind: :finish_to_finish,
+    lag: 8 * 60,
+  })
+
+  project = Project {
+    ..site([task("cure", "always", 63), task("paint", "painters", 8)], [tie]),
+    status_date: at("2027-03-05 17:00"),
+  }
+
+  expect names_in(project, Schedule.of(project).controlling_chain()) == ["cure", "paint"]
+}
+
 test "a link that the project's start overrides isn't in the chain" {
   lead = Link { from: "a", to: "b", lag: -600 }
   project = site([task("a", "painters", 1), task("b", "painters", 8)], [lead])
