@@ -226,6 +226,32 @@ pub spec fn are_held(network: Network, spans: [Span], causes: [Cause]) -> Bool {
   causes.size == spans.size and every task, cause in causes { is_held(network, spans, task, cause) }
 }
 
+// Whether the cause holds the task, and nothing else that holds it lets go any later. Several
+// things can hold a task that waits out a weekend, though they end days apart.
+pub spec fn is_held_last(network: Network, spans: [Span], task: Int, cause: Cause) -> Bool {
+  is_held(network, spans, task, cause) and every rival: Cause {
+    if is_held(network, spans, task, rival) { outlasts(network, spans, task, cause, rival) }
+  }
+}
+
+// Whether the task, if it slid back along the clock with no regard to its calendar, would run into
+// `cause` no later than into `rival`.
+pub spec fn outlasts(
+  network: Network,
+  spans: [Span],
+  task: Int,
+  cause: Cause,
+  rival: Cause,
+) -> Bool {
+  span = spans.get(task) else return false
+  every slid: Span {
+    if slid.finish.minute - slid.start.minute == span.finish.minute - span.start.minute
+        and permits(network, spans, cause, slid) {
+      permits(network, spans, rival, slid)
+    }
+  }
+}
+
 spec fn applies(network: Network, task: Int, cause: Cause) -> Bool {
   if not is_open(network, task) { return cause is :recorded }
   match cause {

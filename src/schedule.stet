@@ -36,7 +36,9 @@ pub type Schedule {
 }
   // Every task has its minutes and keeps its links, and none could be earlier.
   claim is_earliest(@network, earliest_of(@tasks))
-  claim rules.are_held(@network, earliest_of(@tasks), causes_of(@tasks))
+  claim every task, dates in @tasks {
+    rules.is_held_last(@network, earliest_of(@tasks), task, dates.cause)
+  }
   claim is_finish(@network, earliest_of(@tasks), @finish)
   // Whatever doesn't hold is reported.
   claim conflicts.are_exact(@network, earliest_of(@tasks), @conflicts)
@@ -53,7 +55,6 @@ pub type Schedule {
   }
 
 spec fn earliest_of(tasks: [TaskDates]) -> [Span] { tasks.map(dates => dates.earliest) }
-spec fn causes_of(tasks: [TaskDates]) -> [Cause] { tasks.map(dates => dates.cause) }
 spec fn latest_of(tasks: [TaskDates]) -> [Span] { tasks.map(dates => dates.latest) }
 
 spec fn slip(network: Network, task: Int, from: Span, to: Span) -> Int {
@@ -200,7 +201,7 @@ spec fn Schedule.is_chain(self, chain: [Step]) -> Bool {
 pub spec fn Schedule.is_true(self, step: Step) -> Bool {
   node = @network.nodes.get(step.point.task) else return false
   if node.progress.recorded(step.point.end) is not none { return step.cause is :recorded }
-  rules.is_held(@network, earliest_of(@tasks), step.point.task, step.cause)
+  rules.is_held_last(@network, earliest_of(@tasks), step.point.task, step.cause)
 }
 
 // Explains the earliest date of a point, from the first cause to the point itself.
