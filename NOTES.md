@@ -19,7 +19,8 @@
 4. If I delay one task by no more than its slack, the finish doesn't move. A minute more moves it.
 5. No task could be any earlier than its earliest dates.
 6. What has already happened isn't moved, and no work that's left is planned in the past.
-7. The chain that I'm shown really controls the finish: each step is held by the one before it.
+7. The chain that I'm shown really controls the finish: each step is held by the one before it,
+   and by nothing that lets go later.
 8. Working to the latest dates doesn't move the finish, add a conflict or miss a date by more. No task
    could be later than them without doing one of those.
 9. If I ask what a delay would do, I get the soonest finish that's still possible.
@@ -33,5 +34,5 @@
 - A link or a fixed date on the start of a task that has started also holds back the rest of its work.
 - A started task has to have some minutes left.
 - If a project has several mistakes, or several loops, the refusal names one of them.
-- If several things hold a task equally, the chain shows one of them. If several tasks finish last,
-  it leads to the one that's listed last.
+- If several things hold a task and let go at the same time, the chain shows one of them. If several
+  tasks finish last, it leads to the one that's listed last.

@@ -107,8 +107,9 @@ words are defined in src/rules.stet and src/refusals.stet.
   more moves it, or runs out of calendar.
 - `finish_if_delayed` gives the soonest finish of any schedule in which that task starts that much
   later and none is earlier. It only fails if there's no such schedule. A finished task can't slip.
-- Each step of a chain has already happened, or its cause alone would keep it from being earlier. Each
-  but the first is linked to the one before, and the controlling chain ends at the finish.
+- Each step of a chain has already happened, or its cause alone would keep it from being earlier. If
+  several things would, as when they all end during one weekend, its cause is the last to let go. Each
+  step but the first is linked to the one before, and the controlling chain ends at the finish.
 - A project is refused if it has a repeated or unknown name, impossible progress or a loop of links,
   and the mistake that's named is really there. Any other project is accepted, unless no schedule at
   all fits in its calendars.

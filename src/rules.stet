@@ -222,10 +222,6 @@ pub spec fn is_held(network: Network, spans: [Span], task: Int, cause: Cause) ->
   }
 }
 
-pub spec fn are_held(network: Network, spans: [Span], causes: [Cause]) -> Bool {
-  causes.size == spans.size and every task, cause in causes { is_held(network, spans, task, cause) }
-}
-
 // Whether the cause holds the task, and nothing else that holds it lets go any later. Several
 // things can hold a task that waits out a weekend, though they end days apart.
 pub spec fn is_held_last(network: Network, spans: [Span], task: Int, cause: Cause) -> Bool {
@@ -252,7 +248,7 @@ pub spec fn outlasts(
   }
 }
 
-spec fn applies(network: Network, task: Int, cause: Cause) -> Bool {
+pub spec fn applies(network: Network, task: Int, cause: Cause) -> Bool {
   if not is_open(network, task) { return cause is :recorded }
   match cause {
     :project_start => network.now == network.start

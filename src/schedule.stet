@@ -1,6 +1,7 @@
 // A project's dates, its slack, its conflicts and the reasons for them.
 
 import ./backward
+import ./causes
 import ./clock { Minutes, Time }
 import ./conflicts { Conflict }
 import ./forward
@@ -81,23 +82,23 @@ pub fn Schedule.of(project: Project) -> Schedule fails Problem {
 
   network = Network.of(project)
   early = forward.earliest(network)
-  finish = network.finish_of(early.spans)
-  late = backward.latest(network, early.spans, finish)
-  safe = backward.without_new_conflicts(network, early.spans, late)
+  why = causes.find(network, early)
+  finish = network.finish_of(early)
+  late = backward.latest(network, early, finish)
+  safe = backward.without_new_conflicts(network, early, late)
   tasks = List.filled_by(network.nodes.size, task => TaskDates {
-    earliest: early.spans[task],
-    cause: early.causes[task],
+    earliest: early[task],
+    cause: why[task],
     latest: safe[task],
-    slack: network.calendar_of(task).minutes_between(early.spans[task].start, late[task].start),
-    safe_slack: network.calendar_of(task)
-      .minutes_between(early.spans[task].start, safe[task].start),
+    slack: network.calendar_of(task).minutes_between(early[task].start, late[task].start),
+    safe_slack: network.calendar_of(task).minutes_between(early[task].start, safe[task].start),
   })
 
-  prove earliest_of(tasks) == early.spans and latest_of(tasks) == safe
+  prove earliest_of(tasks) == early and latest_of(tasks) == safe
   Schedule {
     finish,
     tasks,
-    conflicts: conflicts.find(network, early.spans),
+    conflicts: conflicts.find(network, early),
     network,
     last_chance: proof_only(late),
   }
@@ -132,11 +133,7 @@ pub fn Schedule.finish_if_delayed(self, task: Size, minutes: Minutes) -> Time fa
   claim succeeds or fails :out_of_time(_)
 
   if @network.is_finished(task) { return @finish }
-  early = forward.Earliest {
-    spans: @tasks.map(dates => dates.earliest),
-    causes: @tasks.map(dates => dates.cause),
-  }
-
+  early = @tasks.map(dates => dates.earliest)
   @network.finish_of(forward.delayed(@network, early, task, minutes))
 }
 

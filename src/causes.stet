@@ -1,0 +1,156 @@
+// Finds why each task can't be any earlier, from the earliest dates alone.
+//
+// Whatever ends during a weekend gives a task the same start on Monday, so several things can hold
+// it at once. Its cause is the one that lets go last, or the first of those if they tie.
+import ./clock { Time }
+import ./network { Cause, Network }
+import ./placing { End, Span, first_after, first_span, last_span }
+import ./rules {
+  applies, is_earliest, is_held, is_held_last, is_open, is_valid, keeps_link, keeps_pin, outlasts,
+  permits, suits,
+}
+
+pub fn find(network: Network, spans: [Span]) -> List<Cause> {
+  proved require is_earliest(network, spans)
+  claim result.size == spans.size
+  claim every task, cause in result { is_held_last(network, spans, task, cause) }
+
+  opening: Cause = if network.now > network.start { :status_date } else { :project_start }
+  var causes =
+    network.nodes.map(node => if node.progress is :finished(_) { Cause.recorded } else { opening })
+  for at, pin in network.pins {
+    invariant all_apply(network, causes)
+    invariant every task, cause in causes { is_as_good(network, spans, task, cause, opening) }
+    invariant every done in network.pins[..at] {
+      is_as_good(network, spans, done.task, causes[done.task], :fixed_date(done))
+    }
+
+    if pin.rule.forbids_earlier {
+      offer(network, spans, edit causes, pin.task, :fixed_date(pin))
+    }
+  }
+
+  for at, edge in network.edges {
+    invariant all_apply(network, causes)
+    invariant every task, cause in causes { is_as_good(network, spans, task, cause, opening) }
+    invariant every done in network.pins {
+      is_as_good(network, spans, done.task, causes[done.task], :fixed_date(done))
+    }
+
+    invariant every done in network.edges[..at] {
+      is_as_good(network, spans, done.to.task, causes[done.to.task], :link(done))
+    }
+
+    offer(network, spans, edit causes, edge.to.task, :link(edge))
+  }
+
+  prove every task, cause in causes { is_held_last(network, spans, task, cause) } by {
+    if is_open(network, task) {
+      something_holds(network, spans, task)
+      prove every rival: Cause { is_as_good(network, spans, task, cause, rival) }
+    }
+  }
+
+  causes
+}
+
+spec fn all_apply(network: Network, causes: [Cause]) -> Bool {
+  causes.size == network.nodes.size
+    and every task, cause in causes { applies(network, task, cause) }
+}
+
+// Whether `cause` is at least as good an answer as `rival`.
+spec fn is_as_good(network: Network, spans: [Span], task: Int, cause: Cause, rival: Cause) -> Bool {
+  if not is_held(network, spans, task, rival) { return true }
+  is_held(network, spans, task, cause) and outlasts(network, spans, task, cause, rival)
+}
+
+// Makes `rival` the task's cause, if it holds the task for longer than the one so far.
+fn offer(network: Network, spans: [Span], edit causes: List<Cause>, task: Size, rival: Cause) {
+  proved require is_valid(network, spans) and all_apply(network, causes) and task < causes.size
+  proved require if is_open(network, task) { applies(network, task, rival) }
+  claim all_apply(network, causes)
+  claim every i, cause in causes { i == task or cause == (old causes)[i] }
+  claim is_as_good(network, spans, task, causes[task], (old causes)[task])
+  claim if is_open(network, task) { is_as_good(network, spans, task, causes[task], rival) }
+
+  if network.is_finished(task) { return }
+  gap = gap_after(network, spans, task, rival) else return
+  if gap_after(network, spans, task, causes[task]) is some(least) and least <= gap { return }
+  causes[task] = rival
+}
+
+// Returns the minutes on the clock for which a task waits for its calendar once a cause has let go,
+// or none if the cause would let the task be earlier.
+fn gap_after(network: Network, spans: [Span], task: Size, cause: Cause) -> Int? {
+  proved require is_valid(network, spans)
+    and is_open(network, task)
+    and applies(network, task, cause)
+  claim (result is not none) == is_held(network, spans, task, cause)
+  claim if result is some(gap) {
+    every slid: Span {
+      if slid.finish.minute - slid.start.minute
+          == spans[task].finish.minute - spans[task].start.minute {
+        permits(network, spans, cause, slid)
+          == (spans[task].start.minute - slid.start.minute <= gap)
+      }
+    }
+  }
+
+  (end, limit) = match cause {
+    :project_start | :status_date => (End.start, network.now)
+    :recorded => never
+    :fixed_date(pin) => (pin.rule.end, pin.at)
+    :link(edge) => {
+      from = network.time_of(spans, edge.from)
+      (edge.to.end, first_after(network.calendars[edge.calendar], from, edge.lag) else never)
+    }
+  }
+
+  prove every other: Span {
+    permits(network, spans, cause, other) == (other.at(end) >= limit)
+  }
+
+  first = first_span(network.calendar_of(task), network.nodes[task].minutes, end, limit)
+  if first == spans[task] { spans[task].at(end).minute - limit.minute } else { none }
+}
+
+// If nothing held a task, it could take the span just before its own, and there'd be an earlier
+// schedule than the earliest.
+proof fn something_holds(network: Network, spans: [Span], task: Size) {
+  require is_earliest(network, spans), is_open(network, task)
+  claim any cause: Cause { is_held(network, spans, task, cause) }
+
+  opening: Cause = if network.now > network.start { :status_date } else { :project_start }
+  calendar = network.calendar_of(task)
+  minute_before = Time { minute: max(spans[task].start.minute - 1, 0) }
+  prove every other: Span {
+    if suits(network, task, other) and other.start >= spans[task].start {
+      spans[task].is_no_later_than(other)
+    }
+  }
+
+  if spans[task].start.minute > 0
+      and last_span(calendar, network.nodes[task].minutes, :start, minute_before) is some(sooner) {
+    prove every cause: Cause {
+      if applies(network, task, cause) and not permits(network, spans, cause, sooner) {
+        is_held(network, spans, task, cause)
+      }
+    }
+
+    moved = spans.with_item_at(task, sooner)
+    prove not is_valid(network, moved)
+    prove sooner.is_no_later_than(spans[task])
+    prove every pin in network.pins {
+      keeps_pin(network, moved, pin) or is_held(network, spans, task, :fixed_date(pin))
+    }
+
+    prove every edge in network.edges {
+      keeps_link(network, moved, edge) or is_held(network, spans, task, :link(edge))
+    }
+
+    prove sooner.start >= network.now or is_held(network, spans, task, opening)
+  } else {
+    prove is_held(network, spans, task, opening)
+  }
+}
