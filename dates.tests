@@ -11,3 +11,11 @@ test "a project goes from JSON to a report through the public names" {
     == ["pipes", "concrete", "walls", "fittings", "handover"]
   expect report_text(plan, dates).count("Conflict: walls must finish by") == 1
 }
+
+test "editing a project doesn't change the report of a schedule that was made from it" {
+  var plan = json.decode_strict<Project>(bathroom)
+  dates = Schedule.of(plan)
+  before = report_text(plan, dates)
+  plan.tasks.sort_by(task => task.name[..])
+  expect report_text(plan, dates) == before
+}
