@@ -11,7 +11,7 @@ import ./schedule { Schedule, Step, TaskDates }
 
 // `schedule` has to be the one that was made from `project`.
 pub fn text(project: Project, schedule: Schedule) -> Text {
-  require schedule.is_sized_like(project)
+  proved require schedule.stands_for(project)
 
   var report = "Finish: {schedule.finish}\n\n{task_table(project, schedule)}"
   chain = schedule.controlling_chain()

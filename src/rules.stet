@@ -33,7 +33,8 @@ pub spec fn stands_for(network: Network, project: Project) -> Bool {
 }
 
 pub spec fn node_stands_for(project: Project, node: Node, task: Task) -> Bool {
-  project.calendars.get(node.calendar)?.name == task.calendar
+  node.name == task.name
+    and project.calendars.get(node.calendar)?.name == task.calendar
     and node.progress == task.progress
     and match task.progress {
       :not_started => node.minutes == task.minutes

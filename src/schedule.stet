@@ -137,6 +137,10 @@ pub fn Schedule.finish_if_delayed(self, task: Size, minutes: Minutes) -> Time fa
   @network.finish_of(forward.delayed(@network, early, task, minutes))
 }
 
+pub spec fn Schedule.stands_for(self, project: Project) -> Bool {
+  rules.stands_for(@network, project)
+}
+
 // Whether the project has as many tasks and calendars as the one that this was made from.
 pub fn Schedule.is_sized_like(self, project: Project) -> Bool {
   project.tasks.size == @tasks.size and project.calendars.size == @network.calendars.size
