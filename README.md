@@ -85,7 +85,7 @@ a whole program. The library reaches no files, clock or network.
 | `schedule.controlling_chain()` | the steps that lead to the finish, each with its cause |
 | `schedule.chain_to(conflict.point())` | the steps that lead to a conflict |
 | `schedule.finish_if_delayed(task, minutes)` | the finish if one task, given by its index, slips |
-| `report_text(project, schedule)` | what the command prints |
+| `report_text(schedule)` | what the command prints |
 
 ## What's proved
 
@@ -126,9 +126,7 @@ The proofs stop here:
 
 ## What's checked at run time
 
-A caller's own mistake panics: passing a task index that the schedule doesn't have, or giving
-`report_text` a project with another number of tasks or calendars. Nothing checks that a project of the
-same size is the one that was scheduled.
+A caller's own mistake panics: passing a task index that the schedule doesn't have.
 
 ## What's only tested
 

@@ -52,9 +52,5 @@ pub type Conflict = conflicts.Conflict
 pub type Problem = project.Problem
 pub type ProgressFault = project.ProgressFault
 
-// Returns what the command prints. `dates` has to be the schedule that was made from `plan`.
-pub fn report_text(plan: Project, dates: Schedule) -> Text {
-  require dates.is_sized_like(plan)
-
-  report.text(plan, dates)
-}
+// Returns what the command prints.
+pub fn report_text(dates: Schedule) -> Text { report.text(dates) }

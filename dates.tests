@@ -9,13 +9,13 @@ test "a project goes from JSON to a report through the public names" {
   expect dates.tasks.map(task => task.slack) == [0, 0, 16 * 60, 15 * 60, 0, 0, 0]
   expect dates.controlling_chain().map(step => plan.tasks[step.point.task].name)
     == ["pipes", "concrete", "walls", "fittings", "handover"]
-  expect report_text(plan, dates).count("Conflict: walls must finish by") == 1
+  expect report_text(dates).count("Conflict: walls must finish by") == 1
 }
 
 test "editing a project doesn't change the report of a schedule that was made from it" {
   var plan = json.decode_strict<Project>(bathroom)
   dates = Schedule.of(plan)
-  before = report_text(plan, dates)
+  before = report_text(dates)
   plan.tasks.sort_by(task => task.name[..])
-  expect report_text(plan, dates) == before
+  expect report_text(dates) == before
 }

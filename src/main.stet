@@ -35,7 +35,7 @@ fn main() -> u8 {
   options = cli.read<Options>("dates") catch e { return cli.report(e) }
   project = read_project(options.file) catch e { return complain(exit_bad_input, "{e}") }
   schedule = Schedule.of(project) catch e { return complain(exit_bad_input, "{e}") }
-  io.write_stdout(report.text(project, schedule)) catch e {
+  io.write_stdout(report.text(schedule)) catch e {
     return complain(exit_lost_output, "the output is incomplete: {e}")
   }
 

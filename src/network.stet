@@ -36,6 +36,7 @@ pub type Network {
   // No work is planned before this. It's the later of the start and the status date.
   pub readonly now: Time,
   pub readonly calendars: List<Calendar>,
+  pub readonly calendar_names: List<Text>,
   pub readonly nodes: List<Node>,
   pub readonly pins: List<Pin>,
 
@@ -43,6 +44,7 @@ pub type Network {
   pub readonly edges: List<Edge>,
 }
   claim @now >= @start
+  claim @calendar_names.size == @calendars.size
   claim every node in @nodes { node.calendar < @calendars.size }
   claim every pin in @pins { pin.task < @nodes.size }
   claim every edge in @edges {
@@ -61,6 +63,7 @@ pub fn Network.of(project: Project) -> Network fails Problem {
 
   names = Names.of(project)
   calendars = project.calendars.map(each => Calendar.new(each.shifts, each.exceptions))
+  calendar_names = project.calendars.map(each => each.name)
   nodes = project.tasks.map(task => Node {
     name: task.name,
     calendar: names.calendar(task.calendar),
@@ -96,7 +99,7 @@ pub fn Network.of(project: Project) -> Network fails Problem {
     project.start
   }
 
-  Network { start: project.start, now, calendars, nodes, pins, edges }
+  Network { start: project.start, now, calendars, calendar_names, nodes, pins, edges }
 }
 
 pub fn Network.calendar_of(self, task: Size) -> read Calendar {

@@ -4,52 +4,43 @@ import printf
 import unicode
 import ./clock { last_minute }
 import ./conflicts { Conflict }
-import ./network { Edge, Point }
+import ./network { Edge, Network, Node, Point }
 import ./placing { End }
-import ./project { Project, Task }
 import ./schedule { Schedule, Step, TaskDates }
 
-// `schedule` has to be the one that was made from `project`.
-pub fn text(project: Project, schedule: Schedule) -> Text {
-  proved require schedule.stands_for(project)
-
-  var report = "Finish: {schedule.finish}\n\n{task_table(project, schedule)}"
+pub fn text(schedule: Schedule) -> Text {
+  var report = "Finish: {schedule.finish}\n\n{task_table(schedule)}"
   chain = schedule.controlling_chain()
   if not chain.is_empty() {
-    report.add("\nThe chain that controls the finish:\n{chain_table(project, schedule, chain)}")
+    report.add("\nThe chain that controls the finish:\n{chain_table(schedule, chain)}")
   }
 
   var explained = Set.of(chain.map(step => step.point))
   for conflict in schedule.conflicts {
-    report.add(
-      "\nConflict: {printf.replace_control_chars(headline(project, schedule, conflict))}\n"
-    )
-    report.add(explanation(project, schedule, conflict.point(), edit explained))
+    report.add("\nConflict: {printf.replace_control_chars(headline(schedule, conflict))}\n")
+    report.add(explanation(schedule, conflict.point(), edit explained))
   }
 
   report
 }
 
-fn headline(project: Project, schedule: Schedule, conflict: Conflict) -> Text {
-  proved require schedule.is_sized_like(project) and schedule.conflicts.has(conflict)
+fn headline(schedule: Schedule, conflict: Conflict) -> Text {
+  proved require schedule.conflicts.has(conflict)
 
   (point, rule) = match conflict {
     :missed_date(pin) => (pin.point(), "must {pin.rule.name.replace("_", " ")} {pin.at}")
-    :broken_link(edge) => (edge.to, "can't {edge.to.end} until {link_event(project, edge)}")
+    :broken_link(edge) =>
+      (edge.to, "can't {edge.to.end} until {link_event(schedule.network, edge)}")
   }
 
-  "{project.tasks[point.task].name} {rule}, but its {point.end} is {schedule.time_of(point)}."
+  name = schedule.network.nodes[point.task].name
+  "{name} {rule}, but its {point.end} is {schedule.time_of(point)}."
 }
 
 // Shows the chain to a point, back to the first step that's been explained already. Otherwise a
 // long chain with a missed date on each task would be printed once for each of them.
-fn explanation(
-  project: Project,
-  schedule: Schedule,
-  point: Point,
-  edit explained: Set<Point>,
-) -> Text {
-  proved require schedule.is_sized_like(project) and point.task < schedule.tasks.size
+fn explanation(schedule: Schedule, point: Point, edit explained: Set<Point>) -> Text {
+  proved require point.task < schedule.tasks.size
 
   var chain: List<Step> = [schedule.step_at(point)], note = ""
   explained.add(point)
@@ -65,32 +56,31 @@ fn explanation(
     explained.add(step.point)
   }
 
-  note + chain_table(project, schedule, chain.reversed())
+  note + chain_table(schedule, chain.reversed())
 }
 
-fn task_table(project: Project, schedule: Schedule) -> Text {
-  proved require schedule.is_sized_like(project)
-
+fn task_table(schedule: Schedule) -> Text {
   var rows: List<List<Text>> = [
     ["Task", "Earliest start", "Earliest finish", "Latest start", "Latest finish", "Slack"],
   ]
 
   for index, dates in schedule.tasks {
+    task = schedule.network.nodes[index]
     rows.push([
-      project.tasks[index].name,
+      task.name,
       "{dates.earliest.start}",
       "{dates.earliest.finish}",
       "{dates.latest.start}",
       "{dates.latest.finish}",
       amount(dates.slack),
-      remarks(project.tasks[index], dates, schedule.minutes_left(index)),
+      remarks(task, dates),
     ])
   }
 
   unicode.format_table(rows, [:left, :left, :left, :left, :left, :right])
 }
 
-fn remarks(task: Task, dates: TaskDates, left: Size) -> Text {
+fn remarks(task: Node, dates: TaskDates) -> Text {
   proved require 0 <= dates.safe_slack <= last_minute
 
   var parts = List<Text>()
@@ -98,7 +88,7 @@ fn remarks(task: Task, dates: TaskDates, left: Size) -> Text {
   match task.progress {
     :not_started => {}
     :started(started) => {
-      parts.push("the last {amount(left)} of a task that started {started.start}")
+      parts.push("the last {amount(task.minutes)} of a task that started {started.start}")
     }
     :finished(_) => parts.push("finished")
   }
@@ -106,25 +96,25 @@ fn remarks(task: Task, dates: TaskDates, left: Size) -> Text {
   parts.join(" ")
 }
 
-fn chain_table(project: Project, schedule: Schedule, chain: [Step]) -> Text {
-  proved require schedule.is_sized_like(project) and every step in chain { schedule.is_true(step) }
+fn chain_table(schedule: Schedule, chain: [Step]) -> Text {
+  proved require every step in chain { schedule.is_true(step) }
 
-  rows = chain.map(step => step_row(project, schedule, step))
+  rows = chain.map(step => step_row(schedule, step))
   unicode.format_table(rows, [])
 }
 
-fn step_row(project: Project, schedule: Schedule, step: Step) -> List<Text> {
-  proved require schedule.is_sized_like(project) and schedule.is_true(step)
+fn step_row(schedule: Schedule, step: Step) -> List<Text> {
+  proved require schedule.is_true(step)
 
   span = schedule.tasks[step.point.task].earliest
-  name = project.tasks[step.point.task].name
-  ["  {name}", "{span.start} to {span.finish}", reason(project, schedule, step)]
+  name = schedule.network.nodes[step.point.task].name
+  ["  {name}", "{span.start} to {span.finish}", reason(schedule, step)]
 }
 
-fn reason(project: Project, schedule: Schedule, step: Step) -> Text {
-  proved require schedule.is_sized_like(project) and schedule.is_true(step)
+fn reason(schedule: Schedule, step: Step) -> Text {
+  proved require schedule.is_true(step)
 
-  task = project.tasks[step.point.task]
+  task = schedule.network.nodes[step.point.task]
   match step.cause {
     :project_start => "{cannot(task, :start)} before the project starts"
     :status_date => "{cannot(task, :start)} before the status date"
@@ -132,25 +122,26 @@ fn reason(project: Project, schedule: Schedule, step: Step) -> Text {
     :fixed_date(pin) => {
       limit = "{cannot(task, pin.rule.end)} before {pin.at}"
       if schedule.tasks[pin.task].earliest.at(pin.rule.end) == pin.at { return limit }
-      "{limit}, and then has to wait for its calendar ({task.calendar})"
+      calendar = schedule.network.calendar_names[task.calendar]
+      "{limit}, and then has to wait for its calendar ({calendar})"
     }
-    :link(edge) => "{cannot(task, edge.to.end)} until {link_event(project, edge)}"
+    :link(edge) => "{cannot(task, edge.to.end)} until {link_event(schedule.network, edge)}"
   }
 }
 
-fn cannot(task: Task, end: End) -> Text {
+fn cannot(task: Node, end: End) -> Text {
   if end is :start and task.progress is :started(_) { "can't resume" } else { "can't {end}" }
 }
 
 // Returns what a link waits for, such as "2h (painters) after prime finishes".
-fn link_event(project: Project, edge: Edge) -> Text {
-  proved require edge.from.task < project.tasks.size and edge.calendar < project.calendars.size
+fn link_event(network: Network, edge: Edge) -> Text {
+  proved require network.edges.has(edge)
 
   verb = if edge.from.end is :start { "starts" } else { "finishes" }
-  event = "{project.tasks[edge.from.task].name} {verb}"
+  event = "{network.nodes[edge.from.task].name} {verb}"
   if edge.lag == 0 { return event }
   side = if edge.lag > 0 { "after" } else { "before" }
-  "{amount(edge.lag.abs())} ({project.calendars[edge.calendar].name}) {side} {event}"
+  "{amount(edge.lag.abs())} ({network.calendar_names[edge.calendar]}) {side} {event}"
 }
 
 // Working time is never shown in days, whose length differs from one calendar to the next.

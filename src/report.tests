@@ -1,12 +1,12 @@
 import json
 import ./clock { Minutes, Time }
 import ./model { Setting, Sketch }
-import ./project { FixedDate, Link }
+import ./project { FixedDate, Link, Project }
 import ./samples { at, fixed, link, site, started, task }
 
 // Returns the report from its first conflict on.
 fn conflicts_in(project: Project) -> Text {
-  report = text(project, Schedule.of(project))
+  report = text(Schedule.of(project))
   report[report.find_bytes("Conflict: ") else report.size..]
 }
 
@@ -74,13 +74,13 @@ test "a name can't control the terminal" {
     fixed_dates: [fixed(name, :finish_by, "2027-03-01 08:00")],
   }
 
-  expect not text(project, Schedule.of(project)).has(0x1b)
+  expect not text(Schedule.of(project)).has(0x1b)
 }
 
 test "a link that progress has broken is explained" {
   var project = Project { ..side_job([]), status_date: at("2027-03-02 08:00") }
   project.tasks[1].progress = started("2027-03-01 09:00", 1)
-  expect text(project, Schedule.of(project))
+  expect text(Schedule.of(project))
     .contains("the last 3h of a task that started 2027-03-01 09:00\n")
   expect conflicts_in(project) == """
     Conflict: b can't start until a finishes, but its start is 2027-03-01 09:00.
@@ -91,7 +91,7 @@ test "a link that progress has broken is explained" {
 
 test "slack that a fixed date cuts short says so" {
   project = side_job([fixed("c", :finish_by, "2027-03-02 11:45")])
-  expect text(project, Schedule.of(project)).count("(45m before a conflict)") == 3
+  expect text(Schedule.of(project)).count("(45m before a conflict)") == 3
 }
 
 // The rest reads the reports of generated projects as a manager would, and compares what they say
@@ -122,14 +122,14 @@ test "an amount reads back as its minutes" (minutes: Minutes) {
 }
 
 // The report's paragraphs are the finish, the table, the chain, and then one for each conflict.
-fn paragraphs(project: Project, schedule: Schedule) -> List<List<Text>> {
-  text(project, schedule).split_text("\n\n").map(part => part.lines().map(line => copy line))
+fn paragraphs(schedule: Schedule) -> List<List<Text>> {
+  text(schedule).split_text("\n\n").map(part => part.lines().map(line => copy line))
 }
 
 test "the table has each task's dates, slack and progress" (sketch: Sketch) {
   project = sketch.world(each(Setting.all)).project()
   schedule = Schedule.of(project)
-  parts = paragraphs(project, schedule)
+  parts = paragraphs(schedule)
   expect parts[0] == ["Finish: {schedule.finish}"]
   expect cells(parts[1][0])
     == ["Task", "Earliest start", "Earliest finish", "Latest start", "Latest finish", "Slack"]
@@ -209,7 +209,7 @@ fn expect_row(line: Str, project: Project, schedule: Schedule, step: Step) {
 test "the chain is printed step by step, with its reasons" (sketch: Sketch) {
   project = sketch.world(each(Setting.all)).project()
   schedule = Schedule.of(project)
-  lines = paragraphs(project, schedule)[2]
+  lines = paragraphs(schedule)[2]
   chain = schedule.controlling_chain()
   expect lines[0] == "The chain that controls the finish:" and lines.size == 1 + chain.size
   for index, step in chain { expect_row(lines[1 + index], project, schedule, step) }
@@ -247,7 +247,7 @@ fn expect_headline(line: Str, project: Project, schedule: Schedule, conflict: Co
 test "each conflict is printed, and can be traced to its first cause" (sketch: Sketch) {
   project = sketch.world(each(Setting.all)).project()
   schedule = Schedule.of(project)
-  parts = paragraphs(project, schedule)[3..]
+  parts = paragraphs(schedule)[3..]
   expect parts.size == schedule.conflicts.size
 
   var shown = schedule.controlling_chain()

@@ -15,7 +15,8 @@ pub spec fn stands_for(network: Network, project: Project) -> Bool {
       == max(project.start.minute, (project.status_date else project.start).minute)
     and network.calendars.size == project.calendars.size
     and (every index, given in project.calendars {
-      network.calendars[index].follows(given.shifts, given.exceptions)
+      network.calendar_names[index] == given.name
+        and network.calendars[index].follows(given.shifts, given.exceptions)
     })
     and network.nodes.size == project.tasks.size
     and (every index, node in network.nodes {

@@ -30,7 +30,7 @@ pub type Schedule {
   pub readonly finish: Time,
   pub readonly tasks: List<TaskDates>,  // In the order of the project's tasks.
   pub readonly conflicts: List<Conflict>,
-  network: Network,
+  internal readonly network: Network,
 
   // The latest dates if only the finish mattered, which slack is measured to.
   last_chance: ProofOnly<List<Span>>,
@@ -135,21 +135,6 @@ pub fn Schedule.finish_if_delayed(self, task: Size, minutes: Minutes) -> Time fa
   if @network.is_finished(task) { return @finish }
   early = @tasks.map(dates => dates.earliest)
   @network.finish_of(forward.delayed(@network, early, task, minutes))
-}
-
-pub spec fn Schedule.stands_for(self, project: Project) -> Bool {
-  rules.stands_for(@network, project)
-}
-
-// Whether the project has as many tasks and calendars as the one that this was made from.
-pub fn Schedule.is_sized_like(self, project: Project) -> Bool {
-  project.tasks.size == @tasks.size and project.calendars.size == @network.calendars.size
-}
-
-internal fn Schedule.minutes_left(self, task: Size) -> Minutes {
-  require task < @tasks.size
-
-  @network.nodes[task].minutes
 }
 
 // One end of a task, and why it can't be any earlier.
