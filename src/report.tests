@@ -77,6 +77,19 @@ test "a name can't control the terminal" {
   expect not text(Schedule.of(project)).has(0x1b)
 }
 
+// Hebrew and Arabic text often has an invisible mark beside a number.
+test "a name is spelled the same in a conflict as in the table" {
+  name = each("צבע\u{200f} 2", "צבע\u{200e} 2", "צבע\u{61c} 2")
+  project = Project {
+    ..site([task(name, "always", 1)]),
+    fixed_dates: [fixed(name, :finish_by, "2027-03-01 08:00")],
+  }
+
+  report = text(Schedule.of(project))
+  expect report.contains("\nצבע 2  2027-03-01")
+  expect report.contains("\nConflict: צבע 2 must finish by")
+}
+
 test "a link that progress has broken is explained" {
   var project = Project { ..side_job([]), status_date: at("2027-03-02 08:00") }
   project.tasks[1].progress = started("2027-03-01 09:00", 1)
