@@ -1,6 +1,5 @@
 // Writes a schedule for a person to read.
 
-import printf
 import unicode
 import ./clock { last_minute }
 import ./conflicts { Conflict }
@@ -17,7 +16,8 @@ pub fn text(schedule: Schedule) -> Text {
 
   var explained = Set.of(chain.map(step => step.point))
   for conflict in schedule.conflicts {
-    report.add("\nConflict: {printf.replace_control_chars(headline(schedule, conflict))}\n")
+    // As a table of one cell, the line makes names safe to print in the same way as all the rest.
+    report.add("\nConflict: {unicode.format_table([[headline(schedule, conflict)]], [])}")
     report.add(explanation(schedule, conflict.point(), edit explained))
   }
 
