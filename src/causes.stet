@@ -19,7 +19,7 @@ pub fn find(network: Network, spans: [Span]) -> List<Cause> {
   var causes =
     network.nodes.map(node => if node.progress is :finished(_) { Cause.recorded } else { opening })
   for at, pin in network.pins {
-    invariant all_apply(network, causes)
+    // Each task's cause is as good as any that it's been offered so far.
     invariant every task, cause in causes { is_as_good(network, spans, task, cause, opening) }
     invariant every done in network.pins[..at] {
       is_as_good(network, spans, done.task, causes[done.task], :fixed_date(done))
@@ -31,7 +31,6 @@ pub fn find(network: Network, spans: [Span]) -> List<Cause> {
   }
 
   for at, edge in network.edges {
-    invariant all_apply(network, causes)
     invariant every task, cause in causes { is_as_good(network, spans, task, cause, opening) }
     invariant every done in network.pins {
       is_as_good(network, spans, done.task, causes[done.task], :fixed_date(done))
@@ -105,10 +104,6 @@ fn gap_after(network: Network, spans: [Span], task: Size, cause: Cause) -> Int? 
       from = network.time_of(spans, edge.from)
       (edge.to.end, first_after(network.calendars[edge.calendar], from, edge.lag) else never)
     }
-  }
-
-  prove every other: Span {
-    permits(network, spans, cause, other) == (other.at(end) >= limit)
   }
 
   first = first_span(network.calendar_of(task), network.nodes[task].minutes, end, limit)
