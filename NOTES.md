@@ -8,7 +8,13 @@
 - **Does a fixed date limit slack?** No: slack is measured to the finish. The latest dates do keep
   fixed dates, and the slack up to them is given beside it where it's less.
 - **May links form a loop?** No. A loop is refused and named, even if leads or overlaps would let all
-  of its links hold.
+  of its links hold. So a scaffold's hire can't be linked both to start before the painting starts and
+  to finish after it finishes. Putting it up and taking it down have to be two tasks.
+- **Should the chain follow what ends last, or what has the least slack?** What ends last. If painters
+  finish on Friday and concrete on Saturday, a Monday task's chain shows the concrete, though only the
+  painters have no slack. The alternative is to show every chain that ties.
+- **May more minutes be done than have passed?** Yes, since that's how to say that work is ahead of
+  plan. So a slip such as 400 minutes done on a task that has only just started isn't refused.
 - **Do clock changes count?** No. Times are on the site's clock and every day has 1,440 minutes, so
   work that runs through the night when the clocks change is an hour shorter or longer in real time.
 

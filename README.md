@@ -35,8 +35,9 @@ Conflict: walls must finish by 2027-03-09 17:00, but its finish is 2027-03-10 17
 ```
 
 The concrete controls the finish and still has slack, because it cures while the painters are away
-for the weekend. Slack is in hours of the task's own calendar. Where slipping would cause or worsen a
-conflict first, the row also says how soon, and the latest dates stop there.
+for the weekend. Slack is in hours of the task's own calendar. Where slipping would first cause a
+conflict or miss a date by more, the row also says how soon, and the latest dates stop there. A link
+that's already broken doesn't stop them.
 
 With no file, the command reads standard input. It exits with 0 if all is well, 1 if the schedule has
 conflicts, 2 if the project can't be read or scheduled, and 3 if the output can't be written. A
@@ -60,7 +61,8 @@ that can be left out.
 | a fixed date | `task`, `rule`, `at` |
 
 - An exception's shifts replace the regular ones on its dates. Where exceptions overlap, the one
-  that's listed later applies. Write a night shift in two parts, `22:00-24:00` and `00:00-06:00`.
+  that's listed later applies. Write a night shift as two shifts: `22:00-24:00` on its days, and
+  `00:00-06:00` on the days after them.
 - A task works without a break, apart from its calendar's. One of 0 minutes is a milestone, which may
   fall outside working hours.
 - Progress needs a `status_date`, and no work is planned before that. The dates of a task that has
@@ -110,23 +112,27 @@ words are defined in src/rules.stet and src/refusals.stet.
 - Each step of a chain has already happened, or its cause alone would keep it from being earlier. If
   several things would, as when they all end during one weekend, its cause is the last to let go. Each
   step but the first is linked to the one before, and the controlling chain ends at the finish.
-- A project is refused if it has a repeated or unknown name, impossible progress or a loop of links,
-  and the mistake that's named is really there. Any other project is accepted, unless no schedule at
-  all fits in its calendars.
+- A project is refused if it has a repeated or unknown name, a loop of links, or progress that has no
+  status date, is after it, finishes before it starts or leaves a started task no minutes. The mistake
+  that's named is really there. Any other project is accepted, unless no schedule at all fits in its
+  calendars.
 - No call of the library panics or runs forever, including the report.
 
 The proofs stop here:
 
 - They begin with a `Project` and end with a `Schedule`, so they don't say that text is read or printed
   correctly.
-- They don't limit time or memory. They take the claims of Stet's own libraries as given, including
-  one that Stet doesn't prove: that a sort only asks for the keys of its list's items.
+- They don't limit time or memory. Exceptions that all overlap take time by the square of their
+  number: 10,000 take about 0.1 seconds, and 80,000 take 8.
+- They take the claims of Stet's own libraries as given, including one that Stet doesn't prove: that a
+  sort only asks for the keys of its list's items.
 - `stet add` still counts 1 guard and 3 loops, since it doesn't use the claims. `stet prove` does, and
   enforces the `must not panic` and `must terminate` in dates.stet.
 
 ## What's checked at run time
 
-A caller's own mistake panics: passing a task index that the schedule doesn't have.
+A caller's own mistake panics: passing a task index that the schedule doesn't have, or a value that its
+type rules out, such as a negative delay or `Hours` that end before they begin.
 
 ## What's only tested
 
