@@ -1,22 +1,7 @@
 # Notes
 
 ## Open questions
-- **Whose minutes is a link's lag counted in?** The spec doesn't say. They're those of the task that
-  waits, unless the link names another calendar.
-- **Which gives way when a link and a fixed date disagree?** The link holds, and the date is
-  reported as missed.
-- **Does a fixed date limit slack?** No: slack is measured to the finish. The latest dates do keep
-  fixed dates, and the slack up to them is given beside it where it's less.
-- **May links form a loop?** No. A loop is refused and named, even if leads or overlaps would let all
-  of its links hold. So a scaffold's hire can't be linked both to start before the painting starts and
-  to finish after it finishes. Putting it up and taking it down have to be two tasks.
-- **Should the chain follow what ends last, or what has the least slack?** What ends last. If painters
-  finish on Friday and concrete on Saturday, a Monday task's chain shows the concrete, though only the
-  painters have no slack. The alternative is to show every chain that ties.
-- **May more minutes be done than have passed?** Yes, since that's how to say that work is ahead of
-  plan. So a slip such as 400 minutes done on a task that has only just started isn't refused.
-- **Do clock changes count?** No. Times are on the site's clock and every day has 1,440 minutes, so
-  work that runs through the night when the clocks change is an hour shorter or longer in real time.
+None.
 
 ## Rules that must always hold
 1. Each task gets exactly its duration, in its own working minutes.
@@ -33,8 +18,21 @@
 10. A project is only refused for a mistake that's really in it, or because no schedule fits in its
     calendars.
 11. The report says what the schedule does.
+12. Every task that controls the finish is shown, either in the chain or once under "Also controlling
+    the finish".
+13. Every task under that heading really controls the finish, and its row is true.
 
 ## Other rules
+- A lag counts in the waiting task's calendar, unless the link names another.
+- A link wins over a fixed date: the link holds, and the date is reported as missed.
+- Slack is measured to the finish, so a fixed date doesn't limit it. The latest dates do keep fixed
+  dates, and the safe slack up to them is given beside it where it's less.
+- Every loop of links is refused, even if leads or overlaps would let all of its links hold. So a
+  scaffold's hire can't be linked both to start before the painting starts and to finish after it
+  finishes. Putting it up and taking it down have to be two tasks.
+- More minutes may be done than have passed, since that's how to say that work is ahead of plan.
+- Clock changes don't count. Every day has 1,440 minutes on the site's clock, so work that runs through
+  the night when the clocks change is an hour shorter or longer in real time.
 - A finished task keeps its recorded dates, even if they don't match its duration or its calendar.
   Minutes done aren't compared with the calendar either, since people work overtime.
 - A link or a fixed date on the start of a task that has started also holds back the rest of its work.
@@ -42,3 +40,5 @@
 - If a project has several mistakes, or several loops, the refusal names one of them.
 - If several things hold a task and let go at the same time, the chain shows one of them. If several
   tasks finish last, it leads to the one that's listed last.
+- A started task that's in the chain only for its recorded start still counts as in the chain. It gets
+  no row under "Also controlling the finish", even if the work that it has left controls the finish.
