@@ -9,6 +9,7 @@ must terminate
 import ./src/calendar
 import ./src/clock
 import ./src/conflicts
+import ./src/control
 import ./src/network
 import ./src/placing
 import ./src/project
@@ -44,6 +45,7 @@ pub type End = placing.End
 pub type Schedule = schedule.Schedule
 pub type TaskDates = schedule.TaskDates
 pub type Step = schedule.Step
+pub type ControllingTask = control.ControllingTask
 pub type Cause = network.Cause
 pub type Point = network.Point
 pub type Edge = network.Edge

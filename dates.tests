@@ -9,6 +9,7 @@ test "a project goes from JSON to a report through the public names" {
   expect dates.tasks.map(task => task.slack) == [0, 0, 16 * 60, 15 * 60, 0, 0, 0]
   expect dates.controlling_chain().map(step => plan.tasks[step.point.task].name)
     == ["pipes", "concrete", "walls", "fittings", "handover"]
+  expect dates.also_controlling() == List<ControllingTask>()
   expect report_text(dates).count("Conflict: walls must finish by") == 1
 }
 

@@ -3,7 +3,7 @@
 // Whatever ends during a weekend gives a task the same start on Monday, so several things can hold
 // it at once. Its cause is the one that lets go last, or the first of those if they tie.
 import ./clock { Time }
-import ./network { Cause, Network }
+import ./network { Cause, Edge, Network }
 import ./placing { End, Span, first_after, first_span, last_span }
 import ./rules {
   applies, is_earliest, is_held, is_held_last, is_open, is_valid, keeps_link, keeps_pin, outlasts,
@@ -51,6 +51,11 @@ pub fn find(network: Network, spans: [Span]) -> List<Cause> {
   }
 
   causes
+}
+
+// Whether this link alone would keep the task that it leads to from being any earlier.
+pub fn is_holding(network: Network, spans: [Span], edge: Edge) -> Bool {
+  gap_after(network, spans, edge.to.task, :link(edge)) is not none
 }
 
 spec fn all_apply(network: Network, causes: [Cause]) -> Bool {

@@ -328,6 +328,32 @@ fn World.is_worse(self, slots: [Slot], early: [Slot]) -> Bool {
     or @fixed.any(date => @miss(slots, date) > @miss(early, date))
 }
 
+// Returns the slot just before an unfinished task's own.
+fn World.sooner(self, slots: [Slot], task: Int) -> Slot {
+  var from = slots[task].start
+  while @slot(task, from) == slots[task] { from -= 1 }
+  @slot(task, from)
+}
+
+fn World.controls(self, slots: [Slot], task: Int) -> Bool {
+  (not @is_finished(task) and slots[task].finish == finish_of(slots))
+    or not @held_up_by(slots, task).is_empty()
+}
+
+// Returns the controlling tasks that a task holds, by links from what hasn't happened yet.
+fn World.held_up_by(self, slots: [Slot], task: Int) -> List<Int> {
+  var held = List<Int>()
+  has_started = @progress(@jobs[task]) is not :not_started
+  for tie in @links {
+    (from, to) = (@from(tie), @to(tie))
+    has_happened = if from.end is :start { has_started } else { @is_finished(task) }
+    if from.task != task or has_happened or not @controls(slots, to.task) { continue }
+    if not @allows(slots, tie, @sooner(slots, to.task).at(to.end)) { held.push(to.task) }
+  }
+
+  held
+}
+
 test "the earliest dates and the conflicts are the model's" (sketch: Sketch) {
   world = sketch.world(each(Setting.all))
   schedule = Schedule.of(world.project())
@@ -394,9 +420,7 @@ test "each step of the chain is held by its cause" (sketch: Sketch) {
       continue
     }
 
-    var from = early[task].start
-    while world.slot(task, from) == early[task] { from -= 1 }
-    sooner = world.slot(task, from)
+    sooner = world.sooner(early, task)
     match step.cause {
       :project_start => expect sooner.start < world.start
       :status_date => expect sooner.start < (world.status else world.start)
@@ -408,5 +432,20 @@ test "each step of the chain is held by its cause" (sketch: Sketch) {
         expect not world.allows(early, tie, sooner.at(world.to(tie).end))
       }
     }
+  }
+}
+
+test "the other tasks that control the finish are the model's" (sketch: Sketch) {
+  world = sketch.world(each(Setting.all))
+  schedule = Schedule.of(world.project())
+  early = world.earliest()
+  chain = schedule.controlling_chain()
+  others = List
+    .filled_by(task_count, task => Int(task))
+    .filter(task => world.controls(early, task) and not chain.any(step => step.point.task == task))
+  found = schedule.also_controlling()
+  expect found.map(other => Int(other.task)) == others
+  for other in found {
+    expect other.holds_up == world.held_up_by(early, other.task).min()
   }
 }

@@ -46,3 +46,14 @@ pub fn site(tasks: [Task], links: [Link] = []) -> Project {
 
   Project { start: at("2027-03-01 08:00"), calendars, tasks, links }
 }
+
+// The paint ends on Friday and the concrete on Saturday. The walls wait for both, until Monday.
+pub fn weekend_tie() -> Project {
+  tasks = [
+    task("paint", "painters", 8),
+    task("concrete", "always", 24),
+    task("walls", "painters", 8),
+  ]
+  links = [link("paint", "walls"), link("concrete", "walls")]
+  Project { ..site(tasks, links), start: at("2027-03-05 08:00") }
+}

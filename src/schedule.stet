@@ -4,6 +4,7 @@ import ./backward
 import ./causes
 import ./clock { Minutes, Time }
 import ./conflicts { Conflict }
+import ./control { ControllingTask }
 import ./forward
 import ./network { Cause, Network, Point }
 import ./placing { Span }
@@ -223,4 +224,11 @@ pub fn Schedule.controlling_chain(self) -> List<Step> {
 
   task = @tasks.find_last_where(dates => dates.earliest.finish == @finish) else return []
   @chain_to(Point { task, end: :finish })
+}
+
+// Returns the tasks that control the finish and aren't in its chain, in the project's order.
+pub fn Schedule.also_controlling(self) -> List<ControllingTask> {
+  in_chain = Set.of(@controlling_chain().map(step => step.point.task))
+  early = @tasks.map(dates => dates.earliest)
+  control.find(@network, early, @finish).filter(each => not in_chain.has(each.task))
 }

@@ -1,7 +1,7 @@
 // Projects start on Monday, 2027-03-01, so the 5th is a Friday and the 8th is the next Monday.
 import ./calendar { Exception }
 import ./project { Link, LinkKind, Progress }
-import ./samples { at, date, fixed, link, site, span, started, task }
+import ./samples { at, date, fixed, link, site, span, started, task, weekend_tie }
 
 // The plumbers finish on Thursday, and the concrete cures until Sunday.
 fn bathroom() -> Project {
@@ -241,4 +241,49 @@ test "a delay that a calendar has no time for is refused, and names the task tha
   expect schedule.finish_if_delayed(1, 19 * 60) == at("2027-03-09 17:00")
   expect schedule.finish_if_delayed(1, 20 * 60 + 1) fails :out_of_time("paint")
   expect schedule.finish_if_delayed(0, clock.last_minute) fails :out_of_time("pipes")
+}
+
+test "a task that ties with the chain is given once, however many links it has" {
+  var project = weekend_tie()
+  if each(false, true) { project.links.push(link("paint", "walls")) }
+  expect Schedule.of(project).also_controlling() == [ControllingTask { task: 0, holds_up: 2 }]
+}
+
+test "a task that finishes last can hold up another that does" {
+  tasks = [task("a", "always", 1), task("sign", "always", 0), task("b", "always", 1)]
+  expect Schedule.of(site(tasks, [link("a", "sign")])).also_controlling()
+    == [ControllingTask { task: 0, holds_up: 1 }, ControllingTask { task: 1, holds_up: none }]
+}
+
+test "a link from a start only counts until that has happened" {
+  var project = Project { ..weekend_tie(), status_date: at("2027-03-05 08:00") }
+  project.links[0] = Link { from: "paint", to: "walls", kind: :start_to_start, lag: 8 * 60 }
+  expect Schedule.of(project).also_controlling() == [ControllingTask { task: 0, holds_up: 2 }]
+
+  project.tasks[0].progress = started("2027-03-05 08:00", 0)
+  expect Schedule.of(project).also_controlling().is_empty()
+
+  project.links.push(link("paint", "walls"))
+  expect Schedule.of(project).also_controlling() == [ControllingTask { task: 0, holds_up: 2 }]
+}
+
+test "a task whose recorded start is in the chain isn't given again, but what holds it is" {
+  tasks = [task("a", "always", 1), task("b", "always", 2), task("c", "always", 2)]
+  links = [link("a", "b"), Link { from: "b", to: "c", kind: :start_to_start, lag: 60 }]
+  var project = Project { ..site(tasks, links), status_date: at("2027-03-01 08:00") }
+  project.tasks[1].progress = started("2027-03-01 08:00", 0)
+  schedule = Schedule.of(project)
+  expect names_in(project, schedule.controlling_chain()) == ["b", "c"]
+  expect schedule.also_controlling() == [ControllingTask { task: 0, holds_up: 1 }]
+}
+
+test "nothing controls the finish of a project that's empty or done" {
+  expect Schedule.of(site([])).also_controlling().is_empty()
+
+  var project = Project { ..weekend_tie(), status_date: at("2027-03-05 17:00") }
+  for edit given in project.tasks {
+    given.progress = :finished(span("2027-03-05 08:00", "2027-03-05 17:00"))
+  }
+
+  expect Schedule.of(project).also_controlling().is_empty()
 }
