@@ -3,6 +3,7 @@
 import unicode
 import ./clock { last_minute }
 import ./conflicts { Conflict }
+import ./control { ControllingTask }
 import ./network { Edge, Network, Node, Point }
 import ./placing { End }
 import ./schedule { Schedule, Step, TaskDates }
@@ -12,6 +13,11 @@ pub fn text(schedule: Schedule) -> Text {
   chain = schedule.controlling_chain()
   if not chain.is_empty() {
     report.add("\nThe chain that controls the finish:\n{chain_table(schedule, chain)}")
+  }
+
+  rows = schedule.also_controlling().map(other => controlling_row(schedule, other))
+  if not rows.is_empty() {
+    report.add("\nAlso controlling the finish:\n{unicode.format_table(rows, [])}")
   }
 
   var explained = Set.of(chain.map(step => step.point))
@@ -106,9 +112,24 @@ fn chain_table(schedule: Schedule, chain: [Step]) -> Text {
 fn step_row(schedule: Schedule, step: Step) -> List<Text> {
   proved require schedule.is_true(step)
 
-  span = schedule.tasks[step.point.task].earliest
-  name = schedule.network.nodes[step.point.task].name
-  ["  {name}", "{span.start} to {span.finish}", reason(schedule, step)]
+  dated_row(schedule, step.point.task, reason(schedule, step))
+}
+
+fn controlling_row(schedule: Schedule, other: ControllingTask) -> List<Text> {
+  why = if other.holds_up is some(held) {
+    "holds up {schedule.network.nodes[held].name}"
+  } else {
+    "also finishes last"
+  }
+
+  dated_row(schedule, other.task, why)
+}
+
+fn dated_row(schedule: Schedule, task: Size, take why: Text) -> List<Text> {
+  proved require task < schedule.tasks.size
+
+  span = schedule.tasks[task].earliest
+  ["  {schedule.network.nodes[task].name}", "{span.start} to {span.finish}", why]
 }
 
 fn reason(schedule: Schedule, step: Step) -> Text {

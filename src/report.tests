@@ -2,7 +2,7 @@ import json
 import ./clock { Minutes, Time }
 import ./model { Setting, Sketch }
 import ./project { FixedDate, Link, Project }
-import ./samples { at, fixed, link, site, started, task }
+import ./samples { at, fixed, link, site, span, started, task, weekend_tie }
 
 // Returns the report from its first conflict on.
 fn conflicts_in(project: Project) -> Text {
@@ -107,6 +107,95 @@ test "slack that a fixed date cuts short says so" {
   expect text(Schedule.of(project)).count("(45m before a conflict)") == 3
 }
 
+// Returns what the report has after its chain.
+fn after_chain(project: Project) -> Text {
+  text(Schedule.of(project)).split_text("\n\n").list()[3..].join("\n\n")
+}
+
+fn chain_names(project: Project) -> List<Text> {
+  paragraphs(Schedule.of(project))[2][1..].map(line => cells(line)[0])
+}
+
+test "a task that ties with the chain is shown after it" {
+  expect text(Schedule.of(weekend_tie())).ends_with("""
+    The chain that controls the finish:
+      concrete  2027-03-05 08:00 to 2027-03-06 08:00  can't start before the project starts
+      walls     2027-03-08 08:00 to 2027-03-08 17:00  can't start until concrete finishes
+
+    Also controlling the finish:
+      paint  2027-03-05 08:00 to 2027-03-05 17:00  holds up walls
+
+    """)
+}
+
+test "a task that ends a minute before the weekend doesn't tie, so there's no heading" {
+  var project = weekend_tie()
+  project.tasks[0].minutes = 479
+  expect text(Schedule.of(project)).ends_with("can't start until concrete finishes\n")
+}
+
+test "a tie is followed back, and listed in the order of the tasks" {
+  var project = Project { ..weekend_tie(), start: at("2027-03-04 08:00") }
+  project.tasks[1].minutes = 2880
+  project.tasks.push(task("prime", "painters", 8))
+  project.links.push(link("prime", "paint"))
+  expect after_chain(project) == """
+    Also controlling the finish:
+      paint  2027-03-05 08:00 to 2027-03-05 17:00  holds up walls
+      prime  2027-03-04 08:00 to 2027-03-04 17:00  holds up paint
+
+    """
+}
+
+test "a row names the first task that it holds up, or else says that it finishes last" {
+  var project = weekend_tie()
+  project.tasks.push(task("doors", "painters", 8))
+  project.links = [link("paint", "doors"), link("concrete", "doors")] + project.links
+  expect chain_names(project) == ["concrete", "doors"]
+  expect after_chain(project) == """
+    Also controlling the finish:
+      paint  2027-03-05 08:00 to 2027-03-05 17:00  holds up walls
+      walls  2027-03-08 08:00 to 2027-03-08 17:00  also finishes last
+
+    """
+}
+
+test "a task that has finished doesn't control the finish" {
+  var project = Project { ..weekend_tie(), status_date: at("2027-03-05 17:00") }
+  project.tasks[0].progress = :finished(span("2027-03-05 08:00", "2027-03-05 17:00"))
+  expect after_chain(project) == ""
+}
+
+test "a task with slack can control the finish, and conflicts come afterward" {
+  var project = weekend_tie()
+  project.tasks.push(task("screed", "always", 12))
+  project.links.push(link("screed", "walls"))
+  project.fixed_dates.push(fixed("walls", :finish_by, "2027-03-05 17:00"))
+  expect Schedule.of(project).tasks[3].slack == 60 * 60
+  expect after_chain(project) == """
+    Also controlling the finish:
+      paint   2027-03-05 08:00 to 2027-03-05 17:00  holds up walls
+      screed  2027-03-05 08:00 to 2027-03-05 20:00  holds up walls
+
+    Conflict: walls must finish by 2027-03-05 17:00, but its finish is 2027-03-08 17:00.
+      concrete  2027-03-05 08:00 to 2027-03-06 08:00  can't start before the project starts
+      walls     2027-03-08 08:00 to 2027-03-08 17:00  can't start until concrete finishes
+
+    """
+}
+
+test "a task with no slack needn't control the finish" {
+  tasks = [
+    task("pipes", "plumbers", 10),
+    task("paint", "painters", 12),
+    task("walls", "painters", 4),
+  ]
+  links = [link("pipes", "walls"), link("paint", "walls")]
+  project = Project { ..site(tasks, links), start: at("2027-03-04 07:00") }
+  expect Schedule.of(project).tasks[0].slack == 0
+  expect after_chain(project) == ""
+}
+
 // The rest reads the reports of generated projects as a manager would, and compares what they say
 // with the schedule and the project. It calls none of the report's helpers.
 
@@ -134,7 +223,8 @@ test "an amount reads back as its minutes" (minutes: Minutes) {
   expect minutes_in(amount(minutes)) == minutes
 }
 
-// The report's paragraphs are the finish, the table, the chain, and then one for each conflict.
+// The report's paragraphs are the finish, the table, the chain, any other tasks that control the
+// finish, and then one for each conflict.
 fn paragraphs(schedule: Schedule) -> List<List<Text>> {
   text(schedule).split_text("\n\n").map(part => part.lines().map(line => copy line))
 }
@@ -228,6 +318,26 @@ test "the chain is printed step by step, with its reasons" (sketch: Sketch) {
   for index, step in chain { expect_row(lines[1 + index], project, schedule, step) }
 }
 
+test "each other task that controls the finish has a row after the chain" (sketch: Sketch) {
+  project = sketch.world(each(Setting.all)).project()
+  schedule = Schedule.of(project)
+  others = schedule.also_controlling()
+  if others.is_empty() {
+    expect not text(schedule).contains("Also controlling")
+    return
+  }
+
+  lines = paragraphs(schedule)[3]
+  expect lines[0] == "Also controlling the finish:" and lines.size == 1 + others.size
+  for index, other in others {
+    dates = schedule.tasks[other.task].earliest
+    why = other.holds_up.map(held => "holds up {project.tasks[held].name}")
+      else "also finishes last"
+    expect cells(lines[1 + index])
+      == [project.tasks[other.task].name, "{dates.start} to {dates.finish}", why]
+  }
+}
+
 fn actual_time(project: Project, schedule: Schedule, name: Str, end: Str) -> Time {
   index = project.tasks.find_where(each => each.name == name) else panic("it's a task")
   if end == "finish" { return schedule.tasks[index].earliest.finish }
@@ -260,7 +370,7 @@ fn expect_headline(line: Str, project: Project, schedule: Schedule, conflict: Co
 test "each conflict is printed, and can be traced to its first cause" (sketch: Sketch) {
   project = sketch.world(each(Setting.all)).project()
   schedule = Schedule.of(project)
-  parts = paragraphs(schedule)[3..]
+  parts = paragraphs(schedule)[3 + Int(not schedule.also_controlling().is_empty())..]
   expect parts.size == schedule.conflicts.size
 
   var shown = schedule.controlling_chain()

@@ -1,5 +1,5 @@
 #!/usr/bin/env python3
-"""Runs the built command, $PROGRAM, on a project far larger than any real one."""
+"""Runs the built command, $PROGRAM, on projects far larger than any real one."""
 import datetime
 import json
 import os
@@ -44,3 +44,22 @@ project["links"].append({"from": f"t{COUNT - 1}", "to": "t0"})
 code, out, err = run(project)
 assert (code, out) == (2, ""), code
 assert err.startswith("dates: the links form a loop: "), err[:100]
+
+# Pairs of tasks, each of which waits for both of the pair before, so that every pair doubles the paths
+# to the finish. The chain has one of each pair, and the other is listed after it.
+PAIRS = COUNT // 2
+project = {
+    "start": f"{START:%F %R}",
+    "calendars": [{"name": "always", "shifts": [{"hours": ["00:00-24:00"]}]}],
+    "tasks": [{"name": f"{x}{n}", "calendar": "always", "minutes": 1} for n in range(PAIRS) for x in "ab"],
+    "links": [{"from": f"{x}{n - 1}", "to": f"{y}{n}"} for n in range(1, PAIRS) for x in "ab" for y in "ab"],
+}
+
+code, out, err = run(project)
+assert (code, err) == (0, ""), (code, err)
+chain, others = [part.splitlines() for part in out.split("\n\n")[2:]]
+assert (chain[0], others[0]) == ("The chain that controls the finish:", "Also controlling the finish:")
+assert len(chain) == len(others) == 1 + PAIRS
+assert len({row.split()[0] for row in chain[1:] + others[1:]}) == COUNT
+assert all(others[n].endswith(f"  holds up a{n}") for n in range(1, PAIRS))
+assert others[PAIRS].endswith("  also finishes last")
