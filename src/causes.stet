@@ -55,6 +55,11 @@ pub fn find(network: Network, spans: [Span]) -> List<Cause> {
 
 // Whether this link alone would keep the task that it leads to from being any earlier.
 pub fn is_holding(network: Network, spans: [Span], edge: Edge) -> Bool {
+  proved require is_valid(network, spans)
+    and network.edges.has(edge)
+    and is_open(network, edge.to.task)
+  claim result == is_held(network, spans, edge.to.task, :link(edge))
+
   gap_after(network, spans, edge.to.task, :link(edge)) is not none
 }
 

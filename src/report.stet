@@ -116,6 +116,9 @@ fn step_row(schedule: Schedule, step: Step) -> List<Text> {
 }
 
 fn controlling_row(schedule: Schedule, other: ControllingTask) -> List<Text> {
+  proved require other.task < schedule.tasks.size
+  proved require if other.holds_up is some(held) { held < schedule.tasks.size }
+
   why = if other.holds_up is some(held) {
     "holds up {schedule.network.nodes[held].name}"
   } else {

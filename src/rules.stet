@@ -269,3 +269,48 @@ pub spec fn permits(network: Network, spans: [Span], cause: Cause, span: Span) -
     :link(edge) => allows(network, spans, edge, span.at(edge.to.end))
   }
 }
+
+// Whether a task finishes last, or has a link that counts to a task that controls the finish.
+pub spec fn controls(network: Network, spans: [Span], finish: Time, task: Int) -> Bool {
+  // Links form no loop, so each one leads to a task whose own links come later.
+  decreases network.edges.size
+    - (network.edges.find_last_where(edge => edge.to.task == task) else -1)
+
+  finishes_last(network, spans, finish, task) or any edge in network.edges {
+    edge.from.task == task
+      and counts(network, spans, edge)
+      and controls(network, spans, finish, edge.to.task)
+  }
+}
+
+pub spec fn finishes_last(network: Network, spans: [Span], finish: Time, task: Int) -> Bool {
+  is_open(network, task) and spans.get(task) is some(span) and span.finish == finish
+}
+
+// Whether a link holds its task, from a start or a finish that hasn't happened yet.
+pub spec fn counts(network: Network, spans: [Span], edge: Edge) -> Bool {
+  from = network.nodes.get(edge.from.task) else return false
+  from.progress.recorded(edge.from.end) is none
+    and is_held(network, spans, edge.to.task, :link(edge))
+}
+
+// Whether `held` controls the finish, and `task` holds it by a link that counts.
+pub spec fn holds_up(network: Network, spans: [Span], finish: Time, task: Int, held: Int) -> Bool {
+  controls(network, spans, finish, held) and any edge in network.edges {
+    edge.from.task == task and edge.to.task == held and counts(network, spans, edge)
+  }
+}
+
+// Whether `first` is the first task that `task` holds up, or is none because there's no such task.
+pub spec fn is_first_held_up(
+  network: Network,
+  spans: [Span],
+  finish: Time,
+  task: Int,
+  first: Size?,
+) -> Bool {
+  (if first is some(held) { holds_up(network, spans, finish, task, held) } else { true })
+    and every other in 0..network.nodes.size {
+      if holds_up(network, spans, finish, task, other) { first is some(held) and held <= other }
+    }
+}

@@ -228,6 +228,29 @@ pub fn Schedule.controlling_chain(self) -> List<Step> {
 
 // Returns the tasks that control the finish and aren't in its chain, in the project's order.
 pub fn Schedule.also_controlling(self) -> List<ControllingTask> {
+  spec chain = @controlling_chain()
+
+  // Every task that controls the finish is in the chain or is here.
+  claim every task in 0..@tasks.size {
+    if rules.controls(@network, earliest_of(@tasks), @finish, task) {
+      (any step in chain { step.point.task == task }) or any each in result { each.task == task }
+    }
+  }
+
+  // Each task here does control it, and holds up the task that it names or else finishes last.
+  claim every each in result {
+    control.is_true(@network, earliest_of(@tasks), @finish, each)
+  }
+
+  // None is in the chain too, and none is here twice.
+  claim every each in result {
+    every step in chain { step.point.task != each.task }
+  }
+
+  claim every j in 0..result.size {
+    every i in 0..j { result[i].task < result[j].task }
+  }
+
   in_chain = Set.of(@controlling_chain().map(step => step.point.task))
   early = @tasks.map(dates => dates.earliest)
   control.find(@network, early, @finish).filter(each => not in_chain.has(each.task))
