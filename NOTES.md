@@ -42,3 +42,5 @@ None.
   tasks finish last, it leads to the one that's listed last.
 - A started task that's in the chain only for its recorded start still counts as in the chain. It gets
   no row under "Also controlling the finish", even if the work that it has left controls the finish.
+- A task that has the very first working minute of its calendar can't be earlier whatever its links say,
+  so every link to it counts as holding it.

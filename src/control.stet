@@ -2,7 +2,7 @@
 
 import ./causes
 import ./clock { Time }
-import ./network { Network }
+import ./network { Edge, Network }
 import ./placing { Span }
 import ./rules { controls, counts, finishes_last, is_first_held_up, is_valid }
 
@@ -96,4 +96,19 @@ fn ends_at(network: Network, spans: [Span], task: Size, finish: Time) -> Bool {
   proved require task < spans.size and spans.size == network.nodes.size
 
   not network.is_finished(task) and spans[task].finish == finish
+}
+
+// If a link's `from` is no earlier, the link allows no time that it didn't allow before.
+pub proof fn stays_held(network: Network, spans: [Span], edge: Edge) {
+  require is_valid(network, spans), counts(network, spans, edge)
+  claim rules.is_in_the_way(network, spans, edge.from.task, edge.to.task)
+
+  prove network.edges.has(edge)
+  prove every hurried: List<Span> {
+    if hurried.size == spans.size
+        and rules.keeps_link(network, hurried, edge)
+        and spans[edge.from.task].is_no_later_than(hurried[edge.from.task]) {
+      rules.permits(network, spans, :link(edge), hurried[edge.to.task])
+    }
+  }
 }

@@ -314,3 +314,17 @@ pub spec fn is_first_held_up(
       if holds_up(network, spans, finish, task, other) { first is some(held) and held <= other }
     }
 }
+
+// Whether `held` can't be any earlier unless `task` is, however fast all the other work is done.
+pub spec fn is_in_the_way(network: Network, early: [Span], task: Int, held: Int) -> Bool {
+  blocking = early.get(task) else return false
+  waiting = early.get(held) else return false
+  every hurried: List<Span> {
+    if hurried.size == early.size
+        and keeps_links(network, hurried)
+        and suits(network, held, hurried[held])
+        and blocking.is_no_later_than(hurried[task]) {
+      waiting.is_no_later_than(hurried[held])
+    }
+  }
+}

@@ -251,7 +251,23 @@ pub fn Schedule.also_controlling(self) -> List<ControllingTask> {
     every i in 0..j { result[i].task < result[j].task }
   }
 
+  // Nobody is sent to hurry work that's done, or work that isn't in the way of the task it names.
+  claim every each in result { is_open(@network, each.task) }
+  claim every each in result {
+    if each.holds_up is some(held) {
+      held != each.task and rules.is_in_the_way(@network, earliest_of(@tasks), each.task, held)
+    }
+  }
+
   in_chain = Set.of(@controlling_chain().map(step => step.point.task))
   early = @tasks.map(dates => dates.earliest)
+  prove every edge in @network.edges {
+    if rules.counts(@network, earliest_of(@tasks), edge) {
+      rules.is_in_the_way(@network, earliest_of(@tasks), edge.from.task, edge.to.task)
+    }
+  } by {
+    control.stays_held(@network, earliest_of(@tasks), edge)
+  }
+
   control.find(@network, early, @finish).filter(each => not in_chain.has(each.task))
 }

@@ -1,6 +1,6 @@
 // Projects start on Monday, 2027-03-01, so the 5th is a Friday and the 8th is the next Monday.
 import ./calendar { Exception }
-import ./project { Link, LinkKind, Progress }
+import ./project { Link, LinkKind, Progress, WorkingTime }
 import ./samples { at, date, fixed, link, site, span, started, task, weekend_tie }
 
 // The plumbers finish on Thursday, and the concrete cures until Sunday.
@@ -275,6 +275,18 @@ test "a task whose recorded start is in the chain isn't given again, but what ho
   schedule = Schedule.of(project)
   expect names_in(project, schedule.controlling_chain()) == ["b", "c"]
   expect schedule.also_controlling() == [ControllingTask { task: 0, holds_up: 1 }]
+}
+
+// The crane only comes on the 8th, so no link would let the lift be any earlier.
+test "every link holds a task that has the first working minute of its calendar" {
+  var project = site(
+    [task("a", "always", 1), task("b", "always", 2), task("lift", "crane", 1)],
+    [link("a", "lift"), link("b", "lift")],
+  )
+
+  hire = Exception { from: date("2027-03-08"), shifts: [samples.five_days()] }
+  project.calendars.push(WorkingTime { name: "crane", shifts: [], exceptions: [hire] })
+  expect Schedule.of(project).also_controlling() == [ControllingTask { task: 0, holds_up: 2 }]
 }
 
 test "nothing controls the finish of a project that's empty or done" {
