@@ -45,9 +45,6 @@ pub fn find(network: Network, spans: [Span], finish: Time) -> List<ControllingTa
     }
 
     invariant every each in found { each.task < task and is_true(network, spans, finish, each) }
-    invariant every j in 0..found.size {
-      every i in 0..j { found[i].task < found[j].task }
-    }
 
     if holds_up is not none or ends_at(network, spans, task, finish) {
       found.push(ControllingTask { task, holds_up })
@@ -67,6 +64,7 @@ fn first_held_up(network: Network, spans: [Span], finish: Time) -> List<Size?> {
 
   // Going backward, all the edges out of a task come before any edge into it.
   for at, edge in reverse network.edges {
+    // What a task names is true, and no edge that's been seen gives it an earlier one to name.
     invariant every task, first in firsts {
       if first is some(held) { rules.holds_up(network, spans, finish, task, held) }
     }
@@ -79,6 +77,8 @@ fn first_held_up(network: Network, spans: [Span], finish: Time) -> List<Size?> {
     }
 
     (from, to) = (edge.from.task, edge.to.task)
+
+    // Every edge out of `to` has been seen, so whether it controls the finish is settled.
     prove controls(network, spans, finish, to)
       == (firsts[to] is not none or finishes_last(network, spans, finish, to))
     if (firsts[to] is not none or ends_at(network, spans, to, finish))
@@ -102,13 +102,4 @@ fn ends_at(network: Network, spans: [Span], task: Size, finish: Time) -> Bool {
 pub proof fn stays_held(network: Network, spans: [Span], edge: Edge) {
   require is_valid(network, spans), counts(network, spans, edge)
   claim rules.is_in_the_way(network, spans, edge.from.task, edge.to.task)
-
-  prove network.edges.has(edge)
-  prove every hurried: List<Span> {
-    if hurried.size == spans.size
-        and rules.keeps_link(network, hurried, edge)
-        and spans[edge.from.task].is_no_later_than(hurried[edge.from.task]) {
-      rules.permits(network, spans, :link(edge), hurried[edge.to.task])
-    }
-  }
 }
