@@ -2,7 +2,7 @@
 
 A library, with a small command, that schedules dependent tasks which each follow their own working
 calendar. It gives each task's earliest and latest dates and its slack, shows the chain that controls
-the finish, and explains any fixed date or link that can't be kept.
+the finish and whatever ties with it, and explains any fixed date or link that can't be kept.
 
 ## The command
 
@@ -38,6 +38,21 @@ The concrete controls the finish and still has slack, because it cures while the
 for the weekend. Slack is in hours of the task's own calendar. Where slipping would first cause a
 conflict or miss a date by more, the row also says how soon, and the latest dates stop there. A link
 that's already broken doesn't stop them.
+
+A chain follows one cause of each task, so any other task that controls the finish is listed after it.
+If paint ends on Friday and concrete on Saturday, both hold the walls until Monday. The chain shows the
+concrete, and the report goes on:
+
+```text
+Also controlling the finish:
+  paint  2027-03-05 08:00 to 2027-03-05 17:00  holds up walls
+```
+
+A link holds a task if it alone would keep that task from being any earlier. A task controls the finish
+if it's unfinished and finishes last, or if it has a link that holds a task which controls the finish.
+A link from a start or a finish that has already happened doesn't count, and slack plays no part. The
+rows are in the order of the project's tasks. Each names the first controlling task that it holds up,
+or else says `also finishes last`. With no rows, there's no heading.
 
 With no file, the command reads standard input. It exits with 0 if all is well, 1 if the schedule has
 conflicts, 2 if the project can't be read or scheduled, and 3 if the output can't be written. A
@@ -85,6 +100,7 @@ a whole program. The library reaches no files, clock or network.
 |-|-|
 | `Schedule.of(project)` | `finish`, `conflicts`, and `tasks` with `earliest`, `latest`, `slack` and `safe_slack`. Or it fails with a `Problem` |
 | `schedule.controlling_chain()` | the steps that lead to the finish, each with its cause |
+| `schedule.also_controlling()` | the other tasks that control the finish, each with its `task` and the one that it `holds_up`, if any, as indexes |
 | `schedule.chain_to(conflict.point())` | the steps that lead to a conflict |
 | `schedule.finish_if_delayed(task, minutes)` | the finish if one task, given by its index, slips |
 | `report_text(schedule)` | what the command prints |
@@ -112,6 +128,10 @@ words are defined in src/rules.stet and src/refusals.stet.
 - Each step of a chain has already happened, or its cause alone would keep it from being earlier. If
   several things would, as when they all end during one weekend, its cause is the last to let go. Each
   step but the first is linked to the one before, and the controlling chain ends at the finish.
+- `also_controlling` gives exactly the tasks that control the finish and aren't in the chain, once each
+  and in the project's order. Each comes with the first controlling task that it holds up, or else holds
+  up none and finishes last. None of them has finished. The task that one holds up can't be any earlier
+  unless that one is, however fast all the other work is done.
 - A project is refused if it has a repeated or unknown name, a loop of links, or progress that has no
   status date, is after it, finishes before it starts or leaves a started task no minutes. The mistake
   that's named is really there. Any other project is accepted, unless no schedule at all fits in its
@@ -137,11 +157,13 @@ type rules out, such as a negative delay or `Hours` that end before they begin.
 ## What's only tested
 
 - The printed report. On generated projects, each date, amount, reason and conflict in it is read back
-  and compared with the schedule. That includes `schedule.time_of` and `conflict.point`.
+  and compared with the schedule. That includes the rows under "Also controlling the finish",
+  `schedule.time_of` and `conflict.point`.
 - Which task is named when a calendar runs out, and the wording of each refusal.
 - Reading times and JSON, the command's exit codes, and that the libraries which read its input don't
   panic.
-- That a project of 200,000 tasks is scheduled in good time.
+- That a project of 200,000 tasks is scheduled and reported in good time, even if they all control the
+  finish.
 
 As a check on the claims themselves, generated projects are also compared with a slow model that shares
 no code with the library. They run through midnights, weekends and overlapping exceptions.
