@@ -1,5 +1,6 @@
 // These tests run the real main on a simulated machine.
 import server/scenarios { CommandResult, run_command }
+import ./samples { fixed, link, task, weekend_tie }
 
 const wall: [u8] = embed "../test/data/wall.json"
 
@@ -61,5 +62,20 @@ test "a conflict is printed with the schedule, and the exit code is 1" with scen
     run = run_with(`"links"`, deadline + `"links"`)
     expect run.exit_code == 1 and run.stdout.starts_with("Finish: 2027-03-03 10:00")
     expect run.stdout.contains("Conflict: paint must finish by 2027-03-02 12:00")
+  })
+}
+
+test "tasks that tie with the chain don't change the exit code" with scenarios {
+  var project = weekend_tie()
+  project.tasks.push(task("screed", "always", 12))
+  project.links.push(link("screed", "walls"))
+  is_late = each(false, true)
+  if is_late {
+    project.fixed_dates.push(fixed("walls", :finish_by, "2027-03-05 17:00"))
+  }
+
+  with_tool(() => {
+    run = run_command("", input: json.encode(project))
+    expect run.exit_code == Int(is_late) and run.stdout.count("holds up walls\n") == 2
   })
 }
