@@ -4,6 +4,8 @@
 None.
 
 ## Rules that must always hold
+Where a project has crews, these are about the schedules in which each team keeps its order.
+
 1. Each task gets exactly its duration, in its own working minutes.
 2. Every link holds in the schedule, or I'm told that it doesn't.
 3. Every fixed date is met, or I'm told that it isn't, and why.
@@ -16,11 +18,15 @@ None.
    could be later than them without doing one of those.
 9. If I ask what a delay would do, I get the soonest finish that's still possible.
 10. A project is only refused for a mistake that's really in it, or because no schedule fits in its
-    calendars.
+    calendars. Another order of a crew's work might have fitted.
 11. The report says what the schedule does.
 12. Every task that controls the finish is shown, either in the chain or once under "Also controlling
     the finish".
 13. Every task under that heading really controls the finish, and its row is true.
+14. No team is on two tasks at once, in the earliest dates, in the latest, or after a delay.
+15. Each task that has a crew and work left gets one of that crew's teams, for all of that work.
+16. A hand-over is never a conflict or part of a refused loop.
+17. Crews change nothing for a project that has none.
 
 ## Other rules
 - A lag counts in the waiting task's calendar, unless the link names another.
@@ -38,9 +44,15 @@ None.
 - A link or a fixed date on the start of a task that has started also holds back the rest of its work.
 - A started task has to have some minutes left.
 - If a project has several mistakes, or several loops, the refusal names one of them.
-- If several things hold a task and let go at the same time, the chain shows one of them. If several
-  tasks finish last, it leads to the one that's listed last.
+- If several things hold a task and let go at the same time, the chain shows one of them, and never
+  a hand-over. If several tasks finish last, it leads to the one that's listed last.
 - A started task that's in the chain only for its recorded start still counts as in the chain. It gets
   no row under "Also controlling the finish", even if the work that it has left controls the finish.
 - A task that has the very first working minute of its calendar can't be earlier whatever its links say,
   so every link to it counts as holding it.
+- A crew's milestones and finished tasks take no team, but have to be on its calendar like the rest.
+- A crew with no tasks is allowed, and so is a priority on a task with no crew. Neither does anything.
+- The latest finish that settles a tie for a team is the one that the report would show without crews,
+  so a deadline counts where it makes that earlier.
+- Progress doesn't say which team began a task, so any team of its crew may resume it. Recorded dates
+  aren't compared with the number of teams.
