@@ -19,7 +19,10 @@ import ./src/week
 
 // What the manager supplies.
 pub type Project = project.Project
+pub type Crew = project.Crew
+pub type Teams = project.Teams
 pub type Task = project.Task
+pub type Priority = project.Priority
 pub type Progress = project.Progress
 pub type Started = project.Started
 pub type Link = project.Link

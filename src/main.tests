@@ -1,6 +1,6 @@
 // These tests run the real main on a simulated machine.
 import server/scenarios { CommandResult, run_command }
-import ./samples { fixed, link, task, weekend_tie }
+import ./samples { checked_bath, fixed, link, task, weekend_tie }
 
 const wall: [u8] = embed "../test/data/wall.json"
 
@@ -77,5 +77,25 @@ test "tasks that tie with the chain don't change the exit code" with scenarios {
   with_tool(() => {
     run = run_command("", input: json.encode(project))
     expect run.exit_code == Int(is_late) and run.stdout.count("holds up walls\n") == 2
+  })
+}
+
+test "a mistake in the crews is refused" with scenarios {
+  project = json.encode(checked_bath())
+  crew = `{"name":"plumbers","teams":1}`
+  var painted = checked_bath(), misspelled = checked_bath()
+  painted.tasks[2].calendar = "painters"
+  misspelled.tasks[2].crew = "plumers"
+  with_tool(() => {
+    expect run_command("", input: project.replace(crew, `{"name":"plumbers"}`)).exit_code == 0
+    expect run_command("", input: json.encode(painted))
+      == refusal(`the tasks of the crew "plumbers" aren't all on the same calendar`)
+    expect run_command("", input: json.encode(misspelled)) == refusal(`no crew is named "plumers"`)
+    expect run_command("", input: project.replace(crew, "{crew},{crew}"))
+      == refusal(`two crews are named "plumbers"`)
+    expect run_command("", input: project.replace(`"teams":1`, `"teams":0`))
+      == refusal(`"crews[0].teams": must be at least 1`)
+    expect run_with("480", `480, "priority": -1`)
+      == refusal(`"tasks[0].priority": must be at least 0`)
   })
 }

@@ -4,15 +4,21 @@ import ./calendar { Calendar }
 import ./clock { Minutes, Time }
 import ./order
 import ./placing { End, Lag, Span, has_waited }
-import ./project { Link, Problem, Progress, ProgressFault, Project, Rule, Task }
+import ./project { Crew, Link, Priority, Problem, Progress, ProgressFault, Project, Rule, Task }
 import ./refusals { has_calendar, has_fault, has_mistake, has_task }
 import ./rules { is_finish, link_holds }
 
 // One end of a task, which is given by its index in the project.
 pub data Point { task: Size, end: End }
 
-// `minutes` is the work that's left.
-pub data Node { name: Text, calendar: Size, minutes: Minutes, progress: Progress }
+pub data Node {
+  name: Text,
+  calendar: Size,
+  minutes: Minutes,  // The work that's left.
+  progress: Progress,
+  crew: Size?,  // The crew that it takes a team from. With no work left, it takes none.
+  priority: Priority,
+}
 
 // `link` is its index among the project's links.
 pub data Edge { link: Size, from: Point, to: Point, lag: Lag, calendar: Size }
@@ -37,6 +43,7 @@ pub type Network {
   pub readonly now: Time,
   pub readonly calendars: List<Calendar>,
   pub readonly calendar_names: List<Text>,
+  pub readonly crews: List<Crew>,
   pub readonly nodes: List<Node>,
   pub readonly pins: List<Pin>,
 
@@ -46,6 +53,9 @@ pub type Network {
   claim @now >= @start
   claim @calendar_names.size == @calendars.size
   claim every node in @nodes { node.calendar < @calendars.size }
+  claim every node in @nodes {
+    if node.crew is some(crew) { crew < @crews.size }
+  }
   claim every pin in @pins { pin.task < @nodes.size }
   claim every edge in @edges {
     edge.from.task < @nodes.size and edge.to.task < @nodes.size and edge.calendar < @calendars.size
@@ -64,13 +74,8 @@ pub fn Network.of(project: Project) -> Network fails Problem {
   names = Names.of(project)
   calendars = project.calendars.map(each => Calendar.new(each.shifts, each.exceptions))
   calendar_names = project.calendars.map(each => each.name)
-  nodes = project.tasks.map(task => Node {
-    name: task.name,
-    calendar: names.calendar(task.calendar),
-    minutes: minutes_left(task, project.status_date),
-    progress: task.progress,
-  })
-
+  nodes = project.tasks.map(task => node_of(task, project.status_date, names))
+  check_crew_calendars(project)
   pins = project.fixed_dates.map(date => Pin {
     task: names.task(date.task),
     rule: date.rule,
@@ -99,7 +104,8 @@ pub fn Network.of(project: Project) -> Network fails Problem {
     project.start
   }
 
-  Network { start: project.start, now, calendars, calendar_names, nodes, pins, edges }
+  crews = project.crews
+  Network { start: project.start, now, calendars, calendar_names, crews, nodes, pins, edges }
 }
 
 pub fn Network.calendar_of(self, task: Size) -> read Calendar {
@@ -142,6 +148,35 @@ pub fn Network.finish_of(self, spans: [Span]) -> Time {
   claim is_finish(self, spans, result)
 
   spans.max_by(span => span.finish.minute)?.finish else @start
+}
+
+fn node_of(task: Task, status_date: Time?, names: Names) -> Node {
+  calendar = names.calendar(task.calendar)
+  minutes = minutes_left(task, status_date)
+  crew: Size? = if task.crew is some(name) { names.crew(name) } else { none }
+  Node {
+    name: task.name,
+    calendar,
+    minutes,
+    progress: task.progress,
+    crew: if minutes > 0 { crew } else { none },
+    priority: task.priority,
+  }
+}
+
+fn check_crew_calendars(project: Project) {
+  claim if fails problem { has_mistake(project, problem) }
+  claim if succeeds {
+    every crew: Text { not refusals.mixes_calendars(project, crew) }
+  }
+
+  var calendars = Map<Str, Str>()
+  for task in project.tasks {
+    crew = task.crew else continue
+    if calendars.get_or_insert(crew, task.calendar) != task.calendar {
+      fail Problem.mixed_calendars(crew)
+    }
+  }
 }
 
 fn minutes_left(task: Task, status_date: Time?) -> Minutes {
@@ -189,12 +224,16 @@ fn edge_of(index: Size, link: Link, names: Names, nodes: [Node]) -> Edge {
   Edge { link: index, from, to, lag: link.lag, calendar }
 }
 
-type Names { calendars: Map<Str, Size>, tasks: Map<Str, Size> }
+type Names { calendars: Map<Str, Size>, crews: Map<Str, Size>, tasks: Map<Str, Size> }
 
 fn Names.of(project: Project) -> Names {
   claim if fails problem { has_mistake(project, problem) }
   claim if succeeds {
     every index, each in project.calendars { result.calendars.get(each.name) == index }
+  }
+
+  claim if succeeds {
+    every index, crew in project.crews { result.crews.get(crew.name) == index }
   }
 
   claim if succeeds {
@@ -208,17 +247,30 @@ fn Names.of(project: Project) -> Names {
   }
 
   claim if succeeds {
+    every name, index in result.crews {
+      index < project.crews.size and project.crews[index].name == name
+    }
+  }
+
+  claim if succeeds {
     every name, index in result.tasks {
       index < project.tasks.size and project.tasks[index].name == name
     }
   }
 
-  var calendars = Map<Str, Size>(), tasks = Map<Str, Size>()
+  var calendars = Map<Str, Size>(), crews = Map<Str, Size>(), tasks = Map<Str, Size>()
   for index, each in project.calendars {
     invariant every name, at in calendars { at < index and project.calendars[at].name == name }
 
     if calendars.has(each.name) { fail Problem.duplicate_calendar(each.name) }
     calendars[each.name] = index
+  }
+
+  for index, crew in project.crews {
+    invariant every name, at in crews { at < index and project.crews[at].name == name }
+
+    if crews.has(crew.name) { fail Problem.duplicate_crew(crew.name) }
+    crews[crew.name] = index
   }
 
   for index, task in project.tasks {
@@ -228,11 +280,12 @@ fn Names.of(project: Project) -> Names {
     tasks[task.name] = index
   }
 
-  Names { calendars, tasks }
+  Names { calendars, crews, tasks }
 }
 
 fn Names.calendar(self, name: Str) -> Size {
   @calendars.get(name) else fail Problem.unknown_calendar(name)
 }
 
+fn Names.crew(self, name: Str) -> Size { @crews.get(name) else fail Problem.unknown_crew(name) }
 fn Names.task(self, name: Str) -> Size { @tasks.get(name) else fail Problem.unknown_task(name) }

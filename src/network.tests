@@ -1,5 +1,5 @@
 import ./project { Task }
-import ./samples { link, site, task }
+import ./samples { at, checked_bath, link, site, span, task }
 
 fn three_tasks() -> List<Task> {
   [task("a", "painters", 1), task("b", "plumbers", 1), task("c", "always", 1)]
@@ -42,4 +42,16 @@ test "a loop leaves out the tasks that only wait for it" {
 
 test "a loop of no tasks can be printed" {
   expect "{Problem.link_loop([])}" == "the links form a loop: "
+}
+
+test "only a task with work left takes a team" {
+  var project = Project { ..checked_bath(), status_date: at("2027-03-02 07:00") }
+  project.tasks[1].progress = :finished(span("2027-03-01 07:00", "2027-03-01 17:00"))
+  expect Network.of(project).nodes.map(node => node.crew) == [some(0), none, none]
+}
+
+test "a crew's tasks share a calendar, even those that take no team" {
+  var project = checked_bath()
+  project.tasks[each(0..3)].calendar = "painters"
+  expect Network.of(project) fails :mixed_calendars("plumbers")
 }

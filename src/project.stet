@@ -1,4 +1,4 @@
-// A project as its manager describes it. Tasks and calendars refer to each other by name.
+// A project as its manager describes it. Tasks, calendars and crews refer to each other by name.
 
 import json { Json }
 import ./calendar { Exception }
@@ -10,6 +10,7 @@ pub data Project {
   start: Time,
   status_date: Time? = none,  // When progress was taken. No work is planned before it.
   calendars: List<WorkingTime>,
+  crews: List<Crew> = [],
   tasks: List<Task>,
   links: List<Link> = [],
   fixed_dates: List<FixedDate> = [],
@@ -19,8 +20,22 @@ pub Project is Json
 
 pub data WorkingTime { name: Text, shifts: List<Shift>, exceptions: List<Exception> = [] }
 
+// Each of a crew's teams works on one task at a time.
+pub data Crew { name: Text, teams: Teams = 1 }
+
+pub type Teams = Int where it >= 1
+pub type Priority = Int where it >= 0
+
 // A task of no minutes is a milestone.
-pub data Task { name: Text, calendar: Text, minutes: Minutes, progress: Progress = :not_started }
+pub data Task {
+  name: Text,
+  calendar: Text,
+  minutes: Minutes,
+  progress: Progress = :not_started,
+  crew: Text? = none,
+  // Of the tasks that could start at the same time, the highest goes first.
+  priority: Priority = 0,
+}
 
 pub type Progress = not_started | started(Started) | finished(Span)
 
@@ -79,9 +94,12 @@ claim every rule: Rule {
 // Why a project has no schedule at all.
 pub type Problem =
   | duplicate_calendar(Text)
+  | duplicate_crew(Text)
   | duplicate_task(Text)
   | unknown_calendar(Text)
+  | unknown_crew(Text)
   | unknown_task(Text)
+  | mixed_calendars(Text)  // This crew's tasks aren't all on the same calendar.
   | bad_progress(Text, ProgressFault)
   | link_loop(List<Text>)  // Each task is linked to the next, and the last to the first.
   | out_of_time(Text)  // This task, or a lag before it, needs working time that its calendar lacks.
@@ -97,9 +115,12 @@ pub Problem is Shown {
   fn text(self) -> Text {
     match self {
       :duplicate_calendar(name) => "two calendars are named \"{name}\""
+      :duplicate_crew(name) => "two crews are named \"{name}\""
       :duplicate_task(name) => "two tasks are named \"{name}\""
       :unknown_calendar(name) => "no calendar is named \"{name}\""
+      :unknown_crew(name) => "no crew is named \"{name}\""
       :unknown_task(name) => "no task is named \"{name}\""
+      :mixed_calendars(name) => "the tasks of the crew \"{name}\" aren't all on the same calendar"
       :bad_progress(name, fault) => "\"{name}\" {fault.message}"
       :link_loop(names) => "the links form a loop: {(names + names.first_items(1)).join(" -> ")}"
       :out_of_time(name) => "a calendar runs out of working time before \"{name}\" can finish"

@@ -10,11 +10,16 @@ pub spec fn has_mistake(project: Project, problem: Problem) -> Bool {
     :duplicate_calendar(name) => any j, later in project.calendars {
       later.name == name and any i in 0..j { project.calendars[i].name == name }
     }
+    :duplicate_crew(name) => any j, later in project.crews {
+      later.name == name and any i in 0..j { project.crews[i].name == name }
+    }
     :duplicate_task(name) => any j, later in project.tasks {
       later.name == name and any i in 0..j { project.tasks[i].name == name }
     }
     :unknown_calendar(name) => uses_calendar(project, name) and not has_calendar(project, name)
+    :unknown_crew(name) => uses_crew(project, name) and not has_crew(project, name)
     :unknown_task(name) => uses_task(project, name) and not has_task(project, name)
+    :mixed_calendars(name) => mixes_calendars(project, name)
     :bad_progress(name, fault) => any task in project.tasks {
       task.name == name and has_fault(task, project.status_date, fault)
     }
@@ -27,6 +32,10 @@ pub spec fn has_calendar(project: Project, name: Str) -> Bool {
   any each in project.calendars { each.name == name }
 }
 
+spec fn has_crew(project: Project, name: Str) -> Bool {
+  any crew in project.crews { crew.name == name }
+}
+
 pub spec fn has_task(project: Project, name: Str) -> Bool {
   any task in project.tasks { task.name == name }
 }
@@ -34,6 +43,19 @@ pub spec fn has_task(project: Project, name: Str) -> Bool {
 spec fn uses_calendar(project: Project, name: Str) -> Bool {
   (any task in project.tasks { task.calendar == name })
     or any link in project.links { link.calendar is some(given) and given == name }
+}
+
+spec fn uses_crew(project: Project, name: Str) -> Bool {
+  any task in project.tasks { is_for(task, name) }
+}
+
+pub spec fn is_for(task: Task, crew: Str) -> Bool { task.crew is some(given) and given == crew }
+
+pub spec fn mixes_calendars(project: Project, crew: Str) -> Bool {
+  any one in project.tasks {
+    is_for(one, crew)
+      and any other in project.tasks { is_for(other, crew) and other.calendar != one.calendar }
+  }
 }
 
 spec fn uses_task(project: Project, name: Str) -> Bool {

@@ -7,8 +7,8 @@ import ./network { Cause, Edge, Network, Node, Pin, Point }
 import ./placing { Span, fits, waits }
 import ./project { Link, Project, Task }
 
-// Whether the network has all of the project's calendars, tasks, fixed dates and links, as they
-// were given.
+// Whether the network has all of the project's calendars, crews, tasks, fixed dates and links, as
+// they were given.
 pub spec fn stands_for(network: Network, project: Project) -> Bool {
   network.start == project.start
     and network.now.minute
@@ -18,6 +18,7 @@ pub spec fn stands_for(network: Network, project: Project) -> Bool {
       network.calendar_names[index] == given.name
         and network.calendars[index].follows(given.shifts, given.exceptions)
     })
+    and network.crews == project.crews
     and network.nodes.size == project.tasks.size
     and (every index, node in network.nodes {
       node_stands_for(project, node, project.tasks[index])
@@ -37,6 +38,12 @@ pub spec fn node_stands_for(project: Project, node: Node, task: Task) -> Bool {
   node.name == task.name
     and project.calendars.get(node.calendar)?.name == task.calendar
     and node.progress == task.progress
+    and node.priority == task.priority
+    and (if task.crew is some(name) and node.minutes > 0 {
+      node.crew is some(crew) and project.crews.get(crew)?.name == name
+    } else {
+      node.crew is none
+    })
     and match task.progress {
       :not_started => node.minutes == task.minutes
       :started(started) => node.minutes + started.minutes_done == task.minutes

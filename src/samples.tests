@@ -3,7 +3,7 @@ import time
 import ./calendar { Calendar }
 import ./clock { Time }
 import ./placing { Span }
-import ./project { FixedDate, Link, Progress, Project, Rule, Started, Task, WorkingTime }
+import ./project { Crew, FixedDate, Link, Progress, Project, Rule, Started, Task, WorkingTime }
 import ./week { Hours, Shift, Weekday }
 
 pub fn at(text: Str) -> Time { Time.read(text) else panic("that's a time") }
@@ -56,4 +56,25 @@ pub fn weekend_tie() -> Project {
   ]
   links = [link("paint", "walls"), link("concrete", "walls")]
   Project { ..site(tasks, links), start: at("2027-03-05 08:00") }
+}
+
+pub fn plumbing(name: Str, hours: Int) -> Task {
+  Task { ..task(name, "plumbers", hours), crew: "plumbers" }
+}
+
+// A project with one crew, which starts as the plumbers' week does.
+pub fn crewed_site(tasks: [Task], links: [Link] = [], teams: Int = 1) -> Project {
+  crews: List<Crew> = [Crew { name: "plumbers", teams }]
+  Project { ..site(tasks, links), start: at("2027-03-01 07:00"), crews }
+}
+
+// The kitchen can't finish before the bath does, and the check is an hour into the bath.
+pub fn checked_bath() -> Project {
+  crewed_site(
+    [plumbing("kitchen", 20), plumbing("bath", 10), plumbing("check", 0)],
+    [
+      Link { from: "bath", to: "kitchen", kind: :finish_to_finish },
+      Link { from: "bath", to: "check", kind: :start_to_start, lag: 60 },
+    ],
+  )
 }
