@@ -1,7 +1,8 @@
 // Finds why each task can't be any earlier, from the earliest dates alone.
 //
 // Whatever ends during a weekend gives a task the same start on Monday, so several things can hold
-// it at once. Its cause is the one that lets go last, or the first of those if they tie.
+// it at once. Its cause is the one that lets go last, or the first of those if they tie. A
+// hand-over loses every tie.
 import ./clock { Time }
 import ./network { Cause, Edge, Network }
 import ./placing { End, Span, first_after, first_span, last_span }
@@ -85,7 +86,11 @@ fn offer(network: Network, spans: [Span], edit causes: List<Cause>, task: Size, 
 
   if network.is_finished(task) { return }
   gap = gap_after(network, spans, task, rival) else return
-  if gap_after(network, spans, task, causes[task]) is some(least) and least <= gap { return }
+  if gap_after(network, spans, task, causes[task]) is some(least)
+      and (least < gap or (least == gap and not causes[task].is_hand_over())) {
+    return
+  }
+
   causes[task] = rival
 }
 

@@ -6,7 +6,8 @@ import ./network { Edge, Network, Pin, Point }
 import ./placing { Span }
 import ./rules { date_is_met, link_holds }
 
-// A link is only ever broken by something that has already happened.
+// A link is only ever broken by something that has already happened. A hand-over never is, since it
+// only orders the work that's left.
 pub type Conflict = missed_date(Pin) | broken_link(Edge)
 
 // Returns the point whose date explains the conflict.
@@ -23,14 +24,18 @@ pub spec fn are_exact(network: Network, spans: [Span], conflicts: [Conflict]) ->
     date_is_met(network, spans, pin) or conflicts.has(:missed_date(pin))
   })
     and (every edge in network.edges {
-      link_holds(network, spans, edge) or conflicts.has(:broken_link(edge))
+      not is_broken(network, spans, edge) or conflicts.has(:broken_link(edge))
     })
     and every conflict in conflicts {
       match conflict {
         :missed_date(pin) => network.pins.has(pin) and not date_is_met(network, spans, pin)
-        :broken_link(edge) => network.edges.has(edge) and not link_holds(network, spans, edge)
+        :broken_link(edge) => network.edges.has(edge) and is_broken(network, spans, edge)
       }
     }
+}
+
+spec fn is_broken(network: Network, spans: [Span], edge: Edge) -> Bool {
+  edge.link is not none and not link_holds(network, spans, edge)
 }
 
 pub fn find(network: Network, spans: [Span]) -> List<Conflict> {
@@ -38,7 +43,7 @@ pub fn find(network: Network, spans: [Span]) -> List<Conflict> {
   claim are_exact(network, spans, result)
 
   missed = network.pins.filter(pin => not is_met(pin, network.time_of(spans, pin.point())))
-  broken = network.edges.filter(edge => not network.holds(spans, edge))
+  broken = network.edges.filter(edge => not edge.is_hand_over() and not network.holds(spans, edge))
   missed.map(pin => Conflict.missed_date(pin)) + broken.map(edge => Conflict.broken_link(edge))
 }
 

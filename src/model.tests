@@ -365,7 +365,7 @@ test "the earliest dates and the conflicts are the model's" (sketch: Sketch) {
   for conflict in schedule.conflicts {
     match conflict {
       :missed_date(pin) => missed.push((pin.task, pin.rule, pin.at))
-      :broken_link(edge) => broken.push(edge.link)
+      :broken_link(edge) => broken.push(edge.link else panic("it's a link"))
     }
   }
 
@@ -427,7 +427,7 @@ test "each step of the chain is held by its cause" (sketch: Sketch) {
       :recorded => {}
       :fixed_date(pin) => expect pin.task == task and time(sooner.at(pin.rule.end)) < pin.at
       :link(edge) => {
-        tie = world.links[edge.link]
+        tie = world.links[edge.link else panic("it's a link")]
         expect world.from(tie) == chain[index - 1].point and world.to(tie).task == task
         expect not world.allows(early, tie, sooner.at(world.to(tie).end))
       }

@@ -4,7 +4,9 @@ import ./calendar { Calendar }
 import ./clock { Minutes, Time }
 import ./order
 import ./placing { End, Lag, Span, has_waited }
-import ./project { Crew, Link, Priority, Problem, Progress, ProgressFault, Project, Rule, Task }
+import ./project {
+  Crew, Link, Priority, Problem, Progress, ProgressFault, Project, Rule, Task, Teams,
+}
 import ./refusals { has_calendar, has_fault, has_mistake, has_task }
 import ./rules { is_finish, link_holds }
 
@@ -20,8 +22,18 @@ pub data Node {
   priority: Priority,
 }
 
-// `link` is its index among the project's links.
-pub data Edge { link: Size, from: Point, to: Point, lag: Lag, calendar: Size }
+// A link, or a team's hand-over from one task to its next. `link` is its index among the project's
+// links, and is none for a hand-over.
+pub data Edge { link: Size?, from: Point, to: Point, lag: Lag, calendar: Size }
+
+pub fn Edge.is_hand_over(self) -> Bool { @link is none }
+
+// A task, and the team that does it. Each crew's teams are numbered from 1.
+pub data Booking { task: Size, crew: Size, team: Teams }
+
+pub fn Booking.shares_team(self, other: Booking) -> Bool {
+  @crew == other.crew and @team == other.team
+}
 
 // A fixed date.
 pub data Pin { task: Size, rule: Rule, at: Time }
@@ -34,7 +46,9 @@ pub type Cause =
   | status_date
   | recorded  // It has already happened.
   | fixed_date(Pin)
-  | link(Edge)
+  | link(Edge)  // A link or a hand-over.
+
+pub fn Cause.is_hand_over(self) -> Bool { self is :link(edge) and edge.is_hand_over() }
 
 pub type Network {
   pub readonly start: Time,
@@ -49,6 +63,9 @@ pub type Network {
 
   // All the edges into a task come before any edge out of it, so one pass settles every date.
   pub readonly edges: List<Edge>,
+
+  // By crew, then team, then the order of the team's work. It's empty until the work is given out.
+  pub readonly bookings: List<Booking> = [],
 }
   claim @now >= @start
   claim @calendar_names.size == @calendars.size
@@ -106,6 +123,31 @@ pub fn Network.of(project: Project) -> Network fails Problem {
 
   crews = project.crews
   Network { start: project.start, now, calendars, calendar_names, crews, nodes, pins, edges }
+}
+
+// Returns the network in which each team keeps to these tasks, in this order.
+pub fn Network.with_bookings(take self, take bookings: List<Booking>) -> Network {
+  bookings.sort_by(booking => (booking.crew, booking.team))
+  var edges = copy @edges
+  for at in 1..bookings.size {
+    if bookings[at - 1].shares_team(bookings[at]) {
+      edges.push(@hand_over(bookings[at - 1].task, bookings[at].task))
+    }
+  }
+
+  ranks = order.rank(@nodes.size, edges) catch _ { never }
+  edges.sort_by(edge => ranks[edge.to.task])
+  Network { ..self, edges, bookings }
+}
+
+fn Network.hand_over(self, from: Size, to: Size) -> Edge {
+  Edge {
+    link: none,
+    from: Point { task: from, end: :finish },
+    to: Point { task: to, end: :start },
+    lag: 0,
+    calendar: @nodes[to].calendar,
+  }
 }
 
 pub fn Network.calendar_of(self, task: Size) -> read Calendar {

@@ -7,7 +7,7 @@ fn three_tasks() -> List<Task> {
 
 test "edges are put in order, however the links were listed" {
   network = Network.of(site(three_tasks(), [link("b", "a"), link("c", "b")]))
-  expect network.edges.map(edge => edge.link) == [1, 0]
+  expect network.edges.map(edge => edge.link) == [some(1), some(0)]
 }
 
 test "a lag is counted by the task that waits, unless the link names a calendar" {

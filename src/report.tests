@@ -301,7 +301,7 @@ fn expect_row(line: Str, project: Project, schedule: Schedule, step: Step) {
       expect why == "can't {verb} before {pin.at}{wait}"
     }
     :link(edge) => {
-      tie = project.links[edge.link]
+      tie = project.links[edge.link else panic("it's a link")]
       verb = if tie.kind.name.ends_with("start") { start } else { "finish" }
       expect tie.to == given.name
       expect says(why, "can't {verb} until {wait_in(project, tie)}", tie.lag.abs())
@@ -356,7 +356,7 @@ fn expect_headline(line: Str, project: Project, schedule: Schedule, conflict: Co
         == "Conflict: {name} must {words.join(" ")} {pin.at}, but its {words[0]} is {actual}."
     }
     :broken_link(edge) => {
-      tie = project.links[edge.link]
+      tie = project.links[edge.link else panic("it's a link")]
       end = tie.kind.name.split('_').list()[2]
       expect project.tasks[conflict.point().task].name == tie.from
       expect tie.kind.name.starts_with(conflict.point().end.name)

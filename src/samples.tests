@@ -78,3 +78,32 @@ pub fn checked_bath() -> Project {
     ],
   )
 }
+
+pub fn three_jobs(teams: Int = 1) -> Project {
+  crewed_site(["bath", "kitchen", "boiler"].map(name => plumbing(name, 20)), [], teams)
+}
+
+// On Tuesday morning the kitchen and the boiler are half done, though the bath has priority.
+pub fn half_done_jobs() -> Project {
+  var project = Project { ..three_jobs(), status_date: at("2027-03-02 07:00") }
+  project.tasks[0].priority = 1
+  for index in [1, 2] {
+    project.tasks[index].progress = started("2027-03-01 07:00", 10)
+  }
+
+  project
+}
+
+// The kitchen has priority, but has to wait a day for the concrete.
+pub fn curing_kitchen() -> Project {
+  kitchen = Task { ..plumbing("kitchen", 10), priority: 1 }
+  crewed_site(
+    [plumbing("bath", 10), kitchen, task("cure", "always", 24)],
+    [link("cure", "kitchen")],
+  )
+}
+
+pub fn tiled_kitchen() -> Project {
+  tasks = [plumbing("bath", 10), plumbing("kitchen", 10), task("tiles", "painters", 16)]
+  crewed_site(tasks, [link("kitchen", "tiles")])
+}

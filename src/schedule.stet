@@ -5,6 +5,7 @@ import ./causes
 import ./clock { Minutes, Time }
 import ./conflicts { Conflict }
 import ./control { ControllingTask }
+import ./dispatch
 import ./forward
 import ./network { Cause, Network, Point }
 import ./placing { Span }
@@ -29,6 +30,7 @@ pub data TaskDates {
 
 pub type Schedule {
   pub readonly finish: Time,
+  pub readonly finish_without_crews: Time,
   pub readonly tasks: List<TaskDates>,  // In the order of the project's tasks.
   pub readonly conflicts: List<Conflict>,
   internal readonly network: Network,
@@ -81,8 +83,14 @@ pub fn Schedule.of(project: Project) -> Schedule fails Problem {
       and every spans: List<Span> { not rules.is_valid(checked, spans) }
   }
 
-  network = Network.of(project)
-  early = forward.earliest(network)
+  var network = Network.of(project)
+  var early = forward.earliest(network)
+  finish_without_crews = network.finish_of(early)
+  if network.nodes.any(node => node.crew is not none) {
+    network = dispatch.give_out(network, early)
+    early = forward.earliest(network)
+  }
+
   why = causes.find(network, early)
   finish = network.finish_of(early)
   late = backward.latest(network, early, finish)
@@ -98,6 +106,7 @@ pub fn Schedule.of(project: Project) -> Schedule fails Problem {
   prove earliest_of(tasks) == early and latest_of(tasks) == safe
   Schedule {
     finish,
+    finish_without_crews,
     tasks,
     conflicts: conflicts.find(network, early),
     network,
