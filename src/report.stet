@@ -9,7 +9,12 @@ import ./placing { End }
 import ./schedule { Schedule, Step, TaskDates }
 
 pub fn text(schedule: Schedule) -> Text {
-  var report = "Finish: {schedule.finish}\n\n{task_table(schedule)}"
+  var report = "Finish: {schedule.finish}\n"
+  if schedule.finish_without_crews < schedule.finish {
+    report.add("With no limit on crews: {schedule.finish_without_crews}\n")
+  }
+
+  report.add("\n{task_table(schedule)}")
   chain = schedule.controlling_chain()
   if not chain.is_empty() {
     report.add("\nThe chain that controls the finish:\n{chain_table(schedule, chain)}")
@@ -157,9 +162,14 @@ fn cannot(task: Node, end: End) -> Text {
   if end is :start and task.progress is :started(_) { "can't resume" } else { "can't {end}" }
 }
 
-// Returns what a link waits for, such as "2h (painters) after prime finishes".
+// Returns what a link or a hand-over waits for, such as "2h (painters) after prime finishes".
 fn link_event(network: Network, edge: Edge) -> Text {
   proved require network.edges.has(edge)
+
+  if edge.is_hand_over() {
+    crew = network.nodes[edge.to.task].crew else never
+    return "its crew ({network.crews[crew].name}) finishes {network.nodes[edge.from.task].name}"
+  }
 
   verb = if edge.from.end is :start { "starts" } else { "finishes" }
   event = "{network.nodes[edge.from.task].name} {verb}"

@@ -2,7 +2,10 @@ import json
 import ./clock { Minutes, Time }
 import ./model { Setting, Sketch }
 import ./project { FixedDate, Link, Project }
-import ./samples { at, fixed, link, site, span, started, task, weekend_tie }
+import ./samples {
+  at, curing_kitchen, fixed, half_done_jobs, link, site, span, started, task, three_jobs,
+  tiled_kitchen, weekend_tie,
+}
 
 // Returns the report from its first conflict on.
 fn conflicts_in(project: Project) -> Text {
@@ -194,6 +197,48 @@ test "a task with no slack needn't control the finish" {
   project = Project { ..site(tasks, links), start: at("2027-03-04 07:00") }
   expect Schedule.of(project).tasks[0].slack == 0
   expect after_chain(project) == ""
+}
+
+test "the second line says when the project would finish without crews, if that's sooner" {
+  expect text(Schedule.of(three_jobs()))
+    .starts_with("Finish: 2027-03-09 17:00\nWith no limit on crews: 2027-03-02 17:00\n\nTask ")
+  expect text(Schedule.of(three_jobs(1_000_000_000)))
+    .starts_with("Finish: 2027-03-02 17:00\n\nTask ")
+  expect text(Schedule.of(tiled_kitchen())).starts_with("Finish: 2027-03-03 17:00\n\nTask ")
+}
+
+test "a hand-over in a chain names the crew" {
+  expect text(Schedule.of(half_done_jobs())).contains("""
+    The chain that controls the finish:
+      kitchen  2027-03-02 07:00 to 2027-03-02 17:00  can't resume before the status date
+      boiler   2027-03-03 07:00 to 2027-03-03 17:00  can't resume until its crew (plumbers) finishes kitchen
+      bath     2027-03-04 07:00 to 2027-03-08 17:00  can't start until its crew (plumbers) finishes boiler
+
+    """)
+}
+
+test "a missed date is explained by the hand-overs" {
+  project = Project {
+    ..three_jobs(),
+    fixed_dates: [fixed("boiler", :finish_by, "2027-03-04 17:00")],
+  }
+
+  expect conflicts_in(project) == """
+    Conflict: boiler must finish by 2027-03-04 17:00, but its finish is 2027-03-09 17:00.
+      (the chain begins as above)
+      kitchen  2027-03-03 07:00 to 2027-03-04 17:00  can't start until its crew (plumbers) finishes bath
+      boiler   2027-03-08 07:00 to 2027-03-09 17:00  can't start until its crew (plumbers) finishes kitchen
+
+    """
+}
+
+test "a hand-over that ties with the chain is shown after it" {
+  expect chain_names(curing_kitchen()) == ["cure", "kitchen"]
+  expect after_chain(curing_kitchen()).starts_with("""
+    Also controlling the finish:
+      bath  2027-03-01 07:00 to 2027-03-01 17:00  holds up kitchen
+
+    """)
 }
 
 // The rest reads the reports of generated projects as a manager would, and compares what they say
