@@ -47,6 +47,7 @@ pub type End = placing.End
 // What comes back.
 pub type Schedule = schedule.Schedule
 pub type TaskDates = schedule.TaskDates
+pub type Job = schedule.Job
 pub type Step = schedule.Step
 pub type ControllingTask = control.ControllingTask
 pub type Cause = network.Cause

@@ -7,7 +7,7 @@ import ./samples {
   at, checked_bath, crewed_site, curing_kitchen, date, fixed, half_done_jobs, link, plumbing, span,
   task, three_jobs, tiled_kitchen,
 }
-import ./schedule { Schedule, Step }
+import ./schedule { Job, Schedule, Step }
 
 // The plumbers' work from one day in March through another.
 fn days(first: Int, last: Int) -> Span {
@@ -41,7 +41,7 @@ test "two teams share the jobs, and each keeps its own" {
 test "with teams to spare, the dates are those without crews" {
   var project = three_jobs(each(3, 1_000_000_000, Int.max_value()))
   schedule = Schedule.of(project)
-  expect schedule.network.bookings.map(booking => booking.team) == [1, 2, 3]
+  expect schedule.jobs().map(job => job.team) == [1, 2, 3]
   for edit given in project.tasks { given.crew = none }
   expect schedule.tasks == Schedule.of(project).tasks
 }
@@ -133,4 +133,30 @@ test "an order that a calendar has no time for is refused, and names the task th
 
   project.crews[0].teams = 3
   expect Schedule.of(project).finish == at("2027-03-03 09:00")
+}
+
+// Returns the task and the hours of waiting of each job.
+fn waits(project: Project) -> List<(Int, Int)> {
+  Schedule.of(project).jobs().map(job => (Int(job.task), job.wait / 60))
+}
+
+test "the jobs are given by team, and then in order" {
+  expect Schedule.of(three_jobs(2)).jobs() == [
+    Job { task: 0, crew: 0, team: 1, wait: 0 },
+    Job { task: 2, crew: 0, team: 1, wait: 20 * 60 },
+    Job { task: 1, crew: 0, team: 2, wait: 0 },
+  ]
+}
+
+test "a wait is the working time that a task's own hand-over costs it" {
+  expect waits(three_jobs()) == [(0, 0), (1, 20), (2, 40)]
+  expect waits(half_done_jobs()) == [(1, 0), (2, 10), (0, 20)]
+  expect waits(curing_kitchen()) == [(0, 0), (1, 0)]
+  expect waits(checked_bath()) == [(1, 0), (0, 10)]
+}
+
+test "a task isn't said to wait for a team because the one that it's linked to does" {
+  var project = Project { ..three_jobs(), links: [link("kitchen", "boiler")] }
+  project.tasks[0].priority = 1
+  expect waits(project) == [(0, 0), (1, 20), (2, 0)]
 }

@@ -4,7 +4,7 @@
 // A task that has started is placed by the work that it has left, so a link to its start holds back
 // the rest of its work. A task that has finished never moves.
 import ./clock { Minutes, Time }
-import ./network { Network, Point }
+import ./network { Edge, Network, Point }
 import ./placing { Span, first_after, first_span }
 import ./project { Problem }
 import ./rules {
@@ -18,6 +18,26 @@ pub fn earliest(network: Network) -> List<Span> {
     if is_valid(network, other) { succeeds and are_no_later(result, other) }
   }
 
+  var spans = before_links(network)
+  follow_links(network, edit spans)
+  spans
+}
+
+// Returns where each task could be but for its own hand-over, with every other where `early` has
+// it.
+pub fn but_for_hand_overs(network: Network, early: [Span]) -> List<Span> {
+  var spans = before_links(network)
+  for edge in network.edges {
+    if not edge.is_hand_over() {
+      follow(network, edit spans, edge, network.time_of(early, edge.from))
+    }
+  }
+
+  spans
+}
+
+// Returns the spans that the project's start, its status date and its fixed dates allow.
+fn before_links(network: Network) -> List<Span> {
   var spans = List<Span>()
   for task, node in network.nodes {
     if node.progress is :finished(span) {
@@ -42,7 +62,6 @@ pub fn earliest(network: Network) -> List<Span> {
     }
   }
 
-  follow_links(network, edit spans)
   spans
 }
 
@@ -98,12 +117,16 @@ fn follow_links(network: Network, edit spans: List<Span>) {
       }
     }
 
-    if network.is_finished(edge.to.task) { continue }
-    from = network.time_of(spans, edge.from)
-    limit = first_after(network.calendars[edge.calendar], from, edge.lag)
-      else fail Problem.out_of_time(network.nodes[edge.to.task].name)
-    push(network, edit spans, edge.to, limit)
+    follow(network, edit spans, edge, network.time_of(spans, edge.from))
   }
+}
+
+// Pushes the edge's `to` as far as it has to go, if its `from` is at this time.
+inline fn follow(network: Network, edit spans: List<Span>, edge: Edge, from: Time) {
+  if network.is_finished(edge.to.task) { return }
+  limit = first_after(network.calendars[edge.calendar], from, edge.lag)
+    else fail Problem.out_of_time(network.nodes[edge.to.task].name)
+  push(network, edit spans, edge.to, limit)
 }
 
 // Moves a task, if that's needed for `point` to be at `limit` or later.

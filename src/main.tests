@@ -1,6 +1,6 @@
 // These tests run the real main on a simulated machine.
 import server/scenarios { CommandResult, run_command }
-import ./samples { checked_bath, fixed, link, task, weekend_tie }
+import ./samples { checked_bath, fixed, link, task, three_jobs, weekend_tie }
 
 const wall: [u8] = embed "../test/data/wall.json"
 
@@ -97,5 +97,26 @@ test "a mistake in the crews is refused" with scenarios {
       == refusal(`"crews[0].teams": must be at least 1`)
     expect run_with("480", `480, "priority": -1`)
       == refusal(`"tasks[0].priority": must be at least 0`)
+  })
+}
+
+test "a priority can meet a date that the crew's order misses" with scenarios {
+  var project = three_jobs()
+  project.fixed_dates.push(fixed("boiler", :finish_by, "2027-03-04 17:00"))
+  missed = json.encode(project)
+  project.tasks[2].priority = 1
+  with_tool(() => {
+    late = run_command("", input: missed)
+    expect late.exit_code == 1
+      and late.stdout.contains("boiler   waits 40h\n\nConflict: boiler must")
+
+    run = run_command("", input: json.encode(project))
+    expect run.exit_code == 0 and run.stdout.ends_with("""
+      Crews:
+        plumbers  2027-03-01 07:00 to 2027-03-02 17:00  boiler
+        plumbers  2027-03-03 07:00 to 2027-03-04 17:00  bath     waits 20h
+        plumbers  2027-03-08 07:00 to 2027-03-09 17:00  kitchen  waits 40h
+
+      """)
   })
 }

@@ -6,7 +6,7 @@ import ./conflicts { Conflict }
 import ./control { ControllingTask }
 import ./network { Edge, Network, Node, Point }
 import ./placing { End }
-import ./schedule { Schedule, Step, TaskDates }
+import ./schedule { Job, Schedule, Step, TaskDates }
 
 pub fn text(schedule: Schedule) -> Text {
   var report = "Finish: {schedule.finish}\n"
@@ -24,6 +24,9 @@ pub fn text(schedule: Schedule) -> Text {
   if not rows.is_empty() {
     report.add("\nAlso controlling the finish:\n{unicode.format_table(rows, [])}")
   }
+
+  jobs = schedule.jobs().map(job => job_row(schedule, job))
+  if not jobs.is_empty() { report.add("\nCrews:\n{unicode.format_table(jobs, [])}") }
 
   var explained = Set.of(chain.map(step => step.point))
   for conflict in schedule.conflicts {
@@ -131,6 +134,21 @@ fn controlling_row(schedule: Schedule, other: ControllingTask) -> List<Text> {
   }
 
   dated_row(schedule, other.task, why)
+}
+
+fn job_row(schedule: Schedule, job: Job) -> List<Text> {
+  proved require job.task < schedule.tasks.size and job.crew < schedule.network.crews.size
+
+  crew = schedule.network.crews[job.crew]
+  team = if crew.teams == 1 { "  {crew.name}" } else { "  {crew.name} {job.team}" }
+  span = schedule.tasks[job.task].earliest
+  var row: List<Text> = [
+    team,
+    "{span.start} to {span.finish}",
+    schedule.network.nodes[job.task].name,
+  ]
+  if job.wait > 0 { row.push("waits {amount(job.wait)}") }
+  row
 }
 
 fn dated_row(schedule: Schedule, task: Size, take why: Text) -> List<Text> {

@@ -3,8 +3,8 @@ import ./clock { Minutes, Time }
 import ./model { Setting, Sketch }
 import ./project { FixedDate, Link, Project }
 import ./samples {
-  at, curing_kitchen, fixed, half_done_jobs, link, site, span, started, task, three_jobs,
-  tiled_kitchen, weekend_tie,
+  at, checked_bath, crewed_site, curing_kitchen, fixed, half_done_jobs, link, plumbing, site, span,
+  started, task, three_jobs, tiled_kitchen, weekend_tie,
 }
 
 // Returns the report from its first conflict on.
@@ -239,6 +239,29 @@ test "a hand-over that ties with the chain is shown after it" {
       bath  2027-03-01 07:00 to 2027-03-01 17:00  holds up kitchen
 
     """)
+}
+
+test "the crews' table has each team's tasks, and their waits" {
+  expect after_chain(three_jobs(2)) == """
+    Crews:
+      plumbers 1  2027-03-01 07:00 to 2027-03-02 17:00  bath
+      plumbers 1  2027-03-03 07:00 to 2027-03-04 17:00  boiler   waits 20h
+      plumbers 2  2027-03-01 07:00 to 2027-03-02 17:00  kitchen
+
+    """
+}
+
+test "a crew of one team gets no number, and a milestone gets no row" {
+  expect after_chain(checked_bath()) == """
+    Crews:
+      plumbers  2027-03-01 07:00 to 2027-03-01 17:00  bath
+      plumbers  2027-03-02 07:00 to 2027-03-03 17:00  kitchen  waits 10h
+
+    """
+}
+
+test "there's no crews' table if no task takes a team" {
+  expect after_chain(crewed_site([plumbing("check", 0)])) == ""
 }
 
 // The rest reads the reports of generated projects as a manager would, and compares what they say

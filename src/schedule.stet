@@ -9,7 +9,7 @@ import ./dispatch
 import ./forward
 import ./network { Cause, Network, Point }
 import ./placing { Span }
-import ./project { Problem, Project }
+import ./project { Problem, Project, Teams }
 import ./refusals { has_mistake }
 import ./rules { is_delayed, is_earliest, is_finish, is_latest, is_latest_harmless, is_open }
 
@@ -145,6 +145,28 @@ pub fn Schedule.finish_if_delayed(self, task: Size, minutes: Minutes) -> Time fa
   if @network.is_finished(task) { return @finish }
   early = @tasks.map(dates => dates.earliest)
   @network.finish_of(forward.delayed(@network, early, task, minutes))
+}
+
+// A task that takes a team. The task and the crew are given by their indexes in the project.
+pub data Job {
+  task: Size,
+  crew: Size,
+  team: Teams,  // Each crew's teams are numbered from 1.
+
+  // How many of its own working minutes sooner it could start, but for its hand-over.
+  wait: Size,
+}
+
+// Returns each team's tasks in order, by crew as listed, then team.
+pub fn Schedule.jobs(self) -> List<Job> {
+  if @network.bookings.is_empty() { return [] }
+  early = @tasks.map(dates => dates.earliest)
+  unqueued = forward.but_for_hand_overs(@network, early) catch _ { never }
+  @network.bookings.map(booking => {
+    task = booking.task
+    wait = @network.calendar_of(task).minutes_between(unqueued[task].start, early[task].start)
+    Job { task, crew: booking.crew, team: booking.team, wait }
+  })
 }
 
 // One end of a task, and why it can't be any earlier.
