@@ -1,7 +1,7 @@
 // Compares the library with a slow model of the spec, on miniature projects.
 //
 // A calendar here repeats every six minutes, so breaks come often. Each project is tried twice: on
-// one Monday, and with crews who only work around midnight, so that it runs through days, weekends
+// one Monday, and with trades who only work around midnight, so that it runs through days, weekends
 // and exceptions. The model lists working minutes one by one, moves a task a step at a time until
 // nothing objects, and shares no code with the library.
 import time as std_time
@@ -16,22 +16,22 @@ import ./week { Hours, Shift, Weekday }
 
 const task_count = 5
 const day = 1440
-const horizon = 140  // In days. The slowest crew is done with the longest project by then.
+const horizon = 140  // In days. The slowest trade is done with the longest project by then.
 
 type Pattern = Int where 1 <= it < 64  // A bit for each of the six minutes.
-type Crew = Int where 0 <= it < 3
+type Trade = Int where 0 <= it < 3
 type Index = Int where 0 <= it < task_count
 type Small = Int where 0 <= it <= 5
 type Offset = Int where -10 <= it <= 40
 type Days = Int where 0 <= it <= 2
 type State = waiting | also_waiting | still_waiting | started | finished
 
-data Job { crew: Crew, minutes: Small, state: State, age: Small, done: Small }
-data Tie { a: Index, b: Index, kind: LinkKind, lag: Small, is_lead: Bool, crew: Crew? }
+data Job { trade: Trade, minutes: Small, state: State, age: Small, done: Small }
+data Tie { a: Index, b: Index, kind: LinkKind, lag: Small, is_lead: Bool, trade: Trade? }
 data Date { job: Index, rule: Rule, days: Days, offset: Offset }
 
 // An exception, which begins `after` days after the first evening. With no pattern, it's time off.
-data Change { crew: Crew, after: Days, more_days: Days, pattern: Pattern? }
+data Change { trade: Trade, after: Days, more_days: Days, pattern: Pattern? }
 
 pub data Sketch {
   patterns: [Pattern; 3],
@@ -61,7 +61,7 @@ fn date_of(days: Int) -> std_time.Date {
 
 fn Sketch.first_day(self) -> Int { 7 + Int(@first_evening) }
 
-// Returns the minutes of a day that a pattern has a crew work.
+// Returns the minutes of a day that a pattern has a trade work.
 fn minutes_of(pattern: Pattern, setting: Setting) -> List<Int> {
   open = match setting {
     :one_monday => List.filled_by(720, minute => minute)
@@ -71,25 +71,25 @@ fn minutes_of(pattern: Pattern, setting: Setting) -> List<Int> {
   open.filter(minute => ((pattern >> (minute % 6)) & 1) == 1)
 }
 
-fn Sketch.pattern_on(self, crew: Int, days: Int) -> Pattern? {
-  var pattern: Pattern? = @patterns[crew]
-  if @days_off[crew].has(Weekday.all[days % 7]) { pattern = none }
-  for change in @changes_of(crew) {
+fn Sketch.pattern_on(self, trade: Int, days: Int) -> Pattern? {
+  var pattern: Pattern? = @patterns[trade]
+  if @days_off[trade].has(Weekday.all[days % 7]) { pattern = none }
+  for change in @changes_of(trade) {
     if 0 <= days - (@first_day() + change.after) <= change.more_days { pattern = change.pattern }
   }
 
   pattern
 }
 
-fn Sketch.changes_of(self, crew: Int) -> List<Change> {
-  @changes.filter_map(change => change).filter(change => change.crew == crew)
+fn Sketch.changes_of(self, trade: Int) -> List<Change> {
+  @changes.filter_map(change => change).filter(change => change.trade == trade)
 }
 
-fn Sketch.worked(self, crew: Int, setting: Setting) -> List<Int> {
-  if setting is :one_monday { return minutes_of(@patterns[crew], setting) }
+fn Sketch.worked(self, trade: Int, setting: Setting) -> List<Int> {
+  if setting is :one_monday { return minutes_of(@patterns[trade], setting) }
   var worked = List<Int>()
   for days in 0..horizon {
-    pattern = @pattern_on(crew, days) else continue
+    pattern = @pattern_on(trade, days) else continue
     for minute in minutes_of(pattern, setting) { worked.push(days * day + minute) }
   }
 
@@ -101,13 +101,13 @@ fn shift_of(days: [Weekday], pattern: Pattern, setting: Setting) -> Shift {
   Shift { days, hours }
 }
 
-fn Sketch.calendar(self, crew: Int, setting: Setting) -> WorkingTime {
-  name = "crew{crew}"
+fn Sketch.calendar(self, trade: Int, setting: Setting) -> WorkingTime {
+  name = "trade{trade}"
   if setting is :one_monday {
-    return WorkingTime { name, shifts: [shift_of([:mon], @patterns[crew], setting)] }
+    return WorkingTime { name, shifts: [shift_of([:mon], @patterns[trade], setting)] }
   }
 
-  exceptions = @changes_of(crew).map(change => {
+  exceptions = @changes_of(trade).map(change => {
     from = @first_day() + change.after
     Exception {
       from: date_of(from),
@@ -120,8 +120,8 @@ fn Sketch.calendar(self, crew: Int, setting: Setting) -> WorkingTime {
     }
   })
 
-  days = Weekday.all.filter(weekday => not @days_off[crew].has(weekday))
-  WorkingTime { name, shifts: [shift_of(days, @patterns[crew], setting)], exceptions }
+  days = Weekday.all.filter(weekday => not @days_off[trade].has(weekday))
+  WorkingTime { name, shifts: [shift_of(days, @patterns[trade], setting)], exceptions }
 }
 
 data Fixed { job: Index, rule: Rule, minute: Int }
@@ -130,7 +130,7 @@ pub type World {
   start: Int,
   status: Int?,
   calendars: List<WorkingTime>,
-  worked: List<List<Int>>,  // Each crew's working minutes, in order.
+  worked: List<List<Int>>,  // Each trade's working minutes, in order.
   jobs: [Job; task_count],
   links: List<Tie>,
   fixed: List<Fixed>,
@@ -146,8 +146,8 @@ pub fn Sketch.world(self, setting: Setting) -> World {
   World {
     start,
     status: @status.map(offset => start + offset),
-    calendars: List.filled_by(3, crew => @calendar(crew, setting)),
-    worked: List.filled_by(3, crew => @worked(crew, setting)),
+    calendars: List.filled_by(3, trade => @calendar(trade, setting)),
+    worked: List.filled_by(3, trade => @worked(trade, setting)),
     jobs: @jobs,
     links: @ties.filter_map(tie => tie).filter(tie => tie.a != tie.b),
     fixed: @dates.filter_map(date => date).map(date => Fixed {
@@ -164,7 +164,7 @@ pub fn World.project(self) -> Project {
     job = @jobs[index]
     Task {
       name: "task{index}",
-      calendar: "crew{job.crew}",
+      calendar: "trade{job.trade}",
       minutes: job.minutes,
       progress: @progress(job),
     }
@@ -175,7 +175,7 @@ pub fn World.project(self) -> Project {
     to: "task{@to(tie).task}",
     kind: tie.kind,
     lag: tie.signed_lag(),
-    calendar: tie.crew.map(crew => "crew{crew}"),
+    calendar: tie.trade.map(trade => "trade{trade}"),
   })
 
   fixed_dates =
@@ -234,20 +234,20 @@ fn finish_of(slots: [Slot]) -> Int {
   slots.map(slot => slot.finish).max() else panic("there are tasks")
 }
 
-// Counts a crew's working minutes before a time.
-fn World.count(self, crew: Int, minute: Int) -> Int {
-  @worked[crew].partition_point(each => each < minute)
+// Counts a trade's working minutes before a time.
+fn World.count(self, trade: Int, minute: Int) -> Int {
+  @worked[trade].partition_point(each => each < minute)
 }
 
 fn World.is_finished(self, task: Int) -> Bool { @progress(@jobs[task]) is :finished(_) }
 
-fn World.between(self, crew: Int, from: Int, to: Int) -> Int {
-  @count(crew, to) - @count(crew, from)
+fn World.between(self, trade: Int, from: Int, to: Int) -> Int {
+  @count(trade, to) - @count(trade, from)
 }
 
 // Returns the time at which some working minutes have passed.
-fn World.after(self, crew: Int, from: Int, minutes: Int) -> Int {
-  if minutes == 0 { from } else { @worked[crew][@count(crew, from) + minutes - 1] + 1 }
+fn World.after(self, trade: Int, from: Int, minutes: Int) -> Int {
+  if minutes == 0 { from } else { @worked[trade][@count(trade, from) + minutes - 1] + 1 }
 }
 
 // Returns the slot for the rest of a task if it begins as soon as it can after `from`.
@@ -256,8 +256,8 @@ fn World.slot(self, task: Int, from: Int) -> Slot {
   progress = @progress(job)
   if progress is :finished(span) { return slot_of(span) }
   left = if progress is :started(_) { job.minutes - job.done } else { job.minutes }
-  start = if left == 0 { from } else { @after(job.crew, from, 1) - 1 }
-  Slot { start, finish: @after(job.crew, start, left) }
+  start = if left == 0 { from } else { @after(job.trade, from, 1) - 1 }
+  Slot { start, finish: @after(job.trade, start, left) }
 }
 
 fn World.actual(self, slots: [Slot], point: Point) -> Int {
@@ -271,7 +271,7 @@ fn World.actual(self, slots: [Slot], point: Point) -> Int {
 fn World.allows(self, slots: [Slot], tie: Tie, to: Int) -> Bool {
   from = @actual(slots, @from(tie))
   if tie.lag == 0 { return from <= to }
-  @between(tie.crew else @jobs[@to(tie).task].crew, from, to) >= tie.signed_lag()
+  @between(tie.trade else @jobs[@to(tie).task].trade, from, to) >= tie.signed_lag()
 }
 
 fn World.is_too_early(self, slots: [Slot], task: Int) -> Bool {
@@ -385,7 +385,7 @@ test "a delay moves the finish exactly when it's more than the slack" (
   early = world.earliest()
   slack = schedule.tasks[task].slack
   for delay in [0, slack / 2, slack, slack + 1, slack + 2 + 3 * more] {
-    from = world.after(world.jobs[task].crew, early[task].start, delay)
+    from = world.after(world.jobs[task].trade, early[task].start, delay)
     finish = finish_of(world.restarted(early, task, from))
     expect minute_of(schedule.finish_if_delayed(task, delay)) == finish
     expect (finish == finish_of(early)) == (delay <= slack or world.is_finished(task))
@@ -401,7 +401,7 @@ test "the latest dates do no harm, and a minute later would" (sketch: Sketch) {
   for task, slot in late {
     expect slot == world.slot(task, slot.start)
     expect schedule.tasks[task].safe_slack
-      == world.between(world.jobs[task].crew, early[task].start, slot.start)
+      == world.between(world.jobs[task].trade, early[task].start, slot.start)
     expect world.is_finished(task)
       or world.is_worse(world.restarted(late, task, slot.start + 1), early)
   }
