@@ -2,14 +2,16 @@
 //
 // A calendar here repeats every six minutes, so breaks come often. Each project is tried twice: on
 // one Monday, and with trades who only work around midnight, so that it runs through days, weekends
-// and exceptions. The model lists working minutes one by one, moves a task a step at a time until
-// nothing objects, and shares no code with the library.
+// and exceptions. Each is also tried with and without crews. The model lists working minutes one by
+// one, moves a task a step at a time until nothing objects, and shares no code with the library.
 import time as std_time
 import ./calendar { Exception }
 import ./clock { Time }
 import ./network { Point }
 import ./placing { End, Span }
-import ./project { FixedDate, Link, LinkKind, Progress, Project, Rule, Started, Task, WorkingTime }
+import ./project {
+  Crew, FixedDate, Link, LinkKind, Progress, Project, Rule, Started, Task, WorkingTime,
+}
 import ./samples
 import ./schedule { Schedule }
 import ./week { Hours, Shift, Weekday }
@@ -24,6 +26,8 @@ type Index = Int where 0 <= it < task_count
 type Small = Int where 0 <= it <= 5
 type Offset = Int where -10 <= it <= 40
 type Days = Int where 0 <= it <= 2
+type Teams = Int where 1 <= it <= 2
+type Assignment = first | also_first | second | no_crew
 type State = waiting | also_waiting | still_waiting | started | finished
 
 data Job { trade: Trade, minutes: Small, state: State, age: Small, done: Small }
@@ -33,6 +37,10 @@ data Date { job: Index, rule: Rule, days: Days, offset: Offset }
 // An exception, which begins `after` days after the first evening. With no pattern, it's time off.
 data Change { trade: Trade, after: Days, more_days: Days, pattern: Pattern? }
 
+// A crew's tasks all take its trade. The first crew is given twice as many, so that they queue.
+data Gang { trade: Trade, teams: Teams }
+data Duty { crew: Assignment, is_urgent: Bool }
+
 pub data Sketch {
   patterns: [Pattern; 3],
   jobs: [Job; task_count],
@@ -40,6 +48,8 @@ pub data Sketch {
   dates: [Date?; 3],
   status: Offset?,
   is_reversed: Bool,  // Whether links lead toward the start of the list of tasks.
+  gangs: [Gang; 2],
+  duties: [Duty; task_count],
 
   // The rest only applies around midnight.
   first_evening: Weekday,
@@ -126,6 +136,8 @@ fn Sketch.calendar(self, trade: Int, setting: Setting) -> WorkingTime {
 
 data Fixed { job: Index, rule: Rule, minute: Int }
 
+data Booking { crew: Int, team: Int, task: Int }
+
 pub type World {
   start: Int,
   status: Int?,
@@ -135,9 +147,38 @@ pub type World {
   links: List<Tie>,
   fixed: List<Fixed>,
   is_reversed: Bool,
+  gangs: List<Gang> = [],
+  duties: List<Duty> = [],
+  bookings: List<Booking> = [],  // In the order that they were made.
 }
 
-pub fn Sketch.world(self, setting: Setting) -> World {
+pub fn Sketch.world(self, setting: Setting, has_crews: Bool) -> World {
+  var world = @uncrewed(setting)
+  if not has_crews { return world }
+  for task, duty in @duties {
+    if duty.crew_index() is some(crew) { world.jobs[task].trade = @gangs[crew].trade }
+  }
+
+  // These settle ties. They come from the library, but a test below checks them against the model.
+  latest_finishes = Schedule.of(world.project()).tasks.map(dates => dates.latest.finish.minute)
+  world.gangs = copy @gangs[..]
+  world.duties = copy @duties[..]
+  world.give_out(latest_finishes)
+  world
+}
+
+fn Duty.crew_index(self) -> Int? {
+  match @crew {
+    :first | :also_first => 0
+    :second => 1
+    :no_crew => none
+  }
+}
+
+fn World.crew_of(self, task: Int) -> Int? { (try @duties.get(task)).crew_index() }
+fn World.priority(self, task: Int) -> Int { Int(@duties.get(task)?.is_urgent else false) }
+
+fn Sketch.uncrewed(self, setting: Setting) -> World {
   (start, step) = match setting {
     :one_monday => (60, 0)
     :around_midnight => ((@first_day() + 1) * day - 3 * @head_start, day)
@@ -167,6 +208,8 @@ pub fn World.project(self) -> Project {
       calendar: "trade{job.trade}",
       minutes: job.minutes,
       progress: @progress(job),
+      crew: @crew_of(index).map(crew => "crew{crew}"),
+      priority: @priority(index),
     }
   })
 
@@ -181,7 +224,17 @@ pub fn World.project(self) -> Project {
   fixed_dates =
     @fixed.map(date => FixedDate { task: "task{date.job}", rule: date.rule, at: time(date.minute) })
   status_date = @status.map(minute => time(minute))
-  Project { start: time(@start), status_date, calendars: @calendars, tasks, links, fixed_dates }
+  crews =
+    List.filled_by(@gangs.size, crew => Crew { name: "crew{crew}", teams: @gangs[crew].teams })
+  Project {
+    start: time(@start),
+    status_date,
+    calendars: @calendars,
+    crews,
+    tasks,
+    links,
+    fixed_dates,
+  }
 }
 
 fn World.progress(self, job: Job) -> Progress {
@@ -274,9 +327,21 @@ fn World.allows(self, slots: [Slot], tie: Tie, to: Int) -> Bool {
   @between(tie.trade else @jobs[@to(tie).task].trade, from, to) >= tie.signed_lag()
 }
 
+// Returns the task that this one's team does just before it.
+fn World.handed_from(self, task: Int) -> Int? {
+  at = try @bookings.find_where(booking => booking.task == task)
+  @last_task(@bookings[at].crew, @bookings[at].team, at)
+}
+
+// Returns a team's last task, among the first few bookings.
+fn World.last_task(self, crew: Int, team: Int, count: Int) -> Int? {
+  @bookings[..count].last_where(booking => booking.crew == crew and booking.team == team)?.task
+}
+
 fn World.is_too_early(self, slots: [Slot], task: Int) -> Bool {
   slot = slots[task]
   slot.start < max(@status else @start, @start)
+    or (@handed_from(task) is some(before) and slot.start < slots[before].finish)
     or @links.any(tie => @to(tie).task == task and not @allows(slots, tie, slot.at(@to(tie).end)))
     or @fixed.any(date => {
       date.job == task
@@ -286,6 +351,7 @@ fn World.is_too_early(self, slots: [Slot], task: Int) -> Bool {
 }
 
 fn World.settled(self, take slots: List<Slot>) -> List<Slot> {
+  before = copy slots
   for step in 0..task_count {
     task = if @is_reversed { task_count - 1 - step } else { step }
     while not @is_finished(task) and @is_too_early(slots, task) {
@@ -293,7 +359,54 @@ fn World.settled(self, take slots: List<Slot>) -> List<Slot> {
     }
   }
 
-  slots
+  // A hand-over may lead the other way from the links.
+  if slots == before or @bookings.is_empty() { slots } else { @settled(slots) }
+}
+
+fn World.takes_team(self, task: Int) -> Bool {
+  @crew_of(task) is not none and @jobs[task].minutes > 0 and not @is_finished(task)
+}
+
+// Books a task on its crew's first team to be free.
+fn World.book(edit self, slots: [Slot], task: Int) {
+  crew = @crew_of(task) else panic("it has a crew")
+  team = List.filled_by(@gangs[crew].teams, index => index + 1).min_by(team => {
+    last = @last_task(crew, team, @bookings.size) else return (0, 0, team)
+    (1, slots[last].finish, team)
+  })
+
+  @bookings.push(Booking { crew, team: team else panic("it has a team"), task })
+}
+
+fn World.start_if_booked(self, slots: [Slot], task: Int) -> Int {
+  var trial = copy self
+  trial.book(slots, task)
+  trial.settled(slots)[task].start
+}
+
+// Places the tasks one by one, and tries every ready task each time.
+fn World.give_out(edit self, latest_finishes: [Int]) {
+  var slots = @earliest(), left = List.filled_by(task_count, task => Int(task))
+  while not left.is_empty() {
+    ready = left.filter(
+      task => not @links.any(tie => @to(tie).task == task and left.has(@from(tie).task))
+    )
+    next = ready.first_where(task => not @takes_team(task))
+      else ready.min_by(
+        task => (
+          @start_if_booked(slots, task),
+          @progress(@jobs[task]) is not :started(_),
+          -@priority(task),
+          latest_finishes[task],
+          task,
+        )
+      )
+      else panic("links form no loop")
+
+    if @takes_team(next) { @book(slots, next) }
+    slots = @settled(slots)
+    left.retain(task => task != next)
+  }
 }
 
 fn World.earliest(self) -> List<Slot> {
@@ -340,7 +453,8 @@ fn World.controls(self, slots: [Slot], task: Int) -> Bool {
     or not @held_up_by(slots, task).is_empty()
 }
 
-// Returns the controlling tasks that a task holds, by links from what hasn't happened yet.
+// Returns the controlling tasks that a task holds, by its hand-over or by links from what hasn't
+// happened yet.
 fn World.held_up_by(self, slots: [Slot], task: Int) -> List<Int> {
   var held = List<Int>()
   has_started = @progress(@jobs[task]) is not :not_started
@@ -351,11 +465,16 @@ fn World.held_up_by(self, slots: [Slot], task: Int) -> List<Int> {
     if not @allows(slots, tie, @sooner(slots, to.task).at(to.end)) { held.push(to.task) }
   }
 
+  for next in 0..task_count {
+    if @handed_from(next) != task or not @controls(slots, next) { continue }
+    if @sooner(slots, next).start < slots[task].finish { held.push(next) }
+  }
+
   held
 }
 
 test "the earliest dates and the conflicts are the model's" (sketch: Sketch) {
-  world = sketch.world(each(Setting.all))
+  world = sketch.world(each(Setting.all), has_crews: each(false, true))
   schedule = Schedule.of(world.project())
   early = world.earliest()
   expect schedule.tasks.map(dates => slot_of(dates.earliest)) == early
@@ -380,7 +499,7 @@ test "a delay moves the finish exactly when it's more than the slack" (
   task: Index,
   more: Small,
 ) {
-  world = sketch.world(each(Setting.all))
+  world = sketch.world(each(Setting.all), has_crews: each(false, true))
   schedule = Schedule.of(world.project())
   early = world.earliest()
   slack = schedule.tasks[task].slack
@@ -393,7 +512,7 @@ test "a delay moves the finish exactly when it's more than the slack" (
 }
 
 test "the latest dates do no harm, and a minute later would" (sketch: Sketch) {
-  world = sketch.world(each(Setting.all))
+  world = sketch.world(each(Setting.all), has_crews: each(false, true))
   schedule = Schedule.of(world.project())
   early = world.earliest()
   late = schedule.tasks.map(dates => slot_of(dates.latest))
@@ -408,7 +527,7 @@ test "the latest dates do no harm, and a minute later would" (sketch: Sketch) {
 }
 
 test "each step of the chain is held by its cause" (sketch: Sketch) {
-  world = sketch.world(each(Setting.all))
+  world = sketch.world(each(Setting.all), has_crews: each(false, true))
   chain = Schedule.of(world.project()).controlling_chain()
   early = world.earliest()
   expect world.actual(early, chain[chain.size - 1].point) == finish_of(early)
@@ -426,6 +545,11 @@ test "each step of the chain is held by its cause" (sketch: Sketch) {
       :status_date => expect sooner.start < (world.status else world.start)
       :recorded => {}
       :fixed_date(pin) => expect pin.task == task and time(sooner.at(pin.rule.end)) < pin.at
+      :link(edge) if edge.is_hand_over() => {
+        before = world.handed_from(task) else panic("it has a hand-over")
+        expect chain[index - 1].point == Point { task: before, end: :finish }
+        expect sooner.start < early[before].finish
+      }
       :link(edge) => {
         tie = world.links[edge.link else panic("it's a link")]
         expect world.from(tie) == chain[index - 1].point and world.to(tie).task == task
@@ -436,7 +560,7 @@ test "each step of the chain is held by its cause" (sketch: Sketch) {
 }
 
 test "the other tasks that control the finish are the model's" (sketch: Sketch) {
-  world = sketch.world(each(Setting.all))
+  world = sketch.world(each(Setting.all), has_crews: each(false, true))
   schedule = Schedule.of(world.project())
   early = world.earliest()
   chain = schedule.controlling_chain()
@@ -447,5 +571,38 @@ test "the other tasks that control the finish are the model's" (sketch: Sketch) 
   expect found.map(other => Int(other.task)) == others
   for other in found {
     expect other.holds_up == world.held_up_by(early, other.task).min()
+  }
+}
+
+test "the teams' jobs, their waits and the finish without crews are the model's" (sketch: Sketch) {
+  world = sketch.world(each(Setting.all), has_crews: true)
+  schedule = Schedule.of(world.project())
+  early = world.earliest()
+  jobs = schedule.jobs()
+  expect jobs.map(job => Booking { crew: job.crew, team: job.team, task: job.task })
+    == world.bookings.sorted_by(booking => (booking.crew, booking.team))
+
+  unbooked = World { ..world, bookings: [] }
+  expect minute_of(schedule.finish_without_crews) == finish_of(unbooked.earliest())
+  for job in jobs {
+    could_start = unbooked.restarted(early, job.task, world.start - 10)[job.task].start
+    expect job.wait == world.between(world.jobs[job.task].trade, could_start, early[job.task].start)
+  }
+}
+
+// This doesn't look at the teams or their order.
+test "no crew is ever on more tasks than it has teams" (sketch: Sketch) {
+  world = sketch.world(each(Setting.all), has_crews: true)
+  tasks = Schedule.of(world.project()).tasks
+  for spans in [tasks.map(dates => dates.earliest), tasks.map(dates => dates.latest)] {
+    for crew, gang in world.gangs {
+      work = List
+        .filled_by(task_count, task => Int(task))
+        .filter(task => world.crew_of(task) == crew and world.takes_team(task))
+        .map(task => spans[task])
+      for span in work {
+        expect work.count(other => other.start <= span.start < other.finish) <= gang.teams
+      }
+    }
   }
 }

@@ -292,16 +292,24 @@ test "an amount reads back as its minutes" (minutes: Minutes) {
 }
 
 // The report's paragraphs are the finish, the table, the chain, any other tasks that control the
-// finish, and then one for each conflict.
+// finish, any crews' table, and then one for each conflict.
 fn paragraphs(schedule: Schedule) -> List<List<Text>> {
   text(schedule).split_text("\n\n").map(part => part.lines().map(line => copy line))
 }
 
 test "the table has each task's dates, slack and progress" (sketch: Sketch) {
-  project = sketch.world(each(Setting.all)).project()
+  project = sketch.world(each(Setting.all), has_crews: each(false, true)).project()
   schedule = Schedule.of(project)
   parts = paragraphs(schedule)
-  expect parts[0] == ["Finish: {schedule.finish}"]
+  expect parts[0][0] == "Finish: {schedule.finish}"
+  unlimited = schedule.finish_without_crews
+  expect parts[0][1..]
+    == if unlimited == schedule.finish {
+      List<Text>()
+    } else {
+      ["With no limit on crews: {unlimited}"]
+    }
+
   expect cells(parts[1][0])
     == ["Task", "Earliest start", "Earliest finish", "Latest start", "Latest finish", "Slack"]
   expect parts[1].size == 1 + project.tasks.size
@@ -368,6 +376,11 @@ fn expect_row(line: Str, project: Project, schedule: Schedule, step: Step) {
 
       expect why == "can't {verb} before {pin.at}{wait}"
     }
+    :link(edge) if edge.is_hand_over() => {
+      crew = given.crew else panic("it has a crew")
+      expect why
+        == "can't {start} until its crew ({crew}) finishes {project.tasks[edge.from.task].name}"
+    }
     :link(edge) => {
       tie = project.links[edge.link else panic("it's a link")]
       verb = if tie.kind.name.ends_with("start") { start } else { "finish" }
@@ -378,7 +391,7 @@ fn expect_row(line: Str, project: Project, schedule: Schedule, step: Step) {
 }
 
 test "the chain is printed step by step, with its reasons" (sketch: Sketch) {
-  project = sketch.world(each(Setting.all)).project()
+  project = sketch.world(each(Setting.all), has_crews: each(false, true)).project()
   schedule = Schedule.of(project)
   lines = paragraphs(schedule)[2]
   chain = schedule.controlling_chain()
@@ -387,7 +400,7 @@ test "the chain is printed step by step, with its reasons" (sketch: Sketch) {
 }
 
 test "each other task that controls the finish has a row after the chain" (sketch: Sketch) {
-  project = sketch.world(each(Setting.all)).project()
+  project = sketch.world(each(Setting.all), has_crews: each(false, true)).project()
   schedule = Schedule.of(project)
   others = schedule.also_controlling()
   if others.is_empty() {
@@ -403,6 +416,30 @@ test "each other task that controls the finish has a row after the chain" (sketc
       else "also finishes last"
     expect cells(lines[1 + index])
       == [project.tasks[other.task].name, "{dates.start} to {dates.finish}", why]
+  }
+}
+
+test "each job has a row in the crews' table" (sketch: Sketch) {
+  project = sketch.world(each(Setting.all), has_crews: each(false, true)).project()
+  schedule = Schedule.of(project)
+  jobs = schedule.jobs()
+  if jobs.is_empty() {
+    expect not text(schedule).contains("Crews:")
+    return
+  }
+
+  lines = paragraphs(schedule)[3 + Int(not schedule.also_controlling().is_empty())]
+  expect lines[0] == "Crews:" and lines.size == 1 + jobs.size
+  for index, job in jobs {
+    (crew, dates) = (project.crews[job.crew], schedule.tasks[job.task].earliest)
+    team = crew.name + if crew.teams > 1 { " {job.team}" } else { "" }
+    row = cells(lines[1 + index])
+    expect row[..3] == [team, "{dates.start} to {dates.finish}", project.tasks[job.task].name]
+    expect if job.wait == 0 {
+      row.size == 3
+    } else {
+      says(row[3..].join("  "), "waits #", job.wait)
+    }
   }
 }
 
@@ -436,9 +473,10 @@ fn expect_headline(line: Str, project: Project, schedule: Schedule, conflict: Co
 }
 
 test "each conflict is printed, and can be traced to its first cause" (sketch: Sketch) {
-  project = sketch.world(each(Setting.all)).project()
+  project = sketch.world(each(Setting.all), has_crews: each(false, true)).project()
   schedule = Schedule.of(project)
-  parts = paragraphs(schedule)[3 + Int(not schedule.also_controlling().is_empty())..]
+  extras = Int(not schedule.also_controlling().is_empty()) + Int(not schedule.jobs().is_empty())
+  parts = paragraphs(schedule)[3 + extras..]
   expect parts.size == schedule.conflicts.size
 
   var shown = schedule.controlling_chain()
@@ -463,6 +501,6 @@ test "each conflict is printed, and can be traced to its first cause" (sketch: S
 }
 
 test "a project that's written as JSON reads back the same" (sketch: Sketch) {
-  project = sketch.world(:around_midnight).project()
+  project = sketch.world(:around_midnight, has_crews: each(false, true)).project()
   expect json.decode_strict<Project>(json.encode(project)) == project
 }
