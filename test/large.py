@@ -63,3 +63,19 @@ assert len(chain) == len(others) == 1 + PAIRS
 assert len({row.split()[0] for row in chain[1:] + others[1:]}) == COUNT
 assert all(others[n].endswith(f"  holds up a{n}") for n in range(1, PAIRS))
 assert others[PAIRS].endswith("  also finishes last")
+
+# Tasks of one minute that all want a team at once, from one crew or from many.
+for crews, teams in [(1, 1), (1, 1000), (1, 10**9), (COUNT // 2, 1)]:
+    project["crews"] = [{"name": f"c{n}", "teams": teams} for n in range(crews)]
+    project["tasks"] = [
+        {"name": f"t{n}", "calendar": "always", "minutes": 1, "crew": f"c{n % crews}"} for n in range(COUNT)
+    ]
+    project["links"] = []
+
+    code, out, err = run(project)
+    finish = START + datetime.timedelta(minutes=max(COUNT // (crews * teams), 1))
+    assert (code, err) == (0, ""), (code, err)
+    assert out.startswith(f"Finish: {finish:%F %R}\n"), out[:100]
+    rows = out.split("\nCrews:\n")[1].splitlines()
+    assert len(rows) == COUNT
+    assert sum("waits" not in row for row in rows) == min(crews * teams, COUNT)
