@@ -3,11 +3,12 @@
 // Whatever ends during a weekend gives a task the same start on Monday, so several things can hold
 // it at once. Its cause is the one that lets go last, or the first of those if they tie. A
 // hand-over loses every tie.
+import ./calendar { count_ends }
 import ./clock { Time }
 import ./network { Cause, Edge, Network }
 import ./placing { End, Span, first_after, first_span, last_span }
 import ./rules {
-  applies, is_earliest, is_held, is_held_last, is_open, is_valid, keeps_link, keeps_pin, outlasts,
+  applies, beats, is_earliest, is_held, is_held_last, is_open, is_valid, keeps_link, keeps_pin,
   permits, suits,
 }
 
@@ -72,7 +73,7 @@ spec fn all_apply(network: Network, causes: [Cause]) -> Bool {
 // Whether `cause` is at least as good an answer as `rival`.
 spec fn is_as_good(network: Network, spans: [Span], task: Int, cause: Cause, rival: Cause) -> Bool {
   if not is_held(network, spans, task, rival) { return true }
-  is_held(network, spans, task, cause) and outlasts(network, spans, task, cause, rival)
+  is_held(network, spans, task, cause) and beats(network, spans, task, cause, rival)
 }
 
 // Makes `rival` the task's cause, if it holds the task for longer than the one so far.
@@ -86,6 +87,11 @@ fn offer(network: Network, spans: [Span], edit causes: List<Cause>, task: Size, 
 
   if network.is_finished(task) { return }
   gap = gap_after(network, spans, task, rival) else return
+  proof {
+    if rival.is_hand_over() { slides_past(network, spans, task, rival) }
+    if causes[task].is_hand_over() { slides_past(network, spans, task, causes[task]) }
+  }
+
   if gap_after(network, spans, task, causes[task]) is some(least)
       and (least < gap or (least == gap and not causes[task].is_hand_over())) {
     return
@@ -111,6 +117,13 @@ fn gap_after(network: Network, spans: [Span], task: Size, cause: Cause) -> Int? 
     }
   }
 
+  // There's a time before a hand-over lets go, since the task that it's from has work to do.
+  claim if result is some(gap) and cause.is_hand_over() { 0 <= gap < spans[task].start.minute }
+
+  proof {
+    if cause is :link(edge) { count_ends(network.calendar_of(edge.from.task)) }
+  }
+
   (end, limit) = match cause {
     :project_start | :status_date => (End.start, network.now)
     :recorded => never
@@ -123,6 +136,28 @@ fn gap_after(network: Network, spans: [Span], task: Size, cause: Cause) -> Int? 
 
   first = first_span(network.calendar_of(task), network.nodes[task].minutes, end, limit)
   if first == spans[task] { spans[task].at(end).minute - limit.minute } else { none }
+}
+
+// A hand-over doesn't tie with a cause that lets go sooner, since a span can slide to between them.
+proof fn slides_past(network: Network, spans: [Span], task: Size, hand_over: Cause) {
+  require is_valid(network, spans), is_open(network, task), applies(network, task, hand_over)
+  require hand_over.is_hand_over()
+  claim if gap_after(network, spans, task, hand_over) is some(gap) {
+    any slid: Span {
+      slid.start.minute == spans[task].start.minute - gap - 1
+        and slid.finish.minute == spans[task].finish.minute - gap - 1
+    }
+  }
+
+  if gap_after(network, spans, task, hand_over) is some(gap) {
+    prove spans[task].start <= spans[task].finish
+    slid = Span {
+      start: Time { minute: spans[task].start.minute - gap - 1 },
+      finish: Time { minute: spans[task].finish.minute - gap - 1 },
+    }
+
+    prove not permits(network, spans, hand_over, slid)
+  }
 }
 
 // If nothing held a task, it could take the span just before its own, and there'd be an earlier

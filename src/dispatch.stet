@@ -5,10 +5,13 @@
 
 import ./backward
 import ./clock { Time, last_minute }
-import ./frontier { Frontier }
+import ./frontier { Frontier, Stage }
 import ./network { Booking, Network, Point }
 import ./placing { Span, first_after, first_span }
+import ./project { Teams }
 import ./queue { Bid, Queue, Standing, is_less }
+import ./rules { is_valid }
+import ./staffing { are_complete, are_in_turn, has_same_project, is_staffed, is_unstaffed }
 
 // Work that its calendar has no time for is put here, so that it still gets a place in the order.
 // Working out the dates for that order then refuses the project.
@@ -16,18 +19,37 @@ const end_of_time = Time { minute: last_minute }
 
 // Returns the network with a team for each task that takes one. `early` is its earliest dates.
 pub fn give_out(take network: Network, early: List<Span>) -> Network {
+  proved require is_unstaffed(network) and is_valid(network, early)
+  claim is_staffed(result) and has_same_project(result, old network)
+
   unlimited = backward.latest(network, early, network.finish_of(early))
   late = backward.without_new_conflicts(network, early, unlimited)
-  bookings = book_all(network, early, late)
-  network.with_bookings(bookings)
+  (bookings, turns) = book_all(network, early, late)
+  network.with_bookings(bookings, turns)
 }
 
-// Returns the bookings in the order that they were made.
-fn book_all(network: Network, take spans: List<Span>, late: [Span]) -> List<Booking> {
+// Returns the bookings in the order that they were made, and the turn at which each task was
+// placed.
+fn book_all(
+  network: Network,
+  take spans: List<Span>,
+  late: [Span],
+) -> (List<Booking>, ProofOnly<List<Size>>) {
+  proved require spans.size == network.nodes.size and late.size == network.nodes.size
+  claim are_complete(network, result.0) and are_in_turn(network, result.0, result.1)
+
   var frontier = Frontier.new(network), bookings = List<Booking>()
   var board = Board { queues: network.crews.map(crew => Queue.new(crew.teams)) }
   loop {
-    if frontier.take_ready() is some(task) {
+    invariant spans.size == network.nodes.size and frontier.is_sound(network)
+    invariant board.has_the_taken(network, frontier.stages)
+    invariant are_booked(network, frontier.stages, frontier.turns, bookings)
+    decreases (
+      frontier.stages.count(stage => stage is :untaken),
+      frontier.stages.count(stage => stage is :taken),
+    )
+
+    if frontier.take_ready(network) is some(task) {
       if network.nodes[task].crew is some(crew) {
         board.add(crew, Bid { start: spans[task].start, standing: standing(network, late, task) })
       } else {
@@ -37,7 +59,15 @@ fn book_all(network: Network, take spans: List<Span>, late: [Span]) -> List<Book
       continue
     }
 
-    (bid, crew) = board.take_best() else return bookings
+    (bid, crew) = board.best() else {
+      prove every task, stage in frontier.stages { stage is not :taken } by {
+        if network.nodes[task].crew is some(crew) { prove board.queues[crew].count(task) == 0 }
+      }
+
+      prove every stage in frontier.stages { stage is :placed }
+      return (bookings, frontier.turns)
+    }
+
     task = bid.standing.task
     push(network, edit spans, Point { task, end: :start }, bid.start)
     next_minute = first_span(network.calendar_of(task), 1, :start, spans[task].finish)
@@ -47,7 +77,26 @@ fn book_all(network: Network, take spans: List<Span>, late: [Span]) -> List<Book
   }
 }
 
+// Whether just the placed tasks that take a team are booked, in turn.
+spec fn are_booked(network: Network, stages: [Stage], turns: [Size], bookings: [Booking]) -> Bool {
+  stages.size == network.nodes.size
+    and turns.size == network.nodes.size
+    and (every booking in bookings {
+      staffing.is_possible(network, booking) and stages[booking.task] is :placed
+    })
+    and (every task, node in network.nodes {
+      if node.crew is not none and stages[task] is :placed {
+        any booking in bookings { booking.task == task }
+      }
+    })
+    and every j in 0..bookings.size {
+      every i in 0..j { turns[bookings[i].task] < turns[bookings[j].task] }
+    }
+}
+
 fn standing(network: Network, late: [Span], task: Size) -> Standing {
+  proved require task < network.nodes.size and task < late.size
+
   node = network.nodes[task]
   Standing {
     is_unstarted: node.progress is :not_started,
@@ -59,6 +108,10 @@ fn standing(network: Network, late: [Span], task: Size) -> Standing {
 
 // Leaves a task where it is, and pushes those that wait for it.
 fn place(network: Network, edit frontier: Frontier, edit spans: List<Span>, task: Size) {
+  proved require frontier.is_sound(network) and frontier.stages.get(task) == :taken
+  proved require spans.size == network.nodes.size
+  claim spans.size == old spans.size and frontier.has_placed(network, old frontier, task)
+
   for at in frontier.outgoing[task] {
     edge = network.edges[at]
     if network.is_finished(edge.to.task) { continue }
@@ -71,6 +124,9 @@ fn place(network: Network, edit frontier: Frontier, edit spans: List<Span>, task
 }
 
 fn push(network: Network, edit spans: List<Span>, point: Point, limit: Time) {
+  proved require point.task < network.nodes.size and spans.size == network.nodes.size
+  claim spans.size == old spans.size
+
   task = point.task
   if spans[task].at(point.end) >= limit { return }
   spans[task] = first_span(network.calendar_of(task), network.nodes[task].minutes, point.end, limit)
@@ -84,27 +140,75 @@ type Board {
   // Each crew's best bid, with its index. One that's out of date stays until it comes up.
   bids: Heap<(Bid, Size)> = Heap(),
 }
+  claim every entry in @bids.items() { entry.1 < @queues.size }
+  claim every crew, queue in @queues {
+    if queue.best() is some(bid) { @bids.items().has((bid, crew)) }
+  }
 
-fn Board.add(edit self, crew: Size, bid: Bid) {
-  @queues[crew].add(bid)
-  @post(crew)
+// Whether each task that's been taken but not placed is in its crew's queue, and nothing else is.
+spec fn Board.has_the_taken(self, network: Network, stages: [Stage]) -> Bool {
+  @queues.size == network.crews.size
+    and stages.size == network.nodes.size
+    and (every task, stage in stages {
+      stage is not :taken or network.nodes[task].crew is not none
+    })
+    and every crew, queue in @queues {
+      queue.team_count == network.crews[crew].teams and every task: Int {
+        queue.count(task) == Int(stages.get(task) == :taken and network.nodes[task].crew == crew)
+      }
+    }
 }
 
-// Returns the best bid of any crew, which then has to be booked.
-fn Board.take_best(edit self) -> (Bid, Size)? {
-  while @bids.pop(is_less) is some((bid, crew)) {
+// Whether the boards only differ in how many times one task is in one queue.
+spec fn Board.differs_by(self, before: Board, crew: Int, task: Int, change: Int) -> Bool {
+  @queues.size == before.queues.size and every index, queue in @queues {
+    queue.team_count == before.queues[index].team_count and every each: Int {
+      queue.count(each)
+        == before.queues[index].count(each)
+          + if index == crew and each == task { change } else { 0 }
+    }
+  }
+}
+
+fn Board.add(edit self, crew: Size, bid: Bid) {
+  proved require crew < @queues.size
+  claim @differs_by(old self, crew, bid.standing.task, 1)
+
+  @queues[crew].add(bid)
+  if @queues[crew].best() is some(best) { @bids.push((best, crew), is_less) }
+}
+
+// Returns the best bid of any crew, and that crew.
+fn Board.best(edit self) -> (Bid, Size)? {
+  claim identical(@queues, old @queues)
+  claim if result is some((bid, crew)) { crew < @queues.size and @queues[crew].best() == bid }
+  claim if result is none {
+    every queue in @queues { queue.best() is none }
+  }
+
+  while @bids.peek() is some((bid, crew)) {
+    invariant every entry in @bids.items() { entry.1 < @queues.size }
+    invariant every index, queue in @queues {
+      if queue.best() is some(best) { @bids.items().has((best, index)) }
+    }
+
+    decreases @bids.size
+
     if @queues[crew].best() == bid { return (bid, crew) }
+    @bids.pop(is_less)
   }
 
   none
 }
 
-fn Board.book(edit self, crew: Size, free_again: Time) -> Int {
-  team = @queues[crew].book(free_again)
-  @post(crew)
-  team
-}
+fn Board.book(edit self, crew: Size, free_again: Time) -> Teams {
+  proved require crew < @queues.size
+  claim result <= (old @queues)[crew].team_count
+  claim if (old @queues)[crew].best() is some(bid) {
+    @differs_by(old self, crew, bid.standing.task, -1)
+  }
 
-fn Board.post(edit self, crew: Size) {
-  if @queues[crew].best() is some(bid) { @bids.push((bid, crew), is_less) }
+  team = @queues[crew].book(free_again)
+  if @queues[crew].best() is some(best) { @bids.push((best, crew), is_less) }
+  team
 }

@@ -8,8 +8,10 @@ import ./network { Edge, Network, Point }
 import ./placing { Span, first_after, first_span }
 import ./project { Problem }
 import ./rules {
-  are_no_later, is_delayed, is_open, is_placed, is_valid, keeps_link, keeps_links, keeps_pin, suits,
+  are_no_later, is_delayed, is_open, is_placed, is_valid, keeps_floors, keeps_link, keeps_links,
+  keeps_pin, permits, suits,
 }
+import ./staffing { could_have, is_first_but_for_hand_over }
 
 pub fn earliest(network: Network) -> List<Span> {
   claim succeeds or fails :out_of_time(_)
@@ -26,8 +28,43 @@ pub fn earliest(network: Network) -> List<Span> {
 // Returns where each task could be but for its own hand-over, with every other where `early` has
 // it.
 pub fn but_for_hand_overs(network: Network, early: [Span]) -> List<Span> {
+  proved require is_valid(network, early)
+  claim succeeds and are_no_later(result, early)
+  claim if succeeds {
+    every task, span in result {
+      if is_open(network, task) { is_first_but_for_hand_over(network, early, task, span) }
+    }
+  }
+
   var spans = before_links(network)
-  for edge in network.edges {
+  prove every task, span in spans {
+    every other: Span {
+      if is_open(network, task) and could_have(network, early, task, other) {
+        span.is_no_later_than(other)
+      }
+    }
+  } by {
+    staffing.keeps_floors_there(network, early, task, other)
+  }
+
+  for at, edge in network.edges {
+    invariant is_placed(network, spans)
+      and keeps_floors(network, spans)
+      and are_no_later(spans, early)
+    invariant every done in network.edges[..at] {
+      done.is_hand_over()
+        or not is_open(network, done.to.task)
+        or permits(network, early, :link(done), spans[done.to.task])
+    }
+
+    invariant every task, span in spans {
+      every other: Span {
+        if is_open(network, task) and could_have(network, early, task, other) {
+          span.is_no_later_than(other)
+        }
+      }
+    }
+
     if not edge.is_hand_over() {
       follow(network, edit spans, edge, network.time_of(early, edge.from))
     }
@@ -38,6 +75,14 @@ pub fn but_for_hand_overs(network: Network, early: [Span]) -> List<Span> {
 
 // Returns the spans that the project's start, its status date and its fixed dates allow.
 fn before_links(network: Network) -> List<Span> {
+  claim succeeds or fails :out_of_time(_)
+  claim if succeeds { is_placed(network, result) and keeps_floors(network, result) }
+  claim every other: List<Span> {
+    if is_placed(network, other) and keeps_floors(network, other) {
+      succeeds and are_no_later(result, other)
+    }
+  }
+
   var spans = List<Span>()
   for task, node in network.nodes {
     if node.progress is :finished(span) {
@@ -54,7 +99,7 @@ fn before_links(network: Network) -> List<Span> {
 
     // A push is never further than it has to be, so no schedule is ever passed.
     invariant every other: List<Span> {
-      if is_valid(network, other) { are_no_later(spans, other) }
+      if is_placed(network, other) and keeps_floors(network, other) { are_no_later(spans, other) }
     }
 
     if pin.rule.forbids_earlier and not network.is_finished(pin.task) {

@@ -9,6 +9,7 @@ import ./project {
 }
 import ./refusals { has_calendar, has_fault, has_mistake, has_task }
 import ./rules { is_finish, link_holds }
+import ./staffing
 
 // One end of a task, which is given by its index in the project.
 pub data Point { task: Size, end: End }
@@ -71,18 +72,36 @@ pub type Network {
   claim @calendar_names.size == @calendars.size
   claim every node in @nodes { node.calendar < @calendars.size }
   claim every node in @nodes {
-    if node.crew is some(crew) { crew < @crews.size }
+    if node.crew is some(crew) {
+      crew < @crews.size and node.minutes > 0 and node.progress is not :finished(_)
+    }
   }
   claim every pin in @pins { pin.task < @nodes.size }
   claim every edge in @edges {
     edge.from.task < @nodes.size and edge.to.task < @nodes.size and edge.calendar < @calendars.size
   }
+  claim every edge in @edges { edge.link is not none or joins_crewed(@nodes, edge) }
+  claim every booking in @bookings { booking.task < @nodes.size and booking.crew < @crews.size }
   claim every j in 0..@edges.size {
     every i in 0..=j { @edges[i].from.task != @edges[j].to.task }
   }
 
+// Whether the edge is from the finish of a task that takes a team to the start of another.
+spec fn joins_crewed(nodes: [Node], edge: Edge) -> Bool {
+  from = nodes.get(edge.from.task) else return false
+  to = nodes.get(edge.to.task) else return false
+  from.crew is not none
+    and to.crew is not none
+    and edge.from.end is :finish
+    and edge.to.end is :start
+    and edge.lag == 0
+}
+
 pub fn Network.of(project: Project) -> Network fails Problem {
-  claim if succeeds { rules.stands_for(result, project) }
+  claim if succeeds {
+    rules.stands_for(result, project) and staffing.is_unstaffed(result)
+  }
+
   claim if fails problem { has_mistake(project, problem) }
   claim if succeeds {
     every problem: Problem { not has_mistake(project, problem) }
@@ -126,21 +145,61 @@ pub fn Network.of(project: Project) -> Network fails Problem {
 }
 
 // Returns the network in which each team keeps to these tasks, in this order.
-pub fn Network.with_bookings(take self, take bookings: List<Booking>) -> Network {
+pub fn Network.with_bookings(
+  take self,
+  take bookings: List<Booking>,
+  turns: ProofOnly<List<Size>>,
+) -> Network {
+  proved require staffing.is_unstaffed(self) and staffing.are_complete(self, bookings)
+  proved require staffing.are_in_turn(self, bookings, turns)
+  claim staffing.is_staffed(result) and staffing.has_same_project(result, old self)
+
   bookings.sort_by(booking => (booking.crew, booking.team))
+  prove staffing.are_complete(self, bookings) and staffing.are_by_team(bookings)
+  prove every at in 1..bookings.size {
+    if bookings[at - 1].shares_team(bookings[at]) {
+      turns[bookings[at - 1].task] < turns[bookings[at].task]
+    }
+  }
+
   var edges = copy @edges
   for at in 1..bookings.size {
+    invariant order.is_ranked(edges, turns)
+    invariant every edge in @edges { edges.has(edge) }
+    invariant edges.count(edge => edge.link is not none)
+      == @edges.count(edge => edge.link is not none)
+    invariant every edge in edges {
+      edge.calendar < @calendars.size and (edge.link is not none or joins_crewed(@nodes, edge))
+    }
+
+    invariant every next in 1..at {
+      if bookings[next - 1].shares_team(bookings[next]) {
+        any edge in edges { staffing.hands_over(edge, bookings, next) }
+      }
+    }
+
+    invariant every edge in edges {
+      edge.link is not none
+        or any next in 1..bookings.size { staffing.hands_over(edge, bookings, next) }
+    }
+
     if bookings[at - 1].shares_team(bookings[at]) {
       edges.push(@hand_over(bookings[at - 1].task, bookings[at].task))
     }
   }
 
-  ranks = order.rank(@nodes.size, edges) catch _ { never }
+  ranks = order.rank(@nodes.size, edges) catch found {
+    proof order.ranks_rule_out_loop(edges, turns, found.tasks)
+    never
+  }
+
   edges.sort_by(edge => ranks[edge.to.task])
   Network { ..self, edges, bookings }
 }
 
 fn Network.hand_over(self, from: Size, to: Size) -> Edge {
+  proved require to < @nodes.size
+
   Edge {
     link: none,
     from: Point { task: from, end: :finish },
@@ -213,7 +272,17 @@ fn check_crew_calendars(project: Project) {
   }
 
   var calendars = Map<Str, Str>()
-  for task in project.tasks {
+  for at, task in project.tasks {
+    invariant every done in project.tasks[..at] {
+      if done.crew is some(crew) {
+        calendars.get(crew) is some(calendar) and calendar == done.calendar
+      }
+    }
+
+    invariant every crew, calendar in calendars {
+      any done in project.tasks { refusals.is_for(done, crew) and done.calendar == calendar }
+    }
+
     crew = task.crew else continue
     if calendars.get_or_insert(crew, task.calendar) != task.calendar {
       fail Problem.mixed_calendars(crew)

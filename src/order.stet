@@ -22,6 +22,22 @@ pub spec fn are_among(edges: [Edge], task_count: Int) -> Bool {
   every edge in edges { edge.from.task < task_count and edge.to.task < task_count }
 }
 
+pub spec fn is_ranked(edges: [Edge], ranks: [Size]) -> Bool {
+  are_among(edges, ranks.size)
+    and every edge in edges { ranks[edge.from.task] < ranks[edge.to.task] }
+}
+
+pub proof fn ranks_rule_out_loop(edges: [Edge], ranks: [Size], tasks: [Size]) {
+  require is_ranked(edges, ranks)
+  claim not is_loop(edges, tasks)
+
+  if is_loop(edges, tasks) {
+    prove every i in 0..tasks.size {
+      tasks[0] < ranks.size and tasks[i] < ranks.size and ranks[tasks[0]] <= ranks[tasks[i]]
+    }
+  }
+}
+
 // The edges into each task, as a chain of indexes that ends with the number of edges.
 data Incoming { first: List<Size>, next: List<Size> }
 

@@ -8,7 +8,7 @@ import ./placing { Span, fits, waits }
 import ./project { Link, Project, Task }
 
 // Whether the network has all of the project's calendars, crews, tasks, fixed dates and links, as
-// they were given.
+// they were given. Any other edges are hand-overs, which staffing.stet describes.
 pub spec fn stands_for(network: Network, project: Project) -> Bool {
   network.start == project.start
     and network.now.minute
@@ -28,7 +28,7 @@ pub spec fn stands_for(network: Network, project: Project) -> Bool {
       pin = network.pins[index]
       project.tasks[pin.task].name == date.task and pin.rule == date.rule and pin.at == date.at
     })
-    and network.edges.size == project.links.size
+    and network.edges.count(edge => edge.link is not none) == project.links.size
     and every index, link in project.links {
       any edge in network.edges { edge.link == index and edge_stands_for(project, edge, link) }
     }
@@ -235,8 +235,19 @@ pub spec fn is_held(network: Network, spans: [Span], task: Int, cause: Cause) ->
 // things can hold a task that waits out a weekend, though they end days apart.
 pub spec fn is_held_last(network: Network, spans: [Span], task: Int, cause: Cause) -> Bool {
   is_held(network, spans, task, cause) and every rival: Cause {
-    if is_held(network, spans, task, rival) { outlasts(network, spans, task, cause, rival) }
+    if is_held(network, spans, task, rival) { beats(network, spans, task, cause, rival) }
   }
+}
+
+// Whether `cause` lets go no sooner than `rival`. A hand-over has to let go later than anything
+// else.
+pub spec fn beats(network: Network, spans: [Span], task: Int, cause: Cause, rival: Cause) -> Bool {
+  outlasts(network, spans, task, cause, rival)
+    and if cause.is_hand_over() and not rival.is_hand_over() {
+      not outlasts(network, spans, task, rival, cause)
+    } else {
+      true
+    }
 }
 
 // Whether the task, if it slid back along the clock with no regard to its calendar, would run into

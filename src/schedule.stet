@@ -7,11 +7,12 @@ import ./conflicts { Conflict }
 import ./control { ControllingTask }
 import ./dispatch
 import ./forward
-import ./network { Cause, Network, Point }
+import ./network { Booking, Cause, Network, Point }
 import ./placing { Span }
 import ./project { Problem, Project, Teams }
 import ./refusals { has_mistake }
 import ./rules { is_delayed, is_earliest, is_finish, is_latest, is_latest_harmless, is_open }
+import ./staffing { is_staffed, never_overlap }
 
 // The spans are those of the work that's left. A finished task has its recorded ones, and no slack.
 pub data TaskDates {
@@ -44,6 +45,10 @@ pub type Schedule {
     rules.is_held_last(@network, earliest_of(@tasks), task, dates.cause)
   }
   claim is_finish(@network, earliest_of(@tasks), @finish)
+  // Each task that takes a team has one, and no team is on two tasks at once.
+  claim is_staffed(@network)
+  claim never_overlap(@network.bookings, earliest_of(@tasks))
+  claim never_overlap(@network.bookings, latest_of(@tasks))
   // Whatever doesn't hold is reported.
   claim conflicts.are_exact(@network, earliest_of(@tasks), @conflicts)
   // Working to the latest dates does no harm, and no task could be later without doing some.
@@ -67,6 +72,10 @@ spec fn slip(network: Network, task: Int, from: Span, to: Span) -> Int {
   calendar.count(to.start.minute) - calendar.count(from.start.minute)
 }
 
+spec fn has_no_schedule(network: Network) -> Bool {
+  every spans: List<Span> { not rules.is_valid(network, spans) }
+}
+
 pub fn Schedule.of(project: Project) -> Schedule fails Problem {
   claim terminates
   claim if succeeds { rules.stands_for(result.network, project) }
@@ -76,19 +85,37 @@ pub fn Schedule.of(project: Project) -> Schedule fails Problem {
     every problem: Problem { not has_mistake(project, problem) }
   }
 
-  // A refusal names a real mistake, unless no schedule at all fits in the calendars.
+  // A refusal names a real mistake, unless no schedule fits in the calendars. With crews, that's
+  // no schedule in which the teams keep the order that they were given.
   claim if fails problem { has_mistake(project, problem) or problem is :out_of_time(_) }
   claim if fails :out_of_time(_) {
     Network.of(project) returns checked
-      and every spans: List<Span> { not rules.is_valid(checked, spans) }
+      and (has_no_schedule(checked)
+        or (not project.crews.is_empty()
+          and forward.earliest(checked) returns unlimited
+          and has_no_schedule(dispatch.give_out(checked, unlimited))))
+  }
+
+  claim if succeeds {
+    Network.of(project) returns checked and any spans: List<Span> {
+      is_earliest(checked, spans) and is_finish(checked, spans, result.finish_without_crews)
+    }
+  }
+
+  // Crews never bring the finish forward, and change nothing for a project that has none.
+  claim if succeeds { result.finish_without_crews <= result.finish }
+  claim if succeeds and project.crews.is_empty() {
+    staffing.is_unstaffed(result.network) and result.finish_without_crews == result.finish
   }
 
   var network = Network.of(project)
   var early = forward.earliest(network)
   finish_without_crews = network.finish_of(early)
   if network.nodes.any(node => node.crew is not none) {
+    spec unstaffed = network
     network = dispatch.give_out(network, early)
     early = forward.earliest(network)
+    proof staffing.is_valid_without_crews(network, unstaffed, early)
   }
 
   why = causes.find(network, early)
@@ -104,6 +131,8 @@ pub fn Schedule.of(project: Project) -> Schedule fails Problem {
   })
 
   prove earliest_of(tasks) == early and latest_of(tasks) == safe
+  proof staffing.teams_never_overlap(network, early)
+  proof staffing.teams_never_overlap(network, safe)
   Schedule {
     finish,
     finish_without_crews,
@@ -130,6 +159,7 @@ pub fn Schedule.finish_if_delayed(self, task: Size, minutes: Minutes) -> Time fa
     any moved: List<Span> {
       is_delayed(@network, earliest_of(@tasks), task, minutes, moved)
         and is_finish(@network, moved, result)
+        and never_overlap(@network.bookings, moved)
     }
   }
 
@@ -144,7 +174,9 @@ pub fn Schedule.finish_if_delayed(self, task: Size, minutes: Minutes) -> Time fa
 
   if @network.is_finished(task) { return @finish }
   early = @tasks.map(dates => dates.earliest)
-  @network.finish_of(forward.delayed(@network, early, task, minutes))
+  moved = forward.delayed(@network, early, task, minutes)
+  proof staffing.teams_never_overlap(@network, moved)
+  @network.finish_of(moved)
 }
 
 // A task that takes a team. The task and the crew are given by their indexes in the project.
@@ -159,6 +191,18 @@ pub data Job {
 
 // Returns each team's tasks in order, by crew as listed, then team.
 pub fn Schedule.jobs(self) -> List<Job> {
+  claim result.size == @network.bookings.size
+  claim every at, job in result {
+    @network.bookings[at] == Booking { task: job.task, crew: job.crew, team: job.team }
+  }
+
+  claim every job in result {
+    any first: Span {
+      staffing.is_first_but_for_hand_over(@network, earliest_of(@tasks), job.task, first)
+        and job.wait == slip(@network, job.task, first, @tasks[job.task].earliest)
+    }
+  }
+
   if @network.bookings.is_empty() { return [] }
   early = @tasks.map(dates => dates.earliest)
   unqueued = forward.but_for_hand_overs(@network, early) catch _ { never }
