@@ -3,7 +3,6 @@
 // Whatever ends during a weekend gives a task the same start on Monday, so several things can hold
 // it at once. Its cause is the one that lets go last, or the first of those if they tie. A
 // hand-over loses every tie.
-import ./calendar { count_ends }
 import ./clock { Time }
 import ./network { Cause, Edge, Network }
 import ./placing { End, Span, first_after, first_span, last_span }
@@ -119,10 +118,6 @@ fn gap_after(network: Network, spans: [Span], task: Size, cause: Cause) -> Int? 
 
   // There's a time before a hand-over lets go, since the task that it's from has work to do.
   claim if result is some(gap) and cause.is_hand_over() { 0 <= gap < spans[task].start.minute }
-
-  proof {
-    if cause is :link(edge) { count_ends(network.calendar_of(edge.from.task)) }
-  }
 
   (end, limit) = match cause {
     :project_start | :status_date => (End.start, network.now)

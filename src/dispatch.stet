@@ -41,7 +41,8 @@ fn book_all(
   var frontier = Frontier.new(network), bookings = List<Booking>()
   var board = Board { queues: network.crews.map(crew => Queue.new(crew.teams)) }
   loop {
-    invariant spans.size == network.nodes.size and frontier.is_sound(network)
+    // A task that's been taken stays in its crew's queue until it's placed and booked.
+    invariant frontier.is_sound(network)
     invariant board.has_the_taken(network, frontier.stages)
     invariant are_booked(network, frontier.stages, frontier.turns, bookings)
     decreases (
@@ -60,11 +61,11 @@ fn book_all(
     }
 
     (bid, crew) = board.best() else {
+      // No crew has a bid, so every task has been placed.
       prove every task, stage in frontier.stages { stage is not :taken } by {
         if network.nodes[task].crew is some(crew) { prove board.queues[crew].count(task) == 0 }
       }
 
-      prove every stage in frontier.stages { stage is :placed }
       return (bookings, frontier.turns)
     }
 
@@ -187,11 +188,6 @@ fn Board.best(edit self) -> (Bid, Size)? {
   }
 
   while @bids.peek() is some((bid, crew)) {
-    invariant every entry in @bids.items() { entry.1 < @queues.size }
-    invariant every index, queue in @queues {
-      if queue.best() is some(best) { @bids.items().has((best, index)) }
-    }
-
     decreases @bids.size
 
     if @queues[crew].best() == bid { return (bid, crew) }

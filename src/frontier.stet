@@ -80,7 +80,6 @@ pub fn Frontier.new(network: Network) -> Frontier {
   var outgoing = List.filled(network.nodes.size, List<Size>())
   var awaited = List<Size>.filled(network.nodes.size, 0)
   for at, edge in network.edges {
-    invariant outgoing.size == network.nodes.size and awaited.size == network.nodes.size
     invariant are_outgoing(network.edges, at, outgoing)
     invariant every task, count in awaited { count == targets[..at].count_of(task) }
 
@@ -147,7 +146,6 @@ pub fn Frontier.place(edit self, network: Network, task: Size) {
     }
 
     to = network.edges[at].to.task
-    prove @targets[at] == to
     @targets = proof_only(@targets.with_item_at(at, none))
     @awaited[to] -= 1
     if @awaited[to] == 0 { @ready.push(to) }

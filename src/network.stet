@@ -156,6 +156,8 @@ pub fn Network.with_bookings(
 
   bookings.sort_by(booking => (booking.crew, booking.team))
   prove staffing.are_complete(self, bookings) and staffing.are_by_team(bookings)
+
+  // The sort is stable, so each hand-over leads to a later turn, and can't close a loop.
   prove every at in 1..bookings.size {
     if bookings[at - 1].shares_team(bookings[at]) {
       turns[bookings[at - 1].task] < turns[bookings[at].task]
@@ -165,7 +167,6 @@ pub fn Network.with_bookings(
   var edges = copy @edges
   for at in 1..bookings.size {
     invariant order.is_ranked(edges, turns)
-    invariant every edge in @edges { edges.has(edge) }
     invariant edges.count(edge => edge.link is not none)
       == @edges.count(edge => edge.link is not none)
     invariant every edge in edges {

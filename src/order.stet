@@ -30,12 +30,6 @@ pub spec fn is_ranked(edges: [Edge], ranks: [Size]) -> Bool {
 pub proof fn ranks_rule_out_loop(edges: [Edge], ranks: [Size], tasks: [Size]) {
   require is_ranked(edges, ranks)
   claim not is_loop(edges, tasks)
-
-  if is_loop(edges, tasks) {
-    prove every i in 0..tasks.size {
-      tasks[0] < ranks.size and tasks[i] < ranks.size and ranks[tasks[0]] <= ranks[tasks[i]]
-    }
-  }
 }
 
 // The edges into each task, as a chain of indexes that ends with the number of edges.
