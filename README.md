@@ -2,7 +2,8 @@
 
 A library, with a small command, that schedules dependent tasks which each follow their own working
 calendar. It gives each task's earliest and latest dates and its slack, shows the chain that controls
-the finish and whatever ties with it, and explains any fixed date or link that can't be kept.
+the finish and whatever ties with it, and explains any fixed date or link that can't be kept. It can also
+give each crew one job at a time.
 
 ## The command
 
@@ -56,7 +57,8 @@ or else says `also finishes last`. With no rows, there's no heading.
 
 With no file, the command reads standard input. It exits with 0 if all is well, 1 if the schedule has
 conflicts, 2 if the project can't be read or scheduled, and 3 if the output can't be written. A
-million tasks with two million links take about 4 seconds and 1.1 GB.
+million tasks with two million links take about 4 seconds and 1.1 GB, or about three times as long if
+they all have crews.
 
 ## A project
 
@@ -66,11 +68,12 @@ that can be left out.
 
 | In | Fields |
 |-|-|
-| the project | `start`, `status_date?`, `calendars`, `tasks`, `links?`, `fixed_dates?` |
+| the project | `start`, `status_date?`, `calendars`, `crews?`, `tasks`, `links?`, `fixed_dates?` |
 | a calendar | `name`, `shifts`, `exceptions?` |
 | a shift | `days?` (`mon` to `sun`, all seven if left out), `hours` (such as `["08:00-12:00"]`) |
 | an exception | `from` (a date), `through?` (its last date), `shifts?` (none makes them days off) |
-| a task | `name`, `calendar`, `minutes`, `progress?` |
+| a crew | `name`, `teams?` (1 or more, and 1 if left out) |
+| a task | `name`, `calendar`, `minutes`, `progress?`, `crew?`, `priority?` (0 or more, and 0 if left out) |
 | progress | `state`: `not_started`; `started`, with `start` and `minutes_done`; or `finished`, with `start` and `finish` |
 | a link | `from`, `to`, `kind?`, `lag?`, `calendar?` |
 | a fixed date | `task`, `rule`, `at` |
@@ -90,6 +93,51 @@ that can be left out.
 
 NOTES.md has the choices that were made where SPEC.md is silent.
 
+## Crews
+
+A task with a `crew` takes one of that crew's teams for all the work that it has left. Milestones and
+finished tasks take none. All of a crew's tasks have to be on the same calendar.
+
+Tasks are placed one by one, each as early as it can be. A task is ready once all the tasks that link
+to it are placed, and one that takes no team is then placed at once. Otherwise the next is the ready
+task, of any crew, that could start soonest on its crew's first team to be free. Ties go, in order, to:
+
+1. a task that has started
+2. the higher `priority`
+3. the earlier latest finish, in the same project without crews
+4. the task that's listed first.
+
+It goes after that team's other work. An unused team is free first, and the lowest number settles a tie
+between teams.
+
+**This isn't always the best order.** Another may finish sooner, meet a date that this one misses, or fit
+a calendar that this one runs out of, and the library doesn't search for it. You can change the order
+in two ways:
+
+- Give a task a higher priority. It then goes before the others that could start at the same time,
+  unless they've started and it hasn't. No team waits for it, so one that can start sooner still goes
+  first.
+- Link it to the task that should wait. A task is always placed after those that link to it, and a
+  finish-to-start link makes it wait even if that leaves a team idle.
+
+Each team then keeps its tasks in that order. Its hand-over from one to the next acts as a
+finish-to-start link with no lag, in the dates, slack, delays, chains and "Also controlling the finish".
+But it's never a conflict or part of a refused loop, and if anything else lets go of a task at the same
+time, the chain shows that. In a chain it reads `can't start until its crew (plumbers) finishes bath`.
+
+If the project would finish sooner without crews, the report's second line says when, as in
+`With no limit on crews: 2027-03-02 17:00`. Each team's earliest dates come just before any conflicts:
+
+```text
+Crews:
+  plumbers 1  2027-03-01 07:00 to 2027-03-02 17:00  bath
+  plumbers 1  2027-03-03 07:00 to 2027-03-04 17:00  boiler   waits 20h
+  plumbers 2  2027-03-01 07:00 to 2027-03-02 17:00  kitchen
+```
+
+A wait is the task's working time from when it could start but for its own hand-over, with every other
+task where it is, to its start. A crew of one team gets no number.
+
 ## The library
 
 Add this folder to a program with `stet add DIR me/dates`, and write `import me/dates`.
@@ -98,9 +146,10 @@ a whole program. The library reaches no files, clock or network.
 
 | Call | Gives |
 |-|-|
-| `Schedule.of(project)` | `finish`, `conflicts`, and `tasks` with `earliest`, `latest`, `slack` and `safe_slack`. Or it fails with a `Problem` |
-| `schedule.controlling_chain()` | the steps that lead to the finish, each with its cause |
+| `Schedule.of(project)` | `finish`, `finish_without_crews`, `conflicts`, and `tasks` with `earliest`, `latest`, `slack` and `safe_slack`. Or it fails with a `Problem` |
+| `schedule.controlling_chain()` | the steps that lead to the finish, each with its cause. A hand-over is a `:link(edge)` whose `edge.link` is none, and `cause.is_hand_over()` tests for one |
 | `schedule.also_controlling()` | the other tasks that control the finish, each with its `task` and the one that it `holds_up`, if any, as indexes |
+| `schedule.jobs()` | each team's tasks in order, by crew and then team, each with its `task` and `crew` as indexes, its `team` from 1, and its `wait` |
 | `schedule.chain_to(conflict.point())` | the steps that lead to a conflict |
 | `schedule.finish_if_delayed(task, minutes)` | the finish if one task, given by its index, slips |
 | `report_text(schedule)` | what the command prints |
@@ -108,7 +157,9 @@ a whole program. The library reaches no files, clock or network.
 ## What's proved
 
 These hold for every `Project`, however it was made. The claims are in src/schedule.stet, and their
-words are defined in src/rules.stet and src/refusals.stet.
+words are defined in src/rules.stet, src/staffing.stet and src/refusals.stet. Where there are crews, a
+schedule means one in which each team keeps its order, and a hand-over counts as a link except in
+conflicts and loops. That the order is the one described above is only tested.
 
 - A calendar's working minutes are exactly those of the shifts and exceptions that were given for it,
   on their real dates and weekdays. Only the very last minute of 9999 is never worked.
@@ -126,16 +177,23 @@ words are defined in src/rules.stet and src/refusals.stet.
 - `finish_if_delayed` gives the soonest finish of any schedule in which that task starts that much
   later and none is earlier. It only fails if there's no such schedule. A finished task can't slip.
 - Each step of a chain has already happened, or its cause alone would keep it from being earlier. If
-  several things would, as when they all end during one weekend, its cause is the last to let go. Each
-  step but the first is linked to the one before, and the controlling chain ends at the finish.
+  several things would, as when they all end during one weekend, its cause is the last to let go, and is
+  only a hand-over if nothing ties with that. Each step but the first is linked to the one before, and
+  the controlling chain ends at the finish.
 - `also_controlling` gives exactly the tasks that control the finish and aren't in the chain, once each
   and in the project's order. Each comes with the first controlling task that it holds up, or else holds
   up none and finishes last. None of them has finished. The task that one holds up can't be any earlier
   unless that one is, however fast all the other work is done.
-- A project is refused if it has a repeated or unknown name, a loop of links, or progress that has no
-  status date, is after it, finishes before it starts or leaves a started task no minutes. The mistake
-  that's named is really there. Any other project is accepted, unless no schedule at all fits in its
-  calendars.
+- `jobs` has each task with a crew and work left exactly once, on a team that its crew has, and no other
+  task. There's a hand-over from each of a team's tasks to its next, and no other. Each wait is as
+  described above.
+- No team is on two tasks at once, in the earliest dates, in the latest, or after a delay.
+- `finish_without_crews` is the soonest finish with no limit on crews, and is never after the finish. A
+  project without crews has no jobs or hand-overs, and the two finishes are the same.
+- A project is refused if it has a repeated or unknown name, a crew whose tasks aren't on one calendar,
+  a loop of links, or progress that has no status date, is after it, finishes before it starts or leaves
+  a started task no minutes. The mistake that's named is really there. Any other project is accepted,
+  unless no schedule fits in its calendars. With crews, that only covers the order that was chosen.
 - No call of the library panics or runs forever, including the report.
 
 The proofs stop here:
@@ -146,7 +204,7 @@ The proofs stop here:
   number: 10,000 take about 0.1 seconds, and 80,000 take 8.
 - They take the claims of Stet's own libraries as given, including one that Stet doesn't prove: that a
   sort only asks for the keys of its list's items.
-- `stet add` still counts 1 guard and 3 loops, since it doesn't use the claims. `stet prove` does, and
+- `stet add` still counts 1 guard and 4 loops, since it doesn't use the claims. `stet prove` does, and
   enforces the `must not panic` and `must terminate` in dates.stet.
 
 ## What's checked at run time
@@ -156,14 +214,18 @@ type rules out, such as a negative delay or `Hours` that end before they begin.
 
 ## What's only tested
 
+- Which task goes next, and which team gets it. On generated projects, that's compared with a model that
+  tries every ready task at each turn.
 - The printed report. On generated projects, each date, amount, reason and conflict in it is read back
-  and compared with the schedule. That includes the rows under "Also controlling the finish",
-  `schedule.time_of` and `conflict.point`.
+  and compared with the schedule. That includes the rows under "Also controlling the finish"
+  and "Crews", `schedule.time_of` and `conflict.point`.
 - Which task is named when a calendar runs out, and the wording of each refusal.
 - Reading times and JSON, the command's exit codes, and that the libraries which read its input don't
   panic.
 - That a project of 200,000 tasks is scheduled and reported in good time, even if they all control the
-  finish.
+  finish or all want the same crew.
 
 As a check on the claims themselves, generated projects are also compared with a slow model that shares
-no code with the library. They run through midnights, weekends and overlapping exceptions.
+no code with the library. They run through midnights, weekends and overlapping exceptions, with and
+without crews. To settle ties for a team, it takes the library's latest finishes without crews, which it
+checks separately.

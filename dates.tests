@@ -20,3 +20,18 @@ test "editing a project doesn't change the report of a schedule that was made fr
   plan.tasks.sort_by(task => task.name[..])
   expect report_text(dates) == before
 }
+
+test "a crew's jobs and hand-overs are given through the public names" {
+  var plan = json.decode_strict<Project>(bathroom)
+  plan.crews.push(Crew { name: "plumbers" })
+  plan.tasks.push(Task { name: "boiler", calendar: "plumbers", minutes: 600, crew: "plumbers" })
+  plan.tasks[1].crew = "plumbers"
+  dates = Schedule.of(plan)
+  expect dates.jobs() == [
+    Job { task: 1, crew: 0, team: 1, wait: 0 },
+    Job { task: 7, crew: 0, team: 1, wait: 20 * 60 },
+  ]
+
+  expect dates.tasks[7].cause.is_hand_over() and not dates.tasks[3].cause.is_hand_over()
+  expect dates.finish_without_crews == dates.finish
+}
