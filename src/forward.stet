@@ -168,6 +168,8 @@ fn follow_links(network: Network, edit spans: List<Span>) {
 
 // Pushes the edge's `to` as far as it has to go, if its `from` is at this time.
 inline fn follow(network: Network, edit spans: List<Span>, edge: Edge, from: Time) {
+  proved require is_placed(network, spans) and network.edges.has(edge)
+
   if network.is_finished(edge.to.task) { return }
   limit = first_after(network.calendars[edge.calendar], from, edge.lag)
     else fail Problem.out_of_time(network.nodes[edge.to.task].name)
