@@ -27,6 +27,11 @@ Where a project has crews, these are about the schedules in which each team keep
 15. Each task that has a crew and work left gets one of that crew's teams, for all of that work.
 16. A hand-over is never a conflict or part of a refused loop.
 17. Crews change nothing for a project that has none.
+18. A task that I delay starts later by at least the minutes that I asked for, and still gets all of its
+    own.
+19. A delay's limit on its task's start counts in every part of the report, but is never a conflict
+    itself.
+20. If I don't ask for a delay, none is in any answer.
 
 ## Other rules
 - A lag counts in the waiting task's calendar, unless the link names another.
@@ -56,3 +61,8 @@ Where a project has crews, these are about the schedules in which each team keep
   so a deadline counts where it makes that earlier.
 - Progress doesn't say which team began a task, so any team of its crew may resume it. Recorded dates
   aren't compared with the number of teams.
+- In the plan that follows a delay, each team keeps its tasks and their order, even if it then stands
+  idle. Giving out the work again could move the finish within a task's slack, against rule 4. So that
+  plan can differ from the one that comes of writing the same limit into the project as a fixed date.
+- A delayed milestone falls just as the last minute of its delay ends, even at the end of a working day.
+- If `--delay` or `--by` is given twice, the last one counts.
