@@ -54,6 +54,7 @@ pub type Cause = network.Cause
 pub type Point = network.Point
 pub type Edge = network.Edge
 pub type Pin = network.Pin
+pub type Delay = network.Delay
 pub type Conflict = conflicts.Conflict
 pub type Problem = project.Problem
 pub type ProgressFault = project.ProgressFault

@@ -31,6 +31,10 @@ pub fn find(network: Network, spans: [Span]) -> List<Cause> {
     }
   }
 
+  for delay in network.delays {
+    offer(network, spans, edit causes, delay.task, :delay(delay))
+  }
+
   for at, edge in network.edges {
     invariant every task, cause in causes { is_as_good(network, spans, task, cause, opening) }
     invariant every done in network.pins {
@@ -123,6 +127,7 @@ fn gap_after(network: Network, spans: [Span], task: Size, cause: Cause) -> Int? 
     :project_start | :status_date => (End.start, network.now)
     :recorded => never
     :fixed_date(pin) => (pin.rule.end, pin.at)
+    :delay(delay) => (End.start, delay.until)
     :link(edge) => {
       from = network.time_of(spans, edge.from)
       (edge.to.end, first_after(network.calendars[edge.calendar], from, edge.lag) else never)

@@ -1,5 +1,5 @@
-// Finds the earliest dates. Each task begins as early as the project does, and then each fixed date
-// and link pushes it just as far as it has to.
+// Finds the earliest dates. Each task begins as early as the project does, and then each fixed
+// date, delay and link pushes it just as far as it has to.
 //
 // A task that has started is placed by the work that it has left, so a link to its start holds back
 // the rest of its work. A task that has finished never moves.
@@ -73,7 +73,8 @@ pub fn but_for_hand_overs(network: Network, early: [Span]) -> List<Span> {
   spans
 }
 
-// Returns the spans that the project's start, its status date and its fixed dates allow.
+// Returns the spans that the project's start, its status date, its fixed dates and any delays
+// allow.
 fn before_links(network: Network) -> List<Span> {
   claim succeeds or fails :out_of_time(_)
   claim if succeeds { is_placed(network, result) and keeps_floors(network, result) }
@@ -105,6 +106,10 @@ fn before_links(network: Network) -> List<Span> {
     if pin.rule.forbids_earlier and not network.is_finished(pin.task) {
       push(network, edit spans, pin.point(), pin.at)
     }
+  }
+
+  for delay in network.delays {
+    push(network, edit spans, Point { task: delay.task, end: :start }, delay.until)
   }
 
   spans

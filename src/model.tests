@@ -545,6 +545,7 @@ test "each step of the chain is held by its cause" (sketch: Sketch) {
       :status_date => expect sooner.start < (world.status else world.start)
       :recorded => {}
       :fixed_date(pin) => expect pin.task == task and time(sooner.at(pin.rule.end)) < pin.at
+      :delay(_) => panic("nothing was delayed")
       :link(edge) if edge.is_hand_over() => {
         before = world.handed_from(task) else panic("it has a hand-over")
         expect chain[index - 1].point == Point { task: before, end: :finish }

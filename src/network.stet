@@ -41,12 +41,17 @@ pub data Pin { task: Size, rule: Rule, at: Time }
 
 pub fn Pin.point(self) -> Point { Point { task: @task, end: @rule.end } }
 
+// A task that slips by some of its own working minutes, and so can't start until they've passed. If
+// it has started, that holds back the work that it has left.
+pub data Delay { task: Size, minutes: Minutes, until: Time }
+
 // Why a task can't be any earlier.
 pub type Cause =
   | project_start
   | status_date
   | recorded  // It has already happened.
   | fixed_date(Pin)
+  | delay(Delay)
   | link(Edge)  // A link or a hand-over.
 
 pub fn Cause.is_hand_over(self) -> Bool { self is :link(edge) and edge.is_hand_over() }
@@ -67,6 +72,9 @@ pub type Network {
 
   // By crew, then team, then the order of the team's work. It's empty until the work is given out.
   pub readonly bookings: List<Booking> = [],
+
+  // A project has none of its own. They come from asking what a delay would do.
+  pub readonly delays: List<Delay> = [],
 }
   claim @now >= @start
   claim @calendar_names.size == @calendars.size
@@ -77,6 +85,9 @@ pub type Network {
     }
   }
   claim every pin in @pins { pin.task < @nodes.size }
+  claim every delay in @delays {
+    delay.task < @nodes.size and @nodes[delay.task].progress is not :finished(_)
+  }
   claim every edge in @edges {
     edge.from.task < @nodes.size and edge.to.task < @nodes.size and edge.calendar < @calendars.size
   }
@@ -208,6 +219,17 @@ fn Network.hand_over(self, from: Size, to: Size) -> Edge {
     lag: 0,
     calendar: @nodes[to].calendar,
   }
+}
+
+pub fn Network.without_bookings(self) -> Network {
+  Network { ..self, edges: @edges.filter(edge => not edge.is_hand_over()), bookings: [] }
+}
+
+pub fn Network.with_delay(take self, delay: Delay) -> Network {
+  proved require rules.is_open(self, delay.task)
+
+  @delays.push(delay)
+  self
 }
 
 pub fn Network.calendar_of(self, task: Size) -> read Calendar {

@@ -172,6 +172,7 @@ fn reason(schedule: Schedule, step: Step) -> Text {
       calendar = schedule.network.calendar_names[task.calendar]
       "{limit}, and then has to wait for its calendar ({calendar})"
     }
+    :delay(delay) => "is delayed by {amount(delay.minutes)}"
     :link(edge) => "{cannot(task, edge.to.end)} until {link_event(schedule.network, edge)}"
   }
 }

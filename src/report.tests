@@ -376,6 +376,7 @@ fn expect_row(line: Str, project: Project, schedule: Schedule, step: Step) {
 
       expect why == "can't {verb} before {pin.at}{wait}"
     }
+    :delay(delay) => expect says(why, "is delayed by #", delay.minutes)
     :link(edge) if edge.is_hand_over() => {
       crew = given.crew else panic("it has a crew")
       expect why

@@ -8,7 +8,7 @@ import ./placing { Span, fits, waits }
 import ./project { Link, Project, Task }
 
 // Whether the network has all of the project's calendars, crews, tasks, fixed dates and links, as
-// they were given. Any other edges are hand-overs, which staffing.stet describes.
+// they were given, and no delay. Any other edges are hand-overs, which staffing.stet describes.
 pub spec fn stands_for(network: Network, project: Project) -> Bool {
   network.start == project.start
     and network.now.minute
@@ -28,6 +28,7 @@ pub spec fn stands_for(network: Network, project: Project) -> Bool {
       pin = network.pins[index]
       project.tasks[pin.task].name == date.task and pin.rule == date.rule and pin.at == date.at
     })
+    and network.delays.is_empty()
     and network.edges.count(edge => edge.link is not none) == project.links.size
     and every index, link in project.links {
       any edge in network.edges { edge.link == index and edge_stands_for(project, edge, link) }
@@ -83,11 +84,15 @@ pub spec fn is_open(network: Network, task: Int) -> Bool {
   network.nodes.get(task) is some(node) and node.progress is not :finished(_)
 }
 
-// No work is planned in the past, or before a fixed date allows.
+// No work is planned in the past, or before a fixed date or a delay allows.
 pub spec fn keeps_floors(network: Network, spans: [Span]) -> Bool {
   (every task, span in spans {
     if is_open(network, task) { span.start >= network.now }
-  }) and every pin in network.pins { keeps_pin(network, spans, pin) }
+  })
+    and (every pin in network.pins { keeps_pin(network, spans, pin) })
+    and every delay in network.delays {
+      spans.get(delay.task) is some(span) and span.start >= delay.until
+    }
 }
 
 pub spec fn keeps_pin(network: Network, spans: [Span], pin: Pin) -> Bool {
@@ -275,6 +280,7 @@ pub spec fn applies(network: Network, task: Int, cause: Cause) -> Bool {
     :status_date => network.now > network.start
     :recorded => false
     :fixed_date(pin) => network.pins.has(pin) and pin.task == task and pin.rule.forbids_earlier
+    :delay(delay) => network.delays.has(delay) and delay.task == task
     :link(edge) => network.edges.has(edge) and edge.to.task == task
   }
 }
@@ -284,6 +290,7 @@ pub spec fn permits(network: Network, spans: [Span], cause: Cause, span: Span) -
     :project_start | :status_date => span.start >= network.now
     :recorded => true
     :fixed_date(pin) => span.at(pin.rule.end) >= pin.at
+    :delay(delay) => span.start >= delay.until
     :link(edge) => allows(network, spans, edge, span.at(edge.to.end))
   }
 }

@@ -1,4 +1,5 @@
 // Values that the tests of several modules use.
+import json
 import time
 import ./calendar { Calendar }
 import ./clock { Time }
@@ -46,6 +47,11 @@ pub fn site(tasks: [Task], links: [Link] = []) -> Project {
 
   Project { start: at("2027-03-01 08:00"), calendars, tasks, links }
 }
+
+const bathroom_json: [u8] = embed "../examples/bathroom.json"
+
+// README.md's example. It finishes on the 11th at 17:00, and the walls miss their date.
+pub fn example_bathroom() -> Project { json.decode_strict<Project>(bathroom_json) }
 
 // The paint ends on Friday and the concrete on Saturday. The walls wait for both, until Monday.
 pub fn weekend_tie() -> Project {

@@ -7,8 +7,8 @@ import ./conflicts { Conflict }
 import ./control { ControllingTask }
 import ./dispatch
 import ./forward
-import ./network { Booking, Cause, Network, Point }
-import ./placing { Span }
+import ./network { Booking, Cause, Delay, Network, Point }
+import ./placing { Span, first_after }
 import ./project { Problem, Project, Teams }
 import ./refusals { has_mistake }
 import ./rules { is_delayed, is_earliest, is_finish, is_latest, is_latest_harmless, is_open }
@@ -118,6 +118,16 @@ pub fn Schedule.of(project: Project) -> Schedule fails Problem {
     proof staffing.is_valid_without_crews(network, unstaffed, early)
   }
 
+  Schedule.from_earliest(network, early, finish_without_crews)
+}
+
+fn Schedule.from_earliest(
+  take network: Network,
+  early: List<Span>,
+  finish_without_crews: Time,
+) -> Schedule {
+  proved require is_earliest(network, early) and is_staffed(network)
+
   why = causes.find(network, early)
   finish = network.finish_of(early)
   late = backward.latest(network, early, finish)
@@ -177,6 +187,24 @@ pub fn Schedule.finish_if_delayed(self, task: Size, minutes: Minutes) -> Time fa
   moved = forward.delayed(@network, early, task, minutes)
   proof staffing.teams_never_overlap(@network, moved)
   @network.finish_of(moved)
+}
+
+// Returns the schedule that follows if one task slips by this many of its own working minutes. The
+// work isn't given out again, since another order could move the finish within the task's slack.
+internal fn Schedule.with_delay(take self, task: Size, minutes: Minutes) -> Schedule fails Problem {
+  proved require is_open(@network, task)
+
+  until = first_after(@network.calendar_of(task), @tasks[task].earliest.start, minutes)
+    else fail Problem.out_of_time(@network.nodes[task].name)
+  network = (take @network).with_delay(Delay { task, minutes, until })
+  early = forward.earliest(network)
+  finish_without_crews = if network.bookings.is_empty() {
+    network.finish_of(early)
+  } else {
+    network.finish_of(forward.earliest(network.without_bookings()))
+  }
+
+  Schedule.from_earliest(network, early, finish_without_crews)
 }
 
 // A task that takes a team. The task and the crew are given by their indexes in the project.

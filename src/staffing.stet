@@ -82,6 +82,7 @@ pub spec fn has_same_project(network: Network, other: Network) -> Bool {
     and network.crews == other.crews
     and network.nodes == other.nodes
     and network.pins == other.pins
+    and network.delays == other.delays
     and network.edges.count(edge => edge.link is not none)
       == other.edges.count(edge => edge.link is not none)
     and every edge in other.edges { network.edges.has(edge) }
