@@ -16,6 +16,7 @@ import ./src/project
 import ./src/report
 import ./src/schedule
 import ./src/week
+import ./src/what_if
 
 // What the manager supplies.
 pub type Project = project.Project
@@ -54,10 +55,18 @@ pub type Cause = network.Cause
 pub type Point = network.Point
 pub type Edge = network.Edge
 pub type Pin = network.Pin
-pub type Delay = network.Delay
 pub type Conflict = conflicts.Conflict
 pub type Problem = project.Problem
 pub type ProgressFault = project.ProgressFault
 
+// What a delay would do.
+pub type WhatIf = what_if.WhatIf
+pub type Slip = what_if.Slip
+pub type Delay = network.Delay
+pub type DelayProblem = what_if.DelayProblem
+
 // Returns what the command prints.
 pub fn report_text(dates: Schedule) -> Text { report.text(dates) }
+
+// Returns what the command prints with `--delay` and `--by`.
+pub fn what_if_text(delayed: WhatIf) -> Text { report.what_if_text(delayed) }

@@ -35,3 +35,14 @@ test "a crew's jobs and hand-overs are given through the public names" {
   expect dates.tasks[7].cause.is_hand_over() and not dates.tasks[3].cause.is_hand_over()
   expect dates.finish_without_crews == dates.finish
 }
+
+test "a delay's dates and text are given through the public names" {
+  dates = Schedule.of(json.decode_strict<Project>(bathroom))
+  delayed = WhatIf.of(dates, "concrete", 901)
+  expect delayed.schedule.finish == dates.finish_if_delayed(3, 901)
+  expect delayed.schedule.tasks[3].cause is :delay(Delay { minutes: 901, .. })
+  expect what_if_text(delayed)
+    == "What if concrete slips 15h01m? Without that, the finish is 2027-03-11 17:00.\n"
+      + report_text(delayed.schedule)
+  expect WhatIf.of(dates, "strip", 60) fails DelayProblem.finished_task("strip")
+}

@@ -7,6 +7,7 @@ import ./control { ControllingTask }
 import ./network { Edge, Network, Node, Point }
 import ./placing { End }
 import ./schedule { Job, Schedule, Step, TaskDates }
+import ./what_if { WhatIf }
 
 pub fn text(schedule: Schedule) -> Text {
   var report = "Finish: {schedule.finish}\n"
@@ -30,13 +31,22 @@ pub fn text(schedule: Schedule) -> Text {
 
   var explained = Set.of(chain.map(step => step.point))
   for conflict in schedule.conflicts {
-    // As a table of one cell, the line makes names safe to print in the same way as all the rest.
-    report.add("\nConflict: {unicode.format_table([[headline(schedule, conflict)]], [])}")
+    report.add("\nConflict: {safe_line(headline(schedule, conflict))}")
     report.add(explanation(schedule, conflict.point(), edit explained))
   }
 
   report
 }
+
+pub fn what_if_text(what_if: WhatIf) -> Text {
+  name = what_if.schedule.network.nodes[what_if.task].name
+  question = "What if {name} slips {amount(what_if.minutes)}?"
+  safe_line("{question} Without that, the finish is {what_if.finish_without_delay}.")
+    + text(what_if.schedule)
+}
+
+// As a table of one cell, the line makes names safe to print in the same way as all the rest.
+fn safe_line(take line: Text) -> Text { unicode.format_table([[line]], []) }
 
 fn headline(schedule: Schedule, conflict: Conflict) -> Text {
   proved require schedule.conflicts.has(conflict)

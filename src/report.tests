@@ -3,8 +3,8 @@ import ./clock { Minutes, Time }
 import ./model { Setting, Sketch }
 import ./project { FixedDate, Link, Project }
 import ./samples {
-  at, checked_bath, crewed_site, curing_kitchen, fixed, half_done_jobs, link, plumbing, site, span,
-  started, task, three_jobs, tiled_kitchen, weekend_tie,
+  at, checked_bath, crewed_site, curing_kitchen, example_bathroom, fixed, half_done_jobs, link,
+  plumbing, site, span, started, task, three_jobs, tiled_kitchen, weekend_tie,
 }
 
 // Returns the report from its first conflict on.
@@ -262,6 +262,59 @@ test "a crew of one team gets no number, and a milestone gets no row" {
 
 test "there's no crews' table if no task takes a team" {
   expect after_chain(crewed_site([plumbing("check", 0)])) == ""
+}
+
+fn delayed_text(project: Project, name: Str, minutes: Int) -> Text {
+  what_if_text(WhatIf.of(Schedule.of(project), name, minutes))
+}
+
+test "a delay's report has one new line, with the finish as it was" {
+  expect delayed_text(example_bathroom(), "ceiling", 480).starts_with("""
+    What if ceiling slips 8h? Without that, the finish is 2027-03-11 17:00.
+    Finish: 2027-03-11 17:00
+
+    Task
+    """)
+  expect delayed_text(three_jobs(), "bath", 600).starts_with("""
+    What if bath slips 10h? Without that, the finish is 2027-03-09 17:00.
+    Finish: 2027-03-10 17:00
+    With no limit on crews: 2027-03-03 17:00
+
+    Task
+    """)
+}
+
+test "a chain begins with the delay that holds it" {
+  (name, minutes, row) = each(
+    ("concrete", 900, "concrete  2027-03-05 08:00 to 2027-03-08 08:00  is delayed by 15h"),
+    ("pipes", 600, "pipes     2027-03-04 07:00 to 2027-03-08 17:00  is delayed by 10h"),
+    ("handover", 90, "handover  2027-03-11 18:30 to 2027-03-11 18:30  is delayed by 1h30m"),
+  )
+
+  expect delayed_text(example_bathroom(), name, minutes)
+    .contains("The chain that controls the finish:\n  {row}\n")
+}
+
+test "a delayed task's row still says when it started" {
+  expect delayed_text(example_bathroom(), "pipes", 600)
+    .contains("the last 20h of a task that started 2027-03-02 07:00\n")
+}
+
+test "a delayed task isn't said to wait for its team, or for the limit on crews" {
+  report = delayed_text(three_jobs(), "boiler", 600)
+  expect not report.contains("With no limit") and report.ends_with("""
+    Crews:
+      plumbers  2027-03-01 07:00 to 2027-03-02 17:00  bath
+      plumbers  2027-03-03 07:00 to 2027-03-04 17:00  kitchen  waits 20h
+      plumbers  2027-03-09 07:00 to 2027-03-10 17:00  boiler
+
+    """)
+}
+
+test "a delayed task's name can't control the terminal, or add a line" {
+  name = "a\u{1b}[2J\nb"
+  expect delayed_text(site([task(name, "always", 1)]), name, 5)
+    .starts_with("What if a\u{fffd}[2J\u{fffd}b slips 5m? Without")
 }
 
 // The rest reads the reports of generated projects as a manager would, and compares what they say

@@ -1,0 +1,49 @@
+// What a delay to one task would do.
+
+import ./clock { Minutes, Time }
+import ./project { Problem }
+import ./schedule { Schedule }
+
+// Some of a task's own working minutes.
+pub type Slip = Int where it >= 1
+
+pub type WhatIf {
+  pub readonly task: Size,  // Its index in the project.
+  pub readonly minutes: Minutes,
+  pub readonly finish_without_delay: Time,
+  pub readonly schedule: Schedule,  // The one that follows the delay.
+}
+  claim @task < @schedule.tasks.size
+
+// Why a delay is refused. Each case has a task's name.
+pub type DelayProblem =
+  | unknown_task(Text)
+  | finished_task(Text)
+  | out_of_time(Text)  // This task can't fit. It may be one that waits for the delayed task.
+
+pub DelayProblem is Shown {
+  fn text(self) -> Text {
+    match self {
+      :unknown_task(name) => "{Problem.unknown_task(name)}"
+      :finished_task(name) => "\"{name}\" has finished, so it can't be delayed"
+      :out_of_time(name) => "the delay doesn't fit: {Problem.out_of_time(name)}"
+    }
+  }
+}
+
+// Keeps a task from starting until `slip` has passed since its earliest start in `before`.
+pub fn WhatIf.of(take before: Schedule, name: Str, slip: Slip) -> WhatIf fails DelayProblem {
+  task = before.network.nodes.find_where(node => node.name == name)
+    else fail DelayProblem.unknown_task(name)
+  if before.network.is_finished(task) { fail DelayProblem.finished_task(name) }
+
+  // No calendar has more minutes than there are in all of time.
+  minutes = Minutes.of(slip) else fail DelayProblem.out_of_time(name)
+  finish_without_delay = before.finish
+  schedule = before.with_delay(task, minutes) catch problem {
+    :out_of_time(unfit) = problem else never
+    fail DelayProblem.out_of_time(unfit)
+  }
+
+  WhatIf { task, minutes, finish_without_delay, schedule }
+}
