@@ -1,6 +1,8 @@
 // These tests run the real main on a simulated machine.
 import server/scenarios { CommandResult, run_command }
-import ./samples { checked_bath, fixed, link, task, three_jobs, weekend_tie }
+import ./samples {
+  checked_bath, crewed_site, example_bathroom, fixed, link, task, three_jobs, weekend_tie,
+}
 
 const wall: [u8] = embed "../test/data/wall.json"
 
@@ -118,5 +120,77 @@ test "a priority can meet a date that the crew's order misses" with scenarios {
         plumbers  2027-03-08 07:00 to 2027-03-09 17:00  kitchen  waits 40h
 
       """)
+  })
+}
+
+fn run_on(project: Project, arguments: Str) -> CommandResult {
+  run_command(arguments, input: json.encode(project))
+}
+
+test "a delay can cause a conflict, and then the exit code is 1" with scenarios {
+  project = Project {
+    ..crewed_site([task("bath", "plumbers", 10)]),
+    crews: [],
+    fixed_dates: [fixed("bath", :finish_by, "2027-03-01 17:00")],
+  }
+
+  stdout = """
+    What if bath slips 1h? Without that, the finish is 2027-03-01 17:00.
+    Finish: 2027-03-02 08:00
+
+    Task  Earliest start    Earliest finish   Latest start      Latest finish     Slack
+    bath  2027-03-01 08:00  2027-03-02 08:00  2027-03-01 08:00  2027-03-02 08:00     0h
+
+    The chain that controls the finish:
+      bath  2027-03-01 08:00 to 2027-03-02 08:00  is delayed by 1h
+
+    Conflict: bath must finish by 2027-03-01 17:00, but its finish is 2027-03-02 08:00.
+      bath  2027-03-01 08:00 to 2027-03-02 08:00  is delayed by 1h
+
+    """
+
+  with_tool(() => {
+    expect run_on(project, "").exit_code == 0
+    expect run_on(project, "--delay bath --by 60") == CommandResult { exit_code: 1, stdout }
+  })
+}
+
+test "a delay that causes no conflict leaves the exit code as it was" with scenarios {
+  with_tool(() => {
+    expect run_on(three_jobs(), "--delay boiler --by 600").exit_code == 0
+    expect run_command("--by 30 wall.json --delay paint").exit_code == 0
+    for (name, minutes, slip) in [
+      ("ceiling", 480, "8h"),
+      ("concrete", 900, "15h"),
+      ("concrete", 901, "15h01m"),
+      ("pipes", 600, "10h"),
+      ("handover", 90, "1h30m"),
+    ] {
+      run = run_on(example_bathroom(), "--delay {name} --by {minutes}")
+      expect run.stdout.starts_with(
+        "What if {name} slips {slip}? Without that, the finish is 2027-03-11 17:00.\nFinish: "
+      )
+      expect run.exit_code == 1 and run.stdout.count("Conflict: ") == 1
+    }
+  })
+}
+
+test "a delay that can't be made is refused, with the reason" with scenarios {
+  too_long = `the delay doesn't fit: a calendar runs out of working time before "walls" can finish`
+  with_tool(() => {
+    for (arguments, message) in [
+      ("--delay walls", "--delay needs --by, to say by how many minutes (see --help)"),
+      ("--by 60", "--by needs --delay, to say which task (see --help)"),
+      ("--delay walls --by 0", "--by must be at least 1 (see --help)"),
+      ("--delay walls --by -60", "--by must be at least 1 (see --help)"),
+      ("--delay walls --by 1.5", "--by has to be an integer (see --help)"),
+      ("--delay wals --by 60", `no task is named "wals"`),
+      ("--delay strip --by 60", `"strip" has finished, so it can't be delayed`),
+      ("--delay walls --by 2000000000", too_long),
+      ("--delay walls --by 9000000000", too_long),
+      ("--delay walls --by 99999999999999999999", "--by is out of range (see --help)"),
+    ] {
+      expect run_on(example_bathroom(), arguments) == refusal(message)
+    }
   })
 }

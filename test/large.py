@@ -9,9 +9,9 @@ COUNT = 200_000
 START = datetime.datetime(2027, 3, 1, 8, 0)  # A Monday.
 
 
-def run(project):
+def run(project, *options):
     done = subprocess.run(
-        [os.environ["PROGRAM"]], input=json.dumps(project), text=True, capture_output=True, timeout=50
+        [os.environ["PROGRAM"], *options], input=json.dumps(project), text=True, capture_output=True, timeout=50
     )
     return done.returncode, done.stdout, done.stderr
 
@@ -38,6 +38,15 @@ assert out.startswith(f"Finish: {finish:%F %R}\n"), out[:100]
 assert out.count(" 0h\n") == COUNT
 assert out.count("\nConflict: ") == COUNT
 assert out.count("\n") < 8 * COUNT, "an explanation repeats the whole chain"
+
+# A day's delay to the first task is handed down the whole chain, and over the last weekend.
+code, out, err = run(project, "--delay", "t0", "--by", "480")
+assert (code, err) == (1, ""), (code, err)
+assert out.startswith(
+    f"What if t0 slips 8h? Without that, the finish is {finish:%F %R}.\n"
+    f"Finish: {finish + datetime.timedelta(days=4):%F %R}\n"
+), out[:200]
+assert out.count("\nConflict: ") == COUNT
 
 # Closing the chain makes a loop of every task.
 project["links"].append({"from": f"t{COUNT - 1}", "to": "t0"})
@@ -79,3 +88,8 @@ for crews, teams in [(1, 1), (1, 1000), (1, 10**9), (COUNT // 2, 1)]:
     rows = out.split("\nCrews:\n")[1].splitlines()
     assert len(rows) == COUNT
     assert sum("waits" not in row for row in rows) == min(crews * teams, COUNT)
+
+    # The first task's team keeps its order, so all of its work waits.
+    code, out, err = run(project, "--delay", "t0", "--by", "5")
+    assert (code, err) == (0, ""), (code, err)
+    assert out.split("\n", 2)[1] == f"Finish: {finish + datetime.timedelta(minutes=5):%F %R}", out[:200]
