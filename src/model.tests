@@ -2,8 +2,9 @@
 //
 // A calendar here repeats every six minutes, so breaks come often. Each project is tried twice: on
 // one Monday, and with trades who only work around midnight, so that it runs through days, weekends
-// and exceptions. Each is also tried with and without crews. The model lists working minutes one by
-// one, moves a task a step at a time until nothing objects, and shares no code with the library.
+// and exceptions. Each is also tried with and without crews, and a delay. The model lists working
+// minutes one by one, moves a task a step at a time until nothing objects, and shares no code with
+// the library.
 import time as std_time
 import ./calendar { Exception }
 import ./clock { Time }
@@ -14,6 +15,7 @@ import ./project {
 }
 import ./samples
 import ./schedule { Schedule }
+import ./what_if { WhatIf }
 import ./week { Hours, Shift, Weekday }
 
 const task_count = 5
@@ -27,6 +29,7 @@ type Small = Int where 0 <= it <= 5
 type Offset = Int where -10 <= it <= 40
 type Days = Int where 0 <= it <= 2
 type Teams = Int where 1 <= it <= 2
+type Lateness = Int where 1 <= it <= 12
 type Assignment = first | also_first | second | no_crew
 type State = waiting | also_waiting | still_waiting | started | finished
 
@@ -50,6 +53,8 @@ pub data Sketch {
   is_reversed: Bool,  // Whether links lead toward the start of the list of tasks.
   gangs: [Gang; 2],
   duties: [Duty; task_count],
+  late_job: Index,
+  lateness: Lateness,
 
   // The rest only applies around midnight.
   first_evening: Weekday,
@@ -138,6 +143,8 @@ data Fixed { job: Index, rule: Rule, minute: Int }
 
 data Booking { crew: Int, team: Int, task: Int }
 
+data Hold { task: Int, minutes: Int, until: Int }
+
 pub type World {
   start: Int,
   status: Int?,
@@ -150,11 +157,29 @@ pub type World {
   gangs: List<Gang> = [],
   duties: List<Duty> = [],
   bookings: List<Booking> = [],  // In the order that they were made.
+  hold: Hold? = none,
 }
 
-pub fn Sketch.world(self, setting: Setting, has_crews: Bool) -> World {
+pub fn Sketch.world(self, setting: Setting, has_crews: Bool, has_delay: Bool = false) -> World {
+  var world = if has_crews { @crewed(setting) } else { @uncrewed(setting) }
+  if has_delay and not world.is_finished(@late_job) {
+    start = world.earliest()[@late_job].start
+    until = world.after(world.jobs[@late_job].trade, start, @lateness)
+    world.hold = Hold { task: @late_job, minutes: @lateness, until }
+  }
+
+  world
+}
+
+// Returns the library's answer.
+pub fn World.schedule(self) -> Schedule {
+  schedule = Schedule.of(@project())
+  hold = @hold else return schedule
+  WhatIf.of(schedule, "task{hold.task}", hold.minutes).schedule
+}
+
+fn Sketch.crewed(self, setting: Setting) -> World {
   var world = @uncrewed(setting)
-  if not has_crews { return world }
   for task, duty in @duties {
     if duty.crew_index() is some(crew) { world.jobs[task].trade = @gangs[crew].trade }
   }
@@ -341,6 +366,7 @@ fn World.last_task(self, crew: Int, team: Int, count: Int) -> Int? {
 fn World.is_too_early(self, slots: [Slot], task: Int) -> Bool {
   slot = slots[task]
   slot.start < max(@status else @start, @start)
+    or (@hold is some(hold) and hold.task == task and slot.start < hold.until)
     or (@handed_from(task) is some(before) and slot.start < slots[before].finish)
     or @links.any(tie => @to(tie).task == task and not @allows(slots, tie, slot.at(@to(tie).end)))
     or @fixed.any(date => {
@@ -474,8 +500,9 @@ fn World.held_up_by(self, slots: [Slot], task: Int) -> List<Int> {
 }
 
 test "the earliest dates and the conflicts are the model's" (sketch: Sketch) {
-  world = sketch.world(each(Setting.all), has_crews: each(false, true))
-  schedule = Schedule.of(world.project())
+  world =
+    sketch.world(each(Setting.all), has_crews: each(false, true), has_delay: each(false, true))
+  schedule = world.schedule()
   early = world.earliest()
   expect schedule.tasks.map(dates => slot_of(dates.earliest)) == early
   expect minute_of(schedule.finish) == finish_of(early)
@@ -499,8 +526,9 @@ test "a delay moves the finish exactly when it's more than the slack" (
   task: Index,
   more: Small,
 ) {
-  world = sketch.world(each(Setting.all), has_crews: each(false, true))
-  schedule = Schedule.of(world.project())
+  world =
+    sketch.world(each(Setting.all), has_crews: each(false, true), has_delay: each(false, true))
+  schedule = world.schedule()
   early = world.earliest()
   slack = schedule.tasks[task].slack
   for delay in [0, slack / 2, slack, slack + 1, slack + 2 + 3 * more] {
@@ -512,8 +540,9 @@ test "a delay moves the finish exactly when it's more than the slack" (
 }
 
 test "the latest dates do no harm, and a minute later would" (sketch: Sketch) {
-  world = sketch.world(each(Setting.all), has_crews: each(false, true))
-  schedule = Schedule.of(world.project())
+  world =
+    sketch.world(each(Setting.all), has_crews: each(false, true), has_delay: each(false, true))
+  schedule = world.schedule()
   early = world.earliest()
   late = schedule.tasks.map(dates => slot_of(dates.latest))
   expect world.settled(late) == late and not world.is_worse(late, early)
@@ -527,8 +556,9 @@ test "the latest dates do no harm, and a minute later would" (sketch: Sketch) {
 }
 
 test "each step of the chain is held by its cause" (sketch: Sketch) {
-  world = sketch.world(each(Setting.all), has_crews: each(false, true))
-  chain = Schedule.of(world.project()).controlling_chain()
+  world =
+    sketch.world(each(Setting.all), has_crews: each(false, true), has_delay: each(false, true))
+  chain = world.schedule().controlling_chain()
   early = world.earliest()
   expect world.actual(early, chain[chain.size - 1].point) == finish_of(early)
   for index, step in chain {
@@ -545,7 +575,10 @@ test "each step of the chain is held by its cause" (sketch: Sketch) {
       :status_date => expect sooner.start < (world.status else world.start)
       :recorded => {}
       :fixed_date(pin) => expect pin.task == task and time(sooner.at(pin.rule.end)) < pin.at
-      :delay(_) => panic("nothing was delayed")
+      :delay(delay) => {
+        expect world.hold == Hold { task, minutes: delay.minutes, until: minute_of(delay.until) }
+        expect time(sooner.start) < delay.until
+      }
       :link(edge) if edge.is_hand_over() => {
         before = world.handed_from(task) else panic("it has a hand-over")
         expect chain[index - 1].point == Point { task: before, end: :finish }
@@ -561,8 +594,9 @@ test "each step of the chain is held by its cause" (sketch: Sketch) {
 }
 
 test "the other tasks that control the finish are the model's" (sketch: Sketch) {
-  world = sketch.world(each(Setting.all), has_crews: each(false, true))
-  schedule = Schedule.of(world.project())
+  world =
+    sketch.world(each(Setting.all), has_crews: each(false, true), has_delay: each(false, true))
+  schedule = world.schedule()
   early = world.earliest()
   chain = schedule.controlling_chain()
   others = List
@@ -576,8 +610,8 @@ test "the other tasks that control the finish are the model's" (sketch: Sketch) 
 }
 
 test "the teams' jobs, their waits and the finish without crews are the model's" (sketch: Sketch) {
-  world = sketch.world(each(Setting.all), has_crews: true)
-  schedule = Schedule.of(world.project())
+  world = sketch.world(each(Setting.all), has_crews: true, has_delay: each(false, true))
+  schedule = world.schedule()
   early = world.earliest()
   jobs = schedule.jobs()
   expect jobs.map(job => Booking { crew: job.crew, team: job.team, task: job.task })
@@ -593,8 +627,8 @@ test "the teams' jobs, their waits and the finish without crews are the model's"
 
 // This doesn't look at the teams or their order.
 test "no crew is ever on more tasks than it has teams" (sketch: Sketch) {
-  world = sketch.world(each(Setting.all), has_crews: true)
-  tasks = Schedule.of(world.project()).tasks
+  world = sketch.world(each(Setting.all), has_crews: true, has_delay: each(false, true))
+  tasks = world.schedule().tasks
   for spans in [tasks.map(dates => dates.earliest), tasks.map(dates => dates.latest)] {
     for crew, gang in world.gangs {
       work = List
@@ -606,4 +640,25 @@ test "no crew is ever on more tasks than it has teams" (sketch: Sketch) {
       }
     }
   }
+}
+
+// This doesn't look at the limit that a delay sets.
+test "a delayed task is later by that much and keeps its minutes, and no team's work changes" (
+  sketch: Sketch,
+) {
+  world = sketch.world(each(Setting.all), has_crews: each(false, true))
+  (before, task) = (world.schedule(), sketch.late_job)
+  if world.is_finished(task) {
+    expect WhatIf.of(before, "task{task}", sketch.lateness) fails :finished_task(_)
+    return
+  }
+
+  after = WhatIf.of(before, "task{task}", sketch.lateness).schedule
+  (was, now) = (slot_of(before.tasks[task].earliest), slot_of(after.tasks[task].earliest))
+  trade = world.jobs[task].trade
+  expect world.between(trade, was.start, now.start) >= sketch.lateness
+  expect world.between(trade, now.start, now.finish) == world.between(trade, was.start, was.finish)
+  expect (after.finish == before.finish) == (sketch.lateness <= before.tasks[task].slack)
+  expect after.jobs().map(job => (job.task, job.team))
+    == before.jobs().map(job => (job.task, job.team))
 }

@@ -350,9 +350,14 @@ fn paragraphs(schedule: Schedule) -> List<List<Text>> {
   text(schedule).split_text("\n\n").map(part => part.lines().map(line => copy line))
 }
 
+fn scheduled(sketch: Sketch) -> (Project, Schedule) {
+  world =
+    sketch.world(each(Setting.all), has_crews: each(false, true), has_delay: each(false, true))
+  (world.project(), world.schedule())
+}
+
 test "the table has each task's dates, slack and progress" (sketch: Sketch) {
-  project = sketch.world(each(Setting.all), has_crews: each(false, true)).project()
-  schedule = Schedule.of(project)
+  (project, schedule) = scheduled(sketch)
   parts = paragraphs(schedule)
   expect parts[0][0] == "Finish: {schedule.finish}"
   unlimited = schedule.finish_without_crews
@@ -445,8 +450,7 @@ fn expect_row(line: Str, project: Project, schedule: Schedule, step: Step) {
 }
 
 test "the chain is printed step by step, with its reasons" (sketch: Sketch) {
-  project = sketch.world(each(Setting.all), has_crews: each(false, true)).project()
-  schedule = Schedule.of(project)
+  (project, schedule) = scheduled(sketch)
   lines = paragraphs(schedule)[2]
   chain = schedule.controlling_chain()
   expect lines[0] == "The chain that controls the finish:" and lines.size == 1 + chain.size
@@ -454,8 +458,7 @@ test "the chain is printed step by step, with its reasons" (sketch: Sketch) {
 }
 
 test "each other task that controls the finish has a row after the chain" (sketch: Sketch) {
-  project = sketch.world(each(Setting.all), has_crews: each(false, true)).project()
-  schedule = Schedule.of(project)
+  (project, schedule) = scheduled(sketch)
   others = schedule.also_controlling()
   if others.is_empty() {
     expect not text(schedule).contains("Also controlling")
@@ -474,8 +477,7 @@ test "each other task that controls the finish has a row after the chain" (sketc
 }
 
 test "each job has a row in the crews' table" (sketch: Sketch) {
-  project = sketch.world(each(Setting.all), has_crews: each(false, true)).project()
-  schedule = Schedule.of(project)
+  (project, schedule) = scheduled(sketch)
   jobs = schedule.jobs()
   if jobs.is_empty() {
     expect not text(schedule).contains("Crews:")
@@ -527,8 +529,7 @@ fn expect_headline(line: Str, project: Project, schedule: Schedule, conflict: Co
 }
 
 test "each conflict is printed, and can be traced to its first cause" (sketch: Sketch) {
-  project = sketch.world(each(Setting.all), has_crews: each(false, true)).project()
-  schedule = Schedule.of(project)
+  (project, schedule) = scheduled(sketch)
   extras = Int(not schedule.also_controlling().is_empty()) + Int(not schedule.jobs().is_empty())
   parts = paragraphs(schedule)[3 + extras..]
   expect parts.size == schedule.conflicts.size
