@@ -31,7 +31,16 @@ pub fn find(network: Network, spans: [Span]) -> List<Cause> {
     }
   }
 
-  for delay in network.delays {
+  for at, delay in network.delays {
+    invariant every task, cause in causes { is_as_good(network, spans, task, cause, opening) }
+    invariant every done in network.pins {
+      is_as_good(network, spans, done.task, causes[done.task], :fixed_date(done))
+    }
+
+    invariant every done in network.delays[..at] {
+      is_as_good(network, spans, done.task, causes[done.task], :delay(done))
+    }
+
     offer(network, spans, edit causes, delay.task, :delay(delay))
   }
 
@@ -39,6 +48,10 @@ pub fn find(network: Network, spans: [Span]) -> List<Cause> {
     invariant every task, cause in causes { is_as_good(network, spans, task, cause, opening) }
     invariant every done in network.pins {
       is_as_good(network, spans, done.task, causes[done.task], :fixed_date(done))
+    }
+
+    invariant every done in network.delays {
+      is_as_good(network, spans, done.task, causes[done.task], :delay(done))
     }
 
     invariant every done in network.edges[..at] {
@@ -188,6 +201,10 @@ proof fn something_holds(network: Network, spans: [Span], task: Size) {
     prove sooner.is_no_later_than(spans[task])
     prove every pin in network.pins {
       keeps_pin(network, moved, pin) or is_held(network, spans, task, :fixed_date(pin))
+    }
+
+    prove every delay in network.delays {
+      moved[delay.task].start >= delay.until or is_held(network, spans, task, :delay(delay))
     }
 
     prove every edge in network.edges {

@@ -66,6 +66,12 @@ pub fn but_for_hand_overs(network: Network, early: [Span]) -> List<Span> {
     }
 
     if not edge.is_hand_over() {
+      prove every other: Span {
+        if is_open(network, edge.to.task) and could_have(network, early, edge.to.task, other) {
+          permits(network, early, :link(edge), other)
+        }
+      }
+
       follow(network, edit spans, edge, network.time_of(early, edge.from))
     }
   }
@@ -108,7 +114,15 @@ fn before_links(network: Network) -> List<Span> {
     }
   }
 
-  for delay in network.delays {
+  for at, delay in network.delays {
+    invariant is_placed(network, spans)
+    invariant every i, span in spans { not is_open(network, i) or span.start >= network.now }
+    invariant every pin in network.pins { keeps_pin(network, spans, pin) }
+    invariant every done in network.delays[..at] { spans[done.task].start >= done.until }
+    invariant every other: List<Span> {
+      if is_placed(network, other) and keeps_floors(network, other) { are_no_later(spans, other) }
+    }
+
     push(network, edit spans, Point { task: delay.task, end: :start }, delay.until)
   }
 

@@ -222,11 +222,14 @@ fn Network.hand_over(self, from: Size, to: Size) -> Edge {
 }
 
 pub fn Network.without_bookings(self) -> Network {
+  claim staffing.is_without_crews(result, self)
+
   Network { ..self, edges: @edges.filter(edge => not edge.is_hand_over()), bookings: [] }
 }
 
 pub fn Network.with_delay(take self, delay: Delay) -> Network {
   proved require rules.is_open(self, delay.task)
+  claim rules.only_adds(result, old self, delay)
 
   @delays.push(delay)
   self

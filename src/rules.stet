@@ -3,7 +3,7 @@
 // A list of spans has one for each task: the work that it has left, or its record if it's finished.
 
 import ./clock { Time }
-import ./network { Cause, Edge, Network, Node, Pin, Point }
+import ./network { Cause, Delay, Edge, Network, Node, Pin, Point }
 import ./placing { Span, fits, waits }
 import ./project { Link, Project, Task }
 
@@ -171,6 +171,36 @@ pub spec fn is_delayed(
   is_valid(network, moved)
     and are_no_later(early, moved)
     and waits(network.calendars[node.calendar], early[task].start, minutes, moved[task].start)
+}
+
+// Whether the networks only differ in this delay, so that every team has the same work in the same
+// order.
+pub spec fn only_adds(network: Network, before: Network, delay: Delay) -> Bool {
+  network.start == before.start
+    and network.now == before.now
+    and identical(network.calendars, before.calendars)
+    and network.calendar_names == before.calendar_names
+    and network.crews == before.crews
+    and network.nodes == before.nodes
+    and network.pins == before.pins
+    and network.edges == before.edges
+    and network.bookings == before.bookings
+    and network.delays == before.delays + [delay]
+}
+
+// Whether the delay allows just the starts that are at least its minutes after this one.
+pub spec fn counts_from(network: Network, delay: Delay, start: Time) -> Bool {
+  node = network.nodes.get(delay.task) else return false
+  every later: Time {
+    (later >= delay.until) == waits(network.calendars[node.calendar], start, delay.minutes, later)
+  }
+}
+
+pub proof fn delay_only_holds_its_task(network: Network, before: Network, delay: Delay) {
+  require only_adds(network, before, delay), is_open(before, delay.task)
+  claim every spans: List<Span> {
+    is_valid(network, spans) == (is_valid(before, spans) and spans[delay.task].start >= delay.until)
+  }
 }
 
 pub spec fn link_holds(network: Network, spans: [Span], edge: Edge) -> Bool {

@@ -127,6 +127,8 @@ fn Schedule.from_earliest(
   finish_without_crews: Time,
 ) -> Schedule {
   proved require is_earliest(network, early) and is_staffed(network)
+  claim identical(result.network, old network) and earliest_of(result.tasks) == early
+  claim result.finish_without_crews == finish_without_crews
 
   why = causes.find(network, early)
   finish = network.finish_of(early)
@@ -189,22 +191,77 @@ pub fn Schedule.finish_if_delayed(self, task: Size, minutes: Minutes) -> Time fa
   @network.finish_of(moved)
 }
 
+// Whether this is the schedule that follows from `before` if one task slips by this many of its own
+// working minutes. Given its network, the claims of every Schedule settle the rest.
+pub spec fn Schedule.follows(self, before: Schedule, task: Int, minutes: Int) -> Bool {
+  dates = before.tasks.get(task) else return false
+  delay = @network.delays.last() else return false
+  delay.task == task
+    and delay.minutes == minutes
+    and rules.counts_from(before.network, delay, dates.earliest.start)
+    and rules.only_adds(@network, before.network, delay)
+    and staffing.is_finish_without_crews(@network, @finish_without_crews)
+}
+
+// Whether any schedule has this task that much later, and none earlier.
+pub spec fn Schedule.has_room(self, task: Int, minutes: Int) -> Bool {
+  any moved: List<Span> {
+    is_delayed(@network, earliest_of(@tasks), task, minutes, moved)
+  }
+}
+
 // Returns the schedule that follows if one task slips by this many of its own working minutes. The
 // work isn't given out again, since another order could move the finish within the task's slack.
 internal fn Schedule.with_delay(take self, task: Size, minutes: Minutes) -> Schedule fails Problem {
-  proved require is_open(@network, task)
+  spec before = old self
+
+  proved require is_open(@network, task) and minutes >= 1
+  claim if succeeds { result.follows(before, task, minutes) }
+
+  // The task is later by at least that much, and no task is earlier or has lost any minutes.
+  claim if succeeds {
+    is_delayed(before.network, earliest_of(before.tasks), task, minutes, earliest_of(result.tasks))
+  }
+
+  // No task is later than it has to be, and the call only fails if there's no such schedule at all.
+  claim every moved: List<Span> {
+    if is_delayed(before.network, earliest_of(before.tasks), task, minutes, moved) {
+      succeeds and rules.are_no_later(earliest_of(result.tasks), moved)
+    }
+  }
+
+  claim succeeds or fails :out_of_time(_)
+
+  // The slack that the manager was told is true of this schedule too.
+  claim if minutes <= before.tasks[task].slack { succeeds and result.finish == before.finish }
+  claim if minutes > before.tasks[task].slack and succeeds { result.finish > before.finish }
+  claim if succeeds { result.finish_without_crews <= result.finish }
 
   until = first_after(@network.calendar_of(task), @tasks[task].earliest.start, minutes)
     else fail Problem.out_of_time(@network.nodes[task].name)
-  network = (take @network).with_delay(Delay { task, minutes, until })
+  delay = Delay { task, minutes, until }
+  network = (take @network).with_delay(delay)
+  proof rules.delay_only_holds_its_task(network, before.network, delay)
   early = forward.earliest(network)
-  finish_without_crews = if network.bookings.is_empty() {
-    network.finish_of(early)
-  } else {
-    network.finish_of(forward.earliest(network.without_bookings()))
+  Schedule.from_earliest(network, early, unlimited_finish(network, early))
+}
+
+// Returns the finish with no limit on crews. `early` is the earliest dates with that limit.
+fn unlimited_finish(network: Network, early: List<Span>) -> Time {
+  proved require is_earliest(network, early) and is_staffed(network)
+  claim staffing.is_finish_without_crews(network, result)
+  claim every finish: Time {
+    if is_finish(network, early, finish) { result <= finish }
   }
 
-  Schedule.from_earliest(network, early, finish_without_crews)
+  if network.bookings.is_empty() {
+    prove staffing.is_without_crews(network, network)
+    return network.finish_of(early)
+  }
+
+  unstaffed = network.without_bookings()
+  proof staffing.is_valid_without_crews(network, unstaffed, early)
+  unstaffed.finish_of(forward.earliest(unstaffed) catch _ { never })
 }
 
 // A task that takes a team. The task and the crew are given by their indexes in the project.

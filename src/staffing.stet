@@ -1,5 +1,6 @@
 // What it means for the crews' work to be given out. Like rules.stet, this is only for claims.
 
+import ./clock { Time }
 import ./network { Booking, Cause, Edge, Network, Point }
 import ./placing { Span }
 import ./rules { applies, is_valid, permits, suits }
@@ -88,6 +89,23 @@ pub spec fn has_same_project(network: Network, other: Network) -> Bool {
     and every edge in other.edges { network.edges.has(edge) }
 }
 
+// Whether `unstaffed` has all of the network but its bookings and hand-overs.
+pub spec fn is_without_crews(unstaffed: Network, network: Network) -> Bool {
+  is_unstaffed(unstaffed)
+    and has_same_project(network, unstaffed)
+    and every edge in network.edges { edge.link is none or unstaffed.edges.has(edge) }
+}
+
+// Whether this is the soonest that the network could finish but for its hand-overs.
+pub spec fn is_finish_without_crews(network: Network, finish: Time) -> Bool {
+  opaque
+  any unstaffed: Network {
+    is_without_crews(unstaffed, network) and any spans: List<Span> {
+      rules.is_earliest(unstaffed, spans) and rules.is_finish(unstaffed, spans, finish)
+    }
+  }
+}
+
 // Whether each team finishes each of its tasks before it starts any later one.
 pub spec fn never_overlap(bookings: [Booking], spans: [Span]) -> Bool {
   opaque
@@ -169,6 +187,10 @@ pub proof fn keeps_floors_there(network: Network, spans: [Span], task: Int, span
   prove permits(network, spans, opening, span)
   prove every pin in network.pins {
     if applies(network, task, :fixed_date(pin)) { permits(network, spans, :fixed_date(pin), span) }
+  }
+
+  prove every delay in network.delays {
+    if applies(network, task, :delay(delay)) { permits(network, spans, :delay(delay), span) }
   }
 }
 

@@ -33,6 +33,31 @@ pub DelayProblem is Shown {
 
 // Keeps a task from starting until `slip` has passed since its earliest start in `before`.
 pub fn WhatIf.of(take before: Schedule, name: Str, slip: Slip) -> WhatIf fails DelayProblem {
+  spec asked = old before
+
+  claim if succeeds {
+    asked.network.nodes.get(result.task)?.name == name
+      and result.minutes == slip
+      and result.finish_without_delay == asked.finish
+      and result.schedule.follows(asked, result.task, slip)
+  }
+
+  // A refusal is only for the reason that it gives.
+  claim if fails :unknown_task(named) {
+    named == name and every node in asked.network.nodes { node.name != name }
+  }
+
+  claim if fails :finished_task(named) {
+    named == name
+      and any node in asked.network.nodes { node.name == name and node.progress is :finished(_) }
+  }
+
+  claim if fails :out_of_time(_) {
+    any task, node in asked.network.nodes {
+      node.name == name and node.progress is not :finished(_) and not asked.has_room(task, slip)
+    }
+  }
+
   task = before.network.nodes.find_where(node => node.name == name)
     else fail DelayProblem.unknown_task(name)
   if before.network.is_finished(task) { fail DelayProblem.finished_task(name) }
