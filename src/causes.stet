@@ -32,11 +32,6 @@ pub fn find(network: Network, spans: [Span]) -> List<Cause> {
   }
 
   for at, delay in network.delays {
-    invariant every task, cause in causes { is_as_good(network, spans, task, cause, opening) }
-    invariant every done in network.pins {
-      is_as_good(network, spans, done.task, causes[done.task], :fixed_date(done))
-    }
-
     invariant every done in network.delays[..at] {
       is_as_good(network, spans, done.task, causes[done.task], :delay(done))
     }

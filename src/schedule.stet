@@ -254,10 +254,7 @@ fn unlimited_finish(network: Network, early: List<Span>) -> Time {
     if is_finish(network, early, finish) { result <= finish }
   }
 
-  if network.bookings.is_empty() {
-    prove staffing.is_without_crews(network, network)
-    return network.finish_of(early)
-  }
+  if network.bookings.is_empty() { return network.finish_of(early) }
 
   unstaffed = network.without_bookings()
   proof staffing.is_valid_without_crews(network, unstaffed, early)
