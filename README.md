@@ -3,7 +3,7 @@
 A library, with a small command, that schedules dependent tasks which each follow their own working
 calendar. It gives each task's earliest and latest dates and its slack, shows the chain that controls
 the finish and whatever ties with it, and explains any fixed date or link that can't be kept. It can also
-give each crew one job at a time.
+give each crew one job at a time, and show the plan that would follow a delay.
 
 ## The command
 
@@ -58,7 +58,34 @@ or else says `also finishes last`. With no rows, there's no heading.
 With no file, the command reads standard input. It exits with 0 if all is well, 1 if the schedule has
 conflicts, 2 if the project can't be read or scheduled, and 3 if the output can't be written. A
 million tasks with two million links take about 4 seconds and 1.1 GB, or about three times as long if
-they all have crews.
+they all have crews. Asking about a delay adds about a third to the time.
+
+## What a delay would do
+
+    tmp/main examples/bathroom.json --delay concrete --by 900
+
+```text
+What if concrete slips 15h? Without that, the finish is 2027-03-11 17:00.
+Finish: 2027-03-11 17:00
+...
+The chain that controls the finish:
+  concrete  2027-03-05 08:00 to 2027-03-08 08:00  is delayed by 15h
+  walls     2027-03-08 08:00 to 2027-03-10 17:00  can't start until concrete finishes
+...
+```
+
+The task can't start until that many of its own working minutes have passed since its earliest start in
+the report without the delay. If it has started, that holds back the work that it has left. After the
+first line come the usual report and exit code, for the project with that delay. The new limit counts in
+every part of it, including the task's wait and the `With no limit on crews` line. It's never a conflict
+itself, though it may cause some.
+
+Each team keeps its tasks and their order, even if it then stands idle, so the slack that you were shown
+stays true. To have the work given out afresh, put a `start_not_before` date in the project instead.
+
+These are refused with exit code 2 and no report: either option without the other, an amount that isn't
+a whole number of 1 or more, a task that's unknown or has finished, and a delay that doesn't fit in the
+calendars.
 
 ## A project
 
@@ -152,14 +179,17 @@ a whole program. The library reaches no files, clock or network.
 | `schedule.jobs()` | each team's tasks in order, by crew and then team, each with its `task` and `crew` as indexes, its `team` from 1, and its `wait` |
 | `schedule.chain_to(conflict.point())` | the steps that lead to a conflict |
 | `schedule.finish_if_delayed(task, minutes)` | the finish if one task, given by its index, slips |
+| `WhatIf.of(schedule, name, minutes)` | the whole `schedule` that follows if the named task slips, and `finish_without_delay`. That task's cause is then a `:delay(delay)`. Or it fails with a `DelayProblem` |
 | `report_text(schedule)` | what the command prints |
+| `what_if_text(what_if)` | what it prints with `--delay` and `--by` |
 
 ## What's proved
 
-These hold for every `Project`, however it was made. The claims are in src/schedule.stet, and their
-words are defined in src/rules.stet, src/staffing.stet and src/refusals.stet. Where there are crews, a
-schedule means one in which each team keeps its order, and a hand-over counts as a link except in
-conflicts and loops. That the order is the one described above is only tested.
+These hold for every `Project`, however it was made. The claims are in src/schedule.stet and
+src/what_if.stet, and their words are defined in src/rules.stet, src/staffing.stet and src/refusals.stet.
+Where there are crews, a schedule means one in which each team keeps its order, and a hand-over counts as
+a link except in conflicts and loops. That the order is the one described above is only tested. After a
+delay, a schedule also has to keep that delay's limit.
 
 - A calendar's working minutes are exactly those of the shifts and exceptions that were given for it,
   on their real dates and weekdays. Only the very last minute of 9999 is never worked.
@@ -176,6 +206,14 @@ conflicts and loops. That the order is the one described above is only tested.
   more moves it, or runs out of calendar.
 - `finish_if_delayed` gives the soonest finish of any schedule in which that task starts that much
   later and none is earlier. It only fails if there's no such schedule. A finished task can't slip.
+- `WhatIf.of` gives the schedule of the same project, with the same work for each team in the same order,
+  and just that one new limit. The named task starts later by at least the minutes that were asked for,
+  and still gets all of its own. No task is earlier than before, or later than it has to be. The finish
+  moves exactly if the delay is more than the task's slack, and `finish_without_delay` is the old one.
+  The rest of this list holds for the new schedule too, so the limit is never a conflict, and it counts
+  in the waits and in `finish_without_crews`.
+- A delay is only refused if no task has that name, the task has finished, or no schedule with that
+  delay fits in the calendars, and the refusal says which of those it is.
 - Each step of a chain has already happened, or its cause alone would keep it from being earlier. If
   several things would, as when they all end during one weekend, its cause is the last to let go, and is
   only a hand-over if nothing ties with that. Each step but the first is linked to the one before, and
@@ -210,7 +248,8 @@ The proofs stop here:
 ## What's checked at run time
 
 A caller's own mistake panics: passing a task index that the schedule doesn't have, or a value that its
-type rules out, such as a negative delay or `Hours` that end before they begin.
+type rules out, such as a negative delay, one of 0 for `WhatIf.of`, or `Hours` that end before they
+begin.
 
 ## What's only tested
 
@@ -218,14 +257,14 @@ type rules out, such as a negative delay or `Hours` that end before they begin.
   tries every ready task at each turn.
 - The printed report. On generated projects, each date, amount, reason and conflict in it is read back
   and compared with the schedule. That includes the rows under "Also controlling the finish"
-  and "Crews", `schedule.time_of` and `conflict.point`.
+  and "Crews", `schedule.time_of` and `conflict.point`. A delay's first line is tested on examples.
 - Which task is named when a calendar runs out, and the wording of each refusal.
-- Reading times and JSON, the command's exit codes, and that the libraries which read its input don't
-  panic.
+- Reading times and JSON, the command's options and exit codes, and that the libraries which read its
+  input don't panic.
 - That a project of 200,000 tasks is scheduled and reported in good time, even if they all control the
-  finish or all want the same crew.
+  finish or all want the same crew, and after a delay.
 
 As a check on the claims themselves, generated projects are also compared with a slow model that shares
 no code with the library. They run through midnights, weekends and overlapping exceptions, with and
-without crews. To settle ties for a team, it takes the library's latest finishes without crews, which it
-checks separately.
+without crews and a delay. To settle ties for a team, it takes the library's latest finishes without
+crews, which it checks separately.
