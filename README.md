@@ -185,65 +185,85 @@ a whole program. The library reaches no files, clock or network.
 
 ## What's proved
 
-These hold for every `Project`, however it was made. The claims are in src/schedule.stet and
-src/what_if.stet, and their words are defined in src/rules.stet, src/staffing.stet and src/refusals.stet.
-Where there are crews, a schedule means one in which each team keeps its order, and a hand-over counts as
-a link except in conflicts and loops. That the order is the one described above is only tested. After a
-delay, a schedule also has to keep that delay's limit.
+These hold for every `Project`, however it was made, and for the plan that follows a delay. Where there
+are crews, they're about schedules in which each team keeps the order that it was given. A hand-over then
+counts as a link, except in conflicts and loops.
 
-- A calendar's working minutes are exactly those of the shifts and exceptions that were given for it,
-  on their real dates and weekdays. Only the very last minute of 9999 is never worked.
-- In both the earliest and the latest dates, each unfinished task gets exactly the minutes that it has
-  left, counted one by one on its calendar, and none before the project's start or the status date. A
-  finished task keeps its recorded dates.
-- In the earliest dates, the conflicts are exactly the links that don't hold and the fixed dates that
-  aren't met. A link can only fail at a start or a finish that has already happened.
-- No schedule that keeps the links and the fixed dates' lower limits has any task earlier.
-- The latest dates keep the finish, and every link and fixed date that the earliest dates keep. They
-  pass no deadline by more than the earliest do. No schedule that does all that has any task later,
-  and safe slack is the working time from a task's earliest start to its latest.
+Dates:
+
+- A calendar works exactly the minutes of its shifts and exceptions, on their real dates. Only the very
+  last minute of 9999 is never worked.
+- In both the earliest and the latest dates, each unfinished task gets exactly the working minutes that it
+  has left, and none before the project's start or the status date. A finished task keeps its recorded
+  dates.
+- The conflicts are exactly the links and fixed dates that the earliest dates don't meet. A link can only
+  fail at a start or a finish that has already happened.
+- No task could be earlier than its earliest dates without breaking a link, or coming before a fixed date
+  or a delay allows.
+- Working to the latest dates doesn't move the finish, add a conflict or miss a date by more. No task
+  could be later without doing one of those. Safe slack is the working time from a task's earliest start
+  to its latest.
+
+Delays:
+
 - Delaying one task by no more than its slack never moves the finish. Delaying an unfinished one by
   more moves it, or runs out of calendar.
-- `finish_if_delayed` gives the soonest finish of any schedule in which that task starts that much
-  later and none is earlier. It only fails if there's no such schedule. A finished task can't slip.
-- `WhatIf.of` gives the schedule of the same project, with the same work for each team in the same order,
-  and just that one new limit. The named task starts later by at least the minutes that were asked for,
-  and still gets all of its own. No task is earlier than before, or later than it has to be. The finish
-  moves exactly if the delay is more than the task's slack, and `finish_without_delay` is the old one.
-  The rest of this list holds for the new schedule too, so the limit is never a conflict, and it counts
-  in the waits and in `finish_without_crews`.
-- A delay is only refused if no task has that name, the task has finished, or no schedule with that
-  delay fits in the calendars, and the refusal says which of those it is.
+- `finish_if_delayed` gives the soonest finish that's still possible, and only fails if no schedule with
+  that delay fits in the calendars. A finished task can't slip.
+- With `WhatIf.of`, the named task starts later by at least the minutes that were asked for, and still
+  gets all of its own. No task is earlier than before, or later than it has to be, and each team keeps its
+  tasks and their order. `finish_without_delay` is the old finish.
+- The delay is never a conflict itself. It counts in the waits and in `finish_without_crews`.
+- `WhatIf.of` only refuses a delay if the task is unknown, the task has finished, or no schedule with
+  that delay fits in the calendars. The refusal says which.
+
+Chains:
+
 - Each step of a chain has already happened, or its cause alone would keep it from being earlier. If
-  several things would, as when they all end during one weekend, its cause is the last to let go, and is
-  only a hand-over if nothing ties with that. Each step but the first is linked to the one before, and
-  the controlling chain ends at the finish.
+  several things would, as when they all end during one weekend, its cause is the last to let go. A
+  hand-over loses a tie.
+- Each step but the first is linked to the one before, and the controlling chain ends at the finish.
 - `also_controlling` gives exactly the tasks that control the finish and aren't in the chain, once each
-  and in the project's order. Each comes with the first controlling task that it holds up, or else holds
-  up none and finishes last. None of them has finished. The task that one holds up can't be any earlier
-  unless that one is, however fast all the other work is done.
-- `jobs` has each task with a crew and work left exactly once, on a team that its crew has, and no other
-  task. There's a hand-over from each of a team's tasks to its next, and no other. Each wait is as
-  described above.
-- No team is on two tasks at once, in the earliest dates, in the latest, or after a delay.
+  and in the project's order. None of them has finished. Each names the first controlling task that it
+  holds up, or else finishes last.
+- The task that one of those holds up can't be any earlier unless that one is, however fast all the other
+  work is done.
+
+Crews:
+
+- `jobs` has exactly the tasks with a crew and work left, once each, on a team that their crew has. Each
+  wait is as described under "Crews".
+- There's a hand-over from each of a team's tasks to its next, and no other. No team is on two tasks at
+  once, in the earliest dates or in the latest. Telling whether two tasks have the same team is only tested.
 - `finish_without_crews` is the soonest finish with no limit on crews, and is never after the finish. A
   project without crews has no jobs or hand-overs, and the two finishes are the same.
+
+Refusals:
+
 - A project is refused if it has a repeated or unknown name, a crew whose tasks aren't on one calendar,
-  a loop of links, or progress that has no status date, is after it, finishes before it starts or leaves
-  a started task no minutes. The mistake that's named is really there. Any other project is accepted,
-  unless no schedule fits in its calendars. With crews, that only covers the order that was chosen.
-- No call of the library panics or runs forever, including the report.
+  a loop of links, or impossible progress. That's progress which has no status date, is after that date,
+  finishes before it starts, or leaves a started task no minutes. The mistake that's named is really there.
+- Any other project is accepted, unless no schedule fits in its calendars.
+- No call of the library panics or runs forever, including the report, apart from the caller's mistakes
+  under "What's checked at run time".
 
 The proofs stop here:
 
+- They don't cover another order of a crew's work. If you write a slip into the project and run it again,
+  the work is given out afresh, and the finish can then move even if the slip was within the task's slack.
+- They don't say that hurrying a task in the chain, or one that controls the finish, would help. If a
+  crane's calendar only begins in June, every link to its first lift counts as holding it, however early
+  the other work ends.
 - They begin with a `Project` and end with a `Schedule`, so they don't say that text is read or printed
   correctly.
 - They don't limit time or memory. Exceptions that all overlap take time by the square of their
   number: 10,000 take about 0.1 seconds, and 80,000 take 8.
 - They take the claims of Stet's own libraries as given, including one that Stet doesn't prove: that a
   sort only asks for the keys of its list's items.
-- `stet add` still counts 1 guard and 4 loops, since it doesn't use the claims. `stet prove` does, and
-  enforces the `must not panic` and `must terminate` in dates.stet.
+
+The claims are in src/schedule.stet and src/what_if.stet, and their words are defined in src/rules.stet,
+src/staffing.stet and src/refusals.stet. `stet add` warns of 1 guard that could panic and 4 loops that may
+not end, because it doesn't use the claims. `stet prove` does, and rules those out.
 
 ## What's checked at run time
 
@@ -255,6 +275,7 @@ begin.
 
 - Which task goes next, and which team gets it. On generated projects, that's compared with a model that
   tries every ready task at each turn.
+- That `mon` to `sun` in a shift stand for the right days of the week.
 - The printed report. On generated projects, each date, amount, reason and conflict in it is read back
   and compared with the schedule. That includes the rows under "Also controlling the finish"
   and "Crews", `schedule.time_of` and `conflict.point`. A delay's first line is tested on examples.
