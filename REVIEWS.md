@@ -45,3 +45,60 @@ examples/bathroom.json, the project starts on 2027-03-01 at 07:00, and dates are
 6. **A day off only removes the part of a night shift that's on that date.** With `22:00-24:00` on Monday,
    `00:00-06:00` on Tuesday and Monday off, six hours of Monday night's shift are still planned. Should a
    shift be able to pass midnight?
+
+## 2027-01-07, a second look
+
+**No bug found.**
+
+### What was tried
+- Larger projects than before: 2,000 of 12 to 200 tasks, half of them with up to six crews of up to twelve
+  teams. Their earliest dates and each team's order agreed with a new model written in Python. Shuffling
+  or repeating links, and shuffling calendars, crews and fixed dates, changed no task's dates or slack.
+- Each plan was fed back as progress at a drawn status date. Without crews, working to the earliest or the
+  latest dates never moved the finish or added a conflict. For crews, see 7.
+- A caller of the library, on 600 drawn projects. Each came back the same from being saved as JSON. For every
+  unfinished task, a delay of its slack kept the finish, and one of its safe slack added no conflict. A
+  minute more moved the finish, or added to the conflicts.
+- About 100 near misses of times, hours, days, exceptions, numbers and progress. Each was refused or read
+  rightly. Also a byte order mark, UTF-16, a project inside another, a link, a folder, a pipe that stalls for
+  40 seconds, closed input and output, and names in Japanese, Thai, Persian and emoji.
+- Other shapes of large input: 200,000 links into and out of one task, 719,400 links among 1,200 tasks,
+  200,000 priorities or dated shifts, 2,000 calendars of 300 exceptions, and names of a megabyte. Each took
+  about a second or less. 200,000 tasks on a calendar that works every other minute took 15.
+
+### For the owner to decide
+These too follow a written rule, but could hurt a manager. The calendars and dates are as above.
+
+7. **With crews, work that goes exactly to plan can move the finish.** One team has bath (plumbers, 2400),
+   boiler (plumbers, 1800) and drain (plumbers, 2400). Boiler waits for bath, and cure (always, 2880) for
+   drain. The order is bath, drain, boiler, and the finish is the 17th at 17:00. Record bath as finished on
+   its planned dates, with a status date of the 8th at 07:00. Boiler now goes before drain, and the finish is
+   the 19th at 17:00, though the old plan still works. It's 1 again, but needs no slip, and README.md only
+   warns of a slip. Of the 1,000 drawn projects with crews, 4 finished later this way, and 5 sooner. Should a
+   project be able to keep its order?
+8. **An hour's lead can allow days or weeks of overlap.** Concrete (always, 9240) ends on Sunday the 7th at
+   17:00, and walls (painters, 60) follows it with a lag of -60. Walls is done on Friday the 5th at 17:00,
+   with two days of curing left. Or frame (painters, 9600) ends on the 29th, and lift (60) follows it with a
+   lag of -60, on a crane that only works on the 2nd from 08:00 to 16:00. Lift is put on the 2nd at 15:00, 27
+   days before the frame is ready, and the exit code is 0. With no lag, that project is refused. Should a
+   lead count in the calendar of `from`, whose work it overlaps?
+9. **A missed date's explanation can leave out what would mend it.** The project starts on the 8th at 17:00,
+   and paint (painters, 480) must start by the 9th at 17:00. The only reason given is `can't start before
+   the project starts`. That's a day before the date, and the painters' day off on the 9th isn't mentioned.
+   Or c waits for a and b (all plumbers, 600), and must finish by the 2nd at 12:00, while roof (painters,
+   2400) sets the finish. The explanation names a alone, but hurrying a gains nothing, since b ties with it.
+   Should a conflict name the calendar, and list ties as the finish does?
+10. **A refusal doesn't say that a crew's order caused it.** On the crane of 8, one team has a (180), b (120)
+    and c (120). B can't start before the 2nd at 08:30, and c follows b with a lag of 180. The project is
+    refused with `a calendar runs out of working time before "c" can finish`, which suggests hiring the crane
+    for longer. But b, a, c is done by 15:30, as a link from b to a shows. Should the message say when the
+    project would fit without crews?
+11. **"Finish on Friday" can push the work to Monday.** Paint (painters, 480) has a `finish_on` of the 5th at
+    24:00. It's moved to the 5th at 08:01, so that it ends on the 8th at 08:01, and so does the project. The
+    date is reported as missed, but it's missed by more than if paint ended on Friday at 17:00. Should a
+    `finish_on` outside working hours mean the last working minute before it?
+12. **An exception can add work on days that are meant to be off.** Give the painters short hours from the 1st
+    through the 14th, as `{"hours": ["08:00-12:00"]}`. With no `days`, they now work both weekends, so paint
+    (1680) ends on Sunday the 7th. Such a range also cancels any holiday inside it that's listed earlier. The
+    report shows no weekdays, so neither is easy to notice. Should an exception's days default to the regular
+    ones, and the shorter of two exceptions win?
