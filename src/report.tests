@@ -1,10 +1,11 @@
 import json
 import ./clock { Minutes, Time }
 import ./model { Setting, Sketch }
-import ./project { FixedDate, Link, Project }
+import ./project { FixedDate, Link, Project, Task }
 import ./samples {
-  at, checked_bath, crewed_site, curing_kitchen, example_bathroom, fixed, half_done_jobs, link,
-  plumbing, site, span, started, task, three_jobs, tiled_kitchen, weekend_tie,
+  at, checked_bath, crewed_site, curing_kitchen, early_walls, example_bathroom, fixed,
+  half_done_jobs, link, plumbing, renovation, site, span, started, task, three_jobs, tiled_kitchen,
+  weekend_tie,
 }
 
 // Returns the report from its first conflict on.
@@ -101,6 +102,45 @@ test "a link that progress has broken is explained" {
   expect conflicts_in(project) == """
     Conflict: b can't start until a finishes, but its start is 2027-03-01 09:00.
       a  2027-03-02 08:00 to 2027-03-02 12:00  can't start before the status date
+
+    """
+}
+
+// Returns the last row of the chain that controls the finish.
+fn last_step(project: Project) -> Text {
+  rows = paragraphs(Schedule.of(project))[2]
+  rows[rows.size - 1].trim()
+}
+
+test "a lead's reason names the calendar that lets go later" {
+  expect last_step(early_walls())
+    == "walls     2027-03-08 08:00 to 2027-03-08 09:00  can't start until 1h (always) before concrete finishes"
+
+  drying = renovation(
+    [task("paint", "painters", 41), task("dry", "always", 10)],
+    [Link { from: "paint", to: "dry", lag: -120 }],
+  )
+
+  expect last_step(drying)
+    == "dry    2027-03-08 07:00 to 2027-03-08 17:00  can't start until 2h (always) before paint finishes"
+}
+
+test "a lead's reason names the waiting task's calendar if both let go at once" {
+  var project = early_walls()
+  project.tasks[0].minutes = 4 * 60
+  project.tasks[1].minutes = 2 * 60
+  expect last_step(project).ends_with("can't start until 1h (painters) before concrete finishes")
+}
+
+// On Friday the walls break their lead in the concrete's calendar, and on Thursday in both.
+test "a lead that progress has broken is one conflict" {
+  start = each("2027-03-05 16:00", "2027-03-04 16:00")
+  var project = Project { ..early_walls(), status_date: at("2027-03-05 17:00") }
+  project.tasks[0].progress = started("2027-03-01 07:00", 106)
+  project.tasks[1] = Task { ..task("walls", "painters", 2), progress: started(start, 1) }
+  expect conflicts_in(project) == """
+    Conflict: walls can't start until 1h (always) before concrete finishes, but its start is {start}.
+      concrete  2027-03-05 17:00 to 2027-03-07 17:00  can't resume before the status date
 
     """
 }

@@ -1,7 +1,7 @@
 // Values that the tests of several modules use.
 import json
 import time
-import ./calendar { Calendar }
+import ./calendar { Calendar, Exception }
 import ./clock { Time }
 import ./placing { Span }
 import ./project { Crew, FixedDate, Link, Progress, Project, Rule, Started, Task, WorkingTime }
@@ -52,6 +52,26 @@ const bathroom_json: [u8] = embed "../examples/bathroom.json"
 
 // README.md's example. It finishes on the 11th at 17:00, and the walls miss their date.
 pub fn example_bathroom() -> Project { json.decode_strict<Project>(bathroom_json) }
+
+// A project with that example's start, which is at 07:00, and its calendars, in which the painters
+// have the 9th off.
+pub fn renovation(tasks: [Task], links: [Link] = []) -> Project {
+  example = example_bathroom()
+  Project { start: example.start, calendars: example.calendars, tasks, links }
+}
+
+pub fn crane_on(day: Str) -> WorkingTime {
+  hire = Exception { from: date(day), shifts: [shift(Weekday.all, "08:00-16:00")] }
+  WorkingTime { name: "crane", shifts: [], exceptions: [hire] }
+}
+
+// The concrete cures until Sunday the 7th at 17:00, and the walls may begin an hour before that.
+pub fn early_walls() -> Project {
+  renovation(
+    [task("concrete", "always", 154), task("walls", "painters", 1)],
+    [Link { from: "concrete", to: "walls", lag: -60 }],
+  )
+}
 
 // The paint ends on Friday and the concrete on Saturday. The walls wait for both, until Monday.
 pub fn weekend_tie() -> Project {

@@ -2,8 +2,8 @@
 import ./calendar { Exception }
 import ./project { Link, LinkKind, Progress, WorkingTime }
 import ./samples {
-  at, crewed_site, date, example_bathroom, fixed, link, plumbing, site, span, started, task,
-  three_jobs, weekend_tie,
+  at, crane_on, crewed_site, date, early_walls, example_bathroom, fixed, link, plumbing, renovation,
+  site, span, started, task, three_jobs, weekend_tie,
 }
 
 // The plumbers finish on Thursday, and the concrete cures until Sunday.
@@ -42,6 +42,28 @@ test "each kind of link, with a lag or a lead" {
 
 test "a lead can't put a task before the project's start" {
   expect second_task(:start_to_start, -100).start == at("2027-03-01 08:00")
+}
+
+test "an hour's lead doesn't let walls be painted with two days of curing left" {
+  schedule = Schedule.of(early_walls())
+  expect schedule.tasks[1].earliest == span("2027-03-08 08:00", "2027-03-08 09:00")
+  expect schedule.tasks[0].slack == 16 * 60
+}
+
+test "a lead that names a calendar only counts in that one" {
+  var project = early_walls()
+  project.links[0].calendar = "painters"
+  expect Schedule.of(project).tasks[1].earliest == span("2027-03-05 16:00", "2027-03-05 17:00")
+}
+
+test "an hour's lead doesn't let a lift be weeks before its frame is ready" {
+  var project = renovation(
+    [task("frame", "painters", 160), task("lift", "crane", 1)],
+    [Link { from: "frame", to: "lift", lag: -60 }],
+  )
+
+  project.calendars.push(crane_on("2027-03-02"))
+  expect Schedule.of(project) fails :out_of_time("lift")
 }
 
 test "a project with no tasks finishes as it starts" {
