@@ -323,7 +323,7 @@ fn World.between(self, trade: Int, from: Int, to: Int) -> Int {
   @count(trade, to) - @count(trade, from)
 }
 
-// Returns the time at which some working minutes have passed.
+// Returns the first time at which some working minutes have passed, which may be fewer than none.
 fn World.after(self, trade: Int, from: Int, minutes: Int) -> Int {
   if minutes == 0 { from } else { @worked[trade][@count(trade, from) + minutes - 1] + 1 }
 }
@@ -349,7 +349,22 @@ fn World.actual(self, slots: [Slot], point: Point) -> Int {
 fn World.allows(self, slots: [Slot], tie: Tie, to: Int) -> Bool {
   from = @actual(slots, @from(tie))
   if tie.lag == 0 { return from <= to }
-  @between(tie.trade else @jobs[@to(tie).task].trade, from, to) >= tie.signed_lag()
+  @trades_of(tie).all(trade => @between(trade, from, to) >= tie.signed_lag())
+}
+
+// Returns the trades that count a link's lag, beginning with the waiting task's.
+fn World.trades_of(self, tie: Tie) -> List<Trade> {
+  if tie.trade is some(trade) { return [trade] }
+  waiting = @jobs[@to(tie).task].trade
+  if tie.is_lead { [waiting, @jobs[@from(tie).task].trade] } else { [waiting] }
+}
+
+// Returns the calendar that a reason names for a link with a lag.
+pub fn World.calendar_to_blame(self, schedule: Schedule, link: Int) -> Text {
+  tie = @links[link]
+  from = minute_of(schedule.time_of(@from(tie)))
+  trade = @trades_of(tie).min_by(trade => -@after(trade, from, tie.signed_lag()))
+  "trade{trade else panic("some trade counts it")}"
 }
 
 // Returns the task that this one's team does just before it.
@@ -622,6 +637,29 @@ test "the teams' jobs, their waits and the finish without crews are the model's"
   for job in jobs {
     could_start = unbooked.restarted(early, job.task, world.start - 10)[job.task].start
     expect job.wait == world.between(world.jobs[job.task].trade, could_start, early[job.task].start)
+  }
+}
+
+// This doesn't look at which calendars a link counts in.
+test "a lead with no calendar is a conflict, or allows no more than its minutes to either task" (
+  sketch: Sketch,
+) {
+  world =
+    sketch.world(each(Setting.all), has_crews: each(false, true), has_delay: each(false, true))
+  schedule = world.schedule()
+  early = schedule.tasks.map(dates => slot_of(dates.earliest))
+  late = schedule.tasks.map(dates => slot_of(dates.latest))
+  for index, tie in world.links {
+    is_reported = schedule.conflicts.any(each => each is :broken_link(edge) and edge.link == index)
+    if not tie.is_lead or tie.trade is not none or is_reported { continue }
+
+    (from, to) = (world.from(tie), world.to(tie))
+    for slots in [early, late] {
+      for job in [world.jobs[from.task], world.jobs[to.task]] {
+        expect world.between(job.trade, world.actual(slots, to), world.actual(slots, from))
+          <= tie.lag
+      }
+    }
   }
 }
 

@@ -1,6 +1,6 @@
 import json
 import ./clock { Minutes, Time }
-import ./model { Setting, Sketch }
+import ./model { Setting, Sketch, World }
 import ./project { FixedDate, Link, Project, Task }
 import ./samples {
   at, checked_bath, crewed_site, curing_kitchen, early_walls, example_bathroom, fixed,
@@ -390,9 +390,12 @@ fn paragraphs(schedule: Schedule) -> List<List<Text>> {
   text(schedule).split_text("\n\n").map(part => part.lines().map(line => copy line))
 }
 
+fn drawn(sketch: Sketch) -> World {
+  sketch.world(each(Setting.all), has_crews: each(false, true), has_delay: each(false, true))
+}
+
 fn scheduled(sketch: Sketch) -> (Project, Schedule) {
-  world =
-    sketch.world(each(Setting.all), has_crews: each(false, true), has_delay: each(false, true))
+  world = drawn(sketch)
   (world.project(), world.schedule())
 }
 
@@ -438,14 +441,17 @@ test "the table has each task's dates, slack and progress" (sketch: Sketch) {
 }
 
 // Words a link as the project gives it, with a # for the size of its lag.
-fn wait_in(project: Project, given: Link) -> Text {
+fn wait_in(world: World, schedule: Schedule, edge: Edge) -> Text {
+  index = edge.link else panic("it's a link")
+  given = world.project().links[index]
   event = given.from + if given.kind.name.starts_with("start") { " starts" } else { " finishes" }
   if given.lag == 0 { return event }
-  waiting = project.tasks.first_where(each => each.name == given.to) else panic("it's a task")
-  "# ({given.calendar else waiting.calendar}) {if given.lag < 0 { "before" } else { "after" }} {event}"
+  calendar = world.calendar_to_blame(schedule, index)
+  "# ({calendar}) {if given.lag < 0 { "before" } else { "after" }} {event}"
 }
 
-fn expect_row(line: Str, project: Project, schedule: Schedule, step: Step) {
+fn expect_row(line: Str, world: World, schedule: Schedule, step: Step) {
+  project = world.project()
   given = project.tasks[step.point.task]
   dates = schedule.tasks[step.point.task].earliest
   start = if given.progress is :started(_) { "resume" } else { "start" }
@@ -484,17 +490,18 @@ fn expect_row(line: Str, project: Project, schedule: Schedule, step: Step) {
       tie = project.links[edge.link else panic("it's a link")]
       verb = if tie.kind.name.ends_with("start") { start } else { "finish" }
       expect tie.to == given.name
-      expect says(why, "can't {verb} until {wait_in(project, tie)}", tie.lag.abs())
+      expect says(why, "can't {verb} until {wait_in(world, schedule, edge)}", tie.lag.abs())
     }
   }
 }
 
 test "the chain is printed step by step, with its reasons" (sketch: Sketch) {
-  (project, schedule) = scheduled(sketch)
+  world = drawn(sketch)
+  schedule = world.schedule()
   lines = paragraphs(schedule)[2]
   chain = schedule.controlling_chain()
   expect lines[0] == "The chain that controls the finish:" and lines.size == 1 + chain.size
-  for index, step in chain { expect_row(lines[1 + index], project, schedule, step) }
+  for index, step in chain { expect_row(lines[1 + index], world, schedule, step) }
 }
 
 test "each other task that controls the finish has a row after the chain" (sketch: Sketch) {
@@ -546,7 +553,8 @@ fn actual_time(project: Project, schedule: Schedule, name: Str, end: Str) -> Tim
   schedule.tasks[index].earliest.start
 }
 
-fn expect_headline(line: Str, project: Project, schedule: Schedule, conflict: Conflict) {
+fn expect_headline(line: Str, world: World, schedule: Schedule, conflict: Conflict) {
+  project = world.project()
   match conflict {
     :missed_date(pin) => {
       name = project.tasks[pin.task].name
@@ -562,14 +570,15 @@ fn expect_headline(line: Str, project: Project, schedule: Schedule, conflict: Co
       expect project.tasks[conflict.point().task].name == tie.from
       expect tie.kind.name.starts_with(conflict.point().end.name)
       actual = actual_time(project, schedule, tie.to, end)
-      rule = "{tie.to} can't {end} until {wait_in(project, tie)}"
+      rule = "{tie.to} can't {end} until {wait_in(world, schedule, edge)}"
       expect says(line, "Conflict: {rule}, but its {end} is {actual}.", tie.lag.abs())
     }
   }
 }
 
 test "each conflict is printed, and can be traced to its first cause" (sketch: Sketch) {
-  (project, schedule) = scheduled(sketch)
+  world = drawn(sketch)
+  schedule = world.schedule()
   extras = Int(not schedule.also_controlling().is_empty()) + Int(not schedule.jobs().is_empty())
   parts = paragraphs(schedule)[3 + extras..]
   expect parts.size == schedule.conflicts.size
@@ -577,7 +586,7 @@ test "each conflict is printed, and can be traced to its first cause" (sketch: S
   var shown = schedule.controlling_chain()
   for index, conflict in schedule.conflicts {
     lines = parts[index]
-    expect_headline(lines[0], project, schedule, conflict)
+    expect_headline(lines[0], world, schedule, conflict)
 
     // A chain is only cut short at a step that's above, and then the report says so.
     is_cut = lines[1] == "  (the chain begins as above)"
@@ -587,7 +596,7 @@ test "each conflict is printed, and can be traced to its first cause" (sketch: S
     expect steps.size == rows.size and is_cut == (rows.size < whole.size)
     expect not is_cut or shown.has(steps[0])
     for position, step in steps {
-      expect_row(rows[position], project, schedule, step)
+      expect_row(rows[position], world, schedule, step)
       expect position == 0 or position == steps.size - 1 or not shown.has(step)
     }
 

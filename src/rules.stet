@@ -207,6 +207,39 @@ pub spec fn link_holds(network: Network, spans: [Span], edge: Edge) -> Bool {
   when(network, spans, edge.to) is some(to) and allows(network, spans, edge, to)
 }
 
+// Whether each lead that names no calendar only holds, whatever the dates, if it's no less than the
+// overlap in either task's working time.
+pub spec fn limits_overlaps(network: Network, project: Project) -> Bool {
+  opaque
+  every index, link in project.links {
+    if link.lag < 0 and link.calendar is none {
+      any edge in network.edges {
+        edge.link == index and edge_stands_for(project, edge, link) and every spans: List<Span> {
+          if link_holds(network, spans, edge) {
+            overlaps_by_at_most(network, spans, edge, edge.from.task, -link.lag)
+              and overlaps_by_at_most(network, spans, edge, edge.to.task, -link.lag)
+          }
+        }
+      }
+    }
+  }
+}
+
+// Whether an edge's `to` is no more than this many of a task's working minutes before its `from`.
+spec fn overlaps_by_at_most(
+  network: Network,
+  spans: [Span],
+  edge: Edge,
+  task: Int,
+  minutes: Int,
+) -> Bool {
+  node = network.nodes.get(task) else return false
+  from = when(network, spans, edge.from) else return false
+  to = when(network, spans, edge.to) else return false
+  calendar = network.calendars[node.calendar]
+  calendar.count(from.minute) - calendar.count(to.minute) <= minutes
+}
+
 pub spec fn date_is_met(network: Network, spans: [Span], pin: Pin) -> Bool {
   actual = when(network, spans, Point { task: pin.task, end: pin.rule.end }) else return false
   match pin.rule {

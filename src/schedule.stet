@@ -80,6 +80,9 @@ pub fn Schedule.of(project: Project) -> Schedule fails Problem {
   claim terminates
   claim if succeeds { rules.stands_for(result.network, project) }
 
+  // A lead never lets work overlap for longer than it says, whichever of its tasks is counting.
+  claim if succeeds { rules.limits_overlaps(result.network, project) }
+
   // A project with a mistake in it is refused.
   claim if succeeds {
     every problem: Problem { not has_mistake(project, problem) }
