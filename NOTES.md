@@ -32,9 +32,9 @@ Where a project has crews, these are about the schedules in which each team keep
 19. A delay's limit on its task's start counts in every part of the report, but is never a conflict
     itself.
 20. If I don't ask for a delay, none is in any answer.
+21. A lead that names no calendar never allows more than its minutes in either task's working time.
 
 ## Other rules
-- A lag counts in the waiting task's calendar, unless the link names another.
 - A link wins over a fixed date: the link holds, and the date is reported as missed.
 - Slack is measured to the finish, so a fixed date doesn't limit it. The latest dates do keep fixed
   dates, and the safe slack up to them is given beside it where it's less.

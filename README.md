@@ -113,8 +113,9 @@ that can be left out.
 - Progress needs a `status_date`, and no work is planned before that. The dates of a task that has
   started are those of the work that it has left.
 - A link's `kind` is `finish_to_start` (the default), `start_to_start`, `finish_to_finish` or
-  `start_to_finish`. Its `lag` is counted in its `calendar`, or else in that of `to`. A negative lag
-  allows an overlap.
+  `start_to_finish`. Its `lag` is counted in its `calendar`, or else in that of `to`. A negative lag is a
+  lead, and allows an overlap. If it names no calendar, it has to hold in those of both tasks. A reason or
+  a conflict then names the one that lets go later, or that of `to` if they tie.
 - A `rule` is `start_not_before`, `start_on`, `start_by`, `finish_not_before`, `finish_on` or
   `finish_by`.
 
@@ -178,6 +179,7 @@ a whole program. The library reaches no files, clock or network.
 | `schedule.also_controlling()` | the other tasks that control the finish, each with its `task` and the one that it `holds_up`, if any, as indexes |
 | `schedule.jobs()` | each team's tasks in order, by crew and then team, each with its `task` and `crew` as indexes, its `team` from 1, and its `wait` |
 | `schedule.chain_to(conflict.point())` | the steps that lead to a conflict |
+| `schedule.lag_calendar(edge)` | the calendar that a reason or a conflict names for a link's lag, as an index |
 | `schedule.finish_if_delayed(task, minutes)` | the finish if one task, given by its index, slips |
 | `WhatIf.of(schedule, name, minutes)` | the whole `schedule` that follows if the named task slips, and `finish_without_delay`. That task's cause is then a `:delay(delay)`. Or it fails with a `DelayProblem` |
 | `report_text(schedule)` | what the command prints |
@@ -198,6 +200,8 @@ Dates:
   dates.
 - The conflicts are exactly the links and fixed dates that the earliest dates don't meet. A link can only
   fail at a start or a finish that has already happened.
+- A lead that names no calendar is a conflict, or allows no more than its minutes in either task's
+  working time.
 - No task could be earlier than its earliest dates without breaking a link, or coming before a fixed date
   or a delay allows.
 - Working to the latest dates doesn't move the finish, add a conflict or miss a date by more. No task
@@ -267,9 +271,9 @@ not end, because it doesn't use the claims. `stet prove` does, and rules those o
 
 ## What's checked at run time
 
-A caller's own mistake panics: passing a task index that the schedule doesn't have, or a value that its
-type rules out, such as a negative delay, one of 0 for `WhatIf.of`, or `Hours` that end before they
-begin.
+A caller's own mistake panics: passing the index of a task or a calendar that the schedule doesn't have,
+or a value that its type rules out, such as a negative delay, one of 0 for `WhatIf.of`, or `Hours` that
+end before they begin.
 
 ## What's only tested
 

@@ -4,7 +4,7 @@
 // Nothing here can run out of time, since the earliest dates already meet every limit.
 import ./clock { Time }
 import ./network { Edge, Network, Point }
-import ./placing { Span, last_before, last_span, waits }
+import ./placing { Span, last_span }
 import ./rules {
   all_finish_by, allows, are_no_later, does_no_harm, is_latest, is_no_more_overdue, is_open,
   is_placed, is_valid, keeps_link, link_holds, suits,
@@ -92,7 +92,7 @@ pub fn without_new_conflicts(
 
     to = network.recorded(edge.to) else continue
     if network.recorded(edge.from) is none and network.holds(early, edge) {
-      pull(network, edit spans, edge.from, limit_from(network, edge, to))
+      pull(network, edit spans, edge.from, network.last_allowed(edge, to) else never)
     }
   }
 
@@ -123,16 +123,8 @@ fn follow_links_back(network: Network, edit spans: List<Span>, early: ProofOnly<
 
     if network.is_finished(edge.to.task) or network.recorded(edge.from) is not none { continue }
     to = spans[edge.to.task].at(edge.to.end)
-    pull(network, edit spans, edge.from, limit_from(network, edge, to))
+    pull(network, edit spans, edge.from, network.last_allowed(edge, to) else never)
   }
-}
-
-// Returns how late the edge's `from` can be, if its `to` is at this time.
-fn limit_from(network: Network, edge: Edge, to: Time) -> Time {
-  proved require edge.calendar < network.calendars.size
-    and any from: Time { waits(network.calendars[edge.calendar], from, edge.lag, to) }
-
-  last_before(network.calendars[edge.calendar], to, edge.lag) else never
 }
 
 // Moves a task, if that's needed for `point` to be at `limit` or earlier.

@@ -5,7 +5,7 @@
 // hand-over loses every tie.
 import ./clock { Time }
 import ./network { Cause, Edge, Network }
-import ./placing { End, Span, first_after, first_span, last_span }
+import ./placing { End, Span, first_span, last_span }
 import ./rules {
   applies, beats, is_earliest, is_held, is_held_last, is_open, is_valid, keeps_link, keeps_pin,
   permits, suits,
@@ -138,7 +138,7 @@ fn gap_after(network: Network, spans: [Span], task: Size, cause: Cause) -> Int? 
     :delay(delay) => (End.start, delay.until)
     :link(edge) => {
       from = network.time_of(spans, edge.from)
-      (edge.to.end, first_after(network.calendars[edge.calendar], from, edge.lag) else never)
+      (edge.to.end, network.first_allowed(edge, from) else never)
     }
   }
 

@@ -44,6 +44,7 @@ pub fn find(network: Network, spans: [Span]) -> List<Conflict> {
 
   missed = network.pins.filter(pin => not is_met(pin, network.time_of(spans, pin.point())))
   broken = network.edges.filter(edge => not edge.is_hand_over() and not network.holds(spans, edge))
+  prove every edge in network.edges { broken.has(edge) == is_broken(network, spans, edge) }
   missed.map(pin => Conflict.missed_date(pin)) + broken.map(edge => Conflict.broken_link(edge))
 }
 

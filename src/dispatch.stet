@@ -7,7 +7,7 @@ import ./backward
 import ./clock { Time, last_minute }
 import ./frontier { Frontier, Stage }
 import ./network { Booking, Network, Point }
-import ./placing { Span, first_after, first_span }
+import ./placing { Span, first_span }
 import ./project { Teams }
 import ./queue { Bid, Queue, Standing, is_less }
 import ./rules { is_valid }
@@ -117,7 +117,7 @@ fn place(network: Network, edit frontier: Frontier, edit spans: List<Span>, task
     edge = network.edges[at]
     if network.is_finished(edge.to.task) { continue }
     from = network.time_of(spans, edge.from)
-    limit = first_after(network.calendars[edge.calendar], from, edge.lag) else end_of_time
+    limit = network.first_allowed(edge, from) else end_of_time
     push(network, edit spans, edge.to, limit)
   }
 

@@ -190,7 +190,7 @@ inline fn follow(network: Network, edit spans: List<Span>, edge: Edge, from: Tim
   proved require is_placed(network, spans) and network.edges.has(edge)
 
   if network.is_finished(edge.to.task) { return }
-  limit = first_after(network.calendars[edge.calendar], from, edge.lag)
+  limit = network.first_allowed(edge, from)
     else fail Problem.out_of_time(network.nodes[edge.to.task].name)
   push(network, edit spans, edge.to, limit)
 }

@@ -3,12 +3,12 @@
 import ./calendar { Calendar }
 import ./clock { Minutes, Time }
 import ./order
-import ./placing { End, Lag, Span, has_waited }
+import ./placing { End, Lag, Span, first_after, has_waited, last_before, waits }
 import ./project {
   Crew, Link, Priority, Problem, Progress, ProgressFault, Project, Rule, Task, Teams,
 }
 import ./refusals { has_calendar, has_fault, has_mistake, has_task }
-import ./rules { is_finish, link_holds }
+import ./rules { has_lag, is_finish, link_holds }
 import ./staffing
 
 // One end of a task, which is given by its index in the project.
@@ -25,7 +25,16 @@ pub data Node {
 
 // A link, or a team's hand-over from one task to its next. `link` is its index among the project's
 // links, and is none for a hand-over.
-pub data Edge { link: Size?, from: Point, to: Point, lag: Lag, calendar: Size }
+pub data Edge {
+  link: Size?,
+  from: Point,
+  to: Point,
+  lag: Lag,
+  calendar: Size,
+
+  // Whether the lag has to hold in the calendar of `from` too, as a lead that names none does.
+  is_in_both_calendars: Bool = false,
+}
 
 pub fn Edge.is_hand_over(self) -> Bool { @link is none }
 
@@ -264,10 +273,50 @@ pub fn Network.time_of(self, spans: [Span], point: Point) -> Time {
 pub fn Network.holds(self, spans: [Span], edge: Edge) -> Bool {
   require spans.size == @nodes.size
   proved require @edges.has(edge)
+  claim never panics
   claim result == link_holds(self, spans, edge)
 
   from = @time_of(spans, edge.from)
-  has_waited(@calendars[edge.calendar], from, edge.lag, @time_of(spans, edge.to))
+  has_waited(@calendars[@lag_calendar(edge, from)], from, edge.lag, @time_of(spans, edge.to))
+}
+
+// Returns the calendar that lets go of an edge last, if its `from` is at this time. If both do at
+// once, it's the edge's own.
+pub fn Network.lag_calendar(self, edge: Edge, from: Time) -> Size {
+  proved require edge.calendar < @calendars.size and edge.from.task < @nodes.size
+  claim result < @calendars.size
+  claim every to: Time {
+    has_lag(self, edge, from, to) == waits(@calendars[result], from, edge.lag, to)
+  }
+
+  if not edge.is_in_both_calendars { return edge.calendar }
+  other = @nodes[edge.from.task].calendar
+  first = first_after(@calendars[edge.calendar], from, edge.lag) else return edge.calendar
+  if has_waited(@calendars[other], from, edge.lag, first) { edge.calendar } else { other }
+}
+
+// Returns how early an edge's `to` can be, if its `from` is at this time.
+pub fn Network.first_allowed(self, edge: Edge, from: Time) -> Time? {
+  proved require @edges.has(edge)
+  claim if result is some(first) { has_lag(self, edge, from, first) }
+  claim every to: Time {
+    has_lag(self, edge, from, to) == (result is some(first) and first <= to)
+  }
+
+  first_after(@calendars[@lag_calendar(edge, from)], from, edge.lag)
+}
+
+// Returns how late an edge's `from` can be, if its `to` is at this time.
+pub fn Network.last_allowed(self, edge: Edge, to: Time) -> Time? {
+  proved require @edges.has(edge)
+  claim if result is some(last) { has_lag(self, edge, last, to) }
+  claim every from: Time {
+    has_lag(self, edge, from, to) == (result is some(last) and from <= last)
+  }
+
+  last = try last_before(@calendars[edge.calendar], to, edge.lag)
+  if not edge.is_in_both_calendars { return last }
+  min(last, try last_before(@calendar_of(edge.from.task), to, edge.lag))
 }
 
 // Returns when the last task finishes. A project with no tasks finishes as it starts.
@@ -358,7 +407,8 @@ fn edge_of(index: Size, link: Link, names: Names, nodes: [Node]) -> Edge {
     nodes[to.task].calendar
   }
 
-  Edge { link: index, from, to, lag: link.lag, calendar }
+  is_in_both_calendars = link.lag < 0 and link.calendar is none
+  Edge { link: index, from, to, lag: link.lag, calendar, is_in_both_calendars }
 }
 
 type Names { calendars: Map<Str, Size>, crews: Map<Str, Size>, tasks: Map<Str, Size> }

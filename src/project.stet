@@ -62,7 +62,10 @@ pub data Link {
   to: Text,
   kind: LinkKind = :finish_to_start,
   lag: Lag = 0,
-  calendar: Text? = none,  // The calendar that counts the lag, if it isn't that of `to`.
+
+  // The calendar that counts the lag. With none, that of `to` does, and a lead has to hold in that
+  // of `from` too.
+  calendar: Text? = none,
 }
 
 pub table LinkKind | from_end: End | to_end: End {

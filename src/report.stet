@@ -4,7 +4,7 @@ import unicode
 import ./clock { last_minute }
 import ./conflicts { Conflict }
 import ./control { ControllingTask }
-import ./network { Edge, Network, Node, Point }
+import ./network { Edge, Node, Point }
 import ./placing { End }
 import ./schedule { Job, Schedule, Step, TaskDates }
 import ./what_if { WhatIf }
@@ -53,8 +53,7 @@ fn headline(schedule: Schedule, conflict: Conflict) -> Text {
 
   (point, rule) = match conflict {
     :missed_date(pin) => (pin.point(), "must {pin.rule.name.replace("_", " ")} {pin.at}")
-    :broken_link(edge) =>
-      (edge.to, "can't {edge.to.end} until {link_event(schedule.network, edge)}")
+    :broken_link(edge) => (edge.to, "can't {edge.to.end} until {link_event(schedule, edge)}")
   }
 
   name = schedule.network.nodes[point.task].name
@@ -183,7 +182,7 @@ fn reason(schedule: Schedule, step: Step) -> Text {
       "{limit}, and then has to wait for its calendar ({calendar})"
     }
     :delay(delay) => "is delayed by {amount(delay.minutes)}"
-    :link(edge) => "{cannot(task, edge.to.end)} until {link_event(schedule.network, edge)}"
+    :link(edge) => "{cannot(task, edge.to.end)} until {link_event(schedule, edge)}"
   }
 }
 
@@ -192,9 +191,10 @@ fn cannot(task: Node, end: End) -> Text {
 }
 
 // Returns what a link or a hand-over waits for, such as "2h (painters) after prime finishes".
-fn link_event(network: Network, edge: Edge) -> Text {
-  proved require network.edges.has(edge)
+fn link_event(schedule: Schedule, edge: Edge) -> Text {
+  proved require schedule.network.edges.has(edge)
 
+  network = schedule.network
   if edge.is_hand_over() {
     crew = network.nodes[edge.to.task].crew else never
     return "its crew ({network.crews[crew].name}) finishes {network.nodes[edge.from.task].name}"
@@ -204,7 +204,7 @@ fn link_event(network: Network, edge: Edge) -> Text {
   event = "{network.nodes[edge.from.task].name} {verb}"
   if edge.lag == 0 { return event }
   side = if edge.lag > 0 { "after" } else { "before" }
-  "{amount(edge.lag.abs())} ({network.calendar_names[edge.calendar]}) {side} {event}"
+  "{amount(edge.lag.abs())} ({network.calendar_names[schedule.lag_calendar(edge)]}) {side} {event}"
 }
 
 // Working time is never shown in days, whose length differs from one calendar to the next.

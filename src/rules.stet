@@ -6,6 +6,7 @@ import ./clock { Time }
 import ./network { Cause, Delay, Edge, Network, Node, Pin, Point }
 import ./placing { Span, fits, waits }
 import ./project { Link, Project, Task }
+import ./refusals
 
 // Whether the network has all of the project's calendars, crews, tasks, fixed dates and links, as
 // they were given, and no delay. Any other edges are hand-overs, which staffing.stet describes.
@@ -62,6 +63,7 @@ pub spec fn edge_stands_for(project: Project, edge: Edge, link: Link) -> Bool {
     and (edge.to.end is :start) == (link.kind is :start_to_start | :finish_to_start)
     and edge.lag == link.lag
     and calendar.name == (link.calendar else to.calendar)
+    and edge.is_in_both_calendars == (link.lag < 0 and link.calendar is none)
 }
 
 // Whether these dates are a schedule for the project. They may still miss a deadline.
@@ -115,8 +117,15 @@ pub spec fn keeps_link(network: Network, spans: [Span], edge: Edge) -> Bool {
 
 // Whether a link would hold if its `to` were at this time.
 pub spec fn allows(network: Network, spans: [Span], edge: Edge, to: Time) -> Bool {
+  when(network, spans, edge.from) is some(from) and has_lag(network, edge, from, to)
+}
+
+// Whether two times are at least an edge's lag apart, in each calendar that counts it.
+pub spec fn has_lag(network: Network, edge: Edge, from: Time, to: Time) -> Bool {
   calendar = network.calendars.get(edge.calendar) else return false
-  when(network, spans, edge.from) is some(from) and waits(calendar, from, edge.lag, to)
+  node = network.nodes.get(edge.from.task) else return false
+  waits(calendar, from, edge.lag, to)
+    and if edge.is_in_both_calendars { waits(network.calendars[node.calendar], from, edge.lag, to) }
 }
 
 // When a point happened, or else when it's planned for.
@@ -238,6 +247,19 @@ spec fn overlaps_by_at_most(
   to = when(network, spans, edge.to) else return false
   calendar = network.calendars[node.calendar]
   calendar.count(from.minute) - calendar.count(to.minute) <= minutes
+}
+
+pub proof fn leads_limit_overlaps(network: Network, project: Project) {
+  require stands_for(network, project)
+  require every name: Text { not refusals.has_mistake(project, :duplicate_calendar(name)) }
+  claim limits_overlaps(network, project)
+
+  // An edge's calendar is only known by its name, which no other has.
+  prove every j, later in project.calendars {
+    every i in 0..j { project.calendars[i].name != later.name }
+  } by {
+    prove not refusals.has_mistake(project, :duplicate_calendar(later.name))
+  }
 }
 
 pub spec fn date_is_met(network: Network, spans: [Span], pin: Pin) -> Bool {

@@ -7,7 +7,7 @@ import ./conflicts { Conflict }
 import ./control { ControllingTask }
 import ./dispatch
 import ./forward
-import ./network { Booking, Cause, Delay, Network, Point }
+import ./network { Booking, Cause, Delay, Edge, Network, Point }
 import ./placing { Span, first_after }
 import ./project { Problem, Project, Teams }
 import ./refusals { has_mistake }
@@ -121,6 +121,7 @@ pub fn Schedule.of(project: Project) -> Schedule fails Problem {
     proof staffing.is_valid_without_crews(network, unstaffed, early)
   }
 
+  proof rules.leads_limit_overlaps(network, project)
   Schedule.from_earliest(network, early, finish_without_crews)
 }
 
@@ -314,6 +315,14 @@ pub fn Schedule.time_of(self, point: Point) -> Time {
   require point.task < @tasks.size
 
   @network.recorded(point) else @tasks[point.task].earliest.at(point.end)
+}
+
+// Returns the index of the calendar that counts a link's lag in the earliest dates. If two do, it's
+// the one that lets go later, or the waiting task's if they tie.
+pub fn Schedule.lag_calendar(self, edge: Edge) -> Size {
+  require edge.calendar < @network.calendars.size and edge.from.task < @tasks.size
+
+  @network.lag_calendar(edge, @time_of(edge.from))
 }
 
 // Returns the step that holds this one up, or none if this is where its chain begins.
