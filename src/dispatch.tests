@@ -5,7 +5,7 @@ import ./control { ControllingTask }
 import ./project { Crew, Link, Project, Task }
 import ./samples {
   at, checked_bath, crewed_site, curing_kitchen, date, fixed, half_done_jobs, link, plumbing, span,
-  task, three_jobs, tiled_kitchen,
+  stalled_boiler, task, three_jobs, tiled_kitchen,
 }
 import ./schedule { Job, Schedule, Step }
 
@@ -97,6 +97,28 @@ test "a link or a fixed date that lets go just as a hand-over does is the cause"
 test "a task isn't ready until its links are placed, so no hand-over makes a loop" {
   check = span("2027-03-01 08:00", "2027-03-01 08:00")
   expect earliest(checked_bath()) == [days(2, 3), days(1, 1), check]
+}
+
+test "a team doesn't stand idle for a link from a start or a finish that has happened" {
+  var project = stalled_boiler("2027-04-05 17:00")
+  project.fixed_dates.push(fixed("bath", :finish_by, "2027-03-10 17:00"))
+  if each(false, true) {
+    done = span("2027-03-01 08:00", "2027-03-01 09:00")
+    project.tasks.push(Task { ..plumbing("check", 1), progress: :finished(done) })
+    project.links[0].to = "check"
+    project.links.push(link("check", "bath"))
+  }
+
+  schedule = Schedule.of(project)
+  expect earliest(project)[..2] == [span("2027-04-05 07:00", "2027-04-05 17:00"), days(2, 2)]
+  expect schedule.tasks[1].slack == 180 * 60 and schedule.tasks[1].safe_slack == 50 * 60
+  expect schedule.finish == at("2027-04-05 17:00") and schedule.conflicts.is_empty()
+}
+
+test "a loop is refused even if one of its links is from a start that has happened" {
+  var project = stalled_boiler("2027-04-05 17:00")
+  project.links.push(Link { from: "bath", to: "boiler", kind: :finish_to_finish })
+  expect Schedule.of(project) fails :link_loop(["bath", "boiler"])
 }
 
 // The lead lets the bath start on Monday, when the team is idle, but the kitchen was placed first.

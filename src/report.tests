@@ -4,8 +4,8 @@ import ./model { Setting, Sketch, World }
 import ./project { FixedDate, Link, Project, Task }
 import ./samples {
   at, checked_bath, crewed_site, curing_kitchen, early_walls, example_bathroom, fixed,
-  half_done_jobs, link, plumbing, renovation, site, span, started, task, three_jobs, tiled_kitchen,
-  weekend_tie,
+  half_done_jobs, link, plumbing, renovation, site, span, stalled_boiler, started, task, three_jobs,
+  tiled_kitchen, weekend_tie,
 }
 
 // Returns the report from its first conflict on.
@@ -253,6 +253,22 @@ test "a hand-over in a chain names the crew" {
       kitchen  2027-03-02 07:00 to 2027-03-02 17:00  can't resume before the status date
       boiler   2027-03-03 07:00 to 2027-03-03 17:00  can't resume until its crew (plumbers) finishes kitchen
       bath     2027-03-04 07:00 to 2027-03-08 17:00  can't start until its crew (plumbers) finishes boiler
+
+    """)
+}
+
+test "a started task can be in a chain twice, for its recorded start and for its work" {
+  project = stalled_boiler("2027-03-03 09:00", lag: 660)
+  expect Schedule.of(project).tasks.map(dates => dates.slack) == [0, 0]
+  expect text(Schedule.of(project)).ends_with("""
+    The chain that controls the finish:
+      boiler  2027-03-03 08:00 to 2027-03-04 08:00  its start was recorded as 2027-03-01 07:00
+      bath    2027-03-02 08:00 to 2027-03-03 08:00  can't start until 11h (plumbers) after boiler starts
+      boiler  2027-03-03 08:00 to 2027-03-04 08:00  can't resume until its crew (plumbers) finishes bath
+
+    Crews:
+      plumbers  2027-03-02 08:00 to 2027-03-03 08:00  bath
+      plumbers  2027-03-03 08:00 to 2027-03-04 08:00  boiler  waits 9h
 
     """)
 }
