@@ -319,6 +319,10 @@ fn World.count(self, trade: Int, minute: Int) -> Int {
 
 fn World.is_finished(self, task: Int) -> Bool { @progress(@jobs[task]) is :finished(_) }
 
+fn World.has_happened(self, point: Point) -> Bool {
+  @is_finished(point.task) or (point.end is :start and @progress(@jobs[point.task]) is :started(_))
+}
+
 fn World.between(self, trade: Int, from: Int, to: Int) -> Int {
   @count(trade, to) - @count(trade, from)
 }
@@ -429,9 +433,8 @@ fn World.start_if_booked(self, slots: [Slot], task: Int) -> Int {
 fn World.give_out(edit self, latest_finishes: [Int]) {
   var slots = @earliest(), left = List.filled_by(task_count, task => Int(task))
   while not left.is_empty() {
-    ready = left.filter(
-      task => not @links.any(tie => @to(tie).task == task and left.has(@from(tie).task))
-    )
+    awaited = @links.filter(tie => left.has(@from(tie).task) and not @has_happened(@from(tie)))
+    ready = left.filter(task => not awaited.any(tie => @to(tie).task == task))
     next = ready.first_where(task => not @takes_team(task))
       else ready.min_by(
         task => (
@@ -498,11 +501,9 @@ fn World.controls(self, slots: [Slot], task: Int) -> Bool {
 // happened yet.
 fn World.held_up_by(self, slots: [Slot], task: Int) -> List<Int> {
   var held = List<Int>()
-  has_started = @progress(@jobs[task]) is not :not_started
   for tie in @links {
     (from, to) = (@from(tie), @to(tie))
-    has_happened = if from.end is :start { has_started } else { @is_finished(task) }
-    if from.task != task or has_happened or not @controls(slots, to.task) { continue }
+    if from.task != task or @has_happened(from) or not @controls(slots, to.task) { continue }
     if not @allows(slots, tie, @sooner(slots, to.task).at(to.end)) { held.push(to.task) }
   }
 
@@ -678,6 +679,27 @@ test "no crew is ever on more tasks than it has teams" (sketch: Sketch) {
       }
     }
   }
+}
+
+// This doesn't look at how the work is given out. What has happened is before all the work that's
+// left, so a link from it with no lag asks for nothing.
+test "a link that's already satisfied changes no task's earliest dates or team" (
+  sketch: Sketch,
+  status: Offset,
+) {
+  world = Sketch { ..sketch, status }.world(each(Setting.all), has_crews: true)
+  before = world.schedule()
+  var linked = copy world
+  for a in 0..task_count {
+    for b in 0..a {
+      ties = LinkKind.all.map(kind => Tie { a, b, kind, lag: 0, is_lead: false, trade: none })
+      linked.links.extend(ties.filter(tie => world.has_happened(world.from(tie))))
+    }
+  }
+
+  after = linked.schedule()
+  expect after.tasks.map(dates => dates.earliest) == before.tasks.map(dates => dates.earliest)
+  expect after.jobs() == before.jobs()
 }
 
 // This doesn't look at the limit that a delay sets.
