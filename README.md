@@ -127,8 +127,10 @@ A task with a `crew` takes one of that crew's teams for all the work that it has
 finished tasks take none. All of a crew's tasks have to be on the same calendar.
 
 Tasks are placed one by one, each as early as it can be. A task is ready once all the tasks that link
-to it are placed, and one that takes no team is then placed at once. Otherwise the next is the ready
-task, of any crew, that could start soonest on its crew's first team to be free. Ties go, in order, to:
+to it are placed. A link from a start or a finish that has already happened still holds, with its lag, but
+doesn't keep a task from being ready. A ready task that takes no team is placed at once. Otherwise the next
+is the ready task, of any crew, that could start soonest on its crew's first team to be free. Ties go, in
+order, to:
 
 1. a task that has started
 2. the higher `priority`
@@ -145,13 +147,14 @@ in two ways:
 - Give a task a higher priority. It then goes before the others that could start at the same time,
   unless they've started and it hasn't. No team waits for it, so one that can start sooner still goes
   first.
-- Link it to the task that should wait. A task is always placed after those that link to it, and a
-  finish-to-start link makes it wait even if that leaves a team idle.
+- Link it to the task that should wait. A task is placed after those that link to it, unless the link is
+  from what has already happened. A finish-to-start link makes it wait even if that leaves a team idle.
 
 Each team then keeps its tasks in that order. Its hand-over from one to the next acts as a
 finish-to-start link with no lag, in the dates, slack, delays, chains and "Also controlling the finish".
 But it's never a conflict or part of a refused loop, and if anything else lets go of a task at the same
 time, the chain shows that. In a chain it reads `can't start until its crew (plumbers) finishes bath`.
+A task that has started can be in a chain twice, for its recorded start and for its work.
 
 If the project would finish sooner without crews, the report's second line says when, as in
 `With no limit on crews: 2027-03-02 17:00`. Each team's earliest dates come just before any conflicts:

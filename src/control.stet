@@ -62,7 +62,7 @@ fn first_held_up(network: Network, spans: [Span], finish: Time) -> List<Size?> {
 
   var firsts = List<Size?>.filled(spans.size, none)
 
-  // Going backward, all the edges out of a task come before any edge into it.
+  // Going backward, all the edges that count out of a task come before any edge into it.
   for at, edge in reverse network.edges {
     // What a task names is true, and no edge that's been seen gives it an earlier one to name.
     invariant every task, first in firsts {
@@ -78,7 +78,7 @@ fn first_held_up(network: Network, spans: [Span], finish: Time) -> List<Size?> {
 
     (from, to) = (edge.from.task, edge.to.task)
 
-    // Every edge out of `to` has been seen, so whether it controls the finish is settled.
+    // Every such edge out of `to` has been seen, so whether it controls the finish is settled.
     prove controls(network, spans, finish, to)
       == (firsts[to] is not none or finishes_last(network, spans, finish, to))
     if (firsts[to] is not none or ends_at(network, spans, to, finish))

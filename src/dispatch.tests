@@ -5,7 +5,7 @@ import ./control { ControllingTask }
 import ./project { Crew, Link, Project, Task }
 import ./samples {
   at, checked_bath, crewed_site, curing_kitchen, date, fixed, half_done_jobs, link, plumbing, span,
-  stalled_boiler, task, three_jobs, tiled_kitchen,
+  stalled_boiler, started, task, three_jobs, tiled_kitchen,
 }
 import ./schedule { Job, Schedule, Step }
 
@@ -119,6 +119,30 @@ test "a loop is refused even if one of its links is from a start that has happen
   var project = stalled_boiler("2027-04-05 17:00")
   project.links.push(Link { from: "bath", to: "boiler", kind: :finish_to_finish })
   expect Schedule.of(project) fails :link_loop(["bath", "boiler"])
+}
+
+test "a broken link is listed before those that follow it, with or without crews" {
+  begun = ["tiles", "bath"].map(name => Task {
+    ..plumbing(name, 20),
+    progress: started("2027-03-01 07:00", 10),
+  })
+
+  var project = crewed_site(
+    begun + [task("strip", "always", 1), task("grout", "always", 1)],
+    [
+      link("grout", "tiles"),
+      Link { from: "bath", to: "tiles", kind: :start_to_start },
+      link("strip", "bath"),
+    ],
+    teams: 2,
+  )
+
+  project.status_date = at("2027-03-02 07:00")
+  if each(false, true) {
+    for edit given in project.tasks { given.crew = none }
+  }
+
+  expect Schedule.of(project).conflicts.map(conflict => conflict.point().task) == [2, 3]
 }
 
 // The lead lets the bath start on Monday, when the team is idle, but the kitchen was placed first.

@@ -1,18 +1,20 @@
-// Keeps track of which tasks are ready, as they're placed one by one.
+// Keeps track of which tasks are ready, as they're placed one by one. A task awaits each edge into
+// it until the task that it comes from is placed, unless it's from what has already happened.
 
 import ./network { Edge, Network }
+import ./rules { has_happened }
 
 pub type Frontier {
   pub readonly outgoing: List<List<Size>>,  // The indexes of the edges out of each task.
-  awaited: List<Size>,  // How many of the edges into each task come from one that isn't placed.
-  ready: List<Size>,  // The tasks that await nothing, and haven't been taken.
+  awaited: List<Size>,                      // How many edges each task awaits.
+  ready: List<Size>,                        // The tasks that await nothing, and haven't been taken.
 
   pub readonly stages: ProofOnly<List<Stage>>,
 
   // For each placed task, how many were placed before it.
   pub readonly turns: ProofOnly<List<Size>>,
 
-  // The task that each edge leads to, until the task that it comes from is placed.
+  // The task that each edge leads to, for as long as it's awaited.
   targets: ProofOnly<List<Size?>>,
 }
 
@@ -23,12 +25,13 @@ pub spec fn Frontier.is_sound(self, network: Network) -> Bool {
     and @turns.size == @stages.size
     and (every task, stage in @stages { stage is not :placed or @turns[task] < @placed_count() })
     and (every edge in network.edges {
-      if @stages[edge.to.task] is :placed {
+      if @stages[edge.to.task] is :placed and not has_happened(network.nodes, edge.from) {
         @stages[edge.from.task] is :placed and @turns[edge.from.task] < @turns[edge.to.task]
       }
     })
     and every at, edge in network.edges {
-      (@targets[at] is none) == (@stages[edge.from.task] is :placed)
+      (@targets[at] is none)
+        == (has_happened(network.nodes, edge.from) or @stages[edge.from.task] is :placed)
     }
 }
 
@@ -76,7 +79,12 @@ spec fn are_outgoing(edges: [Edge], count: Int, outgoing: [List<Size>]) -> Bool 
 pub fn Frontier.new(network: Network) -> Frontier {
   claim result.is_sound(network) and every stage in result.stages { stage is :untaken }
 
-  spec targets = network.edges.map(edge => some(edge.to.task))
+  spec targets = network.edges.map(edge => if has_happened(network.nodes, edge.from) {
+    none
+  } else {
+    some(edge.to.task)
+  })
+
   var outgoing = List.filled(network.nodes.size, List<Size>())
   var awaited = List<Size>.filled(network.nodes.size, 0)
   for at, edge in network.edges {
@@ -84,7 +92,7 @@ pub fn Frontier.new(network: Network) -> Frontier {
     invariant every task, count in awaited { count == targets[..at].count_of(task) }
 
     outgoing[edge.from.task].push(at)
-    awaited[edge.to.task] += 1
+    if network.recorded(edge.from) is none { awaited[edge.to.task] += 1 }
   }
 
   var ready = List<Size>()
@@ -107,7 +115,7 @@ pub fn Frontier.new(network: Network) -> Frontier {
   }
 }
 
-// Returns a task whose links all come from placed tasks. Each is only returned once.
+// Returns a task that awaits nothing. Each is only returned once.
 pub fn Frontier.take_ready(edit self, network: Network) -> Size? {
   proved require @is_sound(network)
   claim @is_sound(network) and @turns == old @turns
@@ -123,7 +131,7 @@ pub fn Frontier.take_ready(edit self, network: Network) -> Size? {
 
   task = @ready.pop() else {
     prove if not @stages.has(:taken) {
-      every at in 0..network.edges.size { @stages[network.edges[at].from.task] is :placed }
+      every at in 0..network.edges.size { @targets[at] is none }
     }
 
     return none
@@ -142,9 +150,12 @@ pub fn Frontier.place(edit self, network: Network, task: Size) {
     invariant @is_counted(network)
     invariant every i, edge in network.edges {
       (@targets[i] is none)
-        == (@stages[edge.from.task] is :placed or @outgoing[task][..index].has(i))
+        == (has_happened(network.nodes, edge.from)
+          or @stages[edge.from.task] is :placed
+          or @outgoing[task][..index].has(i))
     }
 
+    if network.recorded(network.edges[at].from) is not none { continue }
     to = network.edges[at].to.task
     @targets = proof_only(@targets.with_item_at(at, none))
     @awaited[to] -= 1

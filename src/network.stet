@@ -8,7 +8,7 @@ import ./project {
   Crew, Link, Priority, Problem, Progress, ProgressFault, Project, Rule, Task, Teams,
 }
 import ./refusals { has_calendar, has_fault, has_mistake, has_task }
-import ./rules { has_lag, is_finish, link_holds }
+import ./rules { has_happened, has_lag, is_finish, link_holds }
 import ./staffing
 
 // One end of a task, which is given by its index in the project.
@@ -76,7 +76,8 @@ pub type Network {
   pub readonly nodes: List<Node>,
   pub readonly pins: List<Pin>,
 
-  // All the edges into a task come before any edge out of it, so one pass settles every date.
+  // All the edges into a task come before any edge out of it, so one pass settles every date. An
+  // edge from what has already happened may be anywhere, since nothing can move that.
   pub readonly edges: List<Edge>,
 
   // By crew, then team, then the order of the team's work. It's empty until the work is given out.
@@ -103,7 +104,9 @@ pub type Network {
   claim every edge in @edges { edge.link is not none or joins_crewed(@nodes, edge) }
   claim every booking in @bookings { booking.task < @nodes.size and booking.crew < @crews.size }
   claim every j in 0..@edges.size {
-    every i in 0..=j { @edges[i].from.task != @edges[j].to.task }
+    every i in 0..=j {
+      @edges[i].from.task != @edges[j].to.task or has_happened(@nodes, @edges[i].from)
+    }
   }
 
 // Whether the edge is from the finish of a task that takes a team to the start of another.
@@ -186,7 +189,7 @@ pub fn Network.with_bookings(
 
   var edges = copy @edges
   for at in 1..bookings.size {
-    invariant order.is_ranked(edges, turns)
+    invariant order.are_among(edges, @nodes.size) and staffing.follow_turns(self, edges, turns)
     invariant edges.count(edge => edge.link is not none)
       == @edges.count(edge => edge.link is not none)
     invariant every edge in edges {
@@ -209,9 +212,14 @@ pub fn Network.with_bookings(
     }
   }
 
-  ranks = order.rank(@nodes.size, edges) catch found {
-    proof order.ranks_rule_out_loop(edges, turns, found.tasks)
-    never
+  // Broken links are reported in this order, so it follows every edge if it can. But a hand-over
+  // may lead back to a task that has started, and then the edges from what has happened give way.
+  ranks = order.rank(@nodes.size, edges) catch _ {
+    awaited = edges.filter(edge => @recorded(edge.from) is none)
+    order.rank(@nodes.size, awaited) catch found {
+      proof order.ranks_rule_out_loop(awaited, turns, found.tasks)
+      never
+    }
   }
 
   edges.sort_by(edge => ranks[edge.to.task])

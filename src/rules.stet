@@ -86,6 +86,10 @@ pub spec fn is_open(network: Network, task: Int) -> Bool {
   network.nodes.get(task) is some(node) and node.progress is not :finished(_)
 }
 
+pub spec fn has_happened(nodes: [Node], point: Point) -> Bool {
+  nodes.get(point.task) is some(node) and node.progress.recorded(point.end) is not none
+}
+
 // No work is planned in the past, or before a fixed date or a delay allows.
 pub spec fn keeps_floors(network: Network, spans: [Span]) -> Bool {
   (every task, span in spans {
@@ -382,7 +386,7 @@ pub spec fn permits(network: Network, spans: [Span], cause: Cause, span: Span) -
 
 // Whether a task finishes last, or has a link that counts to a task that controls the finish.
 pub spec fn controls(network: Network, spans: [Span], finish: Time, task: Int) -> Bool {
-  // Links form no loop, so each one leads to a task whose own links come later.
+  // The links that count form no loop, so each one leads to a task whose own come later.
   decreases network.edges.size
     - (network.edges.find_last_where(edge => edge.to.task == task) else -1)
 

@@ -335,11 +335,12 @@ pub fn Schedule.step_before(self, step: Step) -> Step? {
   if step.cause is :link(edge) { @step_at(edge.from) } else { none }
 }
 
-// How far into the edges the last one into a step's task is. It shrinks along a chain, so that
-// ends.
+// How far into the edges the last one into a step's task is, or 0 where a chain begins. It shrinks
+// along a chain, so that ends, even if a started task is in it twice.
 pub spec fn Schedule.depth(self, step: Step) -> Int {
   claim result >= 0
 
+  if step.cause is not :link(_) { return 0 }
   (@network.edges.find_last_where(edge => edge.to.task == step.point.task) else -1) + 1
 }
 

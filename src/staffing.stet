@@ -3,7 +3,7 @@
 import ./clock { Time }
 import ./network { Booking, Cause, Edge, Network, Point }
 import ./placing { Span }
-import ./rules { applies, is_valid, permits, suits }
+import ./rules { applies, has_happened, is_valid, permits, suits }
 
 // Whether each task that takes a team has exactly one of its crew's, and no other task has any.
 pub spec fn are_complete(network: Network, bookings: [Booking]) -> Bool {
@@ -21,10 +21,20 @@ pub spec fn is_possible(network: Network, booking: Booking) -> Bool {
   node.crew == booking.crew and booking.team <= network.crews[booking.crew].teams
 }
 
-// Whether every edge leads to a task with a later turn, and the bookings are in turn.
+// Whether every edge leads to a task with a later turn, unless it's from what has already happened.
+pub spec fn follow_turns(network: Network, edges: [Edge], turns: [Size]) -> Bool {
+  every edge in edges {
+    has_happened(network.nodes, edge.from)
+      or (turns.get(edge.from.task) is some(from)
+        and turns.get(edge.to.task) is some(to)
+        and from < to)
+  }
+}
+
+// Whether the edges follow the turns, and the bookings are in turn.
 pub spec fn are_in_turn(network: Network, bookings: [Booking], turns: [Size]) -> Bool {
   turns.size == network.nodes.size
-    and (every edge in network.edges { turns[edge.from.task] < turns[edge.to.task] })
+    and follow_turns(network, network.edges, turns)
     and (every booking in bookings { booking.task < turns.size })
     and every j in 0..bookings.size {
       every i in 0..j { turns[bookings[i].task] < turns[bookings[j].task] }
