@@ -8,7 +8,7 @@
 import time as std_time
 import ./calendar { Exception }
 import ./clock { Time }
-import ./network { Point }
+import ./network { Pin, Point }
 import ./placing { End, Span }
 import ./project {
   Crew, FixedDate, Link, LinkKind, Progress, Project, Rule, Started, Task, WorkingTime,
@@ -382,6 +382,23 @@ fn World.last_task(self, crew: Int, team: Int, count: Int) -> Int? {
   @bookings[..count].last_where(booking => booking.crew == crew and booking.team == team)?.task
 }
 
+// Returns the times at which a task could finish on the same date as a fixed date, and not after
+// it.
+fn World.stops_before(self, date: Fixed) -> List<Int> {
+  (trade, midnight) = (@jobs[date.job].trade, (date.minute - 1) / day * day)
+  @worked[trade][@count(trade, midnight)..@count(trade, date.minute)].map(minute => minute + 1)
+}
+
+// Returns the first time that isn't too early for a fixed date.
+fn World.soonest(self, date: Fixed) -> Int {
+  if date.rule is not :finish_on or @jobs[date.job].minutes == 0 { return date.minute }
+  @stops_before(date).max() else date.minute
+}
+
+pub fn World.held_until(self, pin: Pin) -> Time {
+  time(@soonest(Fixed { job: pin.task, rule: pin.rule, minute: minute_of(pin.at) }))
+}
+
 fn World.is_too_early(self, slots: [Slot], task: Int) -> Bool {
   slot = slots[task]
   slot.start < max(@status else @start, @start)
@@ -391,7 +408,7 @@ fn World.is_too_early(self, slots: [Slot], task: Int) -> Bool {
     or @fixed.any(date => {
       date.job == task
         and not date.rule.name.ends_with("by")
-        and slot.at(date.point().end) < date.minute
+        and slot.at(date.point().end) < @soonest(date)
     })
 }
 
@@ -474,9 +491,10 @@ fn World.broken(self, slots: [Slot]) -> List<Int> {
 }
 
 fn World.miss(self, slots: [Slot], date: Fixed) -> Int {
-  late = @actual(slots, date.point()) - date.minute
-  if date.rule.name.ends_with("by") { return max(late, 0) }
-  if date.rule.name.ends_with("before") { max(-late, 0) } else { late.abs() }
+  actual = @actual(slots, date.point())
+  (early, late) = (max(@soonest(date) - actual, 0), max(actual - date.minute, 0))
+  if date.rule.name.ends_with("by") { return late }
+  if date.rule.name.ends_with("before") { early } else { early + late }
 }
 
 fn World.is_worse(self, slots: [Slot], early: [Slot]) -> Bool {
@@ -590,7 +608,8 @@ test "each step of the chain is held by its cause" (sketch: Sketch) {
       :project_start => expect sooner.start < world.start
       :status_date => expect sooner.start < (world.status else world.start)
       :recorded => {}
-      :fixed_date(pin) => expect pin.task == task and time(sooner.at(pin.rule.end)) < pin.at
+      :fixed_date(pin) =>
+        expect pin.task == task and time(sooner.at(pin.rule.end)) < world.held_until(pin)
       :delay(delay) => {
         expect world.hold == Hold { task, minutes: delay.minutes, until: minute_of(delay.until) }
         expect time(sooner.start) < delay.until
@@ -662,6 +681,23 @@ test "a lead with no calendar is a conflict, or allows no more than its minutes 
       }
     }
   }
+}
+
+// This doesn't look at how long a fixed date holds its task.
+test "work that could finish on its date, by the time that was asked, does, and has no conflict" (
+  sketch: Sketch,
+  date: Date,
+) {
+  dates = [some(Date { ..date, rule: :finish_on }), none, none]
+  world = Sketch { ..sketch, dates }.world(each(Setting.all), has_crews: false)
+  if world.is_finished(date.job) or world.jobs[date.job].minutes == 0 { return }
+
+  unfixed = World { ..world, fixed: [] }.earliest()[date.job].finish
+  possible = world.stops_before(world.fixed[0]).filter(stop => stop >= unfixed)
+  schedule = world.schedule()
+  finish = minute_of(schedule.tasks[date.job].earliest.finish)
+  expect possible.is_empty() or possible.has(finish)
+  expect possible.is_empty() == schedule.conflicts.any(conflict => conflict is :missed_date(_))
 }
 
 // This doesn't look at the teams or their order.

@@ -542,13 +542,14 @@ fn expect_row(line: Str, world: World, schedule: Schedule, step: Step) {
         ("finish", dates.finish)
       }
 
-      wait = if actual > pin.at {
+      until = world.held_until(pin)
+      wait = if actual > until {
         ", and then has to wait for its calendar ({given.calendar})"
       } else {
         ""
       }
 
-      expect why == "can't {verb} before {pin.at}{wait}"
+      expect why == "can't {verb} before {until}{wait}"
     }
     :delay(delay) => expect says(why, "is delayed by #", delay.minutes)
     :link(edge) if edge.is_hand_over() => {
