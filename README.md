@@ -118,6 +118,10 @@ that can be left out.
   a conflict then names the one that lets go later, or that of `to` if they tie.
 - A `rule` is `start_not_before`, `start_on`, `start_by`, `finish_not_before`, `finish_on` or
   `finish_by`.
+- If a task's calendar stopped work earlier on the date of its `finish_on`, and hasn't worked since, any
+  finish from that stop up to the given time meets the date, even a recorded one. The task is only held
+  until the stop, so `2027-03-05 24:00` means as Friday's work ends. Midnight belongs to the date that it
+  ends. None of this applies to a milestone.
 
 NOTES.md has the choices that were made where SPEC.md is silent.
 

@@ -134,7 +134,7 @@ fn gap_after(network: Network, spans: [Span], task: Size, cause: Cause) -> Int? 
   (end, limit) = match cause {
     :project_start | :status_date => (End.start, network.now)
     :recorded => never
-    :fixed_date(pin) => (pin.rule.end, pin.at)
+    :fixed_date(pin) => (pin.rule.end, pin.soonest)
     :delay(delay) => (End.start, delay.until)
     :link(edge) => {
       from = network.time_of(spans, edge.from)

@@ -49,9 +49,6 @@ pub fn find(network: Network, spans: [Span]) -> List<Conflict> {
 }
 
 fn is_met(pin: Pin, actual: Time) -> Bool {
-  if actual < pin.at {
-    not pin.rule.forbids_earlier
-  } else {
-    actual == pin.at or not pin.rule.forbids_later
-  }
+  (actual >= pin.soonest or not pin.rule.forbids_earlier)
+    and (actual <= pin.at or not pin.rule.forbids_later)
 }

@@ -110,7 +110,7 @@ fn before_links(network: Network) -> List<Span> {
     }
 
     if pin.rule.forbids_earlier and not network.is_finished(pin.task) {
-      push(network, edit spans, pin.point(), pin.at)
+      push(network, edit spans, pin.point(), pin.soonest)
     }
   }
 

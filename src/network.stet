@@ -3,9 +3,9 @@
 import ./calendar { Calendar }
 import ./clock { Minutes, Time }
 import ./order
-import ./placing { End, Lag, Span, first_after, has_waited, last_before, waits }
+import ./placing { End, Lag, Span, first_after, has_waited, last_before, last_stop, waits }
 import ./project {
-  Crew, Link, Priority, Problem, Progress, ProgressFault, Project, Rule, Task, Teams,
+  Crew, FixedDate, Link, Priority, Problem, Progress, ProgressFault, Project, Rule, Task, Teams,
 }
 import ./refusals { has_calendar, has_fault, has_mistake, has_task }
 import ./rules { has_happened, has_lag, is_finish, link_holds }
@@ -45,8 +45,9 @@ pub fn Booking.shares_team(self, other: Booking) -> Bool {
   @crew == other.crew and @team == other.team
 }
 
-// A fixed date.
-pub data Pin { task: Size, rule: Rule, at: Time }
+// A fixed date. If its rule forbids an earlier time, `soonest` is the first that will do. That's
+// `at`, unless work that has to finish then stops earlier on that date.
+pub data Pin { task: Size, rule: Rule, at: Time, soonest: Time }
 
 pub fn Pin.point(self) -> Point { Point { task: @task, end: @rule.end } }
 
@@ -135,11 +136,22 @@ pub fn Network.of(project: Project) -> Network fails Problem {
   calendar_names = project.calendars.map(each => each.name)
   nodes = project.tasks.map(task => node_of(task, project.status_date, names))
   check_crew_calendars(project)
-  pins = project.fixed_dates.map(date => Pin {
-    task: names.task(date.task),
-    rule: date.rule,
-    at: date.at,
-  })
+  var pins = List<Pin>()
+  for index, date in project.fixed_dates {
+    invariant pins.size == index
+    invariant every i, pin in pins {
+      pin.task < nodes.size
+        and rules.pin_stands_for(
+          project,
+          calendars[nodes[pin.task].calendar],
+          pin,
+          project.fixed_dates[i],
+        )
+    }
+
+    task = names.task(date.task)
+    pins.push(pin_of(date, task, project.tasks[task].minutes, calendars[nodes[task].calendar]))
+  }
 
   var edges = List<Edge>()
   for index, link in project.links {
@@ -402,6 +414,13 @@ fn progress_fault(task: Task, status_date: Time?) -> ProgressFault? {
   }
 
   none
+}
+
+// `minutes` is all of the task's work, since one that has finished still isn't a milestone.
+fn pin_of(date: FixedDate, task: Size, minutes: Minutes, calendar: Calendar) -> Pin {
+  ends_work = date.rule is :finish_on and minutes > 0
+  soonest = if ends_work { last_stop(calendar, date.at) } else { date.at }
+  Pin { task, rule: date.rule, at: date.at, soonest }
 }
 
 fn edge_of(index: Size, link: Link, names: Names, nodes: [Node]) -> Edge {

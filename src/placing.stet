@@ -5,7 +5,7 @@
 // do.
 
 import ./calendar { Calendar, count_ends }
-import ./clock { Minutes, Time, last_minute }
+import ./clock { Minutes, Time, last_minute, minutes_per_day }
 
 pub type End = start | finish
 
@@ -91,6 +91,27 @@ fn span_after(calendar: Calendar, skipped: Int, minutes: Minutes) -> Span? {
   start = try calendar.working_minute(skipped)
   last = try calendar.working_minute(skipped + minutes - 1)
   Span { start, finish: Time { minute: last.minute + 1 } }
+}
+
+// Whether `stop` is the end of the last minute that's worked before `at` on the same date, or is
+// `at` if there's no such minute. Midnight belongs to the date that it ends.
+pub spec fn is_last_stop(calendar: Calendar, at: Time, stop: Time) -> Bool {
+  opaque
+  midnight = (at.minute - 1) / minutes_per_day * minutes_per_day
+  midnight <= stop.minute <= at.minute
+    and (every minute in stop.minute..at.minute { not calendar.works(minute) })
+    and ((midnight < stop.minute and calendar.works(stop.minute - 1))
+      or (stop == at and every minute in midnight..at.minute { not calendar.works(minute) }))
+}
+
+// Returns when work stopped earlier on the date of `at`, if there's been none since, or else `at`.
+pub fn last_stop(calendar: Calendar, at: Time) -> Time {
+  claim is_last_stop(calendar, at, result)
+
+  proof count_ends(calendar)
+  last = calendar.working_minute(calendar.worked_before(at) - 1) else return at
+  is_same_date = last.minute / minutes_per_day == (at.minute - 1) / minutes_per_day
+  if is_same_date { Time { minute: last.minute + 1 } } else { at }
 }
 
 // A wait in working minutes. A negative one is a lead, which allows an overlap.

@@ -1,4 +1,4 @@
-import ./samples { at, every_minute, painters, span }
+import ./samples { at, every_minute, painters, shift, span }
 
 // 2027-03-05 is a Friday.
 test "work skips the weekend, and doesn't start or finish in it" {
@@ -35,6 +35,15 @@ test "a wait ends as soon as it can, and begins as late as it can" {
   expect not has_waited(painters(), at("2027-03-07 10:00"), 0, at("2027-03-06 10:00"))
 }
 
+test "work that stops at midnight stops on the date that it ends" {
+  evenings = Calendar.new([shift([:fri], "20:00-24:00")])
+  when = at(each("2027-03-06 00:00", "2027-03-06 00:01", "2027-03-06 24:00"))
+  expect last_stop(evenings, when) == when
+
+  nights = Calendar.new([shift([:sat], "00:00-00:01")])
+  expect last_stop(nights, at("2027-03-06 24:00")) == at("2027-03-06 00:01")
+}
+
 test "at the ends of time" {
   always = Calendar.new([every_minute()])
   (first, last) = (Time { minute: 0 }, Time { minute: last_minute })
@@ -44,4 +53,5 @@ test "at the ends of time" {
   expect last_span(always, 5, :finish, first) is none
   expect first_after(always, first, -5) == first and first_after(always, last, 5) is none
   expect last_before(always, last, -5) == last and last_before(always, first, 5) is none
+  expect last_stop(always, first) == first and last_stop(always, last) == last
 }

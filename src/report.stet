@@ -176,8 +176,8 @@ fn reason(schedule: Schedule, step: Step) -> Text {
     :status_date => "{cannot(task, :start)} before the status date"
     :recorded => "its {step.point.end} was recorded as {schedule.time_of(step.point)}"
     :fixed_date(pin) => {
-      limit = "{cannot(task, pin.rule.end)} before {pin.at}"
-      if schedule.tasks[pin.task].earliest.at(pin.rule.end) == pin.at { return limit }
+      limit = "{cannot(task, pin.rule.end)} before {pin.soonest}"
+      if schedule.tasks[pin.task].earliest.at(pin.rule.end) == pin.soonest { return limit }
       calendar = schedule.network.calendar_names[task.calendar]
       "{limit}, and then has to wait for its calendar ({calendar})"
     }

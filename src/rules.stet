@@ -2,10 +2,11 @@
 //
 // A list of spans has one for each task: the work that it has left, or its record if it's finished.
 
+import ./calendar { Calendar }
 import ./clock { Time }
 import ./network { Cause, Delay, Edge, Network, Node, Pin, Point }
-import ./placing { Span, fits, waits }
-import ./project { Link, Project, Task }
+import ./placing { Span, fits, is_last_stop, waits }
+import ./project { FixedDate, Link, Project, Task }
 import ./refusals
 
 // Whether the network has all of the project's calendars, crews, tasks, fixed dates and links, as
@@ -27,7 +28,7 @@ pub spec fn stands_for(network: Network, project: Project) -> Bool {
     and network.pins.size == project.fixed_dates.size
     and (every index, date in project.fixed_dates {
       pin = network.pins[index]
-      project.tasks[pin.task].name == date.task and pin.rule == date.rule and pin.at == date.at
+      pin_stands_for(project, network.calendars[network.nodes[pin.task].calendar], pin, date)
     })
     and network.delays.is_empty()
     and network.edges.count(edge => edge.link is not none) == project.links.size
@@ -50,6 +51,24 @@ pub spec fn node_stands_for(project: Project, node: Node, task: Task) -> Bool {
       :not_started => node.minutes == task.minutes
       :started(started) => node.minutes + started.minutes_done == task.minutes
       :finished(_) => node.minutes == 0
+    }
+}
+
+// `calendar` is that of the pin's task.
+pub spec fn pin_stands_for(
+  project: Project,
+  calendar: Calendar,
+  pin: Pin,
+  date: FixedDate,
+) -> Bool {
+  task = project.tasks.get(pin.task) else return false
+  task.name == date.task
+    and pin.rule == date.rule
+    and pin.at == date.at
+    and if date.rule is :finish_on and task.minutes > 0 {
+      is_last_stop(calendar, date.at, pin.soonest)
+    } else {
+      pin.soonest == date.at
     }
 }
 
@@ -104,7 +123,7 @@ pub spec fn keeps_floors(network: Network, spans: [Span]) -> Bool {
 pub spec fn keeps_pin(network: Network, spans: [Span], pin: Pin) -> Bool {
   span = spans.get(pin.task) else return false
   if pin.rule.forbids_earlier and is_open(network, pin.task) {
-    span.at(pin.rule.end) >= pin.at
+    span.at(pin.rule.end) >= pin.soonest
   } else {
     true
   }
@@ -269,8 +288,8 @@ pub proof fn leads_limit_overlaps(network: Network, project: Project) {
 pub spec fn date_is_met(network: Network, spans: [Span], pin: Pin) -> Bool {
   actual = when(network, spans, Point { task: pin.task, end: pin.rule.end }) else return false
   match pin.rule {
-    :start_not_before | :finish_not_before => actual >= pin.at
-    :start_on | :finish_on => actual == pin.at
+    :start_not_before | :finish_not_before => actual >= pin.soonest
+    :start_on | :finish_on => pin.soonest <= actual <= pin.at
     :start_by | :finish_by => actual <= pin.at
   }
 }
@@ -378,7 +397,7 @@ pub spec fn permits(network: Network, spans: [Span], cause: Cause, span: Span) -
   match cause {
     :project_start | :status_date => span.start >= network.now
     :recorded => true
-    :fixed_date(pin) => span.at(pin.rule.end) >= pin.at
+    :fixed_date(pin) => span.at(pin.rule.end) >= pin.soonest
     :delay(delay) => span.start >= delay.until
     :link(edge) => allows(network, spans, edge, span.at(edge.to.end))
   }
