@@ -3,7 +3,7 @@ import ./clock { Minutes, Time }
 import ./model { Setting, Sketch, World }
 import ./project { FixedDate, Link, Project, Task }
 import ./samples {
-  at, checked_bath, crewed_site, curing_kitchen, early_walls, example_bathroom, fixed,
+  at, checked_bath, crane_on, crewed_site, curing_kitchen, early_walls, example_bathroom, fixed,
   half_done_jobs, link, plumbing, renovation, site, span, stalled_boiler, started, task, three_jobs,
   tiled_kitchen, weekend_tie,
 }
@@ -204,6 +204,59 @@ test "slack that a fixed date cuts short says so" {
   expect text(Schedule.of(project)).count("(45m before a conflict)") == 3
 }
 
+test "a lift that waits months for its crane says so, and what else holds it is as it was" {
+  var project = renovation(
+    [task("a", "always", 1), task("b", "always", 2), task("lift", "crane", 1)],
+    [link("a", "lift"), link("b", "lift")],
+  )
+
+  project.calendars.push(crane_on("2027-06-08"))
+  expect last_step(project)
+    .ends_with("  can't start until b finishes, and then has to wait for its calendar (crane)")
+  expect after_chain(project).ends_with("  holds up lift\n")
+}
+
+test "a date that's missed for a day off is blamed on the calendar, in both chains" {
+  var project = Project {
+    ..renovation([task("paint", "painters", 8)]),
+    fixed_dates: [fixed("paint", :start_by, "2027-03-09 17:00")],
+  }
+
+  opening = each("the project starts", "the status date")
+  if opening == "the status date" {
+    project.status_date = at("2027-03-08 17:00")
+  } else {
+    project.start = at("2027-03-08 17:00")
+  }
+
+  why = "  can't start before {opening}, and then has to wait for its calendar (painters)\n"
+  expect text(Schedule.of(project)).count(why) == 2
+}
+
+test "the calendar is blamed for a wait of 24 hours, and not for a minute less" {
+  var project =
+    renovation([task("cure", "always", 145), task("walls", "painters", 1)], [link("cure", "walls")])
+
+  expect last_step(project)
+    .ends_with("until cure finishes, and then has to wait for its calendar (painters)")
+  project.tasks[0].minutes += 1
+  expect last_step(project).ends_with("until cure finishes")
+}
+
+// The walls run from Friday into Monday, and their link lets go on Sunday at 08:01.
+test "a link to a finish blames the calendar for the wait until that finish" {
+  var project = renovation(
+    [task("cure", "always", 145), task("walls", "painters", 1)],
+    [Link { from: "cure", to: "walls", kind: :finish_to_finish, lag: 1, calendar: "always" }],
+  )
+
+  expect last_step(project).ends_with(
+    "can't finish until 1m (always) after cure finishes, and then has to wait for its calendar (painters)"
+  )
+  project.links[0].lag = 2
+  expect last_step(project).ends_with("can't finish until 2m (always) after cure finishes")
+}
+
 // Returns what the report has after its chain.
 fn after_chain(project: Project) -> Text {
   text(Schedule.of(project)).split_text("\n\n").list()[3..].join("\n\n")
@@ -217,7 +270,7 @@ test "a task that ties with the chain is shown after it" {
   expect text(Schedule.of(weekend_tie())).ends_with("""
     The chain that controls the finish:
       concrete  2027-03-05 08:00 to 2027-03-06 08:00  can't start before the project starts
-      walls     2027-03-08 08:00 to 2027-03-08 17:00  can't start until concrete finishes
+      walls     2027-03-08 08:00 to 2027-03-08 17:00  can't start until concrete finishes, and then has to wait for its calendar (painters)
 
     Also controlling the finish:
       paint  2027-03-05 08:00 to 2027-03-05 17:00  holds up walls
@@ -228,7 +281,9 @@ test "a task that ties with the chain is shown after it" {
 test "a task that ends a minute before the weekend doesn't tie, so there's no heading" {
   var project = weekend_tie()
   project.tasks[0].minutes = 479
-  expect text(Schedule.of(project)).ends_with("can't start until concrete finishes\n")
+  expect text(Schedule.of(project)).ends_with(
+    "can't start until concrete finishes, and then has to wait for its calendar (painters)\n"
+  )
 }
 
 test "a tie is followed back, and listed in the order of the tasks" {
@@ -276,7 +331,7 @@ test "a task with slack can control the finish, and conflicts come afterward" {
 
     Conflict: walls must finish by 2027-03-05 17:00, but its finish is 2027-03-08 17:00.
       concrete  2027-03-05 08:00 to 2027-03-06 08:00  can't start before the project starts
-      walls     2027-03-08 08:00 to 2027-03-08 17:00  can't start until concrete finishes
+      walls     2027-03-08 08:00 to 2027-03-08 17:00  can't start until concrete finishes, and then has to wait for its calendar (painters)
 
     """
 }
@@ -337,7 +392,7 @@ test "a missed date is explained by the hand-overs" {
     Conflict: boiler must finish by 2027-03-04 17:00, but its finish is 2027-03-09 17:00.
       (the chain begins as above)
       kitchen  2027-03-03 07:00 to 2027-03-04 17:00  can't start until its crew (plumbers) finishes bath
-      boiler   2027-03-08 07:00 to 2027-03-09 17:00  can't start until its crew (plumbers) finishes kitchen
+      boiler   2027-03-08 07:00 to 2027-03-09 17:00  can't start until its crew (plumbers) finishes kitchen, and then has to wait for its calendar (plumbers)
 
     """
 }
@@ -403,6 +458,21 @@ test "a chain begins with the delay that holds it" {
 
   expect delayed_text(example_bathroom(), name, minutes)
     .contains("The chain that controls the finish:\n  {row}\n")
+}
+
+test "a delay that runs into a weekend blames the calendar too" {
+  report = delayed_text(example_bathroom(), "walls", 5)
+  expect report.contains("\nFinish: 2027-03-15 17:00\n")
+    and report.contains(
+      "  can't start until 12h (always) after walls finishes, and then has to wait for its calendar (plumbers)\n"
+    )
+
+  expect delayed_text(example_bathroom(), "fittings", 600)
+    .contains("  is delayed by 10h, and then has to wait for its calendar (plumbers)\n")
+}
+
+test "README.md's example has no wait to blame on a calendar" {
+  expect not text(Schedule.of(example_bathroom())).contains("wait for its calendar")
 }
 
 test "a delayed task's row still says when it started" {
