@@ -14,7 +14,7 @@ import ./project {
   Crew, FixedDate, Link, LinkKind, Progress, Project, Rule, Started, Task, WorkingTime,
 }
 import ./samples
-import ./schedule { Schedule }
+import ./schedule { Schedule, Step }
 import ./what_if { WhatIf }
 import ./week { Hours, Shift, Weekday }
 
@@ -508,6 +508,24 @@ fn World.sooner(self, slots: [Slot], task: Int) -> Slot {
   var from = slots[task].start
   while @slot(task, from) == slots[task] { from -= 1 }
   @slot(task, from)
+}
+
+// Whether a step has waited long enough for its reason to blame its calendar. That's if its cause
+// would have allowed it a day sooner on the clock, or for a fixed date a minute sooner.
+pub fn World.is_left_waiting(self, schedule: Schedule, step: Step) -> Bool {
+  slots = schedule.tasks.map(dates => slot_of(dates.earliest))
+  slot = slots[step.point.task]
+  match step.cause {
+    :project_start => slot.start - day >= @start
+    :status_date => slot.start - day >= (@status else panic("there's a status date"))
+    :recorded => false
+    :fixed_date(pin) => time(slot.at(pin.rule.end) - 1) >= @held_until(pin)
+    :delay(_) => slot.start - day >= (@hold else panic("there's a delay")).until
+    :link(edge) => {
+      index = edge.link else return slot.start - day >= slots[edge.from.task].finish
+      @allows(slots, @links[index], slot.at(@to(@links[index]).end) - day)
+    }
+  }
 }
 
 fn World.controls(self, slots: [Slot], task: Int) -> Bool {

@@ -597,7 +597,14 @@ fn expect_row(line: Str, world: World, schedule: Schedule, step: Step) {
   start = if given.progress is :started(_) { "resume" } else { "start" }
   row = cells(line)
   expect row[..row.size - 1] == [given.name, "{dates.start} to {dates.finish}"]
-  why = row[2]
+  wait = if world.is_left_waiting(schedule, step) {
+    ", and then has to wait for its calendar ({given.calendar})"
+  } else {
+    ""
+  }
+
+  why = row[2].trim_suffix(wait)
+  expect row[2] == why + wait
   match step.cause {
     :project_start => expect why == "can't {start} before the project starts"
     :status_date => expect why == "can't {start} before the status date"
@@ -606,20 +613,8 @@ fn expect_row(line: Str, world: World, schedule: Schedule, step: Step) {
       expect why == "its {step.point.end} was recorded as {when}"
     }
     :fixed_date(pin) => {
-      (verb, actual) = if pin.rule.name.starts_with("start") {
-        (start, dates.start)
-      } else {
-        ("finish", dates.finish)
-      }
-
-      until = world.held_until(pin)
-      wait = if actual > until {
-        ", and then has to wait for its calendar ({given.calendar})"
-      } else {
-        ""
-      }
-
-      expect why == "can't {verb} before {until}{wait}"
+      verb = if pin.rule.name.starts_with("start") { start } else { "finish" }
+      expect why == "can't {verb} before {world.held_until(pin)}"
     }
     :delay(delay) => expect says(why, "is delayed by #", delay.minutes)
     :link(edge) if edge.is_hand_over() => {
