@@ -40,6 +40,10 @@ for the weekend. Slack is in hours of the task's own calendar. Where slipping wo
 conflict or miss a date by more, the row also says how soon, and the latest dates stop there. A link
 that's already broken doesn't stop them.
 
+If 24 hours or more pass on the clock between a cause letting go and the start or the finish that it
+limits, the reason ends `, and then has to wait for its calendar (crane)`, with the task's own calendar. A
+link lets go at the first time that it allows. After a fixed date, any wait at all gets those words.
+
 A chain follows one cause of each task, so any other task that controls the finish is listed after it.
 If paint ends on Friday and concrete on Saturday, both hold the walls until Monday. The chain shows the
 concrete, and the report goes on:

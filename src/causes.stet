@@ -8,7 +8,7 @@ import ./network { Cause, Edge, Network }
 import ./placing { End, Span, first_span, last_span }
 import ./rules {
   applies, beats, is_earliest, is_held, is_held_last, is_open, is_valid, keeps_link, keeps_pin,
-  permits, suits,
+  lets_go_before, permits, suits,
 }
 
 pub fn find(network: Network, spans: [Span]) -> List<Cause> {
@@ -118,15 +118,7 @@ fn gap_after(network: Network, spans: [Span], task: Size, cause: Cause) -> Int? 
     and is_open(network, task)
     and applies(network, task, cause)
   claim (result is not none) == is_held(network, spans, task, cause)
-  claim if result is some(gap) {
-    every slid: Span {
-      if slid.finish.minute - slid.start.minute
-          == spans[task].finish.minute - spans[task].start.minute {
-        permits(network, spans, cause, slid)
-          == (spans[task].start.minute - slid.start.minute <= gap)
-      }
-    }
-  }
+  claim if result is some(gap) { lets_go_before(network, spans, task, cause, gap) }
 
   // There's a time before a hand-over lets go, since the task that it's from has work to do.
   claim if result is some(gap) and cause.is_hand_over() { 0 <= gap < spans[task].start.minute }

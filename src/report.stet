@@ -1,7 +1,7 @@
 // Writes a schedule for a person to read.
 
 import unicode
-import ./clock { last_minute }
+import ./clock { last_minute, minutes_per_day }
 import ./conflicts { Conflict }
 import ./control { ControllingTask }
 import ./network { Edge, Node, Point }
@@ -171,19 +171,20 @@ fn reason(schedule: Schedule, step: Step) -> Text {
   proved require schedule.is_true(step)
 
   task = schedule.network.nodes[step.point.task]
-  match step.cause {
+  limit = match step.cause {
     :project_start => "{cannot(task, :start)} before the project starts"
     :status_date => "{cannot(task, :start)} before the status date"
-    :recorded => "its {step.point.end} was recorded as {schedule.time_of(step.point)}"
-    :fixed_date(pin) => {
-      limit = "{cannot(task, pin.rule.end)} before {pin.soonest}"
-      if schedule.tasks[pin.task].earliest.at(pin.rule.end) == pin.soonest { return limit }
-      calendar = schedule.network.calendar_names[task.calendar]
-      "{limit}, and then has to wait for its calendar ({calendar})"
-    }
+    :recorded => return "its {step.point.end} was recorded as {schedule.time_of(step.point)}"
+    :fixed_date(pin) => "{cannot(task, pin.rule.end)} before {pin.soonest}"
     :delay(delay) => "is delayed by {amount(delay.minutes)}"
     :link(edge) => "{cannot(task, edge.to.end)} until {link_event(schedule, edge)}"
   }
+
+  // A night's wait goes without saying, except after a time that the manager asked for.
+  notable_wait = if step.cause is :fixed_date(_) { 1 } else { minutes_per_day }
+  if schedule.calendar_wait(step) < notable_wait { return limit }
+  calendar = schedule.network.calendar_names[task.calendar]
+  "{limit}, and then has to wait for its calendar ({calendar})"
 }
 
 fn cannot(task: Node, end: End) -> Text {

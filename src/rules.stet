@@ -381,6 +381,23 @@ pub spec fn outlasts(
   }
 }
 
+// Whether the task could slide back along the clock by just this many minutes before it ran into
+// `cause`.
+pub spec fn lets_go_before(
+  network: Network,
+  spans: [Span],
+  task: Int,
+  cause: Cause,
+  gap: Int,
+) -> Bool {
+  span = spans.get(task) else return false
+  every slid: Span {
+    if slid.finish.minute - slid.start.minute == span.finish.minute - span.start.minute {
+      permits(network, spans, cause, slid) == (span.start.minute - slid.start.minute <= gap)
+    }
+  }
+}
+
 pub spec fn applies(network: Network, task: Int, cause: Cause) -> Bool {
   if not is_open(network, task) { return cause is :recorded }
   match cause {

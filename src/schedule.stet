@@ -8,7 +8,7 @@ import ./control { ControllingTask }
 import ./dispatch
 import ./forward
 import ./network { Booking, Cause, Delay, Edge, Network, Point }
-import ./placing { Span, first_after }
+import ./placing { End, Span, first_after }
 import ./project { Problem, Project, Teams }
 import ./refusals { has_mistake }
 import ./rules { is_delayed, is_earliest, is_finish, is_latest, is_latest_harmless, is_open }
@@ -323,6 +323,23 @@ pub fn Schedule.lag_calendar(self, edge: Edge) -> Size {
   require edge.calendar < @network.calendars.size and edge.from.task < @tasks.size
 
   @network.lag_calendar(edge, @time_of(edge.from))
+}
+
+// Returns the minutes on the clock from a step's cause letting go to the start or the finish that
+// it limits.
+internal fn Schedule.calendar_wait(self, step: Step) -> Int {
+  proved require @is_true(step) and step.cause is not :recorded
+  claim rules.lets_go_before(@network, earliest_of(@tasks), step.point.task, step.cause, result)
+
+  (end, limit) = match step.cause {
+    :project_start | :status_date => (End.start, @network.now)
+    :recorded => never
+    :fixed_date(pin) => (pin.rule.end, pin.soonest)
+    :delay(delay) => (End.start, delay.until)
+    :link(edge) => (edge.to.end, @network.first_allowed(edge, @time_of(edge.from)) else never)
+  }
+
+  @tasks[step.point.task].earliest.at(end).minute - limit.minute
 }
 
 // Returns the step that holds this one up, or none if this is where its chain begins.
