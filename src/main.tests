@@ -194,3 +194,17 @@ test "a delay that can't be made is refused, with the reason" with scenarios {
     }
   })
 }
+
+test "a second delay is refused, and doesn't replace the first" with scenarios {
+  with_tool(() => {
+    for (arguments, option) in [
+      ("--delay walls --by 5 --delay ceiling --by 6", "--delay"),
+      ("--delay walls --by 5 --by 6", "--by"),
+      ("--delay walls --delay walls --by 5", "--delay"),
+      ("--by=5 --delay=walls --by=5", "--by"),
+    ] {
+      run = run_on(example_bathroom(), arguments)
+      expect run.exit_code == 2 and run.stdout == "" and run.stderr.starts_with("dates: {option} ")
+    }
+  })
+}
