@@ -65,4 +65,3 @@ Where a project has crews, these are about the schedules in which each team keep
   idle. Giving out the work again could move the finish within a task's slack, against rule 4. So that
   plan can differ from the one that comes of writing the same limit into the project as a fixed date.
 - A delayed milestone falls just as the last minute of its delay ends, even at the end of a working day.
-- If `--delay` or `--by` is given twice, the last one counts.

@@ -87,9 +87,9 @@ itself, though it may cause some.
 Each team keeps its tasks and their order, even if it then stands idle, so the slack that you were shown
 stays true. To have the work given out afresh, put a `start_not_before` date in the project instead.
 
-These are refused with exit code 2 and no report: either option without the other, an amount that isn't
-a whole number of 1 or more, a task that's unknown or has finished, and a delay that doesn't fit in the
-calendars.
+These are refused with exit code 2 and no report: either option without the other or given twice, an
+amount that isn't a whole number of 1 or more, a task that's unknown or has finished, and a delay that
+doesn't fit in the calendars.
 
 ## A project
 

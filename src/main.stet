@@ -48,7 +48,7 @@ fn print_report(text: Str, schedule: Schedule) -> u8 {
 }
 
 fn main() -> u8 {
-  options = cli.read<Options>("dates") catch e { return cli.report(e) }
+  options = cli.read<Options>("dates", reject_repeats: true) catch e { return cli.report(e) }
   project = read_project(options.file) catch e { return complain(exit_bad_input, "{e}") }
   schedule = Schedule.of(project) catch e { return complain(exit_bad_input, "{e}") }
   if options.delay is some(task) and options.by is some(slip) {
