@@ -93,3 +93,22 @@ for crews, teams in [(1, 1), (1, 1000), (1, 10**9), (COUNT // 2, 1)]:
     code, out, err = run(project, "--delay", "t0", "--by", "5")
     assert (code, err) == (0, ""), (code, err)
     assert out.split("\n", 2)[1] == f"Finish: {finish + datetime.timedelta(minutes=5):%F %R}", out[:200]
+
+# Each crew has a started task that's due at the end of Tuesday, and a task with a lead from its start.
+# That one goes first, so every hand-over leads back along a link.
+project["status_date"] = f"{START:%F %R}"
+project["calendars"].append({"name": "days", "shifts": [{"hours": ["08:00-16:00"]}]})
+project["crews"] = [{"name": f"c{n}"} for n in range(PAIRS)]
+begun = {"state": "started", "start": f"{START:%F %R}", "minutes_done": 0}
+project["tasks"] = [
+    {"name": f"{x}{n}", "calendar": "days", "minutes": 60, "crew": f"c{n}", "progress": progress}
+    for n in range(PAIRS)
+    for x, progress in [("a", begun), ("b", {"state": "not_started"})]
+]
+project["links"] = [{"from": f"a{n}", "to": f"b{n}", "kind": "start_to_start", "lag": -5} for n in range(PAIRS)]
+project["fixed_dates"] = [{"task": f"a{n}", "rule": "finish_on", "at": "2027-03-02 24:00"} for n in range(PAIRS)]
+
+code, out, err = run(project)
+assert (code, err) == (0, ""), (code, err)
+assert out.startswith("Finish: 2027-03-02 16:00\n"), out[:100]
+assert out.split("\nCrews:\n")[1].count("2027-03-01 08:00 to 2027-03-01 09:00  b") == PAIRS
