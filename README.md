@@ -158,11 +158,17 @@ in two ways:
 - Link it to the task that should wait. A task is placed after those that link to it, unless the link is
   from what has already happened. A finish-to-start link makes it wait even if that leaves a team idle.
 
-Each team then keeps its tasks in that order. Its hand-over from one to the next acts as a
-finish-to-start link with no lag, in the dates, slack, delays, chains and "Also controlling the finish".
-But it's never a conflict or part of a refused loop, and if anything else lets go of a task at the same
-time, the chain shows that. In a chain it reads `can't start until its crew (plumbers) finishes bath`.
-A task that has started can be in a chain twice, for its recorded start and for its work.
+**A project doesn't remember its order.** The work is given out afresh on every run, so recording progress
+can change a crew's order and move the finish, even if the work went exactly to plan. So can writing in a
+slip that's within a task's slack. To keep the order, link each team's tasks in turn, finish to start. Such
+a link is like any other, so it's a conflict if its task started too soon, and a loop is refused.
+
+Within one schedule, each team keeps its tasks in their order. Its hand-over from one to the next acts as
+a finish-to-start link with no lag, in the dates, slack, delays, chains and "Also controlling the
+finish". But it's never a conflict or part of a refused loop, and if anything else lets go of a task at
+the same time, the chain shows that. In a chain it reads
+`can't start until its crew (plumbers) finishes bath`. A task that has started can be in a chain twice,
+for its recorded start and for its work.
 
 If the project would finish sooner without crews, the report's second line says when, as in
 `With no limit on crews: 2027-03-02 17:00`. Each team's earliest dates come just before any conflicts:
@@ -211,6 +217,7 @@ Dates:
   dates.
 - The conflicts are exactly the links and fixed dates that the earliest dates don't meet. A link can only
   fail at a start or a finish that has already happened.
+- A `finish_on` is met from the stop that's described under "A project", and only holds its task until then.
 - A lead that names no calendar is a conflict, or allows no more than its minutes in either task's
   working time.
 - No task could be earlier than its earliest dates without breaking a link, or coming before a fixed date
@@ -264,8 +271,9 @@ Refusals:
 
 The proofs stop here:
 
-- They don't cover another order of a crew's work. If you write a slip into the project and run it again,
-  the work is given out afresh, and the finish can then move even if the slip was within the task's slack.
+- They don't cover another order of a crew's work. If you write progress or a slip into the project and run
+  it again, the work is given out afresh. The finish can then move, even if the work went to plan or the
+  slip was within the task's slack.
 - They don't say that hurrying a task in the chain, or one that controls the finish, would help. If a
   crane's calendar only begins in June, every link to its first lift counts as holding it, however early
   the other work ends.
@@ -289,11 +297,13 @@ end before they begin.
 ## What's only tested
 
 - Which task goes next, and which team gets it. On generated projects, that's compared with a model that
-  tries every ready task at each turn.
+  tries every ready task at each turn, and adding links that are already satisfied has to change nothing.
 - That `mon` to `sun` in a shift stand for the right days of the week.
 - The printed report. On generated projects, each date, amount, reason and conflict in it is read back
   and compared with the schedule. That includes the rows under "Also controlling the finish"
   and "Crews", `schedule.time_of` and `conflict.point`. A delay's first line is tested on examples.
+- Which calendar is named for a lead, and when a reason says that a task has to wait for its own. On
+  generated projects, both are compared with the model.
 - Which task is named when a calendar runs out, and the wording of each refusal.
 - Reading times and JSON, the command's options and exit codes, and that the libraries which read its
   input don't panic.

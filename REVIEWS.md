@@ -102,3 +102,9 @@ These too follow a written rule, but could hurt a manager. The calendars and dat
     (1680) ends on Sunday the 7th. Such a range also cancels any holiday inside it that's listed earlier. The
     report shows no weekdays, so neither is easy to notice. Should an exception's days default to the regular
     ones, and the shorter of two exceptions win?
+
+## 2027-01-07, the owner's answers
+
+All twelve questions are settled. The answers to 3, 4, 5, 8, 11 and the calendar of 9 were faults, and are
+mended. Those to 1, 2, 6, 7, 10, 12 and the ties of 9 stay as they are, and README.md gives the limit of 1
+and 7 under "Crews".

@@ -165,6 +165,27 @@ test "the next task is the soonest of any crew" {
   expect earliest(project) == [days(2, 2), days(1, 1), days(1, 1)]
 }
 
+test "recording work that went to plan can change a team's order, unless its tasks are linked" {
+  var project = crewed_site(
+    [
+      plumbing("bath", 40),
+      plumbing("boiler", 30),
+      plumbing("drain", 40),
+      task("cure", "always", 48),
+    ],
+    [link("bath", "boiler"), link("drain", "cure")],
+  )
+
+  plan = earliest(project)
+  project.status_date = at("2027-03-08 07:00")
+  project.tasks[0].progress = :finished(plan[0])
+  expect plan[..3] == [days(1, 4), days(15, 17), days(8, 11)]
+  expect earliest(project)[..3] == [days(1, 4), days(8, 10), days(11, 17)]
+
+  project.links.extend([link("bath", "drain"), link("drain", "boiler")])
+  expect earliest(project) == plan
+}
+
 test "an order that a calendar has no time for is refused, and names the task that doesn't fit" {
   var project = three_jobs()
   project.tasks.push(task("paint", "painters", 1))
