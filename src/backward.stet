@@ -55,10 +55,9 @@ pub fn without_new_conflicts(
   }
 
   for at, pin in network.pins {
-    invariant is_placed(network, spans)
-      and are_no_later(early, spans)
-      and are_no_later(spans, old spans)
     invariant every i in 0..at { is_no_more_overdue(network, early, spans, network.pins[i]) }
+
+    // A pull is never further than it has to be, so no harmless schedule is ever passed.
     invariant every other: List<Span> {
       if does_no_harm(network, early, other) and are_no_later(other, old spans) {
         are_no_later(other, spans)

@@ -169,8 +169,6 @@ fn follow_links(network: Network, edit spans: List<Span>) {
   }
 
   for at, edge in network.edges {
-    invariant is_placed(network, spans) and are_no_later(old spans, spans)
-
     // The order of the edges means that no push breaks a link that's been followed.
     invariant every i in 0..at { keeps_link(network, spans, network.edges[i]) }
     invariant every other: List<Span> {

@@ -204,9 +204,6 @@ pub fn Network.with_bookings(
     invariant order.are_among(edges, @nodes.size) and staffing.follow_turns(self, edges, turns)
     invariant edges.count(edge => edge.link is not none)
       == @edges.count(edge => edge.link is not none)
-    invariant every edge in edges {
-      edge.calendar < @calendars.size and (edge.link is not none or joins_crewed(@nodes, edge))
-    }
 
     invariant every next in 1..at {
       if bookings[next - 1].shares_team(bookings[next]) {
