@@ -1,7 +1,7 @@
 // These tests run the real main on a simulated machine.
 import server/scenarios { CommandResult, run_command }
 import ./samples {
-  checked_bath, crewed_site, example_bathroom, fixed, link, task, three_jobs, weekend_tie,
+  checked_bath, example_bathroom, fixed, link, site, task, three_jobs, weekend_tie,
 }
 
 const wall: [u8] = embed "../test/data/wall.json"
@@ -10,9 +10,13 @@ fn with_tool(scene: fn()) {
   scenarios.run(main, autostart: false, files: [("wall.json", wall)], scene)
 }
 
-// Runs the command on the sample with one thing changed.
-fn run_with(before: Str, after: Str) -> CommandResult {
-  run_command("", input: wall.replace(before, after))
+fn run_on(project: Project, arguments: Str = "") -> CommandResult {
+  run_command(arguments, input: json.encode(project))
+}
+
+// Runs the command on some JSON with one thing changed.
+fn run_edited(original: [u8], before: Str, after: Str) -> CommandResult {
+  run_command("", input: original.replace(before, after))
 }
 
 fn refusal(message: Str) -> CommandResult {
@@ -42,18 +46,18 @@ test "a project is read from a file or from standard input" with scenarios {
 test "bad input is refused, with the place and the reason" with scenarios {
   with_tool(() => {
     expect run_command("x") == refusal(`"x": no such file or folder`)
-    expect run_with(`"lag"`, `"lags"`)
+    expect run_edited(wall, `"lag"`, `"lags"`)
       == refusal(`"links[0]": line 12: lags isn't allowed here. Did you mean lag?`)
-    expect run_with("480", "-1") == refusal(`"tasks[0].minutes": must be 0 to 5258964959`)
-    expect run_with("08:00-16:00", "22:00-06:00") == refusal(
+    expect run_edited(wall, "480", "-1") == refusal(`"tasks[0].minutes": must be 0 to 5258964959`)
+    expect run_edited(wall, "08:00-16:00", "22:00-06:00") == refusal(
       `"calendars[0].shifts[0].hours[0]": must be hours within one day, such as 08:00-12:30 or 22:00-24:00`
     )
-    expect run_with("2027-03-01 08:00", "2027-03-01")
+    expect run_edited(wall, "2027-03-01 08:00", "2027-03-01")
       == refusal(`"start": must be a date and a time, such as 2027-03-01 08:00`)
-    expect run_with(`"2027-03-02"`, `"2027-03-02", "through": "2027-03-01"`)
+    expect run_edited(wall, `"2027-03-02"`, `"2027-03-02", "through": "2027-03-01"`)
       == refusal(`"calendars[0].exceptions[0]": "through" can't be before "from"`)
-    expect run_with(`"to": "paint"`, `"to": "pain"`) == refusal(`no task is named "pain"`)
-    expect run_with(`"to": "paint"`, `"to": "prime"`)
+    expect run_edited(wall, `"to": "paint"`, `"to": "pain"`) == refusal(`no task is named "pain"`)
+    expect run_edited(wall, `"to": "paint"`, `"to": "prime"`)
       == refusal("the links form a loop: prime -> prime")
   })
 }
@@ -61,7 +65,7 @@ test "bad input is refused, with the place and the reason" with scenarios {
 test "a conflict is printed with the schedule, and the exit code is 1" with scenarios {
   deadline = `"fixed_dates": [{"task": "paint", "rule": "finish_by", "at": "2027-03-02 12:00"}],`
   with_tool(() => {
-    run = run_with(`"links"`, deadline + `"links"`)
+    run = run_edited(wall, `"links"`, deadline + `"links"`)
     expect run.exit_code == 1 and run.stdout.starts_with("Finish: 2027-03-03 10:00")
     expect run.stdout.contains("Conflict: paint must finish by 2027-03-02 12:00")
   })
@@ -77,7 +81,7 @@ test "tasks that tie with the chain don't change the exit code" with scenarios {
   }
 
   with_tool(() => {
-    run = run_command("", input: json.encode(project))
+    run = run_on(project)
     expect run.exit_code == Int(is_late) and run.stdout.count("holds up walls\n") == 2
   })
 }
@@ -89,30 +93,32 @@ test "a mistake in the crews is refused" with scenarios {
   painted.tasks[2].calendar = "painters"
   misspelled.tasks[2].crew = "plumers"
   with_tool(() => {
-    expect run_command("", input: project.replace(crew, `{"name":"plumbers"}`)).exit_code == 0
-    expect run_command("", input: json.encode(painted))
+    expect run_edited(project, crew, `{"name":"plumbers"}`).exit_code == 0
+    expect run_on(painted)
       == refusal(`the tasks of the crew "plumbers" aren't all on the same calendar`)
-    expect run_command("", input: json.encode(misspelled)) == refusal(`no crew is named "plumers"`)
-    expect run_command("", input: project.replace(crew, "{crew},{crew}"))
-      == refusal(`two crews are named "plumbers"`)
-    expect run_command("", input: project.replace(`"teams":1`, `"teams":0`))
+    expect run_on(misspelled) == refusal(`no crew is named "plumers"`)
+    expect run_edited(project, crew, "{crew},{crew}") == refusal(`two crews are named "plumbers"`)
+    expect run_edited(project, `"teams":1`, `"teams":0`)
       == refusal(`"crews[0].teams": must be at least 1`)
-    expect run_with("480", `480, "priority": -1`)
+    expect run_edited(wall, "480", `480, "priority": -1`)
       == refusal(`"tasks[0].priority": must be at least 0`)
   })
 }
 
 test "a priority can meet a date that the crew's order misses" with scenarios {
-  var project = three_jobs()
-  project.fixed_dates.push(fixed("boiler", :finish_by, "2027-03-04 17:00"))
-  missed = json.encode(project)
+  missed = Project {
+    ..three_jobs(),
+    fixed_dates: [fixed("boiler", :finish_by, "2027-03-04 17:00")],
+  }
+
+  var project = copy missed
   project.tasks[2].priority = 1
   with_tool(() => {
-    late = run_command("", input: missed)
+    late = run_on(missed)
     expect late.exit_code == 1
       and late.stdout.contains("boiler   waits 40h\n\nConflict: boiler must")
 
-    run = run_command("", input: json.encode(project))
+    run = run_on(project)
     expect run.exit_code == 0 and run.stdout.ends_with("""
       Crews:
         plumbers  2027-03-01 07:00 to 2027-03-02 17:00  boiler
@@ -123,14 +129,9 @@ test "a priority can meet a date that the crew's order misses" with scenarios {
   })
 }
 
-fn run_on(project: Project, arguments: Str) -> CommandResult {
-  run_command(arguments, input: json.encode(project))
-}
-
 test "a delay can cause a conflict, and then the exit code is 1" with scenarios {
   project = Project {
-    ..crewed_site([task("bath", "plumbers", 10)]),
-    crews: [],
+    ..site([task("bath", "plumbers", 10)]),
     fixed_dates: [fixed("bath", :finish_by, "2027-03-01 17:00")],
   }
 
@@ -150,7 +151,7 @@ test "a delay can cause a conflict, and then the exit code is 1" with scenarios 
     """
 
   with_tool(() => {
-    expect run_on(project, "").exit_code == 0
+    expect run_on(project).exit_code == 0
     expect run_on(project, "--delay bath --by 60") == CommandResult { exit_code: 1, stdout }
   })
 }

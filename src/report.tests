@@ -1,10 +1,11 @@
 import json
+import ./calendar { Exception }
 import ./clock { Minutes, Time }
 import ./model { Setting, Sketch, World }
 import ./project { FixedDate, Link, Project, Task }
 import ./samples {
-  at, checked_bath, crane_on, crewed_site, curing_kitchen, early_walls, example_bathroom, fixed,
-  half_done_jobs, link, plumbing, renovation, site, span, stalled_boiler, started, task, three_jobs,
+  at, checked_bath, crane_on, crewed_site, curing_kitchen, date, early_walls, example_bathroom,
+  fixed, half_done_jobs, link, plumbing, site, span, stalled_boiler, started, task, three_jobs,
   tiled_kitchen, weekend_tie,
 }
 
@@ -18,7 +19,7 @@ fn conflicts_in(project: Project) -> Text {
 fn side_job(fixed_dates: [FixedDate]) -> Project {
   tasks = ["a", "b", "c"].map(name => task(name, "painters", 4)) + [task("long", "always", 999)]
   lead = Link { from: "b", to: "c", lag: -60 }
-  Project { ..site(tasks, [link("a", "b"), lead]), fixed_dates }
+  Project { ..site(tasks, [link("a", "b"), lead], start: "2027-03-01 08:00"), fixed_dates }
 }
 
 test "a missed date is traced to its cause, and no chain is repeated in full" {
@@ -74,7 +75,7 @@ test "a date that another date rules out is blamed on that one" {
 // The painters stop from 12:00 to 13:00, and at 17:00. The 5th is a Friday.
 fn paint_due(when: Str) -> Project {
   Project {
-    ..renovation([task("paint", "painters", 8)]),
+    ..site([task("paint", "painters", 8)]),
     fixed_dates: [fixed("paint", :finish_on, when)],
   }
 }
@@ -128,7 +129,7 @@ test "a milestone and the other fixed dates keep to the time that was asked" {
 test "a name can't control the terminal" {
   name = "a\u{1b}[2J"
   project = Project {
-    ..site([task(name, "always", 1)]),
+    ..site([task(name, "always", 1)], start: "2027-03-01 08:00"),
     fixed_dates: [fixed(name, :finish_by, "2027-03-01 08:00")],
   }
 
@@ -139,7 +140,7 @@ test "a name can't control the terminal" {
 test "a name is spelled the same in a conflict as in the table" {
   name = each("צבע\u{200f} 2", "צבע\u{200e} 2", "צבע\u{61c} 2")
   project = Project {
-    ..site([task(name, "always", 1)]),
+    ..site([task(name, "always", 1)], start: "2027-03-01 08:00"),
     fixed_dates: [fixed(name, :finish_by, "2027-03-01 08:00")],
   }
 
@@ -170,7 +171,7 @@ test "a lead's reason names the calendar that lets go later" {
   expect last_step(early_walls())
     == "walls     2027-03-08 08:00 to 2027-03-08 09:00  can't start until 1h (always) before concrete finishes"
 
-  drying = renovation(
+  drying = site(
     [task("paint", "painters", 41), task("dry", "always", 10)],
     [Link { from: "paint", to: "dry", lag: -120 }],
   )
@@ -205,7 +206,7 @@ test "slack that a fixed date cuts short says so" {
 }
 
 test "a lift that waits months for its crane says so, and what else holds it is as it was" {
-  var project = renovation(
+  var project = site(
     [task("a", "always", 1), task("b", "always", 2), task("lift", "crane", 1)],
     [link("a", "lift"), link("b", "lift")],
   )
@@ -218,10 +219,11 @@ test "a lift that waits months for its crane says so, and what else holds it is 
 
 test "a date that's missed for a day off is blamed on the calendar, in both chains" {
   var project = Project {
-    ..renovation([task("paint", "painters", 8)]),
+    ..site([task("paint", "painters", 8)]),
     fixed_dates: [fixed("paint", :start_by, "2027-03-09 17:00")],
   }
 
+  project.calendars[0].exceptions = [Exception { from: date("2027-03-09") }]
   opening = each("the project starts", "the status date")
   if opening == "the status date" {
     project.status_date = at("2027-03-08 17:00")
@@ -235,7 +237,7 @@ test "a date that's missed for a day off is blamed on the calendar, in both chai
 
 test "the calendar is blamed for a wait of 24 hours, and not for a minute less" {
   var project =
-    renovation([task("cure", "always", 145), task("walls", "painters", 1)], [link("cure", "walls")])
+    site([task("cure", "always", 145), task("walls", "painters", 1)], [link("cure", "walls")])
 
   expect last_step(project)
     .ends_with("until cure finishes, and then has to wait for its calendar (painters)")
@@ -245,7 +247,7 @@ test "the calendar is blamed for a wait of 24 hours, and not for a minute less" 
 
 // The walls run from Friday into Monday, and their link lets go on Sunday at 08:01.
 test "a link to a finish blames the calendar for the wait until that finish" {
-  var project = renovation(
+  var project = site(
     [task("cure", "always", 145), task("walls", "painters", 1)],
     [Link { from: "cure", to: "walls", kind: :finish_to_finish, lag: 1, calendar: "always" }],
   )
@@ -343,7 +345,7 @@ test "a task with no slack needn't control the finish" {
     task("walls", "painters", 4),
   ]
   links = [link("pipes", "walls"), link("paint", "walls")]
-  project = Project { ..site(tasks, links), start: at("2027-03-04 07:00") }
+  project = site(tasks, links, start: "2027-03-04 07:00")
   expect Schedule.of(project).tasks[0].slack == 0
   expect after_chain(project) == ""
 }

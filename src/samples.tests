@@ -36,8 +36,9 @@ pub fn started(start: Str, hours_done: Int) -> Progress {
   :started(Started { start: at(start), minutes_done: hours_done * 60 })
 }
 
-// A project that starts on a Monday. Painters work 8 hours a day, and plumbers 10 until Thursday.
-pub fn site(tasks: [Task], links: [Link] = []) -> Project {
+// The project that the tests build on. Painters work 8 hours a day from 08:00, and plumbers 10 from
+// 07:00 until Thursday. 2027-03-01 is a Monday, so the 5th is a Friday and the 8th is a Monday.
+pub fn site(tasks: [Task], links: [Link] = [], start: Str = "2027-03-01 07:00") -> Project {
   calendars: List<WorkingTime> = [
     WorkingTime { name: "painters", shifts: [five_days()] },
     WorkingTime { name: "plumbers", shifts: [shift([:mon, :tue, :wed, :thu], "07:00-17:00")] },
@@ -45,20 +46,18 @@ pub fn site(tasks: [Task], links: [Link] = []) -> Project {
     WorkingTime { name: "never", shifts: [] },
   ]
 
-  Project { start: at("2027-03-01 08:00"), calendars, tasks, links }
+  Project { start: at(start), calendars, tasks, links }
+}
+
+// The same site, with a crew of plumbers.
+pub fn crewed_site(tasks: [Task], links: [Link] = [], teams: Int = 1) -> Project {
+  Project { ..site(tasks, links), crews: [Crew { name: "plumbers", teams }] }
 }
 
 const bathroom_json: [u8] = embed "../examples/bathroom.json"
 
-// README.md's example. It finishes on the 11th at 17:00, and the walls miss their date.
+// examples/bathroom.json. It finishes on the 11th at 17:00, and the walls miss their date.
 pub fn example_bathroom() -> Project { json.decode_strict<Project>(bathroom_json) }
-
-// A project with that example's start, which is at 07:00, and its calendars, in which the painters
-// have the 9th off.
-pub fn renovation(tasks: [Task], links: [Link] = []) -> Project {
-  example = example_bathroom()
-  Project { start: example.start, calendars: example.calendars, tasks, links }
-}
 
 pub fn crane_on(day: Str) -> WorkingTime {
   hire = Exception { from: date(day), shifts: [shift(Weekday.all, "08:00-16:00")] }
@@ -67,7 +66,7 @@ pub fn crane_on(day: Str) -> WorkingTime {
 
 // The concrete cures until Sunday the 7th at 17:00, and the walls may begin an hour before that.
 pub fn early_walls() -> Project {
-  renovation(
+  site(
     [task("concrete", "always", 154), task("walls", "painters", 1)],
     [Link { from: "concrete", to: "walls", lag: -60 }],
   )
@@ -81,17 +80,11 @@ pub fn weekend_tie() -> Project {
     task("walls", "painters", 8),
   ]
   links = [link("paint", "walls"), link("concrete", "walls")]
-  Project { ..site(tasks, links), start: at("2027-03-05 08:00") }
+  site(tasks, links, start: "2027-03-05 08:00")
 }
 
 pub fn plumbing(name: Str, hours: Int) -> Task {
   Task { ..task(name, "plumbers", hours), crew: "plumbers" }
-}
-
-// A project with one crew, which starts as the plumbers' week does.
-pub fn crewed_site(tasks: [Task], links: [Link] = [], teams: Int = 1) -> Project {
-  crews: List<Crew> = [Crew { name: "plumbers", teams }]
-  Project { ..site(tasks, links), start: at("2027-03-01 07:00"), crews }
 }
 
 // The kitchen can't finish before the bath does, and the check is an hour into the bath.

@@ -2,20 +2,21 @@
 import ./calendar { Exception }
 import ./project { Link, LinkKind, Progress, WorkingTime }
 import ./samples {
-  at, crane_on, crewed_site, date, early_walls, example_bathroom, fixed, link, plumbing, renovation,
-  site, span, started, task, three_jobs, weekend_tie,
+  at, crane_on, crewed_site, date, early_walls, example_bathroom, fixed, link, plumbing, site, span,
+  started, task, three_jobs, weekend_tie,
 }
 
 // The plumbers finish on Thursday, and the concrete cures until Sunday.
-fn bathroom() -> Project {
+fn pipes_cure_paint() -> Project {
   site(
     [task("pipes", "plumbers", 39), task("cure", "always", 72), task("paint", "painters", 12)],
     [link("pipes", "cure"), link("cure", "paint")],
+    start: "2027-03-01 08:00",
   )
 }
 
 test "each task follows its own calendar" {
-  schedule = Schedule.of(bathroom())
+  schedule = Schedule.of(pipes_cure_paint())
   expect schedule.tasks.map(dates => dates.earliest) == [
     span("2027-03-01 08:00", "2027-03-04 17:00"),
     span("2027-03-04 17:00", "2027-03-07 17:00"),
@@ -27,9 +28,8 @@ test "each task follows its own calendar" {
 
 fn second_task(kind: LinkKind, lag_hours: Int) -> Span {
   tasks = [task("a", "painters", 16), task("b", "painters", 4)]
-  Schedule.of(site(tasks, [
-    Link { from: "a", to: "b", kind, lag: lag_hours * 60 },
-  ])).tasks[1].earliest
+  links = [Link { from: "a", to: "b", kind, lag: lag_hours * 60 }]
+  Schedule.of(site(tasks, links, start: "2027-03-01 08:00")).tasks[1].earliest
 }
 
 test "each kind of link, with a lag or a lead" {
@@ -57,7 +57,7 @@ test "a lead that names a calendar only counts in that one" {
 }
 
 test "an hour's lead doesn't let a lift be weeks before its frame is ready" {
-  var project = renovation(
+  var project = site(
     [task("frame", "painters", 160), task("lift", "crane", 1)],
     [Link { from: "frame", to: "lift", lag: -60 }],
   )
@@ -67,7 +67,7 @@ test "an hour's lead doesn't let a lift be weeks before its frame is ready" {
 }
 
 test "a project with no tasks finishes as it starts" {
-  expect Schedule.of(site([])).finish == at("2027-03-01 08:00")
+  expect Schedule.of(site([], start: "2027-03-01 08:00")).finish == at("2027-03-01 08:00")
 }
 
 test "work or a lag that its calendar has no time for is refused" {
@@ -83,7 +83,7 @@ test "work or a lag that its calendar has no time for is refused" {
 // The concrete can slip until Monday at 08:00. The plumbers can't use any of that, since their next
 // working minute is on Monday itself.
 test "slack is in a task's own minutes, and a weekend gives it only to those who work then" {
-  schedule = Schedule.of(bathroom())
+  schedule = Schedule.of(pipes_cure_paint())
   expect schedule.tasks.map(dates => dates.slack) == [0, 15 * 60, 0]
   expect schedule.tasks[1].latest == span("2027-03-05 08:00", "2027-03-08 08:00")
 }
@@ -95,7 +95,8 @@ test "a task that only has a link from its start can't run past the finish" {
 }
 
 test "a milestone's slack is the working time until its latest date" {
-  schedule = Schedule.of(site([task("cure", "always", 24), task("sign", "painters", 0)]))
+  tasks = [task("cure", "always", 24), task("sign", "painters", 0)]
+  schedule = Schedule.of(site(tasks, start: "2027-03-01 08:00"))
   expect schedule.tasks[1].latest == span("2027-03-02 08:00", "2027-03-02 08:00")
   expect schedule.tasks[1].slack == 8 * 60
 }
@@ -105,7 +106,7 @@ fn names_in(project: Project, chain: [Step]) -> List<Text> {
 }
 
 test "the chain runs through a task that has slack, and past one that doesn't matter" {
-  var project = bathroom()
+  var project = pipes_cure_paint()
   project.tasks.push(task("sand", "painters", 8))
   project.links.insert(0, link("sand", "paint"))
   expect names_in(project, Schedule.of(project).controlling_chain()) == ["pipes", "cure", "paint"]
@@ -116,6 +117,7 @@ test "over a weekend, the chain follows the task that ends last, however the lin
   project = site(
     [task("friday", "always", 106), task("monday", "always", 168), task("paint", "painters", 8)],
     each(links, links.reversed()),
+    start: "2027-03-01 08:00",
   )
 
   schedule = Schedule.of(project)
@@ -142,13 +144,18 @@ test "a status date on Friday evening doesn't hide the concrete that cures until
 
 test "a link that the project's start overrides isn't in the chain" {
   lead = Link { from: "a", to: "b", lag: -600 }
-  project = site([task("a", "painters", 1), task("b", "painters", 8)], [lead])
+  project =
+    site([task("a", "painters", 1), task("b", "painters", 8)], [lead], start: "2027-03-01 08:00")
   expect Schedule.of(project).controlling_chain()
     == [Step { point: Point { task: 1, end: :finish }, cause: :project_start }]
 }
 
 test "a fixed date holds a task back, and begins the chain" {
-  project = Project { ..bathroom(), fixed_dates: [fixed("cure", :finish_on, "2027-03-08 10:00")] }
+  project = Project {
+    ..pipes_cure_paint(),
+    fixed_dates: [fixed("cure", :finish_on, "2027-03-08 10:00")],
+  }
+
   schedule = Schedule.of(project)
   expect schedule.tasks[1].earliest == span("2027-03-05 10:00", "2027-03-08 10:00")
   expect schedule.conflicts.is_empty()
@@ -161,7 +168,7 @@ test "a date can be met to the minute, and one that's missed moves nothing" {
     fixed("paint", :finish_by, "2027-03-09 11:59"),
   ]
 
-  project = Project { ..bathroom(), fixed_dates: dates }
+  project = Project { ..pipes_cure_paint(), fixed_dates: dates }
   schedule = Schedule.of(project)
   expect schedule.finish == at("2027-03-09 12:00")
   expect schedule.conflicts is [:missed_date(pin)] and pin.at == dates[1].at
@@ -169,9 +176,9 @@ test "a date can be met to the minute, and one that's missed moves nothing" {
     == ["pipes", "cure", "paint"]
 }
 
-// The bathroom on Wednesday morning.
+// The same three tasks on Wednesday morning.
 fn midweek(pipes: Progress, paint: Progress = :not_started) -> Project {
-  var project = Project { ..bathroom(), status_date: at("2027-03-03 09:00") }
+  var project = Project { ..pipes_cure_paint(), status_date: at("2027-03-03 09:00") }
   project.tasks[0].progress = pipes
   project.tasks[2].progress = paint
   project
@@ -225,14 +232,22 @@ test "progress that can't be true is refused" {
 }
 
 test "the latest dates keep a fixed date, and slack still measures to the finish" {
-  project = Project { ..bathroom(), fixed_dates: [fixed("cure", :finish_by, "2027-03-07 20:00")] }
+  project = Project {
+    ..pipes_cure_paint(),
+    fixed_dates: [fixed("cure", :finish_by, "2027-03-07 20:00")],
+  }
+
   cure = Schedule.of(project).tasks[1]
   expect cure.latest == span("2027-03-04 20:00", "2027-03-07 20:00")
   expect cure.slack == 15 * 60 and cure.safe_slack == 3 * 60
 }
 
 test "the latest dates miss a date by no more than they have to" {
-  project = Project { ..bathroom(), fixed_dates: [fixed("cure", :finish_by, "2027-03-02 08:00")] }
+  project = Project {
+    ..pipes_cure_paint(),
+    fixed_dates: [fixed("cure", :finish_by, "2027-03-02 08:00")],
+  }
+
   cure = Schedule.of(project).tasks[1]
   expect cure.latest == cure.earliest and cure.safe_slack == 0
 }
@@ -249,7 +264,7 @@ test "the latest dates keep a lead to a task that has already happened" {
 }
 
 test "a delay moves the finish only once the slack is used up" {
-  schedule = Schedule.of(bathroom())
+  schedule = Schedule.of(pipes_cure_paint())
   expect schedule.finish_if_delayed(1, 15 * 60) == at("2027-03-09 12:00")
   expect schedule.finish_if_delayed(1, 15 * 60 + 1) == at("2027-03-09 13:01")
 
@@ -258,7 +273,7 @@ test "a delay moves the finish only once the slack is used up" {
 }
 
 test "a delay that a calendar has no time for is refused, and names the task that can't fit" {
-  var project = bathroom()
+  var project = pipes_cure_paint()
   project.calendars[0].exceptions = [
     Exception { from: date("2027-03-10"), through: date("9999-12-31") },
   ]
@@ -295,7 +310,8 @@ test "a link from a start only counts until that has happened" {
 test "a task whose recorded start is in the chain isn't given again, but what holds it is" {
   tasks = [task("a", "always", 1), task("b", "always", 2), task("c", "always", 2)]
   links = [link("a", "b"), Link { from: "b", to: "c", kind: :start_to_start, lag: 60 }]
-  var project = Project { ..site(tasks, links), status_date: at("2027-03-01 08:00") }
+  var project = site(tasks, links, start: "2027-03-01 08:00")
+  project.status_date = project.start
   project.tasks[1].progress = started("2027-03-01 08:00", 0)
   schedule = Schedule.of(project)
   expect names_in(project, schedule.controlling_chain()) == ["b", "c"]
@@ -373,8 +389,9 @@ test "a milestone can be delayed" {
   schedule = delayed_example("handover", 90)
   expect schedule.tasks[6].earliest == span("2027-03-11 18:30", "2027-03-11 18:30")
   expect schedule.finish == at("2027-03-11 18:30") and chain_in_example(schedule) == ["handover"]
-  expect Schedule.of(site([task("sign", "painters", 0)])).with_delay(0, 480).finish
-    == at("2027-03-01 17:00")
+
+  signing = site([task("sign", "painters", 0)], start: "2027-03-01 08:00")
+  expect Schedule.of(signing).with_delay(0, 480).finish == at("2027-03-01 17:00")
 }
 
 test "a delay counts in its task's wait, and in the finish without crews" {
