@@ -4,10 +4,10 @@ import ./calendar { Exception }
 import ./control { ControllingTask }
 import ./project { Crew, Link, Project, Task }
 import ./samples {
-  at, checked_bath, crewed_site, curing_kitchen, date, fixed, half_done_jobs, link, plumbing, span,
-  stalled_boiler, started, task, three_jobs, tiled_kitchen,
+  at, chain_names, checked_bath, crewed_site, curing_kitchen, date, fixed, half_done_jobs, link,
+  plumbing, span, stalled_boiler, started, task, three_jobs, tiled_kitchen,
 }
-import ./schedule { Job, Schedule, Step }
+import ./schedule { Job, Schedule }
 
 // The plumbers' work from one day in March through another.
 fn days(first: Int, last: Int) -> Span {
@@ -18,15 +18,13 @@ fn earliest(project: Project) -> List<Span> {
   Schedule.of(project).tasks.map(dates => dates.earliest)
 }
 
-fn tasks_in(chain: [Step]) -> List<Size> { chain.map(step => step.point.task) }
-
 test "one team does one job at a time, and a delay is handed on" {
   schedule = Schedule.of(three_jobs())
   expect earliest(three_jobs()) == [days(1, 2), days(3, 4), days(8, 9)]
   expect schedule.tasks.all(dates => dates.slack == 0 and dates.latest == dates.earliest)
   expect schedule.finish == at("2027-03-09 17:00")
   expect schedule.finish_without_crews == at("2027-03-02 17:00")
-  expect tasks_in(schedule.controlling_chain()) == [0, 1, 2]
+  expect chain_names(schedule) == ["bath", "kitchen", "boiler"]
   expect schedule.tasks.map(dates => dates.cause.is_hand_over()) == [false, true, true]
   expect schedule.finish_if_delayed(0, 600) == at("2027-03-10 17:00")
 }
@@ -77,7 +75,7 @@ test "started tasks go before a higher priority, and their hand-over isn't a con
 test "a team doesn't wait for a priority, and a hand-over that ties isn't in the chain" {
   schedule = Schedule.of(curing_kitchen())
   expect earliest(curing_kitchen())[..2] == [days(1, 1), days(2, 2)]
-  expect tasks_in(schedule.controlling_chain()) == [2, 1]
+  expect chain_names(schedule) == ["cure", "kitchen"]
   expect schedule.also_controlling() == [ControllingTask { task: 0, holds_up: 1 }]
 }
 

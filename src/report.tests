@@ -8,12 +8,9 @@ import ./samples {
   fixed, half_done_jobs, link, plumbing, site, span, stalled_boiler, started, task, three_jobs,
   tiled_kitchen, weekend_tie,
 }
+import ./sections { Sections }
 
-// Returns the report from its first conflict on.
-fn conflicts_in(project: Project) -> Text {
-  report = text(Schedule.of(project))
-  report[report.find_bytes("Conflict: ") else report.size..]
-}
+fn printed(project: Project) -> Sections { Sections.of(text(Schedule.of(project))) }
 
 // A long task sets the finish, so a, b and c aren't on the controlling chain.
 fn side_job(fixed_dates: [FixedDate]) -> Project {
@@ -24,26 +21,29 @@ fn side_job(fixed_dates: [FixedDate]) -> Project {
 
 test "a missed date is traced to its cause, and no chain is repeated in full" {
   dates = [fixed("c", :finish_by, "2027-03-01 17:00"), fixed("c", :finish_on, "2027-03-02 09:00")]
-  expect conflicts_in(side_job(dates)) == """
-    Conflict: c must finish by 2027-03-01 17:00, but its finish is 2027-03-02 11:00.
-      a  2027-03-01 08:00 to 2027-03-01 12:00  can't start before the project starts
-      b  2027-03-01 13:00 to 2027-03-01 17:00  can't start until a finishes
-      c  2027-03-01 16:00 to 2027-03-02 11:00  can't start until 1h (painters) before b finishes
-
-    Conflict: c must finish on 2027-03-02 09:00, but its finish is 2027-03-02 11:00.
-      (the chain begins as above)
-      b  2027-03-01 13:00 to 2027-03-01 17:00  can't start until a finishes
-      c  2027-03-01 16:00 to 2027-03-02 11:00  can't start until 1h (painters) before b finishes
-
+  expect printed(side_job(dates)).conflicts == [
     """
+      Conflict: c must finish by 2027-03-01 17:00, but its finish is 2027-03-02 11:00.
+        a  2027-03-01 08:00 to 2027-03-01 12:00  can't start before the project starts
+        b  2027-03-01 13:00 to 2027-03-01 17:00  can't start until a finishes
+        c  2027-03-01 16:00 to 2027-03-02 11:00  can't start until 1h (painters) before b finishes
+      """,
+    """
+      Conflict: c must finish on 2027-03-02 09:00, but its finish is 2027-03-02 11:00.
+        (the chain begins as above)
+        b  2027-03-01 13:00 to 2027-03-01 17:00  can't start until a finishes
+        c  2027-03-01 16:00 to 2027-03-02 11:00  can't start until 1h (painters) before b finishes
+      """,
+  ]
 }
 
 test "a date on a day off is blamed on the calendar" {
-  expect conflicts_in(side_job([fixed("c", :start_on, "2027-03-06 09:00")])) == """
-    Conflict: c must start on 2027-03-06 09:00, but its start is 2027-03-08 08:00.
-      c  2027-03-08 08:00 to 2027-03-08 12:00  can't start before 2027-03-06 09:00, and then has to wait for its calendar (painters)
-
+  expect printed(side_job([fixed("c", :start_on, "2027-03-06 09:00")])).conflicts == [
     """
+      Conflict: c must start on 2027-03-06 09:00, but its start is 2027-03-08 08:00.
+        c  2027-03-08 08:00 to 2027-03-08 12:00  can't start before 2027-03-06 09:00, and then has to wait for its calendar (painters)
+      """,
+  ]
 }
 
 test "a date on a day off isn't blamed on the status date before it" {
@@ -53,11 +53,12 @@ test "a date on a day off isn't blamed on the status date before it" {
     fixed_dates: [fixed("a", :start_on, "2027-03-06 09:00")],
   }
 
-  expect conflicts_in(project) == """
-    Conflict: a must start on 2027-03-06 09:00, but its start is 2027-03-08 08:00.
-      a  2027-03-08 08:00 to 2027-03-08 12:00  can't start before 2027-03-06 09:00, and then has to wait for its calendar (painters)
-
+  expect printed(project).conflicts == [
     """
+      Conflict: a must start on 2027-03-06 09:00, but its start is 2027-03-08 08:00.
+        a  2027-03-08 08:00 to 2027-03-08 12:00  can't start before 2027-03-06 09:00, and then has to wait for its calendar (painters)
+      """,
+  ]
 }
 
 test "a date that another date rules out is blamed on that one" {
@@ -65,11 +66,12 @@ test "a date that another date rules out is blamed on that one" {
     fixed("a", :start_by, "2027-03-02 08:00"),
     fixed("a", :start_not_before, "2027-03-03 08:00"),
   ]
-  expect conflicts_in(side_job(dates)) == """
-    Conflict: a must start by 2027-03-02 08:00, but its start is 2027-03-03 08:00.
-      a  2027-03-03 08:00 to 2027-03-03 12:00  can't start before 2027-03-03 08:00
-
+  expect printed(side_job(dates)).conflicts == [
     """
+      Conflict: a must start by 2027-03-02 08:00, but its start is 2027-03-03 08:00.
+        a  2027-03-03 08:00 to 2027-03-03 12:00  can't start before 2027-03-03 08:00
+      """,
+  ]
 }
 
 // The painters stop from 12:00 to 13:00, and at 17:00. The 5th is a Friday.
@@ -89,28 +91,30 @@ test "a finish on a date is met when the work stops on that date, and is only he
     ("2027-03-05 13:01", "2027-03-04 13:01", "2027-03-05 13:01"),
   )
 
-  expect last_step(paint_due(when)) == "paint  {start} to {stop}  can't finish before {stop}"
-  expect conflicts_in(paint_due(when)) == ""
+  expect printed(paint_due(when)).last_step()
+    == "paint  {start} to {stop}  can't finish before {stop}"
+  expect printed(paint_due(when)).conflicts.is_empty()
 }
 
 test "a finish on a date with no work earlier on it is missed" {
   when = each("2027-03-06 00:01", "2027-03-06 12:00", "2027-03-08 08:00")
-  expect conflicts_in(paint_due(when)) == """
-    Conflict: paint must finish on {when}, but its finish is 2027-03-08 08:01.
-      paint  2027-03-05 08:01 to 2027-03-08 08:01  can't finish before {when}, and then has to wait for its calendar (painters)
-
+  expect printed(paint_due(when)).conflicts == [
     """
+      Conflict: paint must finish on {when}, but its finish is 2027-03-08 08:01.
+        paint  2027-03-05 08:01 to 2027-03-08 08:01  can't finish before {when}, and then has to wait for its calendar (painters)
+      """,
+  ]
 }
 
 test "a recorded finish meets its date from when the work stopped up to the time that was asked" {
   var project = Project { ..paint_due("2027-03-05 24:00"), status_date: at("2027-03-08 07:00") }
   met = each("2027-03-05 17:00", "2027-03-05 18:00", "2027-03-05 24:00")
   project.tasks[0].progress = :finished(span("2027-03-05 08:00", met))
-  expect conflicts_in(project) == ""
+  expect printed(project).conflicts.is_empty()
 
   missed = each("2027-03-05 16:59", "2027-03-06 00:01")
   project.tasks[0].progress = :finished(span("2027-03-05 08:00", missed))
-  expect conflicts_in(project)
+  expect printed(project).conflicts[0]
     .starts_with("Conflict: paint must finish on 2027-03-06 00:00, but its finish is {missed}.\n")
 }
 
@@ -154,21 +158,16 @@ test "a link that progress has broken is explained" {
   project.tasks[1].progress = started("2027-03-01 09:00", 1)
   expect text(Schedule.of(project))
     .contains("the last 3h of a task that started 2027-03-01 09:00\n")
-  expect conflicts_in(project) == """
-    Conflict: b can't start until a finishes, but its start is 2027-03-01 09:00.
-      a  2027-03-02 08:00 to 2027-03-02 12:00  can't start before the status date
-
+  expect printed(project).conflicts == [
     """
-}
-
-// Returns the last row of the chain that controls the finish.
-fn last_step(project: Project) -> Text {
-  rows = paragraphs(Schedule.of(project))[2]
-  rows[rows.size - 1].trim()
+      Conflict: b can't start until a finishes, but its start is 2027-03-01 09:00.
+        a  2027-03-02 08:00 to 2027-03-02 12:00  can't start before the status date
+      """,
+  ]
 }
 
 test "a lead's reason names the calendar that lets go later" {
-  expect last_step(early_walls())
+  expect printed(early_walls()).last_step()
     == "walls     2027-03-08 08:00 to 2027-03-08 09:00  can't start until 1h (always) before concrete finishes"
 
   drying = site(
@@ -176,7 +175,7 @@ test "a lead's reason names the calendar that lets go later" {
     [Link { from: "paint", to: "dry", lag: -120 }],
   )
 
-  expect last_step(drying)
+  expect printed(drying).last_step()
     == "dry    2027-03-08 07:00 to 2027-03-08 17:00  can't start until 2h (always) before paint finishes"
 }
 
@@ -184,7 +183,9 @@ test "a lead's reason names the waiting task's calendar if both let go at once" 
   var project = early_walls()
   project.tasks[0].minutes = 4 * 60
   project.tasks[1].minutes = 2 * 60
-  expect last_step(project).ends_with("can't start until 1h (painters) before concrete finishes")
+  expect printed(project)
+    .last_step()
+    .ends_with("can't start until 1h (painters) before concrete finishes")
 }
 
 // On Friday the walls break their lead in the concrete's calendar, and on Thursday in both.
@@ -193,11 +194,12 @@ test "a lead that progress has broken is one conflict" {
   var project = Project { ..early_walls(), status_date: at("2027-03-05 17:00") }
   project.tasks[0].progress = started("2027-03-01 07:00", 106)
   project.tasks[1] = Task { ..task("walls", "painters", 2), progress: started(start, 1) }
-  expect conflicts_in(project) == """
-    Conflict: walls can't start until 1h (always) before concrete finishes, but its start is {start}.
-      concrete  2027-03-05 17:00 to 2027-03-07 17:00  can't resume before the status date
-
+  expect printed(project).conflicts == [
     """
+      Conflict: walls can't start until 1h (always) before concrete finishes, but its start is {start}.
+        concrete  2027-03-05 17:00 to 2027-03-07 17:00  can't resume before the status date
+      """,
+  ]
 }
 
 test "slack that a fixed date cuts short says so" {
@@ -212,9 +214,10 @@ test "a lift that waits months for its crane says so, and what else holds it is 
   )
 
   project.calendars.push(crane_on("2027-06-08"))
-  expect last_step(project)
+  expect printed(project)
+    .last_step()
     .ends_with("  can't start until b finishes, and then has to wait for its calendar (crane)")
-  expect after_chain(project).ends_with("  holds up lift\n")
+  expect printed(project).after_chain() is [others] and others.ends_with("  holds up lift")
 }
 
 test "a date that's missed for a day off is blamed on the calendar, in both chains" {
@@ -239,10 +242,11 @@ test "the calendar is blamed for a wait of 24 hours, and not for a minute less" 
   var project =
     site([task("cure", "always", 145), task("walls", "painters", 1)], [link("cure", "walls")])
 
-  expect last_step(project)
+  expect printed(project)
+    .last_step()
     .ends_with("until cure finishes, and then has to wait for its calendar (painters)")
   project.tasks[0].minutes += 1
-  expect last_step(project).ends_with("until cure finishes")
+  expect printed(project).last_step().ends_with("until cure finishes")
 }
 
 // The walls run from Friday into Monday, and their link lets go on Sunday at 08:01.
@@ -252,20 +256,15 @@ test "a link to a finish blames the calendar for the wait until that finish" {
     [Link { from: "cure", to: "walls", kind: :finish_to_finish, lag: 1, calendar: "always" }],
   )
 
-  expect last_step(project).ends_with(
-    "can't finish until 1m (always) after cure finishes, and then has to wait for its calendar (painters)"
-  )
+  expect printed(project)
+    .last_step()
+    .ends_with(
+      "can't finish until 1m (always) after cure finishes, and then has to wait for its calendar (painters)"
+    )
   project.links[0].lag = 2
-  expect last_step(project).ends_with("can't finish until 2m (always) after cure finishes")
-}
-
-// Returns what the report has after its chain.
-fn after_chain(project: Project) -> Text {
-  text(Schedule.of(project)).split_text("\n\n").list()[3..].join("\n\n")
-}
-
-fn chain_names(project: Project) -> List<Text> {
-  paragraphs(Schedule.of(project))[2][1..].map(line => cells(line)[0])
+  expect printed(project)
+    .last_step()
+    .ends_with("can't finish until 2m (always) after cure finishes")
 }
 
 test "a task that ties with the chain is shown after it" {
@@ -293,31 +292,37 @@ test "a tie is followed back, and listed in the order of the tasks" {
   project.tasks[1].minutes = 2880
   project.tasks.push(task("prime", "painters", 8))
   project.links.push(link("prime", "paint"))
-  expect after_chain(project) == """
-    Also controlling the finish:
-      paint  2027-03-05 08:00 to 2027-03-05 17:00  holds up walls
-      prime  2027-03-04 08:00 to 2027-03-04 17:00  holds up paint
-
+  expect printed(project).after_chain() == [
     """
+      Also controlling the finish:
+        paint  2027-03-05 08:00 to 2027-03-05 17:00  holds up walls
+        prime  2027-03-04 08:00 to 2027-03-04 17:00  holds up paint
+      """,
+  ]
 }
 
 test "a row names the first task that it holds up, or else says that it finishes last" {
   var project = weekend_tie()
   project.tasks.push(task("doors", "painters", 8))
   project.links = [link("paint", "doors"), link("concrete", "doors")] + project.links
-  expect chain_names(project) == ["concrete", "doors"]
-  expect after_chain(project) == """
-    Also controlling the finish:
-      paint  2027-03-05 08:00 to 2027-03-05 17:00  holds up walls
-      walls  2027-03-08 08:00 to 2027-03-08 17:00  also finishes last
-
+  expect printed(project).chain == """
+    The chain that controls the finish:
+      concrete  2027-03-05 08:00 to 2027-03-06 08:00  can't start before the project starts
+      doors     2027-03-08 08:00 to 2027-03-08 17:00  can't start until concrete finishes, and then has to wait for its calendar (painters)
     """
+  expect printed(project).after_chain() == [
+    """
+      Also controlling the finish:
+        paint  2027-03-05 08:00 to 2027-03-05 17:00  holds up walls
+        walls  2027-03-08 08:00 to 2027-03-08 17:00  also finishes last
+      """,
+  ]
 }
 
 test "a task that has finished doesn't control the finish" {
   var project = Project { ..weekend_tie(), status_date: at("2027-03-05 17:00") }
   project.tasks[0].progress = :finished(span("2027-03-05 08:00", "2027-03-05 17:00"))
-  expect after_chain(project) == ""
+  expect printed(project).after_chain().is_empty()
 }
 
 test "a task with slack can control the finish, and conflicts come afterward" {
@@ -326,16 +331,18 @@ test "a task with slack can control the finish, and conflicts come afterward" {
   project.links.push(link("screed", "walls"))
   project.fixed_dates.push(fixed("walls", :finish_by, "2027-03-05 17:00"))
   expect Schedule.of(project).tasks[3].slack == 60 * 60
-  expect after_chain(project) == """
-    Also controlling the finish:
-      paint   2027-03-05 08:00 to 2027-03-05 17:00  holds up walls
-      screed  2027-03-05 08:00 to 2027-03-05 20:00  holds up walls
-
-    Conflict: walls must finish by 2027-03-05 17:00, but its finish is 2027-03-08 17:00.
-      concrete  2027-03-05 08:00 to 2027-03-06 08:00  can't start before the project starts
-      walls     2027-03-08 08:00 to 2027-03-08 17:00  can't start until concrete finishes, and then has to wait for its calendar (painters)
-
+  expect printed(project).after_chain() == [
     """
+      Also controlling the finish:
+        paint   2027-03-05 08:00 to 2027-03-05 17:00  holds up walls
+        screed  2027-03-05 08:00 to 2027-03-05 20:00  holds up walls
+      """,
+    """
+      Conflict: walls must finish by 2027-03-05 17:00, but its finish is 2027-03-08 17:00.
+        concrete  2027-03-05 08:00 to 2027-03-06 08:00  can't start before the project starts
+        walls     2027-03-08 08:00 to 2027-03-08 17:00  can't start until concrete finishes, and then has to wait for its calendar (painters)
+      """,
+  ]
 }
 
 test "a task with no slack needn't control the finish" {
@@ -347,7 +354,7 @@ test "a task with no slack needn't control the finish" {
   links = [link("pipes", "walls"), link("paint", "walls")]
   project = site(tasks, links, start: "2027-03-04 07:00")
   expect Schedule.of(project).tasks[0].slack == 0
-  expect after_chain(project) == ""
+  expect printed(project).after_chain().is_empty()
 }
 
 test "the second line says when the project would finish without crews, if that's sooner" {
@@ -390,45 +397,52 @@ test "a missed date is explained by the hand-overs" {
     fixed_dates: [fixed("boiler", :finish_by, "2027-03-04 17:00")],
   }
 
-  expect conflicts_in(project) == """
-    Conflict: boiler must finish by 2027-03-04 17:00, but its finish is 2027-03-09 17:00.
-      (the chain begins as above)
-      kitchen  2027-03-03 07:00 to 2027-03-04 17:00  can't start until its crew (plumbers) finishes bath
-      boiler   2027-03-08 07:00 to 2027-03-09 17:00  can't start until its crew (plumbers) finishes kitchen, and then has to wait for its calendar (plumbers)
-
+  expect printed(project).conflicts == [
     """
+      Conflict: boiler must finish by 2027-03-04 17:00, but its finish is 2027-03-09 17:00.
+        (the chain begins as above)
+        kitchen  2027-03-03 07:00 to 2027-03-04 17:00  can't start until its crew (plumbers) finishes bath
+        boiler   2027-03-08 07:00 to 2027-03-09 17:00  can't start until its crew (plumbers) finishes kitchen, and then has to wait for its calendar (plumbers)
+      """,
+  ]
 }
 
 test "a hand-over that ties with the chain is shown after it" {
-  expect chain_names(curing_kitchen()) == ["cure", "kitchen"]
-  expect after_chain(curing_kitchen()).starts_with("""
+  report = printed(curing_kitchen())
+  expect report.chain == """
+    The chain that controls the finish:
+      cure     2027-03-01 07:00 to 2027-03-02 07:00  can't start before the project starts
+      kitchen  2027-03-02 07:00 to 2027-03-02 17:00  can't start until cure finishes
+    """
+  expect report.also_controlling == """
     Also controlling the finish:
       bath  2027-03-01 07:00 to 2027-03-01 17:00  holds up kitchen
-
-    """)
+    """
 }
 
 test "the crews' table has each team's tasks, and their waits" {
-  expect after_chain(three_jobs(2)) == """
-    Crews:
-      plumbers 1  2027-03-01 07:00 to 2027-03-02 17:00  bath
-      plumbers 1  2027-03-03 07:00 to 2027-03-04 17:00  boiler   waits 20h
-      plumbers 2  2027-03-01 07:00 to 2027-03-02 17:00  kitchen
-
+  expect printed(three_jobs(2)).after_chain() == [
     """
+      Crews:
+        plumbers 1  2027-03-01 07:00 to 2027-03-02 17:00  bath
+        plumbers 1  2027-03-03 07:00 to 2027-03-04 17:00  boiler   waits 20h
+        plumbers 2  2027-03-01 07:00 to 2027-03-02 17:00  kitchen
+      """,
+  ]
 }
 
 test "a crew of one team gets no number, and a milestone gets no row" {
-  expect after_chain(checked_bath()) == """
-    Crews:
-      plumbers  2027-03-01 07:00 to 2027-03-01 17:00  bath
-      plumbers  2027-03-02 07:00 to 2027-03-03 17:00  kitchen  waits 10h
-
+  expect printed(checked_bath()).after_chain() == [
     """
+      Crews:
+        plumbers  2027-03-01 07:00 to 2027-03-01 17:00  bath
+        plumbers  2027-03-02 07:00 to 2027-03-03 17:00  kitchen  waits 10h
+      """,
+  ]
 }
 
 test "there's no crews' table if no task takes a team" {
-  expect after_chain(crewed_site([plumbing("check", 0)])) == ""
+  expect printed(crewed_site([plumbing("check", 0)])).after_chain().is_empty()
 }
 
 fn delayed_text(project: Project, name: Str, minutes: Int) -> Text {
@@ -526,12 +540,6 @@ test "an amount reads back as its minutes" (minutes: Minutes) {
   expect minutes_in(amount(minutes)) == minutes
 }
 
-// The report's paragraphs are the finish, the table, the chain, any other tasks that control the
-// finish, any crews' table, and then one for each conflict.
-fn paragraphs(schedule: Schedule) -> List<List<Text>> {
-  text(schedule).split_text("\n\n").map(part => part.lines().map(line => copy line))
-}
-
 fn drawn(sketch: Sketch) -> World {
   sketch.world(each(Setting.all), has_crews: each(false, true), has_delay: each(false, true))
 }
@@ -543,22 +551,20 @@ fn scheduled(sketch: Sketch) -> (Project, Schedule) {
 
 test "the table has each task's dates, slack and progress" (sketch: Sketch) {
   (project, schedule) = scheduled(sketch)
-  parts = paragraphs(schedule)
-  expect parts[0][0] == "Finish: {schedule.finish}"
-  unlimited = schedule.finish_without_crews
-  expect parts[0][1..]
-    == if unlimited == schedule.finish {
-      List<Text>()
-    } else {
-      ["With no limit on crews: {unlimited}"]
-    }
+  report = Sections.of(text(schedule))
+  var finish = "Finish: {schedule.finish}"
+  if schedule.finish_without_crews != schedule.finish {
+    finish.add("\nWith no limit on crews: {schedule.finish_without_crews}")
+  }
 
-  expect cells(parts[1][0])
+  expect report.finish == finish
+  lines = report.table.lines()
+  expect cells(lines[0])
     == ["Task", "Earliest start", "Earliest finish", "Latest start", "Latest finish", "Slack"]
-  expect parts[1].size == 1 + project.tasks.size
+  expect lines.size == 1 + project.tasks.size
   for index, given in project.tasks {
     dates = schedule.tasks[index]
-    row = cells(parts[1][1 + index])
+    row = cells(lines[1 + index])
     expect row[0] == given.name and minutes_in(row[5]) == dates.slack
     expect row[1..5].map(cell => at(cell))
       == [dates.earliest.start, dates.earliest.finish, dates.latest.start, dates.latest.finish]
@@ -636,7 +642,8 @@ fn expect_row(line: Str, world: World, schedule: Schedule, step: Step) {
 test "the chain is printed step by step, with its reasons" (sketch: Sketch) {
   world = drawn(sketch)
   schedule = world.schedule()
-  lines = paragraphs(schedule)[2]
+  report = Sections.of(text(schedule))
+  lines = report.chain.lines()
   chain = schedule.controlling_chain()
   expect lines[0] == "The chain that controls the finish:" and lines.size == 1 + chain.size
   for index, step in chain { expect_row(lines[1 + index], world, schedule, step) }
@@ -650,7 +657,8 @@ test "each other task that controls the finish has a row after the chain" (sketc
     return
   }
 
-  lines = paragraphs(schedule)[3]
+  section = try Sections.of(text(schedule)).also_controlling
+  lines = section.lines()
   expect lines[0] == "Also controlling the finish:" and lines.size == 1 + others.size
   for index, other in others {
     dates = schedule.tasks[other.task].earliest
@@ -669,7 +677,8 @@ test "each job has a row in the crews' table" (sketch: Sketch) {
     return
   }
 
-  lines = paragraphs(schedule)[3 + Int(not schedule.also_controlling().is_empty())]
+  section = try Sections.of(text(schedule)).crews
+  lines = section.lines()
   expect lines[0] == "Crews:" and lines.size == 1 + jobs.size
   for index, job in jobs {
     (crew, dates) = (project.crews[job.crew], schedule.tasks[job.task].earliest)
@@ -717,13 +726,12 @@ fn expect_headline(line: Str, world: World, schedule: Schedule, conflict: Confli
 test "each conflict is printed, and can be traced to its first cause" (sketch: Sketch) {
   world = drawn(sketch)
   schedule = world.schedule()
-  extras = Int(not schedule.also_controlling().is_empty()) + Int(not schedule.jobs().is_empty())
-  parts = paragraphs(schedule)[3 + extras..]
+  parts = Sections.of(text(schedule)).conflicts
   expect parts.size == schedule.conflicts.size
 
   var shown = schedule.controlling_chain()
   for index, conflict in schedule.conflicts {
-    lines = parts[index]
+    lines = parts[index].lines()
     expect_headline(lines[0], world, schedule, conflict)
 
     // A chain is only cut short at a step that's above, and then the report says so.

@@ -3,8 +3,10 @@ import json
 import time
 import ./calendar { Calendar, Exception }
 import ./clock { Time }
+import ./network { Point }
 import ./placing { Span }
 import ./project { Crew, FixedDate, Link, Progress, Project, Rule, Started, Task, WorkingTime }
+import ./schedule { Schedule }
 import ./week { Hours, Shift, Weekday }
 
 pub fn at(text: Str) -> Time { Time.read(text) else panic("that's a time") }
@@ -137,4 +139,10 @@ pub fn stalled_boiler(until: Str, lag: Int = 0) -> Project {
     status_date: at("2027-03-02 07:00"),
     fixed_dates: [fixed("boiler", :finish_not_before, until)],
   }
+}
+
+// Returns the names of the tasks in a chain. With no point, it's the one that controls the finish.
+pub fn chain_names(schedule: Schedule, to: Point? = none) -> List<Text> {
+  chain = if to is some(point) { schedule.chain_to(point) } else { schedule.controlling_chain() }
+  chain.map(step => schedule.network.nodes[step.point.task].name)
 }

@@ -2,8 +2,8 @@
 import ./calendar { Exception }
 import ./project { Link, LinkKind, Progress, WorkingTime }
 import ./samples {
-  at, crane_on, crewed_site, date, early_walls, example_bathroom, fixed, link, plumbing, site, span,
-  started, task, three_jobs, weekend_tie,
+  at, chain_names, crane_on, crewed_site, date, early_walls, example_bathroom, fixed, link,
+  plumbing, site, span, started, task, three_jobs, weekend_tie,
 }
 
 // The plumbers finish on Thursday, and the concrete cures until Sunday.
@@ -101,15 +101,11 @@ test "a milestone's slack is the working time until its latest date" {
   expect schedule.tasks[1].slack == 8 * 60
 }
 
-fn names_in(project: Project, chain: [Step]) -> List<Text> {
-  chain.map(step => project.tasks[step.point.task].name)
-}
-
 test "the chain runs through a task that has slack, and past one that doesn't matter" {
   var project = pipes_cure_paint()
   project.tasks.push(task("sand", "painters", 8))
   project.links.insert(0, link("sand", "paint"))
-  expect names_in(project, Schedule.of(project).controlling_chain()) == ["pipes", "cure", "paint"]
+  expect chain_names(Schedule.of(project)) == ["pipes", "cure", "paint"]
 }
 
 test "over a weekend, the chain follows the task that ends last, however the links are listed" {
@@ -122,7 +118,7 @@ test "over a weekend, the chain follows the task that ends last, however the lin
 
   schedule = Schedule.of(project)
   expect schedule.tasks.map(dates => dates.slack) == [62 * 60, 0, 0]
-  expect names_in(project, schedule.controlling_chain()) == ["monday", "paint"]
+  expect chain_names(schedule) == ["monday", "paint"]
 }
 
 // With either link, a minute's delay to the concrete moves the finish.
@@ -139,7 +135,7 @@ test "a status date on Friday evening doesn't hide the concrete that cures until
     status_date: at("2027-03-05 17:00"),
   }
 
-  expect names_in(project, Schedule.of(project).controlling_chain()) == ["cure", "paint"]
+  expect chain_names(Schedule.of(project)) == ["cure", "paint"]
 }
 
 test "a link that the project's start overrides isn't in the chain" {
@@ -159,7 +155,7 @@ test "a fixed date holds a task back, and begins the chain" {
   schedule = Schedule.of(project)
   expect schedule.tasks[1].earliest == span("2027-03-05 10:00", "2027-03-08 10:00")
   expect schedule.conflicts.is_empty()
-  expect names_in(project, schedule.controlling_chain()) == ["cure", "paint"]
+  expect chain_names(schedule) == ["cure", "paint"]
 }
 
 test "a date can be met to the minute, and one that's missed moves nothing" {
@@ -172,8 +168,7 @@ test "a date can be met to the minute, and one that's missed moves nothing" {
   schedule = Schedule.of(project)
   expect schedule.finish == at("2027-03-09 12:00")
   expect schedule.conflicts is [:missed_date(pin)] and pin.at == dates[1].at
-  expect names_in(project, schedule.chain_to(schedule.conflicts[0].point()))
-    == ["pipes", "cure", "paint"]
+  expect chain_names(schedule, to: schedule.conflicts[0].point()) == ["pipes", "cure", "paint"]
 }
 
 // The same three tasks on Wednesday morning.
@@ -314,7 +309,7 @@ test "a task whose recorded start is in the chain isn't given again, but what ho
   project.status_date = project.start
   project.tasks[1].progress = started("2027-03-01 08:00", 0)
   schedule = Schedule.of(project)
-  expect names_in(project, schedule.controlling_chain()) == ["b", "c"]
+  expect chain_names(schedule) == ["b", "c"]
   expect schedule.also_controlling() == [ControllingTask { task: 0, holds_up: 1 }]
 }
 
@@ -351,10 +346,6 @@ fn delayed_example(name: Str, minutes: Minutes) -> Schedule {
   after
 }
 
-fn chain_in_example(schedule: Schedule) -> List<Text> {
-  names_in(example_bathroom(), schedule.controlling_chain())
-}
-
 test "a delay uses up its task's slack, and moves no task that doesn't wait for it" {
   schedule = delayed_example("ceiling", 480)
   var spans = Schedule.of(example_bathroom()).tasks.map(dates => dates.earliest)
@@ -367,7 +358,7 @@ test "a delay of all of a task's slack keeps the finish, and begins the chain" {
   schedule = delayed_example("concrete", 900)
   expect schedule.tasks[3].earliest == span("2027-03-05 08:00", "2027-03-08 08:00")
   expect schedule.tasks[3].slack == 0 and schedule.finish == at("2027-03-11 17:00")
-  expect chain_in_example(schedule) == ["concrete", "walls", "fittings", "handover"]
+  expect chain_names(schedule) == ["concrete", "walls", "fittings", "handover"]
   expect schedule.tasks[3].cause
     == :delay(Delay { task: 3, minutes: 900, until: at("2027-03-05 08:00") })
 }
@@ -382,13 +373,13 @@ test "a delay holds back the rest of a task that has started, and isn't a confli
   schedule = delayed_example("pipes", 600)
   expect schedule.tasks[1].earliest == span("2027-03-04 07:00", "2027-03-08 17:00")
   expect schedule.time_of(Point { task: 1, end: :start }) == at("2027-03-02 07:00")
-  expect schedule.finish == at("2027-03-16 17:00") and chain_in_example(schedule)[0] == "pipes"
+  expect schedule.finish == at("2027-03-16 17:00") and chain_names(schedule)[0] == "pipes"
 }
 
 test "a milestone can be delayed" {
   schedule = delayed_example("handover", 90)
   expect schedule.tasks[6].earliest == span("2027-03-11 18:30", "2027-03-11 18:30")
-  expect schedule.finish == at("2027-03-11 18:30") and chain_in_example(schedule) == ["handover"]
+  expect schedule.finish == at("2027-03-11 18:30") and chain_names(schedule) == ["handover"]
 
   signing = site([task("sign", "painters", 0)], start: "2027-03-01 08:00")
   expect Schedule.of(signing).with_delay(0, 480).finish == at("2027-03-01 17:00")
