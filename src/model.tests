@@ -33,27 +33,27 @@ type Lateness = Int where 1 <= it <= 12
 type Assignment = first | also_first | second | no_crew
 type State = waiting | also_waiting | still_waiting | started | finished
 
-data Job { trade: Trade, minutes: Small, state: State, age: Small, done: Small }
-data Tie { a: Index, b: Index, kind: LinkKind, lag: Small, is_lead: Bool, trade: Trade? }
-data Date { job: Index, rule: Rule, days: Days, offset: Offset }
+data ModelTask { trade: Trade, minutes: Small, state: State, age: Small, done: Small }
+data ModelLink { a: Index, b: Index, kind: LinkKind, lag: Small, is_lead: Bool, trade: Trade? }
+data DrawnDate { task: Index, rule: Rule, days: Days, offset: Offset }
 
 // An exception, which begins `after` days after the first evening. With no pattern, it's time off.
 data Change { trade: Trade, after: Days, more_days: Days, pattern: Pattern? }
 
 // A crew's tasks all take its trade. The first crew is given twice as many, so that they queue.
-data Gang { trade: Trade, teams: Teams }
+data ModelCrew { trade: Trade, teams: Teams }
 data Duty { crew: Assignment, is_urgent: Bool }
 
 pub data Sketch {
   patterns: [Pattern; 3],
-  jobs: [Job; task_count],
-  ties: [Tie?; 9],
-  dates: [Date?; 3],
+  tasks: [ModelTask; task_count],
+  links: [ModelLink?; 9],
+  dates: [DrawnDate?; 3],
   status: Offset?,
   is_reversed: Bool,  // Whether links lead toward the start of the list of tasks.
-  gangs: [Gang; 2],
+  crews: [ModelCrew; 2],
   duties: [Duty; task_count],
-  late_job: Index,
+  late_task: Index,
   lateness: Lateness,
 
   // The rest only applies around midnight.
@@ -139,54 +139,59 @@ fn Sketch.calendar(self, trade: Int, setting: Setting) -> WorkingTime {
   WorkingTime { name, shifts: [shift_of(days, @patterns[trade], setting)], exceptions }
 }
 
-data Fixed { job: Index, rule: Rule, minute: Int }
+data ModelDate { task: Index, rule: Rule, minute: Int }
 
 data Booking { crew: Int, team: Int, task: Int }
 
-data Hold { task: Int, minutes: Int, until: Int }
+data ModelDelay { task: Int, minutes: Int, until: Int }
 
 pub type World {
   start: Int,
   status: Int?,
   calendars: List<WorkingTime>,
   worked: List<List<Int>>,  // Each trade's working minutes, in order.
-  jobs: [Job; task_count],
-  links: List<Tie>,
-  fixed: List<Fixed>,
+  tasks: [ModelTask; task_count],
+  links: List<ModelLink>,
+  fixed: List<ModelDate>,
   is_reversed: Bool,
-  gangs: List<Gang> = [],
+  crews: List<ModelCrew> = [],
   duties: List<Duty> = [],
   bookings: List<Booking> = [],  // In the order that they were made.
-  hold: Hold? = none,
+  delay: ModelDelay? = none,
 }
 
 pub fn Sketch.world(self, setting: Setting, has_crews: Bool, has_delay: Bool = false) -> World {
   var world = if has_crews { @crewed(setting) } else { @uncrewed(setting) }
-  if has_delay and not world.is_finished(@late_job) {
-    start = world.earliest()[@late_job].start
-    until = world.after(world.jobs[@late_job].trade, start, @lateness)
-    world.hold = Hold { task: @late_job, minutes: @lateness, until }
+  if has_delay and not world.is_finished(@late_task) {
+    start = world.earliest()[@late_task].start
+    until = world.after(world.tasks[@late_task].trade, start, @lateness)
+    world.delay = ModelDelay { task: @late_task, minutes: @lateness, until }
   }
 
   world
 }
 
+// Runs the test for each setting, with and without crews and a delay.
+pub fn drawn(sketch: Sketch) -> World {
+  sketch.world(each(Setting.all), has_crews: each(false, true), has_delay: each(false, true))
+}
+
 // Returns the library's answer.
 pub fn World.schedule(self) -> Schedule {
   schedule = Schedule.of(@project())
-  hold = @hold else return schedule
-  WhatIf.of(schedule, "task{hold.task}", hold.minutes).schedule
+  delay = @delay else return schedule
+  WhatIf.of(schedule, "task{delay.task}", delay.minutes).schedule
 }
 
 fn Sketch.crewed(self, setting: Setting) -> World {
   var world = @uncrewed(setting)
   for task, duty in @duties {
-    if duty.crew_index() is some(crew) { world.jobs[task].trade = @gangs[crew].trade }
+    if duty.crew_index() is some(crew) { world.tasks[task].trade = @crews[crew].trade }
   }
 
   // These settle ties. They come from the library, but a test below checks them against the model.
   latest_finishes = Schedule.of(world.project()).tasks.map(dates => dates.latest.finish.minute)
-  world.gangs = copy @gangs[..]
+  world.crews = copy @crews[..]
   world.duties = copy @duties[..]
   world.give_out(latest_finishes)
   world
@@ -214,10 +219,10 @@ fn Sketch.uncrewed(self, setting: Setting) -> World {
     status: @status.map(offset => start + offset),
     calendars: List.filled_by(3, trade => @calendar(trade, setting)),
     worked: List.filled_by(3, trade => @worked(trade, setting)),
-    jobs: @jobs,
-    links: @ties.filter_map(tie => tie).filter(tie => tie.a != tie.b),
-    fixed: @dates.filter_map(date => date).map(date => Fixed {
-      job: date.job,
+    tasks: @tasks,
+    links: @links.filter_map(link => link).filter(link => link.a != link.b),
+    fixed: @dates.filter_map(date => date).map(date => ModelDate {
+      task: date.task,
       rule: date.rule,
       minute: start + date.days * step + date.offset,
     }),
@@ -227,30 +232,34 @@ fn Sketch.uncrewed(self, setting: Setting) -> World {
 
 pub fn World.project(self) -> Project {
   tasks = List.filled_by(task_count, index => {
-    job = @jobs[index]
+    given = @tasks[index]
     Task {
       name: "task{index}",
-      calendar: "trade{job.trade}",
-      minutes: job.minutes,
-      progress: @progress(job),
+      calendar: "trade{given.trade}",
+      minutes: given.minutes,
+      progress: @progress(given),
       crew: @crew_of(index).map(crew => "crew{crew}"),
       priority: @priority(index),
     }
   })
 
-  links = @links.map(tie => Link {
-    from: "task{@from(tie).task}",
-    to: "task{@to(tie).task}",
-    kind: tie.kind,
-    lag: tie.signed_lag(),
-    calendar: tie.trade.map(trade => "trade{trade}"),
+  links = @links.map(link => Link {
+    from: "task{@from(link).task}",
+    to: "task{@to(link).task}",
+    kind: link.kind,
+    lag: link.signed_lag(),
+    calendar: link.trade.map(trade => "trade{trade}"),
   })
 
-  fixed_dates =
-    @fixed.map(date => FixedDate { task: "task{date.job}", rule: date.rule, at: time(date.minute) })
+  fixed_dates = @fixed.map(date => FixedDate {
+    task: "task{date.task}",
+    rule: date.rule,
+    at: time(date.minute),
+  })
+
   status_date = @status.map(minute => time(minute))
   crews =
-    List.filled_by(@gangs.size, crew => Crew { name: "crew{crew}", teams: @gangs[crew].teams })
+    List.filled_by(@crews.size, crew => Crew { name: "crew{crew}", teams: @crews[crew].teams })
   Project {
     start: time(@start),
     status_date,
@@ -262,18 +271,18 @@ pub fn World.project(self) -> Project {
   }
 }
 
-fn World.progress(self, job: Job) -> Progress {
+fn World.progress(self, given: ModelTask) -> Progress {
   now = @status else return :not_started
-  start = time(now - job.age - job.done)
-  if job.state is :finished {
-    return :finished(Span { start, finish: time(now - job.age) })
+  start = time(now - given.age - given.done)
+  if given.state is :finished {
+    return :finished(Span { start, finish: time(now - given.age) })
   }
 
-  is_under_way = job.state is :started and job.done < job.minutes
-  if is_under_way { :started(Started { start, minutes_done: job.done }) } else { :not_started }
+  is_under_way = given.state is :started and given.done < given.minutes
+  if is_under_way { :started(Started { start, minutes_done: given.done }) } else { :not_started }
 }
 
-fn Tie.signed_lag(self) -> Int {
+fn ModelLink.signed_lag(self) -> Int {
   if @is_lead { -@lag } else { @lag }
 }
 
@@ -281,17 +290,20 @@ fn end_named(is_start: Bool) -> End {
   if is_start { :start } else { :finish }
 }
 
-fn Fixed.point(self) -> Point {
-  Point { task: @job, end: end_named(@rule.name.starts_with("start")) }
+fn ModelDate.point(self) -> Point {
+  Point { task: @task, end: end_named(@rule.name.starts_with("start")) }
 }
 
-fn World.from(self, tie: Tie) -> Point {
-  task = if @is_reversed { max(tie.a, tie.b) } else { min(tie.a, tie.b) }
-  Point { task, end: end_named(tie.kind.name.starts_with("start")) }
+fn World.from(self, link: ModelLink) -> Point {
+  task = if @is_reversed { max(link.a, link.b) } else { min(link.a, link.b) }
+  Point { task, end: end_named(link.kind.name.starts_with("start")) }
 }
 
-fn World.to(self, tie: Tie) -> Point {
-  Point { task: tie.a + tie.b - @from(tie).task, end: end_named(tie.kind.name.ends_with("start")) }
+fn World.to(self, link: ModelLink) -> Point {
+  Point {
+    task: link.a + link.b - @from(link).task,
+    end: end_named(link.kind.name.ends_with("start")),
+  }
 }
 
 // The model.
@@ -317,10 +329,10 @@ fn World.count(self, trade: Int, minute: Int) -> Int {
   @worked[trade].partition_point(each => each < minute)
 }
 
-fn World.is_finished(self, task: Int) -> Bool { @progress(@jobs[task]) is :finished(_) }
+fn World.is_finished(self, task: Int) -> Bool { @progress(@tasks[task]) is :finished(_) }
 
 fn World.has_happened(self, point: Point) -> Bool {
-  @is_finished(point.task) or (point.end is :start and @progress(@jobs[point.task]) is :started(_))
+  @is_finished(point.task) or (point.end is :start and @progress(@tasks[point.task]) is :started(_))
 }
 
 fn World.between(self, trade: Int, from: Int, to: Int) -> Int {
@@ -334,40 +346,40 @@ fn World.after(self, trade: Int, from: Int, minutes: Int) -> Int {
 
 // Returns the slot for the rest of a task if it begins as soon as it can after `from`.
 fn World.slot(self, task: Int, from: Int) -> Slot {
-  job = @jobs[task]
-  progress = @progress(job)
+  given = @tasks[task]
+  progress = @progress(given)
   if progress is :finished(span) { return slot_of(span) }
-  left = if progress is :started(_) { job.minutes - job.done } else { job.minutes }
-  start = if left == 0 { from } else { @after(job.trade, from, 1) - 1 }
-  Slot { start, finish: @after(job.trade, start, left) }
+  left = if progress is :started(_) { given.minutes - given.done } else { given.minutes }
+  start = if left == 0 { from } else { @after(given.trade, from, 1) - 1 }
+  Slot { start, finish: @after(given.trade, start, left) }
 }
 
 fn World.actual(self, slots: [Slot], point: Point) -> Int {
-  if point.end is :start and @progress(@jobs[point.task]) is :started(started) {
+  if point.end is :start and @progress(@tasks[point.task]) is :started(started) {
     return minute_of(started.start)
   }
 
   slots[point.task].at(point.end)
 }
 
-fn World.allows(self, slots: [Slot], tie: Tie, to: Int) -> Bool {
-  from = @actual(slots, @from(tie))
-  if tie.lag == 0 { return from <= to }
-  @trades_of(tie).all(trade => @between(trade, from, to) >= tie.signed_lag())
+fn World.allows(self, slots: [Slot], link: ModelLink, to: Int) -> Bool {
+  from = @actual(slots, @from(link))
+  if link.lag == 0 { return from <= to }
+  @trades_of(link).all(trade => @between(trade, from, to) >= link.signed_lag())
 }
 
 // Returns the trades that count a link's lag, beginning with the waiting task's.
-fn World.trades_of(self, tie: Tie) -> List<Trade> {
-  if tie.trade is some(trade) { return [trade] }
-  waiting = @jobs[@to(tie).task].trade
-  if tie.is_lead { [waiting, @jobs[@from(tie).task].trade] } else { [waiting] }
+fn World.trades_of(self, link: ModelLink) -> List<Trade> {
+  if link.trade is some(trade) { return [trade] }
+  waiting = @tasks[@to(link).task].trade
+  if link.is_lead { [waiting, @tasks[@from(link).task].trade] } else { [waiting] }
 }
 
 // Returns the calendar that a reason names for a link with a lag.
-pub fn World.calendar_to_blame(self, schedule: Schedule, link: Int) -> Text {
-  tie = @links[link]
-  from = minute_of(schedule.time_of(@from(tie)))
-  trade = @trades_of(tie).min_by(trade => -@after(trade, from, tie.signed_lag()))
+pub fn World.calendar_to_blame(self, schedule: Schedule, index: Int) -> Text {
+  link = @links[index]
+  from = minute_of(schedule.time_of(@from(link)))
+  trade = @trades_of(link).min_by(trade => -@after(trade, from, link.signed_lag()))
   "trade{trade else panic("some trade counts it")}"
 }
 
@@ -384,29 +396,31 @@ fn World.last_task(self, crew: Int, team: Int, count: Int) -> Int? {
 
 // Returns the times at which a task could finish on the same date as a fixed date, and not after
 // it.
-fn World.stops_before(self, date: Fixed) -> List<Int> {
-  (trade, midnight) = (@jobs[date.job].trade, (date.minute - 1) / day * day)
+fn World.stops_before(self, date: ModelDate) -> List<Int> {
+  (trade, midnight) = (@tasks[date.task].trade, (date.minute - 1) / day * day)
   @worked[trade][@count(trade, midnight)..@count(trade, date.minute)].map(minute => minute + 1)
 }
 
 // Returns the first time that isn't too early for a fixed date.
-fn World.soonest(self, date: Fixed) -> Int {
-  if date.rule is not :finish_on or @jobs[date.job].minutes == 0 { return date.minute }
+fn World.soonest(self, date: ModelDate) -> Int {
+  if date.rule is not :finish_on or @tasks[date.task].minutes == 0 { return date.minute }
   @stops_before(date).max() else date.minute
 }
 
 pub fn World.held_until(self, pin: Pin) -> Time {
-  time(@soonest(Fixed { job: pin.task, rule: pin.rule, minute: minute_of(pin.at) }))
+  time(@soonest(ModelDate { task: pin.task, rule: pin.rule, minute: minute_of(pin.at) }))
 }
 
 fn World.is_too_early(self, slots: [Slot], task: Int) -> Bool {
   slot = slots[task]
   slot.start < max(@status else @start, @start)
-    or (@hold is some(hold) and hold.task == task and slot.start < hold.until)
+    or (@delay is some(delay) and delay.task == task and slot.start < delay.until)
     or (@handed_from(task) is some(before) and slot.start < slots[before].finish)
-    or @links.any(tie => @to(tie).task == task and not @allows(slots, tie, slot.at(@to(tie).end)))
+    or @links.any(
+      link => @to(link).task == task and not @allows(slots, link, slot.at(@to(link).end))
+    )
     or @fixed.any(date => {
-      date.job == task
+      date.task == task
         and not date.rule.name.ends_with("by")
         and slot.at(date.point().end) < @soonest(date)
     })
@@ -426,13 +440,13 @@ fn World.settled(self, take slots: List<Slot>) -> List<Slot> {
 }
 
 fn World.takes_team(self, task: Int) -> Bool {
-  @crew_of(task) is not none and @jobs[task].minutes > 0 and not @is_finished(task)
+  @crew_of(task) is not none and @tasks[task].minutes > 0 and not @is_finished(task)
 }
 
 // Books a task on its crew's first team to be free.
 fn World.book(edit self, slots: [Slot], task: Int) {
   crew = @crew_of(task) else panic("it has a crew")
-  team = List.filled_by(@gangs[crew].teams, index => index + 1).min_by(team => {
+  team = List.filled_by(@crews[crew].teams, index => index + 1).min_by(team => {
     last = @last_task(crew, team, @bookings.size) else return (0, 0, team)
     (1, slots[last].finish, team)
   })
@@ -450,13 +464,13 @@ fn World.start_if_booked(self, slots: [Slot], task: Int) -> Int {
 fn World.give_out(edit self, latest_finishes: [Int]) {
   var slots = @earliest(), left = List.filled_by(task_count, task => Int(task))
   while not left.is_empty() {
-    awaited = @links.filter(tie => left.has(@from(tie).task) and not @has_happened(@from(tie)))
-    ready = left.filter(task => not awaited.any(tie => @to(tie).task == task))
+    awaited = @links.filter(link => left.has(@from(link).task) and not @has_happened(@from(link)))
+    ready = left.filter(task => not awaited.any(link => @to(link).task == task))
     next = ready.first_where(task => not @takes_team(task))
       else ready.min_by(
         task => (
           @start_if_booked(slots, task),
-          @progress(@jobs[task]) is not :started(_),
+          @progress(@tasks[task]) is not :started(_),
           -@priority(task),
           latest_finishes[task],
           task,
@@ -480,17 +494,17 @@ fn World.restarted(self, slots: [Slot], task: Int, from: Int) -> List<Slot> {
   @settled(moved)
 }
 
-// Returns the indexes of the links that don't hold.
+// Returns the indexes of the links that aren't met.
 fn World.broken(self, slots: [Slot]) -> List<Int> {
   var broken = List<Int>()
-  for index, tie in @links {
-    if not @allows(slots, tie, @actual(slots, @to(tie))) { broken.push(index) }
+  for index, link in @links {
+    if not @allows(slots, link, @actual(slots, @to(link))) { broken.push(index) }
   }
 
   broken
 }
 
-fn World.miss(self, slots: [Slot], date: Fixed) -> Int {
+fn World.miss(self, slots: [Slot], date: ModelDate) -> Int {
   actual = @actual(slots, date.point())
   (early, late) = (max(@soonest(date) - actual, 0), max(actual - date.minute, 0))
   if date.rule.name.ends_with("by") { return late }
@@ -520,7 +534,7 @@ pub fn World.is_left_waiting(self, schedule: Schedule, step: Step) -> Bool {
     :status_date => slot.start - day >= (@status else panic("there's a status date"))
     :recorded => false
     :fixed_date(pin) => time(slot.at(pin.rule.end) - 1) >= @held_until(pin)
-    :delay(_) => slot.start - day >= (@hold else panic("there's a delay")).until
+    :delay(_) => slot.start - day >= (@delay else panic("there's a delay")).until
     :link(edge) => {
       index = edge.link else return slot.start - day >= slots[edge.from.task].finish
       @allows(slots, @links[index], slot.at(@to(@links[index]).end) - day)
@@ -537,10 +551,10 @@ fn World.controls(self, slots: [Slot], task: Int) -> Bool {
 // happened yet.
 fn World.held_up_by(self, slots: [Slot], task: Int) -> List<Int> {
   var held = List<Int>()
-  for tie in @links {
-    (from, to) = (@from(tie), @to(tie))
+  for link in @links {
+    (from, to) = (@from(link), @to(link))
     if from.task != task or @has_happened(from) or not @controls(slots, to.task) { continue }
-    if not @allows(slots, tie, @sooner(slots, to.task).at(to.end)) { held.push(to.task) }
+    if not @allows(slots, link, @sooner(slots, to.task).at(to.end)) { held.push(to.task) }
   }
 
   for next in 0..task_count {
@@ -552,8 +566,7 @@ fn World.held_up_by(self, slots: [Slot], task: Int) -> List<Int> {
 }
 
 test "the earliest dates and the conflicts are the model's" (sketch: Sketch) {
-  world =
-    sketch.world(each(Setting.all), has_crews: each(false, true), has_delay: each(false, true))
+  world = drawn(sketch)
   schedule = world.schedule()
   early = world.earliest()
   expect schedule.tasks.map(dates => slot_of(dates.earliest)) == early
@@ -570,7 +583,7 @@ test "the earliest dates and the conflicts are the model's" (sketch: Sketch) {
   expect broken.sorted() == world.broken(early)
   expect missed == world.fixed
     .filter(date => world.miss(early, date) > 0)
-    .map(date => (Int(date.job), date.rule, time(date.minute)))
+    .map(date => (Int(date.task), date.rule, time(date.minute)))
 }
 
 test "a delay moves the finish exactly when it's more than the slack" (
@@ -578,13 +591,12 @@ test "a delay moves the finish exactly when it's more than the slack" (
   task: Index,
   more: Small,
 ) {
-  world =
-    sketch.world(each(Setting.all), has_crews: each(false, true), has_delay: each(false, true))
+  world = drawn(sketch)
   schedule = world.schedule()
   early = world.earliest()
   slack = schedule.tasks[task].slack
   for delay in [0, slack / 2, slack, slack + 1, slack + 2 + 3 * more] {
-    from = world.after(world.jobs[task].trade, early[task].start, delay)
+    from = world.after(world.tasks[task].trade, early[task].start, delay)
     finish = finish_of(world.restarted(early, task, from))
     expect minute_of(schedule.finish_if_delayed(task, delay)) == finish
     expect (finish == finish_of(early)) == (delay <= slack or world.is_finished(task))
@@ -592,8 +604,7 @@ test "a delay moves the finish exactly when it's more than the slack" (
 }
 
 test "the latest dates do no harm, and a minute later would" (sketch: Sketch) {
-  world =
-    sketch.world(each(Setting.all), has_crews: each(false, true), has_delay: each(false, true))
+  world = drawn(sketch)
   schedule = world.schedule()
   early = world.earliest()
   late = schedule.tasks.map(dates => slot_of(dates.latest))
@@ -601,15 +612,14 @@ test "the latest dates do no harm, and a minute later would" (sketch: Sketch) {
   for task, slot in late {
     expect slot == world.slot(task, slot.start)
     expect schedule.tasks[task].safe_slack
-      == world.between(world.jobs[task].trade, early[task].start, slot.start)
+      == world.between(world.tasks[task].trade, early[task].start, slot.start)
     expect world.is_finished(task)
       or world.is_worse(world.restarted(late, task, slot.start + 1), early)
   }
 }
 
 test "each step of the chain is held by its cause" (sketch: Sketch) {
-  world =
-    sketch.world(each(Setting.all), has_crews: each(false, true), has_delay: each(false, true))
+  world = drawn(sketch)
   chain = world.schedule().controlling_chain()
   early = world.earliest()
   expect world.actual(early, chain[chain.size - 1].point) == finish_of(early)
@@ -617,7 +627,7 @@ test "each step of the chain is held by its cause" (sketch: Sketch) {
     expect (index > 0) == (step.cause is :link(_))
     task = step.point.task
     if step.cause is :recorded {
-      expect world.progress(world.jobs[task]).recorded(step.point.end) is not none
+      expect world.progress(world.tasks[task]).recorded(step.point.end) is not none
       continue
     }
 
@@ -629,7 +639,8 @@ test "each step of the chain is held by its cause" (sketch: Sketch) {
       :fixed_date(pin) =>
         expect pin.task == task and time(sooner.at(pin.rule.end)) < world.held_until(pin)
       :delay(delay) => {
-        expect world.hold == Hold { task, minutes: delay.minutes, until: minute_of(delay.until) }
+        expect world.delay
+          == ModelDelay { task, minutes: delay.minutes, until: minute_of(delay.until) }
         expect time(sooner.start) < delay.until
       }
       :link(edge) if edge.is_hand_over() => {
@@ -638,17 +649,16 @@ test "each step of the chain is held by its cause" (sketch: Sketch) {
         expect sooner.start < early[before].finish
       }
       :link(edge) => {
-        tie = world.links[edge.link else panic("it's a link")]
-        expect world.from(tie) == chain[index - 1].point and world.to(tie).task == task
-        expect not world.allows(early, tie, sooner.at(world.to(tie).end))
+        link = world.links[edge.link else panic("it's a link")]
+        expect world.from(link) == chain[index - 1].point and world.to(link).task == task
+        expect not world.allows(early, link, sooner.at(world.to(link).end))
       }
     }
   }
 }
 
 test "the other tasks that control the finish are the model's" (sketch: Sketch) {
-  world =
-    sketch.world(each(Setting.all), has_crews: each(false, true), has_delay: each(false, true))
+  world = drawn(sketch)
   schedule = world.schedule()
   early = world.earliest()
   chain = schedule.controlling_chain()
@@ -674,7 +684,8 @@ test "the teams' jobs, their waits and the finish without crews are the model's"
   expect minute_of(schedule.finish_without_crews) == finish_of(unbooked.earliest())
   for job in jobs {
     could_start = unbooked.restarted(early, job.task, world.start - 10)[job.task].start
-    expect job.wait == world.between(world.jobs[job.task].trade, could_start, early[job.task].start)
+    expect job.wait
+      == world.between(world.tasks[job.task].trade, could_start, early[job.task].start)
   }
 }
 
@@ -682,20 +693,19 @@ test "the teams' jobs, their waits and the finish without crews are the model's"
 test "a lead with no calendar is a conflict, or allows no more than its minutes to either task" (
   sketch: Sketch,
 ) {
-  world =
-    sketch.world(each(Setting.all), has_crews: each(false, true), has_delay: each(false, true))
+  world = drawn(sketch)
   schedule = world.schedule()
   early = schedule.tasks.map(dates => slot_of(dates.earliest))
   late = schedule.tasks.map(dates => slot_of(dates.latest))
-  for index, tie in world.links {
+  for index, link in world.links {
     is_reported = schedule.conflicts.any(each => each is :broken_link(edge) and edge.link == index)
-    if not tie.is_lead or tie.trade is not none or is_reported { continue }
+    if not link.is_lead or link.trade is not none or is_reported { continue }
 
-    (from, to) = (world.from(tie), world.to(tie))
+    (from, to) = (world.from(link), world.to(link))
     for slots in [early, late] {
-      for job in [world.jobs[from.task], world.jobs[to.task]] {
-        expect world.between(job.trade, world.actual(slots, to), world.actual(slots, from))
-          <= tie.lag
+      for given in [world.tasks[from.task], world.tasks[to.task]] {
+        expect world.between(given.trade, world.actual(slots, to), world.actual(slots, from))
+          <= link.lag
       }
     }
   }
@@ -704,16 +714,16 @@ test "a lead with no calendar is a conflict, or allows no more than its minutes 
 // This doesn't look at how long a fixed date holds its task.
 test "work that could finish on its date, by the time that was asked, does, and has no conflict" (
   sketch: Sketch,
-  date: Date,
+  date: DrawnDate,
 ) {
-  dates = [some(Date { ..date, rule: :finish_on }), none, none]
+  dates = [some(DrawnDate { ..date, rule: :finish_on }), none, none]
   world = Sketch { ..sketch, dates }.world(each(Setting.all), has_crews: false)
-  if world.is_finished(date.job) or world.jobs[date.job].minutes == 0 { return }
+  if world.is_finished(date.task) or world.tasks[date.task].minutes == 0 { return }
 
-  unfixed = World { ..world, fixed: [] }.earliest()[date.job].finish
+  unfixed = World { ..world, fixed: [] }.earliest()[date.task].finish
   possible = world.stops_before(world.fixed[0]).filter(stop => stop >= unfixed)
   schedule = world.schedule()
-  finish = minute_of(schedule.tasks[date.job].earliest.finish)
+  finish = minute_of(schedule.tasks[date.task].earliest.finish)
   expect possible.is_empty() or possible.has(finish)
   expect possible.is_empty() == schedule.conflicts.any(conflict => conflict is :missed_date(_))
 }
@@ -723,13 +733,13 @@ test "no crew is ever on more tasks than it has teams" (sketch: Sketch) {
   world = sketch.world(each(Setting.all), has_crews: true, has_delay: each(false, true))
   tasks = world.schedule().tasks
   for spans in [tasks.map(dates => dates.earliest), tasks.map(dates => dates.latest)] {
-    for crew, gang in world.gangs {
+    for crew, given in world.crews {
       work = List
         .filled_by(task_count, task => Int(task))
         .filter(task => world.crew_of(task) == crew and world.takes_team(task))
         .map(task => spans[task])
       for span in work {
-        expect work.count(other => other.start <= span.start < other.finish) <= gang.teams
+        expect work.count(other => other.start <= span.start < other.finish) <= given.teams
       }
     }
   }
@@ -746,8 +756,9 @@ test "a link that's already satisfied changes no task's earliest dates or team" 
   var linked = copy world
   for a in 0..task_count {
     for b in 0..a {
-      ties = LinkKind.all.map(kind => Tie { a, b, kind, lag: 0, is_lead: false, trade: none })
-      linked.links.extend(ties.filter(tie => world.has_happened(world.from(tie))))
+      links =
+        LinkKind.all.map(kind => ModelLink { a, b, kind, lag: 0, is_lead: false, trade: none })
+      linked.links.extend(links.filter(link => world.has_happened(world.from(link))))
     }
   }
 
@@ -761,7 +772,7 @@ test "a delayed task is later by that much and keeps its minutes, and no team's 
   sketch: Sketch,
 ) {
   world = sketch.world(each(Setting.all), has_crews: each(false, true))
-  (before, task) = (world.schedule(), sketch.late_job)
+  (before, task) = (world.schedule(), sketch.late_task)
   if world.is_finished(task) {
     expect WhatIf.of(before, "task{task}", sketch.lateness) fails :finished_task(_)
     return
@@ -769,7 +780,7 @@ test "a delayed task is later by that much and keeps its minutes, and no team's 
 
   after = WhatIf.of(before, "task{task}", sketch.lateness).schedule
   (was, now) = (slot_of(before.tasks[task].earliest), slot_of(after.tasks[task].earliest))
-  trade = world.jobs[task].trade
+  trade = world.tasks[task].trade
   expect world.between(trade, was.start, now.start) >= sketch.lateness
   expect world.between(trade, now.start, now.finish) == world.between(trade, was.start, was.finish)
   expect (after.finish == before.finish) == (sketch.lateness <= before.tasks[task].slack)

@@ -1,7 +1,7 @@
 import json
 import ./calendar { Exception }
 import ./clock { Minutes, Time }
-import ./model { Setting, Sketch, World }
+import ./model { Sketch, World, drawn }
 import ./project { FixedDate, Link, Project, Task }
 import ./samples {
   at, checked_bath, crane_on, crewed_site, curing_kitchen, date, early_walls, example_bathroom,
@@ -540,10 +540,6 @@ test "an amount reads back as its minutes" (minutes: Minutes) {
   expect minutes_in(amount(minutes)) == minutes
 }
 
-fn drawn(sketch: Sketch) -> World {
-  sketch.world(each(Setting.all), has_crews: each(false, true), has_delay: each(false, true))
-}
-
 fn scheduled(sketch: Sketch) -> (Project, Schedule) {
   world = drawn(sketch)
   (world.project(), world.schedule())
@@ -631,10 +627,10 @@ fn expect_row(line: Str, world: World, schedule: Schedule, step: Step) {
         == "can't {start} until its crew ({crew}) finishes {project.tasks[edge.from.task].name}"
     }
     :link(edge) => {
-      tie = project.links[edge.link else panic("it's a link")]
-      verb = if tie.kind.name.ends_with("start") { start } else { "finish" }
-      expect tie.to == given.name
-      expect says(why, "can't {verb} until {wait_in(world, schedule, edge)}", tie.lag.abs())
+      given_link = project.links[edge.link else panic("it's a link")]
+      verb = if given_link.kind.name.ends_with("start") { start } else { "finish" }
+      expect given_link.to == given.name
+      expect says(why, "can't {verb} until {wait_in(world, schedule, edge)}", given_link.lag.abs())
     }
   }
 }
@@ -712,13 +708,13 @@ fn expect_headline(line: Str, world: World, schedule: Schedule, conflict: Confli
         == "Conflict: {name} must {words.join(" ")} {pin.at}, but its {words[0]} is {actual}."
     }
     :broken_link(edge) => {
-      tie = project.links[edge.link else panic("it's a link")]
-      end = tie.kind.name.split('_').list()[2]
-      expect project.tasks[conflict.point().task].name == tie.from
-      expect tie.kind.name.starts_with(conflict.point().end.name)
-      actual = actual_time(project, schedule, tie.to, end)
-      rule = "{tie.to} can't {end} until {wait_in(world, schedule, edge)}"
-      expect says(line, "Conflict: {rule}, but its {end} is {actual}.", tie.lag.abs())
+      given_link = project.links[edge.link else panic("it's a link")]
+      end = given_link.kind.name.split('_').list()[2]
+      expect project.tasks[conflict.point().task].name == given_link.from
+      expect given_link.kind.name.starts_with(conflict.point().end.name)
+      actual = actual_time(project, schedule, given_link.to, end)
+      rule = "{given_link.to} can't {end} until {wait_in(world, schedule, edge)}"
+      expect says(line, "Conflict: {rule}, but its {end} is {actual}.", given_link.lag.abs())
     }
   }
 }
