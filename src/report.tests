@@ -1,7 +1,8 @@
 import json
 import ./calendar { Exception }
 import ./clock { Minutes, Time }
-import ./model { Sketch, World, drawn }
+import ./model/sketch { Sketch, drawn }
+import ./model/world { World }
 import ./project { FixedDate, Link, Project, Task }
 import ./samples {
   at, checked_bath, crane_on, crewed_site, curing_kitchen, date, early_walls, example_bathroom,
