@@ -1,7 +1,8 @@
 // These tests run the real main on a simulated machine.
-import server/scenarios { CommandResult, run_command }
+import server/scenarios { CommandResult, run_command, start_command }
 import ./samples {
-  checked_bath, example_bathroom, fixed, link, site, task, three_jobs, weekend_tie,
+  at, checked_bath, example_bathroom, fixed, link, site, span, started, task, three_jobs,
+  weekend_tie,
 }
 
 const wall: [u8] = embed "../test/data/wall.json"
@@ -59,6 +60,56 @@ test "bad input is refused, with the place and the reason" with scenarios {
     expect run_edited(wall, `"to": "paint"`, `"to": "pain"`) == refusal(`no task is named "pain"`)
     expect run_edited(wall, `"to": "paint"`, `"to": "prime"`)
       == refusal("the links form a loop: prime -> prime")
+  })
+}
+
+test "impossible progress is refused, with the reason" with scenarios {
+  with_tool(() => {
+    var project = site([task("a", "always", 1)])
+    project.tasks[0].progress = started("2027-03-01 07:00", 0)
+    expect run_on(project) == refusal(`"a" has progress, so the project needs a status_date`)
+
+    project.status_date = at("2027-03-02 07:00")
+    project.tasks[0].progress = started("2027-03-02 07:01", 0)
+    expect run_on(project) == refusal(`"a" has progress that's after the status date`)
+
+    project.tasks[0].progress = :finished(span("2027-03-01 08:00", "2027-03-01 07:59"))
+    expect run_on(project) == refusal(`"a" finished before it started`)
+
+    project.tasks[0].progress = started("2027-03-01 07:00", 1)
+    expect run_on(project)
+      == refusal(`"a" has no minutes left, so it needs a finish or more minutes`)
+  })
+}
+
+test "a wrong name is refused, and only one of several mistakes is named" with scenarios {
+  (elvish, a) = (task("a", "elves", 1), task("a", "always", 1))
+  var repeated = site([a]), tangled = site([a], [link("a", "x"), link("a", "a")])
+  repeated.calendars.push(repeated.calendars[2])
+  tangled.fixed_dates.push(fixed("y", :finish_by, "2027-03-02 07:00"))
+  with_tool(() => {
+    expect run_on(site([elvish])) == refusal(`no calendar is named "elves"`)
+    expect run_on(site([elvish, a])) == refusal(`two tasks are named "a"`)
+    expect run_on(repeated) == refusal(`two calendars are named "always"`)
+    expect run_on(tangled) == refusal(`no task is named "y"`)
+  })
+}
+
+test "work that doesn't fit in its calendar is refused" with scenarios {
+  with_tool(() => {
+    expect run_on(site([task("a", "never", 1)]))
+      == refusal(`a calendar runs out of working time before "a" can finish`)
+  })
+}
+
+test "a report that can't be written has the exit code 3, even with a conflict" with scenarios {
+  with_tool(() => {
+    run = start_command("", has_piped_output: true)
+    run.close_output()
+    run.type_text(json.encode(example_bathroom()))
+    run.close_input()
+    expect run.wait_for_exit(10s) == 3
+    expect run.stderr().starts_with("dates: the output is incomplete: ")
   })
 }
 

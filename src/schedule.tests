@@ -1,10 +1,12 @@
 // Projects start on Monday, 2027-03-01, so the 5th is a Friday and the 8th is the next Monday.
+import json
 import ./calendar { Exception }
 import ./project { Link, LinkKind, Progress, WorkingTime }
 import ./samples {
   at, chain_names, crane_on, crewed_site, date, early_walls, example_bathroom, fixed, link,
-  plumbing, site, span, started, task, three_jobs, weekend_tie,
+  plumbing, shift, site, span, started, task, three_jobs, weekend_tie,
 }
+import ./week { Shift }
 
 // The plumbers finish on Thursday, and the concrete cures until Sunday.
 fn pipes_cure_paint() -> Project {
@@ -24,6 +26,33 @@ test "each task follows its own calendar" {
   ]
 
   expect schedule.finish == at("2027-03-09 12:00")
+}
+
+test "an exception's shift with no days works weekends too, and cancels a day off listed before it" {
+  mornings = Exception {
+    from: date("2027-03-01"),
+    through: date("2027-03-14"),
+    shifts: [json.decode_strict<Shift>(`{"hours": ["08:00-12:00"]}`)],
+  }
+
+  var project = site([task("paint", "painters", 28)])
+  project.calendars[0].exceptions = [mornings]
+  expect Schedule.of(project).finish == at("2027-03-07 12:00")
+
+  project.tasks[0].minutes = 12 * 60
+  project.calendars[0].exceptions = [Exception { from: date("2027-03-03") }, mornings]
+  expect Schedule.of(project).finish == at("2027-03-03 12:00")
+}
+
+test "a day off only removes the part of a night shift that's on its date" {
+  var project = site([task("pour", "nights", 8)])
+  project.calendars.push(WorkingTime {
+    name: "nights",
+    shifts: [shift([:mon], "22:00-24:00"), shift([:tue], "00:00-06:00")],
+    exceptions: [Exception { from: date("2027-03-01") }],
+  })
+
+  expect Schedule.of(project).tasks[0].earliest == span("2027-03-02 00:00", "2027-03-09 00:00")
 }
 
 fn second_task(kind: LinkKind, lag_hours: Int) -> Span {

@@ -1,9 +1,9 @@
 // What the report says about crews and their hand-overs.
-import ../project { Project }
+import ../project { Link, Project, Task }
 import ../report
 import ../samples {
-  checked_bath, crewed_site, curing_kitchen, fixed, half_done_jobs, plumbing, stalled_boiler,
-  three_jobs, tiled_kitchen,
+  checked_bath, crewed_site, curing_kitchen, fixed, half_done_jobs, link, plumbing, stalled_boiler,
+  started, task, three_jobs, tiled_kitchen,
 }
 import ../schedule { Schedule }
 import ./sections { printed }
@@ -94,4 +94,27 @@ test "a crew of one team gets no number, and a milestone gets no row" {
 
 test "there's no crews' table if no task takes a team" {
   expect printed(crewed_site([plumbing("check", 0)])).after_chain().is_empty()
+}
+
+test "a hand-over that leads back along a link changes the order of the conflicts" {
+  var project = stalled_boiler("2027-03-03 09:00", lag: 660)
+  for name in ["tiles", "doors"] {
+    project.tasks.push(Task { ..task(name, "always", 2), progress: started("2027-03-01 07:00", 1) })
+  }
+
+  project.tasks.extend([task("strip", "always", 1), task("grout", "always", 1)])
+  project.links.extend([
+    link("grout", "tiles"),
+    Link { from: "doors", to: "tiles", kind: :start_to_start },
+    link("strip", "doors"),
+  ])
+
+  tiles = "Conflict: tiles can't start until grout finishes,"
+  doors = "Conflict: doors can't start until strip finishes,"
+  expect Schedule.of(project).jobs().map(job => job.task) == [1, 0]
+  expect printed(project).conflicts is [a, b] and a.starts_with(tiles) and b.starts_with(doors)
+
+  project.fixed_dates.clear()
+  expect Schedule.of(project).jobs().map(job => job.task) == [0, 1]
+  expect printed(project).conflicts is [a, b] and a.starts_with(doors) and b.starts_with(tiles)
 }

@@ -1,9 +1,10 @@
 // The report of what a delay would do.
 import ../project { Project }
 import ../report { what_if_text }
-import ../samples { example_bathroom, site, task, three_jobs }
+import ../samples { at, example_bathroom, site, stalled_boiler, task, three_jobs }
 import ../schedule { Schedule }
 import ../what_if { WhatIf }
+import ./sections { Sections }
 
 fn delayed_text(project: Project, name: Str, minutes: Int) -> Text {
   what_if_text(WhatIf.of(Schedule.of(project), name, minutes))
@@ -67,4 +68,29 @@ test "a delayed task's name can't control the terminal, or add a line" {
   name = "a\u{1b}[2J\nb"
   expect delayed_text(site([task(name, "always", 1)]), name, 5)
     .starts_with("What if a\u{fffd}[2J\u{fffd}b slips 5m? Without")
+}
+
+// The bath goes first, so the hand-over leads back along its link from the boiler's start.
+test "a delay to either task of a hand-over that leads back keeps their order" {
+  project = stalled_boiler("2027-03-03 09:00", lag: 660)
+  schedule = Schedule.of(project)
+  finish = "Finish: 2027-03-04 09:00"
+  expect schedule.finish_if_delayed(each(0, 1), 60) == at("2027-03-04 09:00")
+
+  late_bath = Sections.of(report.text(WhatIf.of(schedule, "bath", 60).schedule))
+  expect late_bath.finish == "{finish}\nWith no limit on crews: 2027-03-03 09:00"
+  expect late_bath.crews == """
+    Crews:
+      plumbers  2027-03-02 09:00 to 2027-03-03 09:00  bath
+      plumbers  2027-03-03 09:00 to 2027-03-04 09:00  boiler  waits 10h
+    """
+
+  delayed = WhatIf.of(schedule, "boiler", 60).schedule
+  late_boiler = Sections.of(report.text(delayed))
+  expect late_boiler.finish == finish and delayed.tasks[1].slack == 60
+  expect late_boiler.crews == """
+    Crews:
+      plumbers  2027-03-02 08:00 to 2027-03-03 08:00  bath
+      plumbers  2027-03-03 09:00 to 2027-03-04 09:00  boiler
+    """
 }

@@ -1,8 +1,10 @@
-// Which calendar a reason names, for a lead or for a long wait.
+// The reason that a step of a chain gives, and which calendar it names.
 import ../calendar { Exception }
-import ../project { Link, Project }
+import ../project { Link, Project, Task }
 import ../report
-import ../samples { at, crane_on, date, early_walls, example_bathroom, fixed, link, site, task }
+import ../samples {
+  at, crane_on, date, early_walls, example_bathroom, fixed, link, site, started, task,
+}
 import ../schedule { Schedule }
 import ./sections { printed }
 
@@ -90,4 +92,15 @@ test "a link to a finish blames the calendar for the wait until that finish" {
 
 test "the example bathroom has no wait to blame on a calendar" {
   expect not report.text(Schedule.of(example_bathroom())).contains("wait for its calendar")
+}
+
+test "the status date is only the reason if it's after the project's start" {
+  var project = site([Task { ..task("a", "always", 2), progress: started("2027-03-01 06:00", 1) }])
+  project.status_date = at("2027-03-01 07:00")
+  expect printed(project).last_step()
+    == "a  2027-03-01 07:00 to 2027-03-01 08:00  can't resume before the project starts"
+
+  project.status_date = at("2027-03-01 07:01")
+  expect printed(project).last_step()
+    == "a  2027-03-01 07:01 to 2027-03-01 08:01  can't resume before the status date"
 }

@@ -94,3 +94,29 @@ test "a task with no slack needn't control the finish" {
   expect Schedule.of(project).tasks[0].slack == 0
   expect printed(project).after_chain().is_empty()
 }
+
+test "a fixed date that lets go just as a link does begins the chain" {
+  var project = site([task("a", "always", 1), task("b", "always", 1)], [link("a", "b")])
+  project.fixed_dates.push(fixed("b", :start_not_before, "2027-03-01 08:00"))
+  expect report.text(Schedule.of(project)).ends_with("""
+    The chain that controls the finish:
+      b  2027-03-01 08:00 to 2027-03-01 09:00  can't start before 2027-03-01 08:00
+
+    Also controlling the finish:
+      a  2027-03-01 07:00 to 2027-03-01 08:00  holds up b
+
+    """)
+}
+
+test "of two links that let go at once, the chain shows the one that's listed first" {
+  tasks = ["a", "b", "c"].map(name => task(name, "always", 1))
+  expect report.text(Schedule.of(site(tasks, [link("b", "c"), link("a", "c")]))).ends_with("""
+    The chain that controls the finish:
+      b  2027-03-01 07:00 to 2027-03-01 08:00  can't start before the project starts
+      c  2027-03-01 08:00 to 2027-03-01 09:00  can't start until b finishes
+
+    Also controlling the finish:
+      a  2027-03-01 07:00 to 2027-03-01 08:00  holds up c
+
+    """)
+}
