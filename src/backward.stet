@@ -7,7 +7,7 @@ import ./network { Edge, Network, Point }
 import ./placing { Span, last_span }
 import ./rules {
   all_finish_by, allows, are_no_later, does_no_harm, is_latest, is_no_more_overdue, is_open,
-  is_placed, is_valid, keeps_link, link_holds, suits,
+  is_placed, is_valid, keeps_link, link_is_met, suits,
 }
 
 // Returns the latest spans that keep every link, and are done by `finish`.
@@ -84,13 +84,13 @@ pub fn without_new_conflicts(
 
     invariant every i in 0..at {
       if network.recorded(network.edges[i].to) is not none
-          and link_holds(network, early, network.edges[i]) {
-        link_holds(network, spans, network.edges[i])
+          and link_is_met(network, early, network.edges[i]) {
+        link_is_met(network, spans, network.edges[i])
       }
     }
 
     to = network.recorded(edge.to) else continue
-    if network.recorded(edge.from) is none and network.holds(early, edge) {
+    if network.recorded(edge.from) is none and network.is_met(early, edge) {
       pull(network, edit spans, edge.from, network.last_allowed(edge, to) else never)
     }
   }

@@ -103,11 +103,11 @@ spec fn Period.count(self, minute: Int) -> Int { @offset + @week.count(minute) }
 pub fn Calendar.new(regular: [Shift], exceptions: [Exception] = []) -> Calendar {
   claim result.follows(regular, exceptions)
 
-  edges = edges_of(exceptions)
-  var weeks = List.filled(edges.size - 1, Frozen.of(Week.of(regular)))
+  boundaries = boundaries_of(exceptions)
+  var weeks = List.filled(boundaries.size - 1, Frozen.of(Week.of(regular)))
   for index, exception in exceptions {
     invariant every at, each in weeks {
-      every minute in edges[at]..edges[at + 1] {
+      every minute in boundaries[at]..boundaries[at + 1] {
         each.works(minute) == is_worked(regular, exceptions[..index], minute)
       }
     }
@@ -115,15 +115,15 @@ pub fn Calendar.new(regular: [Shift], exceptions: [Exception] = []) -> Calendar 
     week = Frozen.of(Week.of(exception.shifts))
     start = exception.start()
     end = exception.end()
-    first = edges.partition_point(edge => edge < start)
-    for at in first..edges.partition_point(edge => edge < end) { weeks[at] = week }
+    first = boundaries.partition_point(boundary => boundary < start)
+    for at in first..boundaries.partition_point(boundary => boundary < end) { weeks[at] = week }
   }
 
-  Calendar.of_periods(edges, weeks)
+  Calendar.of_periods(boundaries, weeks)
 }
 
 // Returns the times at which the hours may change, in order, from the start of time to its end.
-fn edges_of(exceptions: [Exception]) -> List<Minute> {
+fn boundaries_of(exceptions: [Exception]) -> List<Minute> {
   claim result.size >= 2 and result[0] == 0 and result[result.size - 1] == last_minute
   claim every j in 0..result.size {
     every i in 0..j { result[i] < result[j] }
@@ -133,40 +133,43 @@ fn edges_of(exceptions: [Exception]) -> List<Minute> {
     result.has(exception.start()) and result.has(exception.end())
   }
 
-  var edges: List<Minute> = [0, last_minute]
-  for exception in exceptions { edges.extend([exception.start(), exception.end()]) }
-  edges.sort()
-  edges.dedup()
-  edges
+  var boundaries: List<Minute> = [0, last_minute]
+  for exception in exceptions { boundaries.extend([exception.start(), exception.end()]) }
+  boundaries.sort()
+  boundaries.dedup()
+  boundaries
 }
 
-// Each week applies from the edge with the same index to the next edge.
-fn Calendar.of_periods(edges: [Minute], weeks: [Frozen<Week>]) -> Calendar {
-  proved require weeks.size > 0 and edges.size == weeks.size + 1 and edges.is_sorted()
-  proved require edges[0] == 0 and edges[weeks.size] == last_minute
+// Each week applies from the boundary with the same index to the next boundary.
+fn Calendar.of_periods(boundaries: [Minute], weeks: [Frozen<Week>]) -> Calendar {
+  proved require weeks.size > 0 and boundaries.size == weeks.size + 1 and boundaries.is_sorted()
+  proved require boundaries[0] == 0 and boundaries[weeks.size] == last_minute
   claim every minute: Minute {
-    result.works(minute)
-      == any at, week in weeks { edges[at] <= minute < edges[at + 1] and week.works(minute) }
+    result.works(minute) == any at, week in weeks {
+      boundaries[at] <= minute < boundaries[at + 1] and week.works(minute)
+    }
   }
 
   var periods = List<Period>(), total = 0
   for at, each in weeks {
-    invariant periods.size == at and are_chained(periods, total) and 0 <= total <= edges[at]
+    invariant periods.size == at and are_chained(periods, total) and 0 <= total <= boundaries[at]
     invariant every i, period in periods {
-      period.from == edges[i] and period.to == edges[i + 1] and identical(period.week, weeks[i])
+      period.from == boundaries[i]
+        and period.to == boundaries[i + 1]
+        and identical(period.week, weeks[i])
     }
 
-    proof week.count_rises(each, edges[at], edges[at + 1])
-    offset = total - each.worked_before(edges[at])
+    proof week.count_rises(each, boundaries[at], boundaries[at + 1])
+    offset = total - each.worked_before(boundaries[at])
     periods.push(Period {
-      from: edges[at],
-      to: edges[at + 1],
+      from: boundaries[at],
+      to: boundaries[at + 1],
       week: each,
       worked_before: total,
       offset,
     })
 
-    total = offset + each.worked_before(edges[at + 1])
+    total = offset + each.worked_before(boundaries[at + 1])
   }
 
   Calendar { periods, total }

@@ -4,7 +4,7 @@
 import ./clock { Time }
 import ./network { Edge, Network, Pin, Point }
 import ./placing { Span }
-import ./rules { date_is_met, link_holds }
+import ./rules { date_is_met, link_is_met }
 
 // A link is only ever broken by something that has already happened. A hand-over never is, since it
 // only orders the work that's left.
@@ -35,7 +35,7 @@ pub spec fn are_exact(network: Network, spans: [Span], conflicts: [Conflict]) ->
 }
 
 spec fn is_broken(network: Network, spans: [Span], edge: Edge) -> Bool {
-  edge.link is not none and not link_holds(network, spans, edge)
+  edge.link is not none and not link_is_met(network, spans, edge)
 }
 
 pub fn find(network: Network, spans: [Span]) -> List<Conflict> {
@@ -43,7 +43,7 @@ pub fn find(network: Network, spans: [Span]) -> List<Conflict> {
   claim are_exact(network, spans, result)
 
   missed = network.pins.filter(pin => not is_met(pin, network.time_of(spans, pin.point())))
-  broken = network.edges.filter(edge => not edge.is_hand_over() and not network.holds(spans, edge))
+  broken = network.edges.filter(edge => not edge.is_hand_over() and not network.is_met(spans, edge))
   prove every edge in network.edges { broken.has(edge) == is_broken(network, spans, edge) }
   missed.map(pin => Conflict.missed_date(pin)) + broken.map(edge => Conflict.broken_link(edge))
 }

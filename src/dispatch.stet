@@ -22,8 +22,8 @@ pub fn give_out(take network: Network, early: List<Span>) -> Network {
   proved require is_unstaffed(network) and is_valid(network, early)
   claim is_staffed(result) and has_same_project(result, old network)
 
-  unlimited = backward.latest(network, early, network.finish_of(early))
-  late = backward.without_new_conflicts(network, early, unlimited)
+  last_chance = backward.latest(network, early, network.finish_of(early))
+  late = backward.without_new_conflicts(network, early, last_chance)
   (bookings, turns) = book_all(network, early, late)
   network.with_bookings(bookings, turns)
 }

@@ -8,7 +8,7 @@ import ./project {
   Crew, FixedDate, Link, Priority, Problem, Progress, ProgressFault, Project, Rule, Task, Teams,
 }
 import ./refusals { has_calendar, has_fault, has_mistake, has_task }
-import ./rules { has_happened, has_lag, is_finish, link_holds }
+import ./rules { has_happened, has_lag, is_finish, link_is_met }
 import ./staffing
 
 // One end of a task, which is given by its index in the project.
@@ -32,7 +32,7 @@ pub data Edge {
   lag: Lag,
   calendar: Size,
 
-  // Whether the lag has to hold in the calendar of `from` too, as a lead that names none does.
+  // Whether the lag has to be met in the calendar of `from` too, as a lead that names none does.
   is_in_both_calendars: Bool = false,
 }
 
@@ -167,7 +167,7 @@ pub fn Network.of(project: Project) -> Network fails Problem {
     fail Problem.link_loop(found.tasks.map(task => nodes[task].name))
   }
 
-  proof refusals.ranks_rule_out_loops(project, ranks)
+  proof refusals.ranked_project_has_no_loop(project, ranks)
   edges.sort_by(edge => ranks[edge.to.task])
   now = if project.status_date is some(date) and date > project.start {
     date
@@ -226,7 +226,7 @@ pub fn Network.with_bookings(
   ranks = order.rank(@nodes.size, edges) catch _ {
     awaited = edges.filter(edge => @recorded(edge.from) is none)
     order.rank(@nodes.size, awaited) catch found {
-      proof order.ranks_rule_out_loop(awaited, turns, found.tasks)
+      proof order.ranked_edges_form_no_loop(awaited, turns, found.tasks)
       never
     }
   }
@@ -287,11 +287,11 @@ pub fn Network.time_of(self, spans: [Span], point: Point) -> Time {
   @recorded(point) else spans[point.task].at(point.end)
 }
 
-pub fn Network.holds(self, spans: [Span], edge: Edge) -> Bool {
+pub fn Network.is_met(self, spans: [Span], edge: Edge) -> Bool {
   require spans.size == @nodes.size
   proved require @edges.has(edge)
   claim never panics
-  claim result == link_holds(self, spans, edge)
+  claim result == link_is_met(self, spans, edge)
 
   from = @time_of(spans, edge.from)
   has_waited(@calendars[@lag_calendar(edge, from)], from, edge.lag, @time_of(spans, edge.to))

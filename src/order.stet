@@ -27,7 +27,7 @@ pub spec fn is_ranked(edges: [Edge], ranks: [Size]) -> Bool {
     and every edge in edges { ranks[edge.from.task] < ranks[edge.to.task] }
 }
 
-pub proof fn ranks_rule_out_loop(edges: [Edge], ranks: [Size], tasks: [Size]) {
+pub proof fn ranked_edges_form_no_loop(edges: [Edge], ranks: [Size], tasks: [Size]) {
   require is_ranked(edges, ranks)
   claim not is_loop(edges, tasks)
 }

@@ -63,8 +63,8 @@ pub data Link {
   kind: LinkKind = :finish_to_start,
   lag: Lag = 0,
 
-  // The calendar that counts the lag. With none, that of `to` does, and a lead has to hold in that
-  // of `from` too.
+  // The calendar that counts the lag. With none, that of `to` does, and a lead has to be met in
+  // that of `from` too.
   calendar: Text? = none,
 }
 

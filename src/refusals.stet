@@ -98,7 +98,7 @@ pub spec fn is_ranked(project: Project, ranks: [Size]) -> Bool {
   }
 }
 
-pub proof fn ranks_rule_out_loops(project: Project, ranks: [Size]) {
+pub proof fn ranked_project_has_no_loop(project: Project, ranks: [Size]) {
   require is_ranked(project, ranks)
   claim every names: List<Text> { not is_loop(project, names) }
 

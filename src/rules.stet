@@ -138,7 +138,7 @@ pub spec fn keeps_link(network: Network, spans: [Span], edge: Edge) -> Bool {
   not is_open(network, edge.to.task) or allows(network, spans, edge, span.at(edge.to.end))
 }
 
-// Whether a link would hold if its `to` were at this time.
+// Whether a link would be met if its `to` were at this time.
 pub spec fn allows(network: Network, spans: [Span], edge: Edge, to: Time) -> Bool {
   when(network, spans, edge.from) is some(from) and has_lag(network, edge, from, to)
 }
@@ -235,19 +235,19 @@ pub proof fn delay_only_holds_its_task(network: Network, before: Network, delay:
   }
 }
 
-pub spec fn link_holds(network: Network, spans: [Span], edge: Edge) -> Bool {
+pub spec fn link_is_met(network: Network, spans: [Span], edge: Edge) -> Bool {
   when(network, spans, edge.to) is some(to) and allows(network, spans, edge, to)
 }
 
-// Whether each lead that names no calendar only holds, whatever the dates, if it's no less than the
-// overlap in either task's working time.
+// Whether each lead that names no calendar is only met, whatever the dates, if it's no less than
+// the overlap in either task's working time.
 pub spec fn limits_overlaps(network: Network, project: Project) -> Bool {
   opaque
   every index, link in project.links {
     if link.lag < 0 and link.calendar is none {
       any edge in network.edges {
         edge.link == index and edge_stands_for(project, edge, link) and every spans: List<Span> {
-          if link_holds(network, spans, edge) {
+          if link_is_met(network, spans, edge) {
             overlaps_by_at_most(network, spans, edge, edge.from.task, -link.lag)
               and overlaps_by_at_most(network, spans, edge, edge.to.task, -link.lag)
           }
@@ -297,7 +297,7 @@ pub spec fn date_is_met(network: Network, spans: [Span], pin: Pin) -> Bool {
 // Whether `late` has no conflict that `early` doesn't.
 pub spec fn adds_no_conflict(network: Network, early: [Span], late: [Span]) -> Bool {
   (every edge in network.edges {
-    if link_holds(network, early, edge) { link_holds(network, late, edge) }
+    if link_is_met(network, early, edge) { link_is_met(network, late, edge) }
   })
     and every pin in network.pins {
       if date_is_met(network, early, pin) { date_is_met(network, late, pin) }

@@ -49,7 +49,7 @@ pub type Schedule {
   claim is_staffed(@network)
   claim never_overlap(@network.bookings, earliest_of(@tasks))
   claim never_overlap(@network.bookings, latest_of(@tasks))
-  // Whatever doesn't hold is reported.
+  // Whatever isn't met is reported.
   claim conflicts.are_exact(@network, earliest_of(@tasks), @conflicts)
   // Working to the latest dates does no harm, and no task could be later without doing some.
   claim is_latest_harmless(@network, earliest_of(@tasks), latest_of(@tasks), @finish)
@@ -95,8 +95,8 @@ pub fn Schedule.of(project: Project) -> Schedule fails Problem {
     Network.of(project) returns checked
       and (has_no_schedule(checked)
         or (not project.crews.is_empty()
-          and forward.earliest(checked) returns unlimited
-          and has_no_schedule(dispatch.give_out(checked, unlimited))))
+          and forward.earliest(checked) returns without_crews
+          and has_no_schedule(dispatch.give_out(checked, without_crews))))
   }
 
   claim if succeeds {
@@ -247,11 +247,11 @@ internal fn Schedule.with_delay(take self, task: Size, minutes: Minutes) -> Sche
   network = (take @network).with_delay(delay)
   proof rules.delay_only_holds_its_task(network, before.network, delay)
   early = forward.earliest(network)
-  Schedule.from_earliest(network, early, unlimited_finish(network, early))
+  Schedule.from_earliest(network, early, finish_but_for_crews(network, early))
 }
 
 // Returns the finish with no limit on crews. `early` is the earliest dates with that limit.
-fn unlimited_finish(network: Network, early: List<Span>) -> Time {
+fn finish_but_for_crews(network: Network, early: List<Span>) -> Time {
   proved require is_earliest(network, early) and is_staffed(network)
   claim staffing.is_finish_without_crews(network, result)
   claim every finish: Time {
