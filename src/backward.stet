@@ -6,8 +6,8 @@ import ./clock { Time }
 import ./network { Edge, Network, Point }
 import ./placing { Span, last_span }
 import ./rules {
-  all_finish_by, allows, are_no_later, does_no_harm, is_latest, is_no_more_overdue, is_open,
-  is_placed, is_valid, keeps_link, link_is_met, suits,
+  all_finish_by, allows, are_no_later, does_no_harm, has_happened, is_latest, is_no_more_overdue,
+  is_open, is_placed, is_valid, keeps_link, link_is_met, suits,
 }
 
 // Returns the latest spans that keep every link, and are done by `finish`.
@@ -65,7 +65,7 @@ pub fn without_new_conflicts(
     }
 
     point = pin.point()
-    if pin.rule.forbids_later and network.recorded(point) is none {
+    if pin.rule.forbids_later and not network.has_happened(point) {
       pull(network, edit spans, point, max(pin.at, network.time_of(early, point)))
     }
   }
@@ -83,14 +83,14 @@ pub fn without_new_conflicts(
     }
 
     invariant every i in 0..at {
-      if network.recorded(network.edges[i].to) is not none
+      if has_happened(network.nodes, network.edges[i].to)
           and link_is_met(network, early, network.edges[i]) {
         link_is_met(network, spans, network.edges[i])
       }
     }
 
     to = network.recorded(edge.to) else continue
-    if network.recorded(edge.from) is none and network.is_met(early, edge) {
+    if not network.has_happened(edge.from) and network.is_met(early, edge) {
       pull(network, edit spans, edge.from, network.last_allowed(edge, to) else never)
     }
   }
@@ -112,7 +112,7 @@ fn follow_links_back(network: Network, edit spans: List<Span>, early: ProofOnly<
 
   for at, edge in reverse network.edges {
     invariant every i in at..network.edges.size {
-      network.recorded(network.edges[i].from) is not none
+      has_happened(network.nodes, network.edges[i].from)
         or keeps_link(network, spans, network.edges[i])
     }
 
@@ -120,7 +120,7 @@ fn follow_links_back(network: Network, edit spans: List<Span>, early: ProofOnly<
       if is_valid(network, other) and are_no_later(other, old spans) { are_no_later(other, spans) }
     }
 
-    if network.is_finished(edge.to.task) or network.recorded(edge.from) is not none { continue }
+    if network.is_finished(edge.to.task) or network.has_happened(edge.from) { continue }
     to = spans[edge.to.task].at(edge.to.end)
     pull(network, edit spans, edge.from, network.last_allowed(edge, to) else never)
   }

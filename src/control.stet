@@ -82,7 +82,7 @@ fn first_held_up(network: Network, spans: [Span], finish: Time) -> List<Size?> {
     prove controls(network, spans, finish, to)
       == (firsts[to] is not none or finishes_last(network, spans, finish, to))
     if (firsts[to] is not none or ends_at(network, spans, to, finish))
-        and network.recorded(edge.from) is none
+        and not network.has_happened(edge.from)
         and causes.is_holding(network, spans, edge) {
       firsts[from] = min(firsts[from] else to, to)
     }

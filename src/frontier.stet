@@ -92,7 +92,7 @@ pub fn Frontier.new(network: Network) -> Frontier {
     invariant every task, count in awaited { count == targets[..at].count_of(task) }
 
     outgoing[edge.from.task].push(at)
-    if network.recorded(edge.from) is none { awaited[edge.to.task] += 1 }
+    if not network.has_happened(edge.from) { awaited[edge.to.task] += 1 }
   }
 
   var ready = List<Size>()
@@ -155,7 +155,7 @@ pub fn Frontier.place(edit self, network: Network, task: Size) {
           or @outgoing[task][..index].has(i))
     }
 
-    if network.recorded(network.edges[at].from) is not none { continue }
+    if network.has_happened(network.edges[at].from) { continue }
     to = network.edges[at].to.task
     @targets = proof_only(@targets.with_item_at(at, none))
     @awaited[to] -= 1

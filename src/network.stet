@@ -224,7 +224,7 @@ pub fn Network.with_bookings(
   // Broken links are reported in this order, so it follows every edge if it can. But a hand-over
   // may lead back to a task that has started, and then the edges from what has happened give way.
   ranks = order.rank(@nodes.size, edges) catch _ {
-    awaited = edges.filter(edge => @recorded(edge.from) is none)
+    awaited = edges.filter(edge => not @has_happened(edge.from))
     order.rank(@nodes.size, awaited) catch found {
       proof order.ranked_edges_form_no_loop(awaited, turns, found.tasks)
       never
@@ -278,6 +278,14 @@ pub fn Network.recorded(self, point: Point) -> Time? {
   require point.task < @nodes.size
 
   @nodes[point.task].progress.recorded(point.end)
+}
+
+// Whether a start or a finish is on record, so that nothing can move it.
+pub fn Network.has_happened(self, point: Point) -> Bool {
+  require point.task < @nodes.size
+  claim result == has_happened(@nodes, point)
+
+  @recorded(point) is not none
 }
 
 // Returns the time of a point, given a span for the work that's left of each task.

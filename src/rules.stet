@@ -439,9 +439,7 @@ pub spec fn finishes_last(network: Network, spans: [Span], finish: Time, task: I
 
 // Whether a link holds its task, from a start or a finish that hasn't happened yet.
 pub spec fn counts(network: Network, spans: [Span], edge: Edge) -> Bool {
-  from = network.nodes.get(edge.from.task) else return false
-  from.progress.recorded(edge.from.end) is none
-    and is_held(network, spans, edge.to.task, :link(edge))
+  not has_happened(network.nodes, edge.from) and is_held(network, spans, edge.to.task, :link(edge))
 }
 
 // Whether `held` controls the finish, and `task` holds it by a link that counts.

@@ -306,8 +306,10 @@ pub fn Schedule.step_at(self, point: Point) -> Step {
   require point.task < @tasks.size
   claim result.point == point and @is_true(result)
 
-  has_happened = @network.recorded(point) is not none
-  Step { point, cause: if has_happened { :recorded } else { @tasks[point.task].cause } }
+  Step {
+    point,
+    cause: if @network.has_happened(point) { :recorded } else { @tasks[point.task].cause },
+  }
 }
 
 // Returns when a point happened, or else its earliest date.
@@ -373,8 +375,7 @@ spec fn Schedule.is_chain(self, chain: [Step]) -> Bool {
 }
 
 pub spec fn Schedule.is_true(self, step: Step) -> Bool {
-  node = @network.nodes.get(step.point.task) else return false
-  if node.progress.recorded(step.point.end) is not none { return step.cause is :recorded }
+  if rules.has_happened(@network.nodes, step.point) { return step.cause is :recorded }
   rules.is_held_last(@network, earliest_of(@tasks), step.point.task, step.cause)
 }
 
