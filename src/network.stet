@@ -2,6 +2,7 @@
 
 import ./calendar { Calendar }
 import ./clock { Minutes, Time }
+import ./names { Names }
 import ./order
 import ./placing { End, Lag, Span, first_after, has_waited, last_before, last_stop, waits }
 import ./project {
@@ -442,69 +443,3 @@ fn edge_of(index: Size, link: Link, names: Names, nodes: [Node]) -> Edge {
   is_in_both_calendars = link.lag < 0 and link.calendar is none
   Edge { link: index, from, to, lag: link.lag, calendar, is_in_both_calendars }
 }
-
-type Names { calendars: Map<Str, Size>, crews: Map<Str, Size>, tasks: Map<Str, Size> }
-
-fn Names.of(project: Project) -> Names {
-  claim if fails problem { has_mistake(project, problem) }
-  claim if succeeds {
-    every index, each in project.calendars { result.calendars.get(each.name) == index }
-  }
-
-  claim if succeeds {
-    every index, crew in project.crews { result.crews.get(crew.name) == index }
-  }
-
-  claim if succeeds {
-    every index, task in project.tasks { result.tasks.get(task.name) == index }
-  }
-
-  claim if succeeds {
-    every name, index in result.calendars {
-      index < project.calendars.size and project.calendars[index].name == name
-    }
-  }
-
-  claim if succeeds {
-    every name, index in result.crews {
-      index < project.crews.size and project.crews[index].name == name
-    }
-  }
-
-  claim if succeeds {
-    every name, index in result.tasks {
-      index < project.tasks.size and project.tasks[index].name == name
-    }
-  }
-
-  var calendars = Map<Str, Size>(), crews = Map<Str, Size>(), tasks = Map<Str, Size>()
-  for index, each in project.calendars {
-    invariant every name, at in calendars { at < index and project.calendars[at].name == name }
-
-    if calendars.has(each.name) { fail Problem.duplicate_calendar(each.name) }
-    calendars[each.name] = index
-  }
-
-  for index, crew in project.crews {
-    invariant every name, at in crews { at < index and project.crews[at].name == name }
-
-    if crews.has(crew.name) { fail Problem.duplicate_crew(crew.name) }
-    crews[crew.name] = index
-  }
-
-  for index, task in project.tasks {
-    invariant every name, at in tasks { at < index and project.tasks[at].name == name }
-
-    if tasks.has(task.name) { fail Problem.duplicate_task(task.name) }
-    tasks[task.name] = index
-  }
-
-  Names { calendars, crews, tasks }
-}
-
-fn Names.calendar(self, name: Str) -> Size {
-  @calendars.get(name) else fail Problem.unknown_calendar(name)
-}
-
-fn Names.crew(self, name: Str) -> Size { @crews.get(name) else fail Problem.unknown_crew(name) }
-fn Names.task(self, name: Str) -> Size { @tasks.get(name) else fail Problem.unknown_task(name) }
