@@ -1,14 +1,15 @@
 // A project that's been checked, with indexes in place of names.
 
+part network/from_project
+
 import ./calendar { Calendar }
+import ./checks
 import ./clock { Minutes, Time }
 import ./names { Names }
 import ./order
 import ./placing { End, Lag, Span, first_after, has_waited, last_before, last_stop, waits }
-import ./project {
-  Crew, FixedDate, Link, Priority, Problem, Progress, ProgressFault, Project, Rule, Task, Teams,
-}
-import ./refusals { has_calendar, has_fault, has_mistake, has_task }
+import ./project { Crew, FixedDate, Link, Priority, Problem, Progress, Project, Rule, Task, Teams }
+import ./refusals { has_mistake }
 import ./rules { has_happened, has_lag, is_finish, link_is_met }
 import ./staffing
 
@@ -120,64 +121,6 @@ spec fn joins_crewed(nodes: [Node], edge: Edge) -> Bool {
     and edge.from.end is :finish
     and edge.to.end is :start
     and edge.lag == 0
-}
-
-pub fn Network.of(project: Project) -> Network fails Problem {
-  claim if succeeds {
-    rules.stands_for(result, project) and staffing.is_unstaffed(result)
-  }
-
-  claim if fails problem { has_mistake(project, problem) }
-  claim if succeeds {
-    every problem: Problem { not has_mistake(project, problem) }
-  }
-
-  names = Names.of(project)
-  calendars = project.calendars.map(each => Calendar.new(each.shifts, each.exceptions))
-  calendar_names = project.calendars.map(each => each.name)
-  nodes = project.tasks.map(task => node_of(task, project.status_date, names))
-  check_crew_calendars(project)
-  var pins = List<Pin>()
-  for index, date in project.fixed_dates {
-    invariant pins.size == index
-    invariant every i, pin in pins {
-      pin.task < nodes.size
-        and rules.pin_stands_for(
-          project,
-          calendars[nodes[pin.task].calendar],
-          pin,
-          project.fixed_dates[i],
-        )
-    }
-
-    task = names.task(date.task)
-    pins.push(pin_of(date, task, project.tasks[task].minutes, calendars[nodes[task].calendar]))
-  }
-
-  var edges = List<Edge>()
-  for index, link in project.links {
-    invariant edges.size == index
-    invariant every i, edge in edges {
-      edge.link == i and rules.edge_stands_for(project, edge, project.links[i])
-    }
-
-    edges.push(edge_of(index, link, names, nodes))
-  }
-
-  ranks = order.rank(nodes.size, edges) catch found {
-    fail Problem.link_loop(found.tasks.map(task => nodes[task].name))
-  }
-
-  proof refusals.ranked_project_has_no_loop(project, ranks)
-  edges.sort_by(edge => ranks[edge.to.task])
-  now = if project.status_date is some(date) and date > project.start {
-    date
-  } else {
-    project.start
-  }
-
-  crews = project.crews
-  Network { start: project.start, now, calendars, calendar_names, crews, nodes, pins, edges }
 }
 
 // Returns the network in which each team keeps to these tasks, in this order.
@@ -350,96 +293,4 @@ pub fn Network.finish_of(self, spans: [Span]) -> Time {
   claim is_finish(self, spans, result)
 
   spans.max_by(span => span.finish.minute)?.finish else @start
-}
-
-fn node_of(task: Task, status_date: Time?, names: Names) -> Node {
-  calendar = names.calendar(task.calendar)
-  minutes = minutes_left(task, status_date)
-  crew: Size? = if task.crew is some(name) { names.crew(name) } else { none }
-  Node {
-    name: task.name,
-    calendar,
-    minutes,
-    progress: task.progress,
-    crew: if minutes > 0 { crew } else { none },
-    priority: task.priority,
-  }
-}
-
-fn check_crew_calendars(project: Project) {
-  claim if fails problem { has_mistake(project, problem) }
-  claim if succeeds {
-    every crew: Text { not refusals.mixes_calendars(project, crew) }
-  }
-
-  var calendars = Map<Str, Str>()
-  for at, task in project.tasks {
-    invariant every done in project.tasks[..at] {
-      if done.crew is some(crew) {
-        calendars.get(crew) is some(calendar) and calendar == done.calendar
-      }
-    }
-
-    invariant every crew, calendar in calendars {
-      any done in project.tasks { refusals.is_for(done, crew) and done.calendar == calendar }
-    }
-
-    crew = task.crew else continue
-    if calendars.get_or_insert(crew, task.calendar) != task.calendar {
-      fail Problem.mixed_calendars(crew)
-    }
-  }
-}
-
-fn minutes_left(task: Task, status_date: Time?) -> Minutes {
-  if progress_fault(task, status_date) is some(fault) {
-    fail Problem.bad_progress(task.name, fault)
-  }
-
-  match task.progress {
-    :not_started => task.minutes
-    :started(started) => task.minutes - started.minutes_done
-    :finished(_) => 0
-  }
-}
-
-// Progress isn't compared with the calendar, since people do work overtime.
-fn progress_fault(task: Task, status_date: Time?) -> ProgressFault? {
-  claim if result is some(fault) { has_fault(task, status_date, fault) }
-  claim if result is none {
-    every fault: ProgressFault { not has_fault(task, status_date, fault) }
-  }
-
-  start = try task.progress.recorded(:start)
-  latest = task.progress.recorded(:finish) else start
-  limit = status_date else return :no_status_date
-  if latest < start { return :backward }
-  if latest > limit { return :in_the_future }
-  if task.progress is :started(started) and started.minutes_done >= task.minutes {
-    return :no_work_left
-  }
-
-  none
-}
-
-// `minutes` is all of the task's work, since one that has finished still isn't a milestone.
-fn pin_of(date: FixedDate, task: Size, minutes: Minutes, calendar: Calendar) -> Pin {
-  ends_work = date.rule is :finish_on and minutes > 0
-  soonest = if ends_work { last_stop(calendar, date.at) } else { date.at }
-  Pin { task, rule: date.rule, at: date.at, soonest }
-}
-
-fn edge_of(index: Size, link: Link, names: Names, nodes: [Node]) -> Edge {
-  proved require every _, task in names.tasks { task < nodes.size }
-
-  from = Point { task: names.task(link.from), end: link.kind.from_end }
-  to = Point { task: names.task(link.to), end: link.kind.to_end }
-  calendar = if link.calendar is some(name) {
-    names.calendar(name)
-  } else {
-    nodes[to.task].calendar
-  }
-
-  is_in_both_calendars = link.lag < 0 and link.calendar is none
-  Edge { link: index, from, to, lag: link.lag, calendar, is_in_both_calendars }
 }
