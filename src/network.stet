@@ -1,6 +1,6 @@
 // A project that's been checked, with indexes in place of names.
 
-part network/from_project
+part network/from_project, network/hand_overs, network/lags
 
 import ./calendar { Calendar }
 import ./checks
@@ -123,88 +123,6 @@ spec fn joins_crewed(nodes: [Node], edge: Edge) -> Bool {
     and edge.lag == 0
 }
 
-// Returns the network in which each team keeps to these tasks, in this order.
-pub fn Network.with_bookings(
-  take self,
-  take bookings: List<Booking>,
-  turns: ProofOnly<List<Size>>,
-) -> Network {
-  proved require staffing.is_unstaffed(self) and staffing.are_complete(self, bookings)
-  proved require staffing.are_in_turn(self, bookings, turns)
-  claim staffing.is_staffed(result) and staffing.has_same_project(result, old self)
-
-  bookings.sort_by(booking => (booking.crew, booking.team))
-  prove staffing.are_complete(self, bookings) and staffing.are_by_team(bookings)
-
-  // The sort is stable, so each hand-over leads to a later turn, and can't close a loop.
-  prove every at in 1..bookings.size {
-    if bookings[at - 1].shares_team(bookings[at]) {
-      turns[bookings[at - 1].task] < turns[bookings[at].task]
-    }
-  }
-
-  var edges = copy @edges
-  for at in 1..bookings.size {
-    invariant order.are_among(edges, @nodes.size) and staffing.follow_turns(self, edges, turns)
-    invariant edges.count(edge => edge.link is not none)
-      == @edges.count(edge => edge.link is not none)
-
-    invariant every next in 1..at {
-      if bookings[next - 1].shares_team(bookings[next]) {
-        any edge in edges { staffing.hands_over(edge, bookings, next) }
-      }
-    }
-
-    invariant every edge in edges {
-      edge.link is not none
-        or any next in 1..bookings.size { staffing.hands_over(edge, bookings, next) }
-    }
-
-    if bookings[at - 1].shares_team(bookings[at]) {
-      edges.push(@hand_over(bookings[at - 1].task, bookings[at].task))
-    }
-  }
-
-  // Broken links are reported in this order, so it follows every edge if it can. But a hand-over
-  // may lead back to a task that has started, and then the edges from what has happened give way.
-  ranks = order.rank(@nodes.size, edges) catch _ {
-    awaited = edges.filter(edge => not @has_happened(edge.from))
-    order.rank(@nodes.size, awaited) catch found {
-      proof order.ranked_edges_form_no_loop(awaited, turns, found.tasks)
-      never
-    }
-  }
-
-  edges.sort_by(edge => ranks[edge.to.task])
-  Network { ..self, edges, bookings }
-}
-
-fn Network.hand_over(self, from: Size, to: Size) -> Edge {
-  proved require to < @nodes.size
-
-  Edge {
-    link: none,
-    from: Point { task: from, end: :finish },
-    to: Point { task: to, end: :start },
-    lag: 0,
-    calendar: @nodes[to].calendar,
-  }
-}
-
-pub fn Network.without_bookings(self) -> Network {
-  claim staffing.is_without_crews(result, self)
-
-  Network { ..self, edges: @edges.filter(edge => not edge.is_hand_over()), bookings: [] }
-}
-
-pub fn Network.with_delay(take self, delay: Delay) -> Network {
-  proved require rules.is_open(self, delay.task)
-  claim rules.only_adds(result, old self, delay)
-
-  @delays.push(delay)
-  self
-}
-
 pub fn Network.calendar_of(self, task: Size) -> read Calendar {
   require task < @nodes.size
 
@@ -239,58 +157,17 @@ pub fn Network.time_of(self, spans: [Span], point: Point) -> Time {
   @recorded(point) else spans[point.task].at(point.end)
 }
 
-pub fn Network.is_met(self, spans: [Span], edge: Edge) -> Bool {
-  require spans.size == @nodes.size
-  proved require @edges.has(edge)
-  claim never panics
-  claim result == link_is_met(self, spans, edge)
-
-  from = @time_of(spans, edge.from)
-  has_waited(@calendars[@lag_calendar(edge, from)], from, edge.lag, @time_of(spans, edge.to))
-}
-
-// Returns the calendar that lets go of an edge last, if its `from` is at this time. If both do at
-// once, it's the edge's own.
-pub fn Network.lag_calendar(self, edge: Edge, from: Time) -> Size {
-  proved require edge.calendar < @calendars.size and edge.from.task < @nodes.size
-  claim result < @calendars.size
-  claim every to: Time {
-    has_lag(self, edge, from, to) == waits(@calendars[result], from, edge.lag, to)
-  }
-
-  if not edge.is_in_both_calendars { return edge.calendar }
-  other = @nodes[edge.from.task].calendar
-  first = first_after(@calendars[edge.calendar], from, edge.lag) else return edge.calendar
-  if has_waited(@calendars[other], from, edge.lag, first) { edge.calendar } else { other }
-}
-
-// Returns how early an edge's `to` can be, if its `from` is at this time.
-pub fn Network.first_allowed(self, edge: Edge, from: Time) -> Time? {
-  proved require @edges.has(edge)
-  claim if result is some(first) { has_lag(self, edge, from, first) }
-  claim every to: Time {
-    has_lag(self, edge, from, to) == (result is some(first) and first <= to)
-  }
-
-  first_after(@calendars[@lag_calendar(edge, from)], from, edge.lag)
-}
-
-// Returns how late an edge's `from` can be, if its `to` is at this time.
-pub fn Network.last_allowed(self, edge: Edge, to: Time) -> Time? {
-  proved require @edges.has(edge)
-  claim if result is some(last) { has_lag(self, edge, last, to) }
-  claim every from: Time {
-    has_lag(self, edge, from, to) == (result is some(last) and from <= last)
-  }
-
-  last = try last_before(@calendars[edge.calendar], to, edge.lag)
-  if not edge.is_in_both_calendars { return last }
-  min(last, try last_before(@calendar_of(edge.from.task), to, edge.lag))
-}
-
 // Returns when the last task finishes. A project with no tasks finishes as it starts.
 pub fn Network.finish_of(self, spans: [Span]) -> Time {
   claim is_finish(self, spans, result)
 
   spans.max_by(span => span.finish.minute)?.finish else @start
+}
+
+pub fn Network.with_delay(take self, delay: Delay) -> Network {
+  proved require rules.is_open(self, delay.task)
+  claim rules.only_adds(result, old self, delay)
+
+  @delays.push(delay)
+  self
 }
