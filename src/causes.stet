@@ -4,7 +4,7 @@
 // it at once. Its cause is the one that lets go last, or the first of those if they tie. A
 // hand-over loses every tie.
 import ./clock { Time }
-import ./network { Cause, Edge, Network }
+import ./network { Cause, Edge, Network, Point }
 import ./placing { End, Span, first_span, last_span }
 import ./rules {
   applies, beats, is_earliest, is_held, is_held_last, is_open, is_valid, keeps_link, keeps_pin,
@@ -16,7 +16,7 @@ pub fn find(network: Network, spans: [Span]) -> List<Cause> {
   claim result.size == spans.size
   claim every task, cause in result { is_held_last(network, spans, task, cause) }
 
-  opening: Cause = if network.now > network.start { :status_date } else { :project_start }
+  opening = network.opening()
   var causes =
     network.nodes.map(node => if node.progress is :finished(_) { Cause.recorded } else { opening })
   for at, pin in network.pins {
@@ -73,7 +73,7 @@ pub fn is_holding(network: Network, spans: [Span], edge: Edge) -> Bool {
     and is_open(network, edge.to.task)
   claim result == is_held(network, spans, edge.to.task, :link(edge))
 
-  gap_after(network, spans, edge.to.task, :link(edge)) is not none
+  calendar_wait(network, spans, edge.to.task, :link(edge)) is not none
 }
 
 spec fn all_apply(network: Network, causes: [Cause]) -> Bool {
@@ -97,14 +97,14 @@ fn offer(network: Network, spans: [Span], edit causes: List<Cause>, task: Size, 
   claim if is_open(network, task) { is_as_good(network, spans, task, causes[task], rival) }
 
   if network.is_finished(task) { return }
-  gap = gap_after(network, spans, task, rival) else return
+  wait = calendar_wait(network, spans, task, rival) else return
   proof {
     if rival.is_hand_over() { slides_past(network, spans, task, rival) }
     if causes[task].is_hand_over() { slides_past(network, spans, task, causes[task]) }
   }
 
-  if gap_after(network, spans, task, causes[task]) is some(least)
-      and (least < gap or (least == gap and not causes[task].is_hand_over())) {
+  if calendar_wait(network, spans, task, causes[task]) is some(least)
+      and (least < wait or (least == wait and not causes[task].is_hand_over())) {
     return
   }
 
@@ -113,47 +113,60 @@ fn offer(network: Network, spans: [Span], edit causes: List<Cause>, task: Size, 
 
 // Returns the minutes on the clock for which a task waits for its calendar once a cause has let go,
 // or none if the cause would let the task be earlier.
-fn gap_after(network: Network, spans: [Span], task: Size, cause: Cause) -> Int? {
+fn calendar_wait(network: Network, spans: [Span], task: Size, cause: Cause) -> Int? {
   proved require is_valid(network, spans)
     and is_open(network, task)
     and applies(network, task, cause)
   claim (result is not none) == is_held(network, spans, task, cause)
-  claim if result is some(gap) { lets_go_before(network, spans, task, cause, gap) }
+  claim if result is some(wait) { lets_go_before(network, spans, task, cause, wait) }
 
   // There's a time before a hand-over lets go, since the task that it's from has work to do.
-  claim if result is some(gap) and cause.is_hand_over() { 0 <= gap < spans[task].start.minute }
+  claim if result is some(wait) and cause.is_hand_over() { 0 <= wait < spans[task].start.minute }
 
-  (end, limit) = match cause {
-    :project_start | :status_date => (End.start, network.now)
-    :recorded => never
-    :fixed_date(pin) => (pin.rule.end, pin.soonest)
-    :delay(delay) => (End.start, delay.until)
-    :link(edge) => {
-      from = network.time_of(spans, edge.from)
-      (edge.to.end, network.first_allowed(edge, from) else never)
+  limit = limit_of(network, cause, point => network.time_of(spans, point)) else never
+  first = first_span(network.calendar_of(task), network.nodes[task].minutes, limit.end, limit.at)
+  if first == spans[task] { limit.minutes_until(spans[task]) } else { none }
+}
+
+// The end of a task that a cause limits, and the time at which it lets go.
+pub data Limit { end: End, at: Time }
+
+// Returns the minutes on the clock from the limit to the same end of a span.
+pub fn Limit.minutes_until(self, span: Span) -> Int { span.at(@end).minute - @at.minute }
+
+// Returns the limit that a cause sets. It's none for what has already happened, and for a link
+// whose calendar has no time for its lag.
+pub fn limit_of(network: Network, cause: Cause, time_of: fn(Point) -> Time) -> Limit? {
+  proved require if cause is :link(edge) { network.edges.has(edge) }
+
+  match cause {
+    :project_start | :status_date => Limit { end: :start, at: network.now }
+    :recorded => none
+    :fixed_date(pin) => Limit { end: pin.rule.end, at: pin.soonest }
+    :delay(delay) => Limit { end: :start, at: delay.until }
+    :link(edge) => Limit {
+      end: edge.to.end,
+      at: try network.first_allowed(edge, time_of(edge.from)),
     }
   }
-
-  first = first_span(network.calendar_of(task), network.nodes[task].minutes, end, limit)
-  if first == spans[task] { spans[task].at(end).minute - limit.minute } else { none }
 }
 
 // A hand-over doesn't tie with a cause that lets go sooner, since a span can slide to between them.
 proof fn slides_past(network: Network, spans: [Span], task: Size, hand_over: Cause) {
   require is_valid(network, spans), is_open(network, task), applies(network, task, hand_over)
   require hand_over.is_hand_over()
-  claim if gap_after(network, spans, task, hand_over) is some(gap) {
+  claim if calendar_wait(network, spans, task, hand_over) is some(wait) {
     any slid: Span {
-      slid.start.minute == spans[task].start.minute - gap - 1
-        and slid.finish.minute == spans[task].finish.minute - gap - 1
+      slid.start.minute == spans[task].start.minute - wait - 1
+        and slid.finish.minute == spans[task].finish.minute - wait - 1
     }
   }
 
-  if gap_after(network, spans, task, hand_over) is some(gap) {
+  if calendar_wait(network, spans, task, hand_over) is some(wait) {
     prove spans[task].start <= spans[task].finish
     slid = Span {
-      start: Time { minute: spans[task].start.minute - gap - 1 },
-      finish: Time { minute: spans[task].finish.minute - gap - 1 },
+      start: Time { minute: spans[task].start.minute - wait - 1 },
+      finish: Time { minute: spans[task].finish.minute - wait - 1 },
     }
 
     prove not permits(network, spans, hand_over, slid)
@@ -166,7 +179,7 @@ proof fn something_holds(network: Network, spans: [Span], task: Size) {
   require is_earliest(network, spans), is_open(network, task)
   claim any cause: Cause { is_held(network, spans, task, cause) }
 
-  opening: Cause = if network.now > network.start { :status_date } else { :project_start }
+  opening = network.opening()
   calendar = network.calendar_of(task)
   minute_before = Time { minute: max(spans[task].start.minute - 1, 0) }
   prove every other: Span {

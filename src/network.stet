@@ -123,6 +123,11 @@ spec fn joins_crewed(nodes: [Node], edge: Edge) -> Bool {
     and edge.lag == 0
 }
 
+// Returns why no work can be planned before `now`.
+pub fn Network.opening(self) -> Cause {
+  if @now > @start { :status_date } else { :project_start }
+}
+
 pub fn Network.calendar_of(self, task: Size) -> read Calendar {
   require task < @nodes.size
 

@@ -8,7 +8,7 @@ import ./control { ControllingTask }
 import ./dispatch
 import ./forward
 import ./network { Booking, Cause, Delay, Edge, Network, Point }
-import ./placing { End, Span, first_after }
+import ./placing { Span, first_after }
 import ./project { Problem, Project, Teams }
 import ./refusals { has_mistake }
 import ./rules { is_delayed, is_earliest, is_finish, is_latest, is_latest_harmless, is_open }
@@ -333,15 +333,8 @@ internal fn Schedule.calendar_wait(self, step: Step) -> Int {
   proved require @is_true(step) and step.cause is not :recorded
   claim rules.lets_go_before(@network, earliest_of(@tasks), step.point.task, step.cause, result)
 
-  (end, limit) = match step.cause {
-    :project_start | :status_date => (End.start, @network.now)
-    :recorded => never
-    :fixed_date(pin) => (pin.rule.end, pin.soonest)
-    :delay(delay) => (End.start, delay.until)
-    :link(edge) => (edge.to.end, @network.first_allowed(edge, @time_of(edge.from)) else never)
-  }
-
-  @tasks[step.point.task].earliest.at(end).minute - limit.minute
+  limit = causes.limit_of(@network, step.cause, point => @time_of(point)) else never
+  limit.minutes_until(@tasks[step.point.task].earliest)
 }
 
 // Returns the step that holds this one up, or none if this is where its chain begins.

@@ -193,7 +193,7 @@ pub proof fn keeps_floors_there(network: Network, spans: [Span], task: Int, span
   claim rules.is_placed(network, spans.with_item_at(task, span))
   claim rules.keeps_floors(network, spans.with_item_at(task, span))
 
-  opening: Cause = if network.now > network.start { :status_date } else { :project_start }
+  opening = network.opening()
   prove permits(network, spans, opening, span)
   prove every pin in network.pins {
     if applies(network, task, :fixed_date(pin)) { permits(network, spans, :fixed_date(pin), span) }
