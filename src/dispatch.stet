@@ -5,16 +5,15 @@
 
 import ./backward
 import ./clock { Time, last_minute }
+import ./forward
 import ./frontier { Frontier, Stage }
 import ./network { Booking, Network, Point }
 import ./placing { Span, first_span }
 import ./project { Teams }
 import ./queue { Bid, Queue, Standing, is_less }
-import ./rules { is_valid }
+import ./rules { is_open, is_valid }
 import ./staffing { are_complete, are_in_turn, has_same_project, is_staffed, is_unstaffed }
 
-// Work that its calendar has no time for is put here, so that it still gets a place in the order.
-// Working out the dates for that order then refuses the project.
 const end_of_time = Time { minute: last_minute }
 
 // Returns the network with a team for each task that takes one. `early` is its earliest dates.
@@ -70,7 +69,8 @@ fn book_all(
     }
 
     task = bid.standing.task
-    push(network, edit spans, Point { task, end: :start }, bid.start)
+    start = Point { task, end: :start }
+    forward.push(network, edit spans, start, bid.start) catch _ { park(network, edit spans, start) }
     next_minute = first_span(network.calendar_of(task), 1, :start, spans[task].finish)
     team = board.book(crew, next_minute?.start else end_of_time)
     bookings.push(Booking { task, crew, team })
@@ -115,23 +115,22 @@ fn place(network: Network, edit frontier: Frontier, edit spans: List<Span>, task
 
   for at in frontier.outgoing[task] {
     edge = network.edges[at]
-    if network.is_finished(edge.to.task) { continue }
     from = network.time_of(spans, edge.from)
-    limit = network.first_allowed(edge, from) else end_of_time
-    push(network, edit spans, edge.to, limit)
+    forward.follow(network, edit spans, edge, from) catch _ { park(network, edit spans, edge.to) }
   }
 
   frontier.place(network, task)
 }
 
-fn push(network: Network, edit spans: List<Span>, point: Point, limit: Time) {
-  proved require point.task < network.nodes.size and spans.size == network.nodes.size
+// Puts work that its calendar has no time for at the end of time, so that it still gets a place in
+// the order. Working out the dates for that order then refuses the project.
+fn park(network: Network, edit spans: List<Span>, point: Point) {
+  proved require spans.size == network.nodes.size and is_open(network, point.task)
   claim spans.size == old spans.size
 
-  task = point.task
-  if spans[task].at(point.end) >= limit { return }
-  spans[task] = first_span(network.calendar_of(task), network.nodes[task].minutes, point.end, limit)
-    else Span { start: end_of_time, finish: end_of_time }
+  forward.push(network, edit spans, point, end_of_time) catch _ {
+    spans[point.task] = Span { start: end_of_time, finish: end_of_time }
+  }
 }
 
 // Every crew's queue, and a way to find the best of their bids without asking each crew.

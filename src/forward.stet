@@ -184,8 +184,8 @@ fn follow_links(network: Network, edit spans: List<Span>) {
 }
 
 // Pushes the edge's `to` as far as it has to go, if its `from` is at this time.
-inline fn follow(network: Network, edit spans: List<Span>, edge: Edge, from: Time) {
-  proved require is_placed(network, spans) and network.edges.has(edge)
+pub inline fn follow(network: Network, edit spans: List<Span>, edge: Edge, from: Time) {
+  proved require spans.size == network.nodes.size and network.edges.has(edge)
 
   if network.is_finished(edge.to.task) { return }
   limit = network.first_allowed(edge, from)
@@ -194,9 +194,13 @@ inline fn follow(network: Network, edit spans: List<Span>, edge: Edge, from: Tim
 }
 
 // Moves a task, if that's needed for `point` to be at `limit` or later.
-fn push(network: Network, edit spans: List<Span>, point: Point, limit: Time) {
-  proved require is_placed(network, spans) and is_open(network, point.task)
-  claim is_placed(network, spans) and are_no_later(old spans, spans)
+pub fn push(network: Network, edit spans: List<Span>, point: Point, limit: Time) {
+  proved require spans.size == network.nodes.size and is_open(network, point.task)
+  claim spans.size == old spans.size
+  claim if is_placed(network, old spans) {
+    is_placed(network, spans) and are_no_later(old spans, spans)
+  }
+
   claim every task, span in spans { task == point.task or span == (old spans)[task] }
   claim if succeeds { spans[point.task].at(point.end) >= limit }
   claim every other: List<Span> {
