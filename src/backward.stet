@@ -6,12 +6,30 @@ import ./clock { Time }
 import ./network { Edge, Network, Point }
 import ./placing { Span, last_span }
 import ./rules {
-  all_finish_by, allows, are_no_later, does_no_harm, has_happened, is_latest, is_no_more_overdue,
-  is_open, is_placed, is_valid, keeps_link, link_is_met, suits,
+  all_finish_by, allows, are_no_later, does_no_harm, has_happened, is_latest, is_latest_harmless,
+  is_no_more_overdue, is_open, is_placed, is_valid, keeps_link, link_is_met, suits,
+}
+
+pub data LateDates {
+  // As late as each task can be if only the finish matters. Slack is measured to these.
+  last_chance: List<Span>,
+
+  // As late as it can be without adding to the conflicts either. These are the latest dates.
+  latest: List<Span>,
+}
+
+pub fn late_dates(network: Network, early: List<Span>, finish: Time) -> LateDates {
+  proved require is_valid(network, early) and all_finish_by(early, finish)
+  claim is_latest(network, result.last_chance, finish)
+  claim is_latest_harmless(network, early, result.latest, finish)
+  claim are_no_later(early, result.latest) and are_no_later(result.latest, result.last_chance)
+
+  last_chance = keeping_finish(network, early, finish)
+  LateDates { last_chance, latest: without_new_conflicts(network, early, last_chance) }
 }
 
 // Returns the latest spans that keep every link, and are done by `finish`.
-pub fn latest(network: Network, early: List<Span>, finish: Time) -> List<Span> {
+fn keeping_finish(network: Network, early: List<Span>, finish: Time) -> List<Span> {
   proved require is_valid(network, early) and all_finish_by(early, finish)
   claim is_latest(network, result, finish) and are_no_later(early, result)
 
@@ -38,7 +56,7 @@ pub fn latest(network: Network, early: List<Span>, finish: Time) -> List<Span> {
 
 // Pulls the latest spans back further, so that they have no conflict that `early` doesn't, and miss
 // no date by more than it does.
-pub fn without_new_conflicts(
+fn without_new_conflicts(
   network: Network,
   early: List<Span>,
   take spans: List<Span>,

@@ -21,9 +21,8 @@ pub fn give_out(take network: Network, early: List<Span>) -> Network {
   proved require is_unstaffed(network) and is_valid(network, early)
   claim is_staffed(result) and has_same_project(result, old network)
 
-  last_chance = backward.latest(network, early, network.finish_of(early))
-  late = backward.without_new_conflicts(network, early, last_chance)
-  (bookings, turns) = book_all(network, early, late)
+  latest = backward.late_dates(network, early, network.finish_of(early)).latest
+  (bookings, turns) = book_all(network, early, latest)
   network.with_bookings(bookings, turns)
 }
 
@@ -32,9 +31,9 @@ pub fn give_out(take network: Network, early: List<Span>) -> Network {
 fn book_all(
   network: Network,
   take spans: List<Span>,
-  late: [Span],
+  latest: [Span],
 ) -> (List<Booking>, ProofOnly<List<Size>>) {
-  proved require spans.size == network.nodes.size and late.size == network.nodes.size
+  proved require spans.size == network.nodes.size and latest.size == network.nodes.size
   claim are_complete(network, result.0) and are_in_turn(network, result.0, result.1)
 
   var frontier = Frontier.new(network), bookings = List<Booking>()
@@ -51,7 +50,7 @@ fn book_all(
 
     if frontier.take_ready(network) is some(task) {
       if network.nodes[task].crew is some(crew) {
-        board.add(crew, Bid { start: spans[task].start, standing: standing(network, late, task) })
+        board.add(crew, Bid { start: spans[task].start, standing: standing(network, latest, task) })
       } else {
         place(network, edit frontier, edit spans, task)
       }
@@ -95,14 +94,14 @@ spec fn are_booked(network: Network, stages: [Stage], turns: [Size], bookings: [
     }
 }
 
-fn standing(network: Network, late: [Span], task: Size) -> Standing {
-  proved require task < network.nodes.size and task < late.size
+fn standing(network: Network, latest: [Span], task: Size) -> Standing {
+  proved require task < network.nodes.size and task < latest.size
 
   node = network.nodes[task]
   Standing {
     is_unstarted: node.progress is :not_started,
     minus_priority: -node.priority,
-    latest_finish: late[task].finish,
+    latest_finish: latest[task].finish,
     task,
   }
 }

@@ -1,6 +1,6 @@
 // A project's dates, its slack, its conflicts and the reasons for them.
 
-import ./backward
+import ./backward { LateDates }
 import ./causes
 import ./clock { Minutes, Time }
 import ./conflicts { Conflict }
@@ -136,26 +136,25 @@ fn Schedule.from_earliest(
 
   why = causes.find(network, early)
   finish = network.finish_of(early)
-  late = backward.latest(network, early, finish)
-  safe = backward.without_new_conflicts(network, early, late)
+  LateDates { last_chance, latest } = backward.late_dates(network, early, finish)
   tasks = List.filled_by(network.nodes.size, task => TaskDates {
     earliest: early[task],
     cause: why[task],
-    latest: safe[task],
-    slack: network.calendar_of(task).minutes_between(early[task].start, late[task].start),
-    safe_slack: network.calendar_of(task).minutes_between(early[task].start, safe[task].start),
+    latest: latest[task],
+    slack: network.calendar_of(task).minutes_between(early[task].start, last_chance[task].start),
+    safe_slack: network.calendar_of(task).minutes_between(early[task].start, latest[task].start),
   })
 
-  prove earliest_of(tasks) == early and latest_of(tasks) == safe
+  prove earliest_of(tasks) == early and latest_of(tasks) == latest
   proof staffing.teams_never_overlap(network, early)
-  proof staffing.teams_never_overlap(network, safe)
+  proof staffing.teams_never_overlap(network, latest)
   Schedule {
     finish,
     finish_without_crews,
     tasks,
     conflicts: conflicts.find(network, early),
     network,
-    last_chance: proof_only(late),
+    last_chance: proof_only(last_chance),
   }
 }
 
