@@ -5,7 +5,7 @@
 // the rest of its work. A task that has finished never moves.
 import ./clock { Minutes, Time }
 import ./network { Edge, Network, Point }
-import ./placing { Span, first_after, first_span }
+import ./placing { Span, first_span }
 import ./project { Problem }
 import ./rules {
   are_no_later, is_delayed, is_open, is_placed, is_valid, keeps_floors, keeps_link, keeps_links,
@@ -146,9 +146,8 @@ pub fn delayed(
     if is_delayed(network, early, task, minutes, other) { succeeds and are_no_later(result, other) }
   }
 
-  limit = first_after(network.calendar_of(task), spans[task].start, minutes)
-    else fail Problem.out_of_time(network.nodes[task].name)
-  spans[task] = first_fit(network, Point { task, end: :start }, limit)
+  delay = network.delay_from(task, spans[task].start, minutes)
+  spans[task] = first_fit(network, Point { task, end: :start }, delay.until)
   follow_links(network, edit spans)
   spans
 }

@@ -169,6 +169,15 @@ pub fn Network.finish_of(self, spans: [Span]) -> Time {
   spans.max_by(span => span.finish.minute)?.finish else @start
 }
 
+// Returns the delay that makes a task slip from this start by some of its own working minutes.
+pub fn Network.delay_from(self, task: Size, start: Time, minutes: Minutes) -> Delay fails Problem {
+  proved require task < @nodes.size
+
+  until =
+    first_after(@calendar_of(task), start, minutes) else fail Problem.out_of_time(@nodes[task].name)
+  Delay { task, minutes, until }
+}
+
 pub fn Network.with_delay(take self, delay: Delay) -> Network {
   proved require rules.is_open(self, delay.task)
   claim rules.only_adds(result, old self, delay)

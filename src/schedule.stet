@@ -7,8 +7,8 @@ import ./conflicts { Conflict }
 import ./control { ControllingTask }
 import ./dispatch
 import ./forward
-import ./network { Booking, Cause, Delay, Edge, Network, Point }
-import ./placing { Span, first_after }
+import ./network { Booking, Cause, Edge, Network, Point }
+import ./placing { Span }
 import ./project { Problem, Project, Teams }
 import ./refusals { has_mistake }
 import ./rules { is_delayed, is_earliest, is_finish, is_latest, is_latest_harmless, is_open }
@@ -188,6 +188,9 @@ pub fn Schedule.finish_if_delayed(self, task: Size, minutes: Minutes) -> Time fa
   claim succeeds or fails :out_of_time(_)
 
   if @network.is_finished(task) { return @finish }
+
+  // Only the finish is wanted, so this pushes the dates that are known. `with_delay` would copy the
+  // network and work out a whole schedule, which is too slow to ask of every task.
   early = @tasks.map(dates => dates.earliest)
   moved = forward.delayed(@network, early, task, minutes)
   proof staffing.teams_never_overlap(@network, moved)
@@ -240,9 +243,8 @@ internal fn Schedule.with_delay(take self, task: Size, minutes: Minutes) -> Sche
   claim if minutes > before.tasks[task].slack and succeeds { result.finish > before.finish }
   claim if succeeds { result.finish_without_crews <= result.finish }
 
-  until = first_after(@network.calendar_of(task), @tasks[task].earliest.start, minutes)
-    else fail Problem.out_of_time(@network.nodes[task].name)
-  delay = Delay { task, minutes, until }
+  // The delay goes into the network, so that the causes, the waits and the latest dates all see it.
+  delay = @network.delay_from(task, @tasks[task].earliest.start, minutes)
   network = (take @network).with_delay(delay)
   proof rules.delay_only_holds_its_task(network, before.network, delay)
   early = forward.earliest(network)

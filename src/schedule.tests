@@ -1,6 +1,7 @@
 // Projects start on Monday, 2027-03-01, so the 5th is a Friday and the 8th is the next Monday.
 import json
 import ./calendar { Exception }
+import ./network { Delay }
 import ./project { Link, LinkKind, Progress, WorkingTime }
 import ./samples {
   at, chain_names, crane_on, crewed_site, date, early_walls, example_bathroom, fixed, link,
