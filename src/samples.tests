@@ -141,6 +141,15 @@ pub fn stalled_boiler(until: Str, lag: Int = 0) -> Project {
   }
 }
 
+// The plumbers finish on Thursday, and the concrete cures until Sunday.
+pub fn pipes_cure_paint() -> Project {
+  site(
+    [task("pipes", "plumbers", 39), task("cure", "always", 72), task("paint", "painters", 12)],
+    [link("pipes", "cure"), link("cure", "paint")],
+    start: "2027-03-01 08:00",
+  )
+}
+
 // Returns the names of the tasks in a chain. With no point, it's the one that controls the finish.
 pub fn chain_names(schedule: Schedule, to: Point? = none) -> List<Text> {
   chain = if to is some(point) { schedule.chain_to(point) } else { schedule.controlling_chain() }
