@@ -4,7 +4,7 @@
 // it at once. Its cause is the one that lets go last, or the first of those if they tie. A
 // hand-over loses every tie.
 import ./clock { Time }
-import ./network { Cause, Edge, Network, Point }
+import ./network { Cause, Edge, Network }
 import ./placing { End, Span, first_span, last_span }
 import ./rules {
   applies, beats, is_earliest, is_held, is_held_last, is_open, is_valid, keeps_link, keeps_pin,
@@ -123,7 +123,8 @@ fn calendar_wait(network: Network, spans: [Span], task: Size, cause: Cause) -> I
   // There's a time before a hand-over lets go, since the task that it's from has work to do.
   claim if result is some(wait) and cause.is_hand_over() { 0 <= wait < spans[task].start.minute }
 
-  limit = limit_of(network, cause, point => network.time_of(spans, point)) else never
+  from: Time? = if cause is :link(edge) { network.time_of(spans, edge.from) } else { none }
+  limit = limit_of(network, cause, from) else never
   first = first_span(network.calendar_of(task), network.nodes[task].minutes, limit.end, limit.at)
   if first == spans[task] { limit.minutes_until(spans[task]) } else { none }
 }
@@ -134,9 +135,9 @@ pub data Limit { end: End, at: Time }
 // Returns the minutes on the clock from the limit to the same end of a span.
 pub fn Limit.minutes_until(self, span: Span) -> Int { span.at(@end).minute - @at.minute }
 
-// Returns the limit that a cause sets. It's none for what has already happened, and for a link
-// whose calendar has no time for its lag.
-pub fn limit_of(network: Network, cause: Cause, time_of: fn(Point) -> Time) -> Limit? {
+// Returns the limit that a cause sets. For a link, `from` is the time that it leads from. The limit
+// is none for what has already happened, and for a lag that its calendar has no time for.
+pub fn limit_of(network: Network, cause: Cause, from: Time?) -> Limit? {
   proved require if cause is :link(edge) { network.edges.has(edge) }
 
   match cause {
@@ -144,10 +145,7 @@ pub fn limit_of(network: Network, cause: Cause, time_of: fn(Point) -> Time) -> L
     :recorded => none
     :fixed_date(pin) => Limit { end: pin.rule.end, at: pin.soonest }
     :delay(delay) => Limit { end: :start, at: delay.until }
-    :link(edge) => Limit {
-      end: edge.to.end,
-      at: try network.first_allowed(edge, time_of(edge.from)),
-    }
+    :link(edge) => Limit { end: edge.to.end, at: try network.first_allowed(edge, try from) }
   }
 }
 

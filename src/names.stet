@@ -7,13 +7,15 @@ import ./refusals { has_mistake }
 // Each map gives a name's index in the project.
 pub data Names { calendars: Map<Str, Size>, crews: Map<Str, Size>, tasks: Map<Str, Size> }
 
+pub spec fn Names.are_those_of(self, project: Project) -> Bool {
+  is_index_of(@calendars, project.calendars.map(each => each.name[..]))
+    and is_index_of(@crews, project.crews.map(each => each.name[..]))
+    and is_index_of(@tasks, project.tasks.map(each => each.name[..]))
+}
+
 pub fn Names.of(project: Project) -> Names {
   claim if fails problem { has_mistake(project, problem) }
-  claim if succeeds {
-    is_index_of(result.calendars, project.calendars.map(each => each.name[..]))
-      and is_index_of(result.crews, project.crews.map(each => each.name[..]))
-      and is_index_of(result.tasks, project.tasks.map(each => each.name[..]))
-  }
+  claim if succeeds { result.are_those_of(project) }
 
   calendars = index_of(project.calendars.map(each => each.name[..])) catch Repeated { name } {
     fail Problem.duplicate_calendar(name)

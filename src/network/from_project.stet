@@ -56,30 +56,38 @@ fn node_of(task: Task, status_date: Time?, names: Names) -> Node {
   }
 }
 
-inline fn pins_of(
-  project: Project,
-  names: Names,
-  nodes: [Node],
-  calendars: [Calendar],
-) -> List<Pin> {
+fn pins_of(project: Project, names: Names, nodes: [Node], calendars: [Calendar]) -> List<Pin> {
+  proved require names.are_those_of(project) and nodes.size == project.tasks.size
+  proved require every node in nodes { node.calendar < calendars.size }
+  claim if fails problem { has_mistake(project, problem) }
+  claim if succeeds {
+    are_pins_of(project, nodes, calendars, result, project.fixed_dates.size)
+  }
+
   var pins = List<Pin>()
   for index, date in project.fixed_dates {
-    invariant pins.size == index
-    invariant every i, pin in pins {
-      pin.task < nodes.size
-        and rules.pin_stands_for(
-          project,
-          calendars[nodes[pin.task].calendar],
-          pin,
-          project.fixed_dates[i],
-        )
-    }
+    invariant are_pins_of(project, nodes, calendars, pins, index)
 
     task = names.task(date.task)
     pins.push(pin_of(date, task, project.tasks[task].minutes, calendars[nodes[task].calendar]))
   }
 
   pins
+}
+
+// Whether the pins stand for this many of the project's fixed dates, from the first.
+spec fn are_pins_of(
+  project: Project,
+  nodes: [Node],
+  calendars: [Calendar],
+  pins: [Pin],
+  count: Int,
+) -> Bool {
+  pins.size == count and count <= project.fixed_dates.size and every i, pin in pins {
+    nodes.get(pin.task) is some(node)
+      and calendars.get(node.calendar) is some(calendar)
+      and rules.pin_stands_for(project, calendar, pin, project.fixed_dates[i])
+  }
 }
 
 // `minutes` is all of the task's work, since one that has finished still isn't a milestone.
@@ -89,18 +97,27 @@ fn pin_of(date: FixedDate, task: Size, minutes: Minutes, calendar: Calendar) -> 
   Pin { task, rule: date.rule, at: date.at, soonest }
 }
 
-inline fn edges_of(project: Project, names: Names, nodes: [Node]) -> List<Edge> {
+fn edges_of(project: Project, names: Names, nodes: [Node]) -> List<Edge> {
+  proved require names.are_those_of(project) and nodes.size == project.tasks.size
+  proved require every i, node in nodes { rules.node_stands_for(project, node, project.tasks[i]) }
+  claim if fails problem { has_mistake(project, problem) }
+  claim if succeeds { are_edges_of(project, result, project.links.size) }
+
   var edges = List<Edge>()
   for index, link in project.links {
-    invariant edges.size == index
-    invariant every i, edge in edges {
-      edge.link == i and rules.edge_stands_for(project, edge, project.links[i])
-    }
+    invariant are_edges_of(project, edges, index)
 
     edges.push(edge_of(index, link, names, nodes))
   }
 
   edges
+}
+
+// Whether the edges stand for this many of the project's links, from the first.
+spec fn are_edges_of(project: Project, edges: [Edge], count: Int) -> Bool {
+  edges.size == count and count <= project.links.size and every i, edge in edges {
+    edge.link == i and rules.edge_stands_for(project, edge, project.links[i])
+  }
 }
 
 fn edge_of(index: Size, link: Link, names: Names, nodes: [Node]) -> Edge {

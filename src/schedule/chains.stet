@@ -65,7 +65,8 @@ internal fn Schedule.calendar_wait(self, step: Step) -> Int {
   proved require @is_true(step) and step.cause is not :recorded
   claim rules.lets_go_before(@network, earliest_of(@tasks), step.point.task, step.cause, result)
 
-  limit = causes.limit_of(@network, step.cause, point => @time_of(point)) else never
+  from: Time? = if step.cause is :link(edge) { @time_of(edge.from) } else { none }
+  limit = causes.limit_of(@network, step.cause, from) else never
   limit.minutes_until(@tasks[step.point.task].earliest)
 }
 
