@@ -137,7 +137,7 @@ pub fn Limit.minutes_until(self, span: Span) -> Int { span.at(@end).minute - @at
 
 // Returns the limit that a cause sets. For a link, `from` is the time that it leads from. The limit
 // is none for what has already happened, and for a lag that its calendar has no time for.
-pub fn limit_of(network: Network, cause: Cause, from: Time?) -> Limit? {
+pub inline fn limit_of(network: Network, cause: Cause, from: Time?) -> Limit? {
   proved require if cause is :link(edge) { network.edges.has(edge) }
 
   match cause {

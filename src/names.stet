@@ -50,6 +50,7 @@ fn index_of(names: [Str]) -> Map<Str, Size> fails Repeated {
   }
 
   var indexes = Map<Str, Size>()
+  indexes.reserve(names.size)
   for index, name in names {
     invariant every each, at in indexes { at < index and names[at] == each }
 
