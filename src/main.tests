@@ -1,10 +1,13 @@
 // These tests run the real main on a simulated machine.
 import server/scenarios { CommandResult, run_command, start_command }
+import ./report/sections { Sections }
 import ./samples {
   at, checked_bath, example_bathroom, fixed, link, site, span, started, task, three_jobs,
   weekend_tie,
 }
 
+const readme: [u8] = embed "../README.md"
+const floor: [u8] = embed "../examples/floor.json"
 const wall: [u8] = embed "../test/data/wall.json"
 
 fn with_tool(scene: fn()) {
@@ -41,6 +44,23 @@ test "a project is read from a file or from standard input" with scenarios {
   with_tool(() => {
     expect run_command("wall.json") == CommandResult { stdout }
     expect run_command(each("", "-"), input: wall) == CommandResult { stdout }
+  })
+}
+
+test "README.md's first project gives the reports that it shows" with scenarios {
+  page = try readme.utf8()
+  deadline = `"fixed_dates": [{"task": "walls", "rule": "finish_by", "at": "2027-03-08 16:00"}],`
+  expect page.contains("```json\n{try floor.utf8()}```") and page.contains(deadline)
+  with_tool(() => {
+    plain = run_command("", input: floor)
+    expect plain.exit_code == 0 and page.contains("```text\n{plain.stdout}```")
+
+    late = run_edited(floor, `"links"`, deadline + `"links"`)
+    expect Sections.of(late.stdout).conflicts is [conflict]
+      and page.contains("```text\n{conflict}\n```")
+
+    (opening, _) = run_command("--delay concrete --by 960", input: floor).stdout.cut_text("\n\n")
+    expect page.contains("```text\n{opening}\n```")
   })
 }
 
