@@ -155,15 +155,14 @@ in the project.
 | Call | Gives |
 |-|-|
 | `Schedule.of(project)` | `finish`, `finish_without_crews`, `conflicts`, and `tasks` with `earliest`, `latest`, `slack` and `safe_slack`. Or it fails with a `Problem` |
-| `schedule.controlling_chain()` | the steps that lead to the finish, each with its cause. A team's hand-over is a `:link(edge)` whose `edge.link` is none, and `cause.is_hand_over()` tests for one |
-| `schedule.also_controlling()` | the other tasks that control the finish, each with its `task` and the one that it `holds_up`, if any |
-| `schedule.jobs()` | each team's tasks in order, by crew and then team, each with its `task`, its `crew`, its `team` from 1, and its `wait` |
+| `schedule.controlling_chain()` | the steps that lead to the finish, each with its cause. A team's hand-over is a `:link(edge)` with no `edge.link`, as `cause.is_hand_over()` tells |
+| `schedule.also_controlling()` | each other `task` that controls the finish, and any that it `holds_up` |
+| `schedule.jobs()` | each team's tasks in order, by crew and then team, with `task`, `crew`, `team` (from 1) and `wait` |
 | `schedule.chain_to(conflict.point())` | the steps that lead to a conflict |
 | `schedule.lag_calendar(edge)` | the calendar that a reason or a conflict names for a link's lag |
 | `schedule.finish_if_delayed(task, minutes)` | the finish if one task slips. A finished task can't slip |
 | `WhatIf.of(schedule, name, minutes)` | the whole `schedule` that follows if the named task slips, and `finish_without_delay`. That task's cause is then a `:delay(delay)`. Or it fails with a `DelayProblem` |
-| `report_text(schedule)` | what the command prints |
-| `what_if_text(what_if)` | what it prints with `--delay` and `--by` |
+| `report_text(schedule)`, `what_if_text(what_if)` | what the command prints |
 
 A caller's own mistake is checked at run time, and panics. That's passing the index of a task or a calendar
 that the schedule doesn't have, or a value that its type rules out, such as a negative delay, one of 0 for
@@ -171,13 +170,13 @@ that the schedule doesn't have, or a value that its type rules out, such as a ne
 
 ## What's proved
 
-The compiler has proved the main promises for every project, and not just for examples. Each task gets
-exactly its working time, and none could be done earlier. Every link and fixed date is met, or you're told
-that it isn't. One task can slip by its slack without moving the finish, so long as each team keeps its order.
-Choosing that order, reading your file and printing the report are only tested.
+The compiler has proved the main promises for every project, and not just for examples. Each task gets exactly
+its working time, and none could be done earlier. Every link and fixed date is met, or you're told that it
+isn't. One task can slip by its slack without moving the finish. With crews, these promises and those below are
+for the order that the teams were given. Choosing that order, reading your file and printing the report are
+only tested.
 
-The claims below also cover the plan that follows a delay. With crews, they're about schedules in which each
-team keeps the order that it was given. Some use words that "Fine points" explains.
+The details also cover the plan that follows a delay. "Fine points" explains their terms.
 
 **Dates**
 
@@ -186,7 +185,7 @@ team keeps the order that it was given. Some use words that "Fine points" explai
 - In both the earliest and the latest dates, each unfinished task gets exactly the minutes that it has left,
   and none before the project's start or the status date. A finished task keeps its recorded dates.
 - The conflicts are exactly the links and fixed dates that the earliest dates don't meet. A link can only fail
-  at a start or a finish that has already happened. Leads and `finish_on` dates count as "Fine points" says.
+  at a start or a finish that has already happened. That includes how a lead or a `finish_on` is met.
 - No task could be earlier without breaking a link, or coming before a fixed date or a delay allows.
 - Working to the latest dates doesn't move the finish, add a conflict or miss a date by more. No task could be
   later without doing one of those. Safe slack is the working time from a task's earliest start to its latest.
@@ -199,7 +198,7 @@ team keeps the order that it was given. Some use words that "Fine points" explai
 - With `WhatIf.of`, the named task starts later by at least the minutes that were asked for. No task is earlier
   than before, or later than it has to be, and each team keeps its tasks and their order.
   `finish_without_delay` is the old finish.
-- The delay is never a conflict itself. It counts in the waits and in `finish_without_crews`.
+- The delay is never a conflict itself, and counts in the waits and in `finish_without_crews`.
 - `WhatIf.of` only refuses a delay if the task is unknown, the task has finished, or no schedule with that
   delay fits in the calendars. The refusal says which.
 
@@ -208,9 +207,8 @@ team keeps the order that it was given. Some use words that "Fine points" explai
 - Each step of a chain has already happened, or its cause holds it and is the last such cause to let go. A
   hand-over loses a tie.
 - Each step but the first is linked to the one before, and the controlling chain ends at the finish.
-- `also_controlling` gives exactly the rows that "Fine points" describes, once each. None of their tasks has
-  finished, and a task that one holds up can't be any earlier unless that one is, however fast all the other
-  work is done.
+- `also_controlling` gives exactly the rows that "Chains and reasons" describes, and none for a finished task. A
+  task that one of them holds up can't be any earlier unless that one is, however fast all the other work is done.
 
 **Crews**
 
@@ -326,10 +324,10 @@ start.
 ### Delays
 
 A delay counts from the task's earliest start in the report without it. If the task has started, it holds back
-the work that's left. The new limit counts in every part of the report, and may cause conflicts.
+the work that's left. It counts in every part of the report, and may cause conflicts.
 
-Each team keeps its tasks and their order, even if it then stands idle, so the slack that you were shown stays
-true. To have the work given out afresh, put a `start_not_before` date in the project instead.
+Teams keep their order even if they then stand idle, so the slack that you were shown stays true. To have the
+work given out afresh, put a `start_not_before` date in the project instead.
 
 Besides a delay that `WhatIf.of` refuses, the command refuses either option without the other or given twice,
 and an amount that isn't a whole number of 1 or more. Each has exit code 2 and no report.
