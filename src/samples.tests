@@ -133,9 +133,9 @@ pub fn tiled_kitchen() -> Project {
 // bath only waits for it to have started.
 pub fn stalled_boiler(until: Str, lag: Int = 0) -> Project {
   boiler = Task { ..plumbing("boiler", 20), progress: started("2027-03-01 07:00", 10) }
-  tie = Link { from: "boiler", to: "bath", kind: :start_to_start, lag }
+  after_start = Link { from: "boiler", to: "bath", kind: :start_to_start, lag }
   Project {
-    ..crewed_site([boiler, plumbing("bath", 10)], [tie]),
+    ..crewed_site([boiler, plumbing("bath", 10)], [after_start]),
     status_date: at("2027-03-02 07:00"),
     fixed_dates: [fixed("boiler", :finish_not_before, until)],
   }

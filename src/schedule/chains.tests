@@ -27,7 +27,7 @@ test "over a weekend, the chain follows the task that ends last, however the lin
 
 // With either link, a minute's delay to the concrete moves the finish.
 test "a status date on Friday evening doesn't hide the concrete that cures until Monday" {
-  tie = each(link("cure", "paint"), Link {
+  curing = each(link("cure", "paint"), Link {
     from: "cure",
     to: "paint",
     kind: :finish_to_finish,
@@ -35,7 +35,7 @@ test "a status date on Friday evening doesn't hide the concrete that cures until
   })
 
   project = Project {
-    ..site([task("cure", "always", 63), task("paint", "painters", 8)], [tie]),
+    ..site([task("cure", "always", 63), task("paint", "painters", 8)], [curing]),
     status_date: at("2027-03-05 17:00"),
   }
 

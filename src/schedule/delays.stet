@@ -33,7 +33,7 @@ pub fn Schedule.finish_if_delayed(self, task: Size, minutes: Minutes) -> Time fa
   if @network.is_finished(task) { return @finish }
 
   // Only the finish is wanted, so this pushes the dates that are known. `with_delay` would copy the
-  // network and work out a whole schedule, which is too slow to ask of every task.
+  // network and work out a whole schedule, with its causes, latest dates and conflicts.
   early = @tasks.map(dates => dates.earliest)
   moved = forward.delayed(@network, early, task, minutes)
   proof staffing.teams_never_overlap(@network, moved)
